@@ -1,0 +1,29 @@
+// Helpers that carry out requests as talk.stet does, but with no network or disk.
+import ./commands
+import ./protocol
+import ./reply { Reply }
+import ./reports
+import ./state { State }
+
+// Returns the reply to a line. A refused request's draft is discarded.
+pub fn send(edit state: State, line: Str) -> Text {
+  var draft = copy state
+  reply = respond(edit draft, line) catch refusal { return refusal.text().trim_end() }
+  state = draft
+  reply.text().trim_end()
+}
+
+fn respond(edit state: State, line: Str) -> Reply {
+  match protocol.parse(line) {
+    :query(query) => reports.answer(state, query)
+    :command(command) => reports.announce(commands.run(edit state, command))
+    else => panic("that request needs a connection")
+  }
+}
+
+pub fn state_after(lines: [Str]) -> State {
+  var state = State {}
+  for line in lines { expect not send(edit state, line).starts_with("ERR") }
+
+  state
+}

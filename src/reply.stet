@@ -1,0 +1,18 @@
+// What the server says. A reply is some indented lines, and then one that begins with OK or ERR.
+
+pub data Reply { summary: Text, lines: List<Text> = [] }
+
+pub fn Reply.text(self) -> Text { "{@lines.map(line => "  {line}\n").join("")}OK {@summary}\n" }
+
+pub type Reason =
+  | unknown  // There's no such command.
+  | usage    // The command's words are wrong.
+  | exists   // The notebook has that already.
+  | full     // The notebook has no room for more of those.
+  | down     // The server couldn't finish the request.
+
+pub data Refusal { reason: Reason, message: Text }
+
+pub fn Refusal.new(reason: Reason, message: Str) -> Refusal { Refusal { reason, message } }
+
+pub fn Refusal.text(self) -> Text { "ERR {@reason.name}: {@message}\n" }

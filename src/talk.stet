@@ -1,0 +1,74 @@
+// Holds the dialogue on one connection. A write is confirmed only once it's on disk.
+import error
+import net
+import server/listener
+import server/rules
+import ./commands
+import ./protocol { Command, Request }
+import ./reply { Refusal, Reply }
+import ./reports
+import ./state { database }
+
+const max_line_size = 4_096
+
+pub const options: listener.Options = listener.Options {
+  idle_timeout: 30m,  // A person is typing, between trips to the racks.
+  request_read_timeout: 2m,
+  shutdown_timeout: 4s,
+}
+
+pub fn handle_connection(edit connection: listener.Connection) {
+  connection.send("OK Gecko Pairing Notebook; HELP lists the commands\n")
+  var has_sent_command = false
+  loop {
+    connection.mark_idle()
+    line = connection.read_line(max_line_size)
+    if line.trim().is_empty() { continue }
+
+    request = protocol.parse(line) catch refusal {
+      connection.send(refusal.text())
+
+      // A client that opens with something else may be speaking another protocol, so its later
+      // lines mustn't run. After a real command, it's only a typing mistake.
+      if refusal.reason is :unknown and not has_sent_command { return }
+      continue
+    }
+
+    has_sent_command = true
+    connection.flush()
+    connection.send(respond(request).text() catch refusal { refusal.text() })
+    if request is :quit { return }
+  }
+}
+
+fn respond(request: Request) -> Reply {
+  match request {
+    :query(query) => reports.answer(database.state(), query)
+    :command(command) => save(command)
+    :help => Reply { summary: "capitals and commas don't matter", lines: protocol.usages }
+    :quit => Reply { summary: "goodbye" }
+  }
+}
+
+fn save(command: Command) -> Reply {
+  event = database.change(
+    rules.no_caller(),
+    (state, _) => commands.run(edit state, command),
+  ) catch error.Error(failure) {
+    Log.line("can't save a change: {failure}")
+    if failure.had_no_effect() { fail Refusal(:down, "that wasn't saved; try again later") }
+    fail Refusal(:down, "that may or may not have been saved; it's safe to send it again")
+  }
+
+  reports.announce(event)
+}
+
+pub fn send_goodbye(socket: net.Conn, reason: listener.EndReason) {
+  refusal = match reason {
+    :full => Refusal(:down, "the server is busy")
+    :too_long => Refusal(:usage, "a line has at most {max_line_size} bytes")
+    :draining | :idle | :stopped(_) | :closed | :aborted => return
+  }
+
+  _ = Net.write(socket, refusal.text())
+}
