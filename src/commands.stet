@@ -1,16 +1,34 @@
 // The commands that write. Each edits a draft of the State, which is discarded if it's refused.
+import ./description
 import ./mendel { Mode }
+import ./notebook { Notebook }
 import ./protocol { Command }
-import ./records { Name, Trait }
+import ./records { Animal, Name, Trait }
 import ./reply { Refusal }
-import ./state { State, max_traits }
+import ./state { State, max_animals, max_traits }
 
 // What a command did, for the reply that's worded once it has been saved.
-pub type Event = | trait_defined(name: Name)
+pub type Event = trait_defined(name: Name) | animal_recorded(name: Name)
 
-pub fn run(edit state: State, command: Command) -> Event {
+// Returns what happened, and the notebook as that leaves it.
+pub fn run(edit state: State, command: Command) -> (Event, Notebook) {
+  // No command gets through unless the whole family is still possible after it.
+  claim if succeeds { Notebook.check_inheritance(result.1) returned _ }
+
+  event = apply(edit state, command)
+  book = Notebook.of(state)
+  book.check_inheritance()
+  (event, book)
+}
+
+fn apply(edit state: State, command: Command) -> Event {
   match command {
     :define_trait(name, mode) => define_trait(edit state, name, mode)
+    :add_animal(name, sex, parents, mentions) => {
+      morph = description.to_morph(mentions, state.traits.all().to_map())
+      add_animal(edit state, name, Animal { sex, sire: parents.sire, dam: parents.dam, morph })
+      :animal_recorded(name)
+    }
   }
 }
 
@@ -28,4 +46,21 @@ fn define_trait(edit state: State, name: Name, mode: Mode) -> Event {
   check_room(state.traits.size(), max_traits, "traits")
   state.traits.insert(name, Trait { mode })
   :trait_defined(name)
+}
+
+fn add_animal(edit state: State, name: Name, take animal: Animal) {
+  if state.animals.has(name) {
+    fail Refusal(:exists, "there is already an animal called {name}")
+  }
+
+  check_room(state.animals.size(), max_animals, "animals")
+  check_stated_chances(name, animal)
+  state.animals.insert(name, animal)
+}
+
+// A seller's chance sums up an animal's parents, so with those it would count them twice.
+fn check_stated_chances(name: Name, animal: Animal) {
+  if not animal.morph.stated.is_empty() and not animal.parents().is_empty() {
+    fail Refusal(:usage, "what {name} hides is worked out from its parents, so state it on them")
+  }
 }

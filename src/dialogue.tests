@@ -1,5 +1,6 @@
 // Helpers that carry out requests as talk.stet does, but with no network or disk.
 import ./commands
+import ./notebook { Notebook }
 import ./protocol
 import ./reply { Reply }
 import ./reports
@@ -15,8 +16,11 @@ pub fn send(edit state: State, line: Str) -> Text {
 
 fn respond(edit state: State, line: Str) -> Reply {
   match protocol.parse(line) {
-    :query(query) => reports.answer(state, query)
-    :command(command) => reports.announce(commands.run(edit state, command))
+    :query(query) => reports.answer(Notebook.of(state), query)
+    :command(command) => {
+      (event, book) = commands.run(edit state, command)
+      reports.announce(book, event)
+    }
     else => panic("that request needs a connection")
   }
 }
@@ -26,4 +30,15 @@ pub fn state_after(lines: [Str]) -> State {
   for line in lines { expect not send(edit state, line).starts_with("ERR") }
 
   state
+}
+
+// The same, in a notebook that begins with a few traits of each kind.
+pub fn rack(lines: [Str]) -> State {
+  traits = [
+    "TRAIT albino recessive",
+    "TRAIT eclipse recessive",
+    "TRAIT enigma dominant",
+    "TRAIT snow blended",
+  ]
+  state_after(traits[..] + lines)
 }

@@ -1,15 +1,28 @@
 // Parses a line into a request.
+import ./description { Mention }
 import ./mendel { Mode }
-import ./records { Name }
+import ./records { Name, Sex, parse_name }
 import ./reply { Refusal }
 
 pub type Request = query(Query) | command(Command) | help | quit
 
-pub type Query = | traits
+pub type Query = traits | animals | labels(names: List<Name>)
 
-pub type Command = | define_trait(name: Name, mode: Mode)
+pub type Command =
+  | define_trait(name: Name, mode: Mode)
+  | add_animal(name: Name, sex: Sex, parents: Parents, mentions: List<Mention>)
 
-pub const usages: List<Text> = ["TRAIT name dominant|recessive|blended", "TRAITS", "HELP", "QUIT"]
+pub data Parents { sire: Name? = none, dam: Name? = none }
+
+pub const usages: List<Text> = [
+  "TRAIT name dominant|recessive|blended",
+  "TRAITS",
+  "ANIMAL name male|female|unsexed [SIRE name] [DAM name] [morph]",
+  "ANIMALS",
+  "LABEL name...",
+  "HELP",
+  "QUIT",
+]
 
 pub fn parse(line: [u8]) -> Request {
   text = line.utf8_lossy().lower_ascii().replace(",", " ")
@@ -17,6 +30,13 @@ pub fn parse(line: [u8]) -> Request {
   match words[..] {
     ["trait", name, mode] => :command(:define_trait(parse_trait_name(name), parse_mode(mode)))
     ["traits"] => :query(:traits)
+    ["animal", name, sex, ..] => {
+      (parents, length) = parse_parents(words[3..])
+      mentions = description.parse(words[3 + length..])
+      :command(:add_animal(parse_name(name), parse_sex(sex), parents, mentions))
+    }
+    ["animals"] => :query(:animals)
+    ["label", _, ..] => :query(:labels(words[1..].map(word => parse_name(word))))
     ["help"] => :help
     ["quit"] => :quit
     else => fail misuse(words.first() else "")
@@ -32,10 +52,6 @@ fn misuse(verb: Str) -> Refusal {
   Refusal(:usage, forms.join(", or "))
 }
 
-fn parse_name(word: Str) -> Name {
-  Name.of(word) else fail Refusal(:usage, "a name is 1 to 40 of a-z, 0-9, - and _")
-}
-
 // A trait's name stands among other words in descriptions and labels, so it mustn't look like them.
 fn parse_trait_name(word: Str) -> Name {
   name = parse_name(word)
@@ -49,4 +65,19 @@ fn parse_trait_name(word: Str) -> Name {
 
 fn parse_mode(word: Str) -> Mode {
   Mode.from_name(word) else fail Refusal(:usage, "a trait is dominant, recessive or blended")
+}
+
+fn parse_sex(word: Str) -> Sex {
+  Sex.from_name(word) else fail Refusal(:usage, "an animal is male, female or unsexed")
+}
+
+// Returns the parents that the words begin with, and how many words they take.
+fn parse_parents(words: [Str]) -> (Parents, Size) {
+  match words {
+    ["sire", sire, "dam", dam, ..] | ["dam", dam, "sire", sire, ..] =>
+      (Parents { sire: parse_name(sire), dam: parse_name(dam) }, 4)
+    ["sire", sire, ..] => (Parents { sire: parse_name(sire) }, 2)
+    ["dam", dam, ..] => (Parents { dam: parse_name(dam) }, 2)
+    else => (Parents {}, 0)
+  }
 }

@@ -1,5 +1,7 @@
 // What the keeper writes down. Chances and labels are never stored, so they can't go stale.
-import ./mendel { Mode }
+import ./locus { Chance }
+import ./mendel { Look, Mode }
+import ./reply { Refusal }
 
 pub type Name = Text where is_name(it)
 
@@ -7,4 +9,21 @@ fn is_name(text: Str) -> Bool {
   1 <= text.size <= 40 and text.bytes.all(c => c is 'a'..='z' | '0'..='9' | '-' | '_')
 }
 
+pub fn parse_name(word: Str) -> Name {
+  Name.of(word) else fail Refusal(:usage, "a name is 1 to 40 of a-z, 0-9, - and _")
+}
+
 pub data Trait { mode: Mode }
+
+pub type Sex = male | female | unsexed
+
+pub data Morph {
+  looks: Map<Name, Look> = Map(),     // The traits that it shows.
+  stated: Map<Name, Chance> = Map(),  // What the keeper was told about copies that don't show.
+}
+
+pub fn Morph.look(self, trait_name: Name) -> Look { @looks.get(trait_name) else :normal }
+
+pub data Animal { sex: Sex, sire: Name?, dam: Name?, morph: Morph }
+
+pub fn Animal.parents(self) -> List<Name> { [@sire, @dam].filter_map(parent => parent) }

@@ -5,11 +5,14 @@ pub data Reply { summary: Text, lines: List<Text> = [] }
 pub fn Reply.text(self) -> Text { "{@lines.map(line => "  {line}\n").join("")}OK {@summary}\n" }
 
 pub type Reason =
-  | unknown  // There's no such command.
-  | usage    // The command's words are wrong.
-  | exists   // The notebook has that already.
-  | full     // The notebook has no room for more of those.
-  | down     // The server couldn't finish the request.
+  | unknown     // There's no such command.
+  | usage       // The command's words are wrong.
+  | exists      // The notebook has that already.
+  | missing     // The notebook has no such thing.
+  | sex         // A sire isn't male, or a dam isn't female.
+  | impossible  // The records would contradict each other.
+  | full        // The notebook has no room for more of those.
+  | down        // The server couldn't finish the request.
 
 pub data Refusal { reason: Reason, message: Text }
 

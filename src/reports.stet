@@ -1,20 +1,34 @@
 // Words the replies to queries and to saved commands.
 import ./commands { Event }
+import ./labels { labels }
+import ./notebook { Notebook }
 import ./protocol { Query }
 import ./reply { Reply }
-import ./state { State }
 
-pub fn answer(state: State, query: Query) -> Reply {
+pub fn answer(book: Notebook, query: Query) -> Reply {
   match query {
-    :traits => Reply {
-      summary: state.traits.size().with_noun("trait", "traits"),
-      lines: state.traits.all().to_list().map(((name, row)) => "{name}: {row.mode.name}"),
+    :traits => listing(book.traits.map((name, row) => "{name}: {row.mode.name}"), "trait")
+    :animals => {
+      everyone = List.filled_by(book.entries.size, at => Size(at))
+      listing(labels(book, everyone).sorted(), "animal")
     }
+    :labels(names) => listing(labels(book, names.map(name => book.find(name))), "label")
   }
 }
 
-pub fn announce(event: Event) -> Reply {
+fn listing(take lines: List<Text>, noun: Str) -> Reply {
+  Reply { summary: lines.size.with_noun(noun, "{noun}s"), lines }
+}
+
+pub fn announce(book: Notebook, event: Event) -> Reply {
   match event {
-    :trait_defined(name) => Reply { summary: "{name} is defined" }
+    :trait_defined(name) if book.entries.is_empty() => Reply { summary: "{name} is defined" }
+    :trait_defined(name) => Reply {
+      summary: "{name} is defined, and no animal is recorded as showing it",
+    }
+    :animal_recorded(name) => Reply {
+      summary: "{name} is recorded",
+      lines: labels(book, [book.find(name)]),
+    }
   }
 }

@@ -1,11 +1,15 @@
 // The saved tables.
 import server/saved_state
 import server/store
-import ./records { Name, Trait }
+import ./records { Animal, Name, Trait }
 
 pub const max_traits = 32
+pub const max_animals = 5_000
 
-pub data State { traits: store.Table<Name, Trait> = store.Table(max_rows: max_traits) }
+pub data State {
+  traits: store.Table<Name, Trait> = store.Table(max_rows: max_traits),
+  animals: store.Table<Name, Animal> = store.Table(max_rows: max_animals),
+}
 
 pub State is store.Tables
 

@@ -1,9 +1,11 @@
 // Holds the dialogue on one connection. A write is confirmed only once it's on disk.
+import cores
 import error
 import net
 import server/listener
 import server/rules
 import ./commands
+import ./notebook { Notebook }
 import ./protocol { Command, Request }
 import ./reply { Refusal, Reply }
 import ./reports
@@ -43,7 +45,10 @@ pub fn handle_connection(edit connection: listener.Connection) {
 
 fn respond(request: Request) -> Reply {
   match request {
-    :query(query) => reports.answer(database.state(), query)
+    :query(query) => {
+      book = Notebook.of(database.state())
+      compute(() => reports.answer(book, query))
+    }
     :command(command) => save(command)
     :help => Reply { summary: "capitals and commas don't matter", lines: protocol.usages }
     :quit => Reply { summary: "goodbye" }
@@ -51,7 +56,7 @@ fn respond(request: Request) -> Reply {
 }
 
 fn save(command: Command) -> Reply {
-  event = database.change(
+  (event, book) = database.change(
     rules.no_caller(),
     (state, _) => commands.run(edit state, command),
   ) catch error.Error(failure) {
@@ -60,7 +65,13 @@ fn save(command: Command) -> Reply {
     fail Refusal(:down, "that may or may not have been saved; it's safe to send it again")
   }
 
-  reports.announce(event)
+  compute(() => reports.announce(book, event))
+}
+
+// A large family takes a while to work through, and other connections shouldn't wait for it.
+fn compute(work: pure fn() -> Reply fails Refusal) -> Reply {
+  cores.compute(work)
+    else fail Refusal(:down, "the server is stopping; it's safe to send that again")
 }
 
 pub fn send_goodbye(socket: net.Conn, reason: listener.EndReason) {
