@@ -15,7 +15,9 @@ pub data Member {
   stated: Chance = no_chance,  // That it hides a copy. It counts only if both parents are none.
 }
 
-pub fn Member.is_child_of(self, parent: Int) -> Bool { @sire == parent or @dam == parent }
+pub fn Member.has_parent_in(self, marks: [Bool]) -> Bool {
+  (@sire is some(sire) and marks[sire]) or (@dam is some(dam) and marks[dam])
+}
 
 pub fn Member.parents(self) -> List<Size> { [@sire, @dam].filter_map(parent => parent) }
 

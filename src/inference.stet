@@ -1,0 +1,122 @@
+// Weighs all of the records together, by Bayes' rule, to find how many copies animals may have.
+import big { Nat }
+import ./factors { Factor }
+import ./locus { Locus }
+import ./mendel { Copies }
+import ./odds { Odds }
+import ./weight { Weight }
+
+// The most multiplications for one trait in one family, which is about a second's work.
+const max_cost = 2_000_000
+
+// Returns the odds of how many copies each group's members have. For one animal, the outcome is its
+// copies, and for two it's 3 times the first's plus the second's. Mates have to be asked about
+// together, since relatives and the parents of a brood don't carry a trait independently.
+//
+// The odds are none if the family is too tangled. The locus mustn't have an impossible member.
+pub fn copies_odds(locus: Locus, groups: [List<Size>]) -> List<Odds?> {
+  settled = settled_copies(locus)
+  questions = groups.map(group => group.filter(at => settled[at] is none))
+  var tables = List<Factor>()
+  if questions.any(question => not question.is_empty()) {
+    for at in 0..locus.members.size { tables.push(birth_factor(locus, settled, at) else continue) }
+  }
+
+  answers = factors.marginals(tables, questions, max_cost)
+  List.filled_by(groups.size, index => {
+    var shares = List.filled(3.pow(groups[index].size), Nat.zero())
+    for cell, amount in weight.least_surprising(try answers[index]) {
+      setting = Setting { locus, settled, variables: questions[index], cell }
+      var outcome = 0
+      for at in groups[index] { outcome = 3 * outcome + setting.copies(at) }
+
+      shares[outcome] = amount
+    }
+
+    some(Odds.in_proportion_to(shares))
+  })
+}
+
+// Each member's copies, or none if they're in doubt. Settling all that we can keeps the tables
+// small.
+fn settled_copies(locus: Locus) -> List<Copies?> {
+  witnesses = locus.witnesses()
+  fewest = List.filled_by(witnesses.size, at => if witnesses[at] is none {
+    locus.visible_copies(at)
+  } else {
+    1
+  })
+
+  may_have = may_have_gene(locus, fewest.map(copies => copies > 0))
+  List.filled_by(witnesses.size, at => {
+    is_in_doubt = locus.can_hide_copy(at) and witnesses[at] is none and may_have[at]
+    if is_in_doubt { none } else { some(Copies(fewest[at])) }
+  })
+}
+
+// The members that may have the gene without a needless surprise. It can come down from an animal
+// that has it or was said to. If one has it from no such source, each of its ancestors is a
+// suspect.
+fn may_have_gene(locus: Locus, has_gene: [Bool]) -> List<Bool> {
+  var may_have =
+    List.filled_by(has_gene.size, at => has_gene[at] or locus.members[at].stated.numerator > 0)
+  mark_descendants(locus, edit may_have)
+
+  var is_suspect = List.filled(has_gene.size, false)
+  for at, member in reverse locus.members {
+    if is_suspect[at] or (has_gene[at] and not member.has_parent_in(may_have)) {
+      for parent in member.parents() { is_suspect[parent] = true }
+    }
+  }
+
+  mark_descendants(locus, edit is_suspect)
+  List.filled_by(has_gene.size, at => may_have[at] or is_suspect[at])
+}
+
+fn mark_descendants(locus: Locus, edit marks: List<Bool>) {
+  for at, member in locus.members {
+    if member.has_parent_in(marks) { marks[at] = true }
+  }
+}
+
+// One cell of a table, whose variables each say whether an animal hides a copy.
+type Setting { locus: read Locus, settled: [Copies?], variables: [Size], cell: Int }
+
+fn Setting.copies(self, at: Size) -> Copies {
+  if @settled[at] is some(copies) { return copies }
+  bit = @variables.find(at) else panic("an animal in doubt is a variable")
+  @locus.visible_copies(at) + ((@cell >> bit) & 1)
+}
+
+// How likely a member's copies are, given its parents'. It's none if all of those are settled.
+fn birth_factor(locus: Locus, settled: [Copies?], at: Size) -> Factor? {
+  variables = (locus.members[at].parents() + [at]).filter(animal => settled[animal] is none)
+  if variables.is_empty() { return none }
+
+  cells = List.filled_by(
+    1 << variables.size,
+    cell => Setting { locus, settled, variables, cell }.birth_weight(at),
+  )
+  Factor { variables, cells }
+}
+
+fn Setting.birth_weight(self, at: Size) -> Weight {
+  member = @locus.members[at]
+  own = @copies(at)
+  match (member.sire, member.dam) {
+    (some(sire), some(dam)) => Weight.of(mendel.quarters(@copies(sire), @copies(dam), own))
+    (some(parent), none) | (none, some(parent)) => {
+      // It would be a surprise if the other parent had the gene.
+      var either = Weight.of(mendel.quarters(@copies(parent), 0, own))
+      either.add(Weight.surprise(mendel.quarters(@copies(parent), 1, own)))
+      either
+    }
+    (none, none) => {
+      // A chance of 0 or 1 is only somebody's word, so the other case is still possible.
+      stated = member.stated
+      hides_copy = own > @locus.visible_copies(at)
+      share = if hides_copy { stated.numerator } else { stated.denominator - stated.numerator }
+      if share == 0 { Weight.surprise(stated.denominator) } else { Weight.of(share) }
+    }
+  }
+}

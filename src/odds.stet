@@ -1,0 +1,80 @@
+// Exact chances.
+import big { Nat }
+
+pub type Fraction { pub readonly numerator: Nat, pub readonly denominator: Nat }
+  claim @denominator.value() > 0
+
+pub fn Fraction.new(numerator: Nat, denominator: Nat) -> Fraction {
+  require not denominator.is_zero()
+
+  Fraction { numerator, denominator }
+}
+
+pub fn Fraction.is_zero(self) -> Bool { @numerator.is_zero() }
+
+pub fn Fraction.is_one(self) -> Bool { @numerator.compare(@denominator) == 0 }
+
+fn Fraction.in_lowest_terms(self) -> Fraction {
+  claim result.numerator.value() * @denominator.value()
+    == @numerator.value() * result.denominator.value()
+
+  divisor = @numerator.gcd(@denominator)
+  Fraction(divide_exactly(@numerator, divisor), divide_exactly(@denominator, divisor))
+}
+
+fn divide_exactly(number: Nat, divisor: Nat) -> Nat {
+  claim result.value() * divisor.value() == number.value()
+
+  if number.div_rem(divisor) is some(division) and division.remainder.is_zero() {
+    return division.quotient
+  }
+
+  panic("a greatest common divisor divides both numbers")
+}
+
+pub fn Fraction.text(self) -> Text {
+  lowest = @in_lowest_terms()
+  if @is_zero() or @is_one() {
+    "{lowest.numerator}"
+  } else {
+    "{lowest.numerator}/{lowest.denominator}"
+  }
+}
+
+// Rounds down, as keepers do when they call 2/3 "66%", so only a whole is ever 100%.
+pub fn Fraction.percent(self) -> Text {
+  division =
+    @numerator.mul(Nat.from_u64(100)).div_rem(@denominator) else panic("a denominator isn't zero")
+  if division.quotient.is_zero() and not @is_zero() { "under 1%" } else { "{division.quotient}%" }
+}
+
+// The chances of some numbered outcomes, of which exactly one happens.
+pub type Odds { pub readonly shares: List<Nat>, pub readonly total: Nat }
+  // They add up to one.
+  claim @total.value() > 0 and @shares.sum(share => share.value()) == @total.value()
+
+pub fn Odds.in_proportion_to(take shares: List<Nat>) -> Odds {
+  claim result.shares == old shares
+
+  var total = Nat.zero()
+  for at, share in shares {
+    invariant total.value() == shares[..at].sum(earlier => earlier.value())
+
+    total = total.add(share)
+  }
+
+  if total.is_zero() { panic("some outcome is possible") }
+  Odds { shares, total }
+}
+
+pub fn Odds.chance(self, outcome: Size) -> Fraction {
+  claim result.numerator == @shares[outcome] and result.denominator == @total
+
+  Fraction(@shares[outcome], @total)
+}
+
+test "a chance is printed in lowest terms, and never rounded to nothing or to certainty" {
+  odds = Odds.in_proportion_to([0, 2, 1_998].map(share => Nat.from_u64(u64(share))))
+  expect [0, 1, 2].map(at => odds.chance(at).text()) == ["0", "1/1000", "999/1000"]
+  expect [0, 1, 2].map(at => odds.chance(at).percent()) == ["0%", "under 1%", "99%"]
+}
