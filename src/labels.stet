@@ -1,14 +1,23 @@
-// Words an animal's label, so that it claims no more than the records support.
-import ./mendel { Look }
+// Words what's known about an animal, so that it claims no more than the records support.
+import ./findings { Finding, findings }
+import ./mendel { Look, Mode }
 import ./notebook { Notebook }
 
-// Returns a label for each of these animals, such as "pip, female: snow".
+// Returns a label for each of these animals, such as "pip, female: snow, 66% possible het albino".
 pub fn labels(book: Notebook, animals: [Size]) -> List<Text> {
-  animals.map(at => {
+  var lines = animals.map(at => {
     entry = book.entries[at]
     looks = book.traits.filter_map((name, _) => look_phrase(name, entry.animal.morph.look(name)))
     "{entry.name}, {entry.animal.sex.name}: {join_looks(looks)}"
   })
+
+  for name, row in book.traits {
+    for index, finding in findings(book.locus(name), animals) {
+      if finding_phrase(name, row.mode, finding) is some(phrase) { lines[index].add(", {phrase}") }
+    }
+  }
+
+  lines
 }
 
 pub fn look_phrase(trait_name: Str, look: Look) -> Text? {
@@ -21,4 +30,47 @@ pub fn look_phrase(trait_name: Str, look: Look) -> Text? {
 
 pub fn join_looks(phrases: [Text]) -> Text {
   if phrases.is_empty() { "normal" } else { phrases.join(" ") }
+}
+
+// What keepers call an animal that hides a copy of this trait.
+fn hidden_form(trait_name: Str, mode: Mode) -> Text {
+  if mode is :recessive { "het {trait_name}" } else { "super {trait_name}" }
+}
+
+fn finding_phrase(trait_name: Str, mode: Mode, finding: Finding) -> Text? {
+  // The word "proven" is kept for a proof.
+  claim (result is some(phrase) and phrase.starts_with("proven")) == (finding is :proven_single(_))
+
+  form = hidden_form(trait_name, mode)
+  match finding {
+    :in_plain_sight | :presumed_absent => none
+    :proven_single(_) if mode is :recessive => "proven {form}"
+    :proven_single(_) => "proven single-copy {trait_name}"
+    :possible(chance) => "{chance.percent()} possible {form}"
+    :presumed_present => "presumed {form}"
+    :too_tangled => "possible {form} (chance unknown)"
+  }
+}
+
+// Returns a line for each trait that the animal could hide, with the exact chance and its grounds.
+pub fn explanations(book: Notebook, at: Size) -> List<Text> {
+  book.traits.filter_map((name, row) => {
+    chance = try exact_chance(book, at, row.mode, findings(book.locus(name), [at])[0])
+    some("chance of {hidden_form(name, row.mode)}: {chance}")
+  })
+}
+
+fn exact_chance(book: Notebook, at: Size, mode: Mode, finding: Finding) -> Text? {
+  match finding {
+    :in_plain_sight => none
+    :proven_single(witness) => {
+      chance = if mode is :recessive { 1 } else { 0 }
+      relative = if witness < at { "parent" } else { "offspring" }
+      "{chance} (proven by its {relative} {book.entries[witness].name})"
+    }
+    :presumed_absent => "0 (presumed)"
+    :possible(chance) => chance.text()
+    :presumed_present => "1 (presumed)"
+    :too_tangled => "unknown (the family is too tangled)"
+  }
 }

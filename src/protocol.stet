@@ -6,7 +6,7 @@ import ./reply { Refusal }
 
 pub type Request = query(Query) | command(Command) | help | quit
 
-pub type Query = traits | animals | labels(names: List<Name>)
+pub type Query = traits | animals | labels(names: List<Name>) | show(name: Name)
 
 pub type Command =
   | define_trait(name: Name, mode: Mode)
@@ -20,6 +20,7 @@ pub const usages: List<Text> = [
   "ANIMAL name male|female|unsexed [SIRE name] [DAM name] [morph]",
   "ANIMALS",
   "LABEL name...",
+  "SHOW name",
   "HELP",
   "QUIT",
 ]
@@ -37,6 +38,7 @@ pub fn parse(line: [u8]) -> Request {
     }
     ["animals"] => :query(:animals)
     ["label", _, ..] => :query(:labels(words[1..].map(word => parse_name(word))))
+    ["show", name] => :query(:show(parse_name(name)))
     ["help"] => :help
     ["quit"] => :quit
     else => fail misuse(words.first() else "")

@@ -1,6 +1,6 @@
 // Words the replies to queries and to saved commands.
 import ./commands { Event }
-import ./labels { labels }
+import ./labels { explanations, labels }
 import ./notebook { Notebook }
 import ./protocol { Query }
 import ./reply { Reply }
@@ -13,7 +13,16 @@ pub fn answer(book: Notebook, query: Query) -> Reply {
       listing(labels(book, everyone).sorted(), "animal")
     }
     :labels(names) => listing(labels(book, names.map(name => book.find(name))), "label")
+    :show(name) => Reply { summary: name, lines: show(book, book.find(name)) }
   }
+}
+
+fn show(book: Notebook, at: Size) -> List<Text> {
+  animal = book.entries[at].animal
+  var lines = labels(book, [at])
+  if animal.sire is some(sire) { lines.push("sire: {sire}") }
+  if animal.dam is some(dam) { lines.push("dam: {dam}") }
+  lines + explanations(book, at)
 }
 
 fn listing(take lines: List<Text>, noun: Str) -> Reply {

@@ -1,0 +1,56 @@
+// What the records say about a copy of a trait that an animal may be hiding.
+import ./inference
+import ./locus { Locus }
+import ./mendel { Copies }
+import ./odds { Fraction, Odds }
+
+pub type Finding =
+  | in_plain_sight                // Its look tells how many copies it has.
+  | proven_single(witness: Size)  // This parent or child proves that it has exactly one.
+  | presumed_absent               // Nothing suggests a hidden copy, though nothing rules one out.
+  | possible(Fraction)
+  | presumed_present  // It would take a surprise for it not to hide one.
+  | too_tangled
+
+pub fn findings(locus: Locus, animals: [Size]) -> List<Finding> {
+  claim result.size == animals.size
+
+  // Whatever the odds say, a proof means that the records leave no alternative.
+  claim every copies: [Copies] {
+    every index, found in result {
+      if found is :proven_single(_) and locus.is_explained_by(copies) {
+        copies[animals[index]] == 1
+      }
+    }
+  }
+
+  witnesses = locus.witnesses()
+  all_odds = inference.copies_odds(locus, List<List<Size>>.filled_by(animals.size, index => [
+    animals[index],
+  ]))
+  var all = List<Finding>()
+  for index, at in animals {
+    all.push(
+      if witnesses[at] is some(witness) {
+        :proven_single(witness)
+      } else {
+        unproven(locus, at, all_odds[index])
+      }
+    )
+  }
+
+  all
+}
+
+fn unproven(locus: Locus, at: Size, copies_odds: Odds?) -> Finding {
+  if not locus.can_hide_copy(at) { return :in_plain_sight }
+
+  chance = (copies_odds else return :too_tangled).chance(locus.visible_copies(at) + 1)
+  if chance.is_zero() {
+    :presumed_absent
+  } else if chance.is_one() {
+    :presumed_present
+  } else {
+    :possible(chance)
+  }
+}

@@ -1,0 +1,61 @@
+import ./dialogue { rack, send }
+
+test "what a seller says is never called proven" {
+  (morph, label) = each(
+    ("het albino", "normal, presumed het albino"),
+    ("100% het albino", "normal, presumed het albino"),
+    ("999/1000 het albino", "normal, 99% possible het albino"),
+    ("snow, 2/3 possible het albino", "snow, 66% possible het albino"),
+    ("1/1000 het albino", "normal, under 1% possible het albino"),
+    ("0% het albino", "normal"),
+    ("enigma", "enigma"),
+    ("super enigma", "enigma, presumed super enigma"),
+    ("1/3 super enigma", "enigma, 33% possible super enigma"),
+  )
+  var state = rack([])
+  expect send(edit state, "ANIMAL x male {morph}") == "  x, male: {label}\nOK x is recorded"
+}
+
+test "labels follow from relatives, and SHOW gives the grounds" {
+  var state = rack([
+    "ANIMAL pa male albino enigma",
+    "ANIMAL ma female",
+    "ANIMAL kit female sire pa dam ma enigma",
+    "ANIMAL sol male sire pa dam ma eclipse",
+  ])
+  expect send(edit state, "ANIMALS") == """
+      kit, female: enigma, proven het albino, 66% possible het eclipse, proven single-copy enigma
+      ma, female: normal, proven het eclipse
+      pa, male: albino enigma, proven het eclipse, proven single-copy enigma
+      sol, male: eclipse, proven het albino
+    OK 4 animals
+    """
+  expect send(edit state, "SHOW sol") == """
+      sol, male: eclipse, proven het albino
+      sire: pa
+      dam: ma
+      chance of het albino: 1 (proven by its parent pa)
+    OK sol
+    """
+  expect send(edit state, "SHOW ma") == """
+      ma, female: normal, proven het eclipse
+      chance of het albino: 0 (presumed)
+      chance of het eclipse: 1 (proven by its offspring sol)
+    OK ma
+    """
+}
+
+test "a proven carrier's likely source isn't proven, since it could be the other parent" {
+  var state = rack([
+    "ANIMAL pa male 50% het albino",
+    "ANIMAL ma female",
+    "ANIMAL son male sire pa dam ma",
+    "ANIMAL pip unsexed sire son albino",
+  ])
+  expect send(edit state, "LABEL son pa ma") == """
+      son, male: normal, proven het albino
+      pa, male: normal, presumed het albino
+      ma, female: normal
+    OK 3 labels
+    """
+}
