@@ -9,6 +9,8 @@ import ./state { State }
 // An animal, with its parents' positions in the notebook.
 pub data Entry { name: Name, animal: Animal, sire: Size?, dam: Size? }
 
+pub data Pair { sire: Size, dam: Size }
+
 pub type Notebook {
   pub readonly traits: Map<Name, Trait>,
   pub readonly entries: List<Entry> = [],  // Parents come before their children.
@@ -48,6 +50,18 @@ fn parents_first(animals: Map<Name, Animal>) -> List<Name> {
 pub fn no_animal(name: Name) -> Refusal { Refusal(:missing, "there is no animal called {name}") }
 
 pub fn Notebook.find(self, name: Name) -> Size { @positions.get(name) else fail no_animal(name) }
+
+// The two may be named in either order.
+pub fn Notebook.find_pair(self, first: Name, second: Name) -> Pair {
+  is_dam_first =
+    @entries[@find(first)].animal.sex is :female or @entries[@find(second)].animal.sex is :male
+  (sire, dam) = if is_dam_first { (second, first) } else { (first, second) }
+  Pair { sire: @find_with_sex(sire, :male), dam: @find_with_sex(dam, :female) }
+}
+
+pub fn Notebook.pair_name(self, pair: Pair) -> Text {
+  "{@entries[pair.sire].name} x {@entries[pair.dam].name}"
+}
 
 fn Notebook.find_parent(self, parent: Name?, sex: Sex) -> Size? { @find_with_sex(try parent, sex) }
 

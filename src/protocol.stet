@@ -6,7 +6,12 @@ import ./reply { Refusal }
 
 pub type Request = query(Query) | command(Command) | help | quit
 
-pub type Query = traits | animals | labels(names: List<Name>) | show(name: Name)
+pub type Query =
+  | traits
+  | animals
+  | labels(names: List<Name>)
+  | show(name: Name)
+  | trial(first: Name, second: Name)
 
 pub type Command =
   | define_trait(name: Name, mode: Mode)
@@ -21,6 +26,7 @@ pub const usages: List<Text> = [
   "ANIMALS",
   "LABEL name...",
   "SHOW name",
+  "TRIAL sire dam",
   "HELP",
   "QUIT",
 ]
@@ -39,6 +45,7 @@ pub fn parse(line: [u8]) -> Request {
     ["animals"] => :query(:animals)
     ["label", _, ..] => :query(:labels(words[1..].map(word => parse_name(word))))
     ["show", name] => :query(:show(parse_name(name)))
+    ["trial", first, second] => :query(:trial(parse_name(first), parse_name(second)))
     ["help"] => :help
     ["quit"] => :quit
     else => fail misuse(words.first() else "")

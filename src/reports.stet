@@ -4,6 +4,7 @@ import ./labels { explanations, labels }
 import ./notebook { Notebook }
 import ./protocol { Query }
 import ./reply { Reply }
+import ./trial
 
 pub fn answer(book: Notebook, query: Query) -> Reply {
   match query {
@@ -14,6 +15,10 @@ pub fn answer(book: Notebook, query: Query) -> Reply {
     }
     :labels(names) => listing(labels(book, names.map(name => book.find(name))), "label")
     :show(name) => Reply { summary: name, lines: show(book, book.find(name)) }
+    :trial(first, second) => {
+      pair = book.find_pair(first, second)
+      Reply { summary: "trial of {book.pair_name(pair)}", lines: trial.describe(book, pair) }
+    }
   }
 }
 

@@ -1,0 +1,144 @@
+// The odds for one egg of a pairing.
+import big { Nat }
+import ./inference
+import ./mendel { Copies, Look, Mode }
+import ./notebook { Notebook, Pair }
+import ./odds { Odds }
+import ./records { Name }
+
+// For each trait, the odds of an egg's copies. One that's too tangled to work out is left out.
+pub type Forecast = Map<Name, Odds>
+
+pub fn forecasts(book: Notebook, pairs: [Pair], traits: [Name]) -> List<Forecast> {
+  groups = List<List<Size>>.filled_by(pairs.size, at => [pairs[at].sire, pairs[at].dam])
+  var all = List.filled(pairs.size, Map<Name, Odds>())
+  for name in traits {
+    for at, found in inference.copies_odds(book.locus(name), groups) {
+      if found is some(parents) { all[at][name] = egg_odds(parents) }
+    }
+  }
+
+  all
+}
+
+// An outcome of `parents` is 3 times the sire's copies plus the dam's.
+fn egg_odds(parents: Odds) -> Odds {
+  require parents.shares.size == 9
+
+  // Every cell of every Punnett square is counted once.
+  claim result.shares.size == 3 and result.total.value() == 4 * parents.total.value()
+
+  // Whatever the parents have any chance of producing has a chance above zero, and nothing else
+  // does.
+  claim every child: Copies {
+    (result.shares[child].value() > 0) == any at in 0..9 {
+      parents.shares[at].value() > 0 and mendel.can_inherit(at / 3, at % 3, child)
+    }
+  }
+
+  Odds.in_proportion_to([egg_share(parents, 0), egg_share(parents, 1), egg_share(parents, 2)])
+}
+
+fn egg_share(parents: Odds, child: Copies) -> Nat {
+  claim result.value() == egg_share_before(parents, child, 9)
+
+  var share = Nat.zero()
+  for at in 0..9 {
+    invariant share.value() == egg_share_before(parents, child, at)
+
+    quarters = Nat.from_u64(u64(mendel.quarters(at / 3, at % 3, child)))
+    share = share.add(parents.shares[at].mul(quarters))
+  }
+
+  share
+}
+
+spec fn egg_share_before(parents: Odds, child: Copies, end: Int) -> Int {
+  if not 0 < end <= min(9, parents.shares.size) { return 0 }
+  at = end - 1
+  egg_share_before(parents, child, at)
+    + parents.shares[at].value() * mendel.quarters(at / 3, at % 3, child)
+}
+
+// Turns the odds of an egg's copies into those of each of `Look.all`.
+pub fn look_odds(mode: Mode, egg: Odds) -> Odds {
+  require egg.shares.size == 3
+  claim result.total.value() == egg.total.value()
+
+  Odds.in_proportion_to([
+    look_share(mode, egg, :normal),
+    look_share(mode, egg, :visual),
+    look_share(mode, egg, :super),
+  ])
+}
+
+fn look_share(mode: Mode, egg: Odds, look: Look) -> Nat {
+  var share = Nat.zero()
+  for copies in 0..3 {
+    if mendel.look_of(mode, copies) == look { share = share.add(egg.shares[copies]) }
+  }
+
+  share
+}
+
+// One outcome of each of several independent Odds.
+pub data Joint { outcomes: List<Size>, share: Nat }
+
+pub type JointOdds {
+  pub readonly listed: List<Joint>,
+  pub readonly rest: Nat,  // The share of all that aren't listed.
+  pub readonly total: Nat,
+}
+  // They add up to one.
+  claim @total.value() > 0
+    and @listed.sum(joint => joint.share.value()) + @rest.value() == @total.value()
+
+// Lists at most `limit` combinations, likeliest first. Cutting the list after each trait loses none
+// of those, since whatever is cut would stay behind as many others however it went on.
+pub fn likeliest(traits: [Odds], limit: Size) -> JointOdds {
+  one = Nat.from_u64(1)
+  var all = JointOdds { listed: [Joint { outcomes: [], share: one }], rest: Nat.zero(), total: one }
+  for next in traits { all = all.combined_with(next).cut_to(limit) }
+
+  all
+}
+
+fn JointOdds.combined_with(self, next: Odds) -> JointOdds {
+  var listed = List<Joint>()
+  for at, joint in @listed {
+    invariant listed.sum(it => it.share.value())
+      == @listed[..at].sum(it => it.share.value()) * next.total.value()
+
+    listed.append(joint.split_by(next))
+  }
+
+  JointOdds { listed, rest: @rest.mul(next.total), total: @total.mul(next.total) }
+}
+
+fn Joint.split_by(self, next: Odds) -> List<Joint> {
+  claim result.sum(it => it.share.value()) == @share.value() * next.total.value()
+
+  var parts = List<Joint>()
+  for outcome, share in next.shares {
+    invariant parts.sum(it => it.share.value())
+      == @share.value() * next.shares[..outcome].sum(it => it.value())
+
+    if not share.is_zero() {
+      parts.push(Joint { outcomes: @outcomes + [outcome], share: @share.mul(share) })
+    }
+  }
+
+  parts
+}
+
+fn JointOdds.cut_to(self, limit: Size) -> JointOdds {
+  var listed = copy @listed, rest = @rest
+  listed.sort_with((a, b) => a.share.compare(b.share) > 0)
+  while listed.size > limit {
+    invariant listed.sum(it => it.share.value()) + rest.value() == @total.value()
+
+    rest = rest.add(listed.remove(listed.size - 1).share)
+  }
+
+  JointOdds { listed, rest, total: @total }
+}

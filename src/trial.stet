@@ -1,0 +1,57 @@
+// Words what a trial pairing would produce.
+import ./forecast { Forecast }
+import ./labels { join_looks, look_phrase }
+import ./mendel { Copies, Look, Mode }
+import ./notebook { Notebook, Pair }
+import ./odds { Fraction, Odds }
+import ./records { Name }
+
+// Any further looks share one line.
+const max_listed_looks = 100
+
+pub fn describe(book: Notebook, pair: Pair) -> List<Text> {
+  egg = forecast.forecasts(book, [pair], book.traits.keys())[0]
+  look_lines(book, egg) + book.traits.filter_map((name, row) => gene_line(name, row.mode, egg))
+}
+
+fn look_lines(book: Notebook, egg: Forecast) -> List<Text> {
+  names = egg.keys()
+  looks = egg.map((name, copies) => forecast.look_odds(book.mode(name), copies))
+  all = forecast.likeliest(looks, max_listed_looks)
+
+  var lines = all.listed.map(
+    joint => "{Fraction(joint.share, all.total).text()} {look_name(names, joint.outcomes)}"
+  )
+  if not all.rest.is_zero() {
+    lines.push("{Fraction(all.rest, all.total).text()} (any other look)")
+  }
+
+  lines
+}
+
+fn look_name(traits: [Name], outcomes: [Size]) -> Text {
+  var phrases = List<Text>()
+  for at, name in traits {
+    phrases.push(look_phrase(name, Look.all[outcomes[at]]) else continue)
+  }
+
+  join_looks(phrases)
+}
+
+// It's none for a trait that the egg has no chance of getting.
+fn gene_line(name: Name, mode: Mode, egg: Forecast) -> Text? {
+  found = egg.get(name) else return "{name}: left out, as the family is too tangled"
+  if found.chance(0).is_one() { return none }
+
+  possible = [2, 1, 0].filter(copies => not found.chance(copies).is_zero())
+  parts = possible.map(copies => "{found.chance(copies).text()} {copies_name(mode, copies)}")
+  "{name}: {parts.join(", ")}"
+}
+
+table copies_name(mode: Mode, copies: Copies) -> Str {
+  _          | 0 => "none"
+  :recessive | 1 => "het"
+  :recessive | 2 => "visual"
+  _          | 1 => "single-copy"
+  _          | 2 => "super"
+}

@@ -1,0 +1,67 @@
+import ./dialogue { rack, send, state_after }
+
+test "a trial lists each look, likeliest first, and then the genes behind them" {
+  var state = rack(["ANIMAL pa male snow het albino", "ANIMAL ma female snow 50% het albino"])
+  expect send(edit state, each("TRIAL pa ma", "TRIAL ma pa")) == """
+      7/16 snow
+      7/32 normal
+      7/32 super snow
+      1/16 albino snow
+      1/32 albino
+      1/32 albino super snow
+      albino: 1/8 visual, 1/2 het, 3/8 none
+      snow: 1/4 super, 1/2 single-copy, 1/4 none
+    OK trial of pa x ma
+    """
+}
+
+test "one and two copies of a dominant trait are one look" {
+  var state = rack(["ANIMAL pa male enigma", "ANIMAL ma female enigma"])
+  expect send(edit state, "TRIAL pa ma")
+    .starts_with("  3/4 enigma\n  1/4 normal\n  enigma: 1/4 super,")
+}
+
+test "siblings carry a trait together more often than strangers with the same labels" {
+  var state = rack([
+    "ANIMAL pa male 1/2 het albino",
+    "ANIMAL brother male sire pa",
+    "ANIMAL sister female sire pa",
+    "ANIMAL stranger female 1/4 het albino",
+  ])
+  expect send(edit state, "LABEL sister").contains("25% possible het albino")
+  expect send(edit state, "TRIAL brother sister").contains("  1/32 albino\n")
+  expect send(edit state, "TRIAL brother stranger").contains("  1/64 albino\n")
+}
+
+test "a trial needs a male and a female" {
+  var state = rack(["ANIMAL pa male", "ANIMAL ma female", "ANIMAL pip unsexed"])
+  expect send(edit state, "TRIAL pa pa") == "ERR sex: pa has to be female to be a dam"
+  expect send(edit state, "TRIAL ma pip") == "ERR sex: pip has to be male to be a sire"
+  expect send(edit state, "TRIAL pip pa") == "ERR sex: pip has to be female to be a dam"
+  expect send(edit state, "TRIAL pa bo") == "ERR missing: there is no animal called bo"
+}
+
+test "the printed looks add up to one, even when there are too many to list" {
+  names = ["a", "b", "c", "d", "e", "f"][..each(0..7)]
+  var state = state_after([])
+  for name in names { _ = send(edit state, "TRAIT {name} blended") }
+  for animal in ["pa male", "ma female"] {
+    _ = send(edit state, "ANIMAL {animal} {names.join(" ")}")
+  }
+
+  var shares = List<Int>()
+  reply = send(edit state, "TRIAL pa ma")
+  for line in reply.lines() {
+    (above, below) = line.trim().cut(' ').0.cut('/')
+    numerator = above.to_int() else continue
+    shares.push(4_096 * numerator / ((below else "1").to_int() else panic("not a fraction")))
+  }
+
+  expect shares.sum() == 4_096
+  expect shares.size == min(3.pow(names.size), 101)
+
+  // With six traits, 1 + 12 + 60 looks are likelier than 8 in 4,096, and 160 have that chance.
+  if names.size == 6 {
+    expect shares[72] == 16 and shares[73] == 8 and shares[99] == 8
+  }
+}
