@@ -33,9 +33,7 @@ fn apply(edit state: State, command: Command) -> Event {
 }
 
 fn check_room(used: Int, limit: Int, things: Str) {
-  if used >= limit {
-    fail Refusal(:full, "the notebook has room for {limit} {things}")
-  }
+  if used >= limit { fail notebook.no_room(limit, things) }
 }
 
 fn define_trait(edit state: State, name: Name, mode: Mode) -> Event {

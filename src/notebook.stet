@@ -6,8 +6,12 @@ import ./records { Animal, Name, Sex, Trait }
 import ./reply { Refusal }
 import ./state { State }
 
+pub const max_generations = 60
+
 // An animal, with its parents' positions in the notebook.
-pub data Entry { name: Name, animal: Animal, sire: Size?, dam: Size? }
+pub data Entry { name: Name, animal: Animal, sire: Size?, dam: Size?, generation: Int }
+
+pub fn Entry.parents(self) -> List<Size> { [@sire, @dam].filter_map(parent => parent) }
 
 pub data Pair { sire: Size, dam: Size }
 
@@ -25,8 +29,11 @@ pub fn Notebook.of(state: State) -> Notebook {
     animal = animals.get(name) else fail no_animal(name)
     sire = book.find_parent(animal.sire, :male)
     dam = book.find_parent(animal.dam, :female)
+    generation = 1 + max(book.generation_of(sire), book.generation_of(dam))
+    if generation > max_generations { fail no_room(max_generations, "generations") }
+
     book.positions[name] = book.entries.size
-    book.entries.push(Entry { name, animal, sire, dam })
+    book.entries.push(Entry { name, animal, sire, dam, generation })
   }
 
   book
@@ -45,6 +52,12 @@ fn parents_first(animals: Map<Name, Animal>) -> List<Name> {
     :sorted(names) => names
     :cycle(names) => fail Refusal(:impossible, "{names[0]} would be its own ancestor")
   }
+}
+
+fn Notebook.generation_of(self, parent: Size?) -> Int { @entries[parent else return 0].generation }
+
+pub fn no_room(limit: Int, things: Str) -> Refusal {
+  Refusal(:full, "the notebook has room for {limit} {things}")
 }
 
 pub fn no_animal(name: Name) -> Refusal { Refusal(:missing, "there is no animal called {name}") }
@@ -95,7 +108,7 @@ pub fn Notebook.check_inheritance(self) {
   for trait_name, _ in @traits {
     at = @locus(trait_name).impossible_member() else continue
     child = @entries[at]
-    parents = [child.sire, child.dam].filter_map(parent => @describe(try parent, trait_name))
+    parents = child.parents().map(parent => @describe(parent, trait_name))
     fail Refusal(:impossible, "{@describe(at, trait_name)} can't come from {parents.join(" and ")}")
   }
 }

@@ -1,4 +1,5 @@
 // Words what a trial pairing would produce.
+import ./ancestry
 import ./forecast { Forecast }
 import ./labels { join_looks, look_phrase }
 import ./mendel { Copies, Look, Mode }
@@ -11,7 +12,8 @@ const max_listed_looks = 100
 
 pub fn describe(book: Notebook, pair: Pair) -> List<Text> {
   egg = forecast.forecasts(book, [pair], book.traits.keys())[0]
-  look_lines(book, egg) + book.traits.filter_map((name, row) => gene_line(name, row.mode, egg))
+  gene_lines = book.traits.filter_map((name, row) => gene_line(name, row.mode, egg))
+  look_lines(book, egg) + gene_lines + kinship_lines(book, pair)
 }
 
 fn look_lines(book: Notebook, egg: Forecast) -> List<Text> {
@@ -54,4 +56,28 @@ table copies_name(mode: Mode, copies: Copies) -> Str {
   :recessive | 2 => "visual"
   _          | 1 => "single-copy"
   _          | 2 => "super"
+}
+
+fn kinship_lines(book: Notebook, pair: Pair) -> List<Text> {
+  shared = ancestry.shared_ancestors(book, pair)
+  if shared.is_empty() { return ["no shared ancestors"] }
+
+  var lines = shared.map(ancestor => {
+    to_sire = relation(ancestor.above_sire, book.entries[pair.sire].name)
+    to_dam = relation(ancestor.above_dam, book.entries[pair.dam].name)
+    relations = [to_sire, to_dam].filter_map(phrase => phrase).join(", ")
+    "shared ancestor: {book.entries[ancestor.at].name} ({relations})"
+  })
+
+  lines.push("inbreeding coefficient: {ancestry.inbreeding(book, pair).text()}")
+  lines
+}
+
+fn relation(generations: Int, descendant: Name) -> Text? {
+  match generations {
+    0 => none
+    1 => "parent of {descendant}"
+    2 => "grandparent of {descendant}"
+    else => "{generations} generations above {descendant}"
+  }
 }

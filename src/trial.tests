@@ -11,6 +11,7 @@ test "a trial lists each look, likeliest first, and then the genes behind them" 
       1/32 albino super snow
       albino: 1/8 visual, 1/2 het, 3/8 none
       snow: 1/4 super, 1/2 single-copy, 1/4 none
+      no shared ancestors
     OK trial of pa x ma
     """
 }
