@@ -1,14 +1,17 @@
 // The commands that write. Each edits a draft of the State, which is discarded if it's refused.
-import ./description
+import ./description { Mention }
 import ./mendel { Mode }
 import ./notebook { Notebook }
 import ./protocol { Command }
 import ./records { Animal, Name, Trait }
 import ./reply { Refusal }
-import ./state { State, max_animals, max_traits }
+import ./state { State, max_animals, max_traits, max_unhealthy }
 
 // What a command did, for the reply that's worded once it has been saved.
-pub type Event = trait_defined(name: Name) | animal_recorded(name: Name)
+pub type Event =
+  | trait_defined(name: Name)
+  | animal_recorded(name: Name)
+  | marked_unhealthy(title: Text)
 
 // Returns what happened, and the notebook as that leaves it.
 pub fn run(edit state: State, command: Command) -> (Event, Notebook) {
@@ -29,6 +32,7 @@ fn apply(edit state: State, command: Command) -> Event {
       add_animal(edit state, name, Animal { sex, sire: parents.sire, dam: parents.dam, morph })
       :animal_recorded(name)
     }
+    :mark_unhealthy(mentions) => mark_unhealthy(edit state, mentions)
   }
 }
 
@@ -61,4 +65,12 @@ fn check_stated_chances(name: Name, animal: Animal) {
   if not animal.morph.stated.is_empty() and not animal.parents().is_empty() {
     fail Refusal(:usage, "what {name} hides is worked out from its parents, so state it on them")
   }
+}
+
+fn mark_unhealthy(edit state: State, mentions: [Mention]) -> Event {
+  (title, combination) = description.to_combination(mentions, state.traits.all().to_map())
+  if state.unhealthy.has(title) { fail Refusal(:exists, "{title} is already marked unhealthy") }
+  check_room(state.unhealthy.size(), max_unhealthy, "unhealthy combinations")
+  state.unhealthy.insert(title, combination)
+  :marked_unhealthy(title)
 }

@@ -1,7 +1,7 @@
 // Reads a morph as keepers write it, such as "super snow het albino 2/3 het eclipse".
 import ./locus { Chance }
 import ./mendel { Mode }
-import ./records { Morph, Name, Trait, parse_name }
+import ./records { Combination, Morph, Name, Trait, parse_name }
 import ./reply { Refusal }
 
 pub type Form = plain | het | super
@@ -106,4 +106,26 @@ pub fn to_morph(mentions: [Mention], traits: Map<Name, Trait>) -> Morph {
   }
 
   morph
+}
+
+// Returns a combination and its title, which doesn't depend on the order of the mentions.
+pub fn to_combination(mentions: [Mention], traits: Map<Name, Trait>) -> (Text, Combination) {
+  if mentions.is_empty() { fail Refusal(:usage, "a combination needs a trait") }
+
+  var words = List<Text>(), combination = Combination { needs: Map() }
+  for mention in mentions.sorted_by(it => it.trait_name[..]) {
+    if mention.chance is not none { fail Refusal(:usage, "a combination takes no chances") }
+
+    mode = mention.mode_in(traits)
+    combination.needs[mention.trait_name] = match mention.form {
+      :plain => mendel.visible_copies(mode, :visual)
+      :het => 1
+      :super => 2
+    }
+
+    if mention.form is not :plain { words.push(mention.form.name) }
+    words.push(mention.trait_name)
+  }
+
+  (words.join(" "), combination)
 }

@@ -2,7 +2,7 @@
 import graph
 import ./locus { Locus, Member }
 import ./mendel { Mode }
-import ./records { Animal, Name, Sex, Trait }
+import ./records { Animal, Combination, Name, Sex, Trait }
 import ./reply { Refusal }
 import ./state { State }
 
@@ -17,6 +17,7 @@ pub data Pair { sire: Size, dam: Size }
 
 pub type Notebook {
   pub readonly traits: Map<Name, Trait>,
+  pub readonly unhealthy: Map<Text, Combination>,
   pub readonly entries: List<Entry> = [],  // Parents come before their children.
   positions: Map<Name, Size> = Map(),
 }
@@ -24,7 +25,11 @@ pub type Notebook {
 // Fails unless each parent is in the notebook, has the right sex and isn't its own ancestor.
 pub fn Notebook.of(state: State) -> Notebook {
   animals = state.animals.all().to_map()
-  var book = Notebook { traits: state.traits.all().to_map() }
+  var book = Notebook {
+    traits: state.traits.all().to_map(),
+    unhealthy: state.unhealthy.all().to_map(),
+  }
+
   for name in parents_first(animals) {
     animal = animals.get(name) else fail no_animal(name)
     sire = book.find_parent(animal.sire, :male)

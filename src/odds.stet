@@ -10,6 +10,12 @@ pub fn Fraction.new(numerator: Nat, denominator: Nat) -> Fraction {
   Fraction { numerator, denominator }
 }
 
+pub fn Fraction.one() -> Fraction { Fraction(Nat.from_u64(1), Nat.from_u64(1)) }
+
+pub fn Fraction.times(self, other: Fraction) -> Fraction {
+  Fraction(@numerator.mul(other.numerator), @denominator.mul(other.denominator))
+}
+
 pub fn Fraction.is_zero(self) -> Bool { @numerator.is_zero() }
 
 pub fn Fraction.is_one(self) -> Bool { @numerator.compare(@denominator) == 0 }
@@ -71,6 +77,21 @@ pub fn Odds.chance(self, outcome: Size) -> Fraction {
   claim result.numerator == @shares[outcome] and result.denominator == @total
 
   Fraction(@shares[outcome], @total)
+}
+
+// The chance of this outcome or any later one.
+pub fn Odds.chance_from(self, first: Size) -> Fraction {
+  claim (result.numerator.value() == 0)
+    == every at in first..@shares.size { @shares[at].value() == 0 }
+
+  var share = Nat.zero()
+  for at in first..@shares.size {
+    invariant (share.value() == 0) == every earlier in first..at { @shares[earlier].value() == 0 }
+
+    share = share.add(@shares[at])
+  }
+
+  Fraction(share, @total)
 }
 
 test "a chance is printed in lowest terms, and never rounded to nothing or to certainty" {

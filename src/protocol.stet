@@ -11,11 +11,13 @@ pub type Query =
   | animals
   | labels(names: List<Name>)
   | show(name: Name)
+  | unhealthy
   | trial(first: Name, second: Name)
 
 pub type Command =
   | define_trait(name: Name, mode: Mode)
   | add_animal(name: Name, sex: Sex, parents: Parents, mentions: List<Mention>)
+  | mark_unhealthy(mentions: List<Mention>)
 
 pub data Parents { sire: Name? = none, dam: Name? = none }
 
@@ -26,6 +28,7 @@ pub const usages: List<Text> = [
   "ANIMALS",
   "LABEL name...",
   "SHOW name",
+  "UNHEALTHY [morph]",
   "TRIAL sire dam",
   "HELP",
   "QUIT",
@@ -45,6 +48,8 @@ pub fn parse(line: [u8]) -> Request {
     ["animals"] => :query(:animals)
     ["label", _, ..] => :query(:labels(words[1..].map(word => parse_name(word))))
     ["show", name] => :query(:show(parse_name(name)))
+    ["unhealthy"] => :query(:unhealthy)
+    ["unhealthy", ..] => :command(:mark_unhealthy(description.parse(words[1..])))
     ["trial", first, second] => :query(:trial(parse_name(first), parse_name(second)))
     ["help"] => :help
     ["quit"] => :quit

@@ -1,6 +1,6 @@
 // What the keeper writes down. Chances and labels are never stored, so they can't go stale.
 import ./locus { Chance }
-import ./mendel { Look, Mode }
+import ./mendel { Copies, Look, Mode }
 import ./reply { Refusal }
 
 pub type Name = Text where is_name(it)
@@ -27,3 +27,6 @@ pub fn Morph.look(self, trait_name: Name) -> Look { @looks.get(trait_name) else 
 pub data Animal { sex: Sex, sire: Name?, dam: Name?, morph: Morph }
 
 pub fn Animal.parents(self) -> List<Name> { [@sire, @dam].filter_map(parent => parent) }
+
+// An animal has a combination if it has at least this many copies of each of these traits.
+pub data Combination { needs: Map<Name, Copies> }

@@ -11,6 +11,7 @@ pub type Reason =
   | missing     // The notebook has no such thing.
   | sex         // A sire isn't male, or a dam isn't female.
   | impossible  // The records would contradict each other.
+  | unhealthy   // The pairing could produce a combination that's marked unhealthy.
   | full        // The notebook has no room for more of those.
   | down        // The server couldn't finish the request.
 

@@ -1,5 +1,6 @@
 // Words the replies to queries and to saved commands.
 import ./commands { Event }
+import ./health
 import ./labels { explanations, labels }
 import ./notebook { Notebook }
 import ./protocol { Query }
@@ -15,8 +16,10 @@ pub fn answer(book: Notebook, query: Query) -> Reply {
     }
     :labels(names) => listing(labels(book, names.map(name => book.find(name))), "label")
     :show(name) => Reply { summary: name, lines: show(book, book.find(name)) }
+    :unhealthy => listing(book.unhealthy.keys(), "unhealthy combination")
     :trial(first, second) => {
       pair = book.find_pair(first, second)
+      health.check_pair(book, pair)
       Reply { summary: "trial of {book.pair_name(pair)}", lines: trial.describe(book, pair) }
     }
   }
@@ -40,6 +43,7 @@ pub fn announce(book: Notebook, event: Event) -> Reply {
     :trait_defined(name) => Reply {
       summary: "{name} is defined, and no animal is recorded as showing it",
     }
+    :marked_unhealthy(title) => Reply { summary: "{title} is marked unhealthy" }
     :animal_recorded(name) => Reply {
       summary: "{name} is recorded",
       lines: labels(book, [book.find(name)]),

@@ -1,0 +1,77 @@
+// Whether a pairing could produce a combination that the keeper has marked unhealthy.
+import ./forecast { Forecast }
+import ./mendel { Copies }
+import ./notebook { Notebook, Pair }
+import ./odds { Fraction }
+import ./records { Combination, Name }
+import ./reply { Refusal }
+
+pub fn check_pair(book: Notebook, pair: Pair) {
+  found = pair_risks(book, [pair])[0]
+  if not found.is_empty() {
+    fail Refusal(:unhealthy, "{book.pair_name(pair)} could produce {found.join(" or ")}")
+  }
+}
+
+// For each pair, the unhealthy combinations that it could produce, with their chances.
+pub fn pair_risks(book: Notebook, pairs: [Pair]) -> List<List<Text>> {
+  marked = book.traits.keys().filter(name => book.unhealthy.any((_, it) => it.needs.has(name)))
+  forecast.forecasts(book, pairs, marked).map(egg => risks(book.unhealthy, egg))
+}
+
+// Whether an egg has any chance of these copies. A trait that wasn't worked out could have any.
+spec fn could_hatch(egg: Forecast, genes: Map<Name, Copies>) -> Bool {
+  every name, copies in genes {
+    if egg.get(name) is some(found) {
+      copies < found.shares.size and found.shares[copies].value() > 0
+    }
+  }
+}
+
+spec fn has_combination(genes: Map<Name, Copies>, combination: Combination) -> Bool {
+  every name, needed in combination.needs { genes.get(name) is some(copies) and copies >= needed }
+}
+
+fn risks(unhealthy: Map<Text, Combination>, egg: Forecast) -> List<Text> {
+  // With no risks, no hatchling that has any chance at all is an unhealthy one.
+  claim if result.is_empty() {
+    every genes: Map<Name, Copies> {
+      every _, combination in unhealthy {
+        not (could_hatch(egg, genes) and has_combination(genes, combination))
+      }
+    }
+  }
+
+  // And a pair isn't refused for what it can't produce.
+  claim result.is_empty() == every _, combination in unhealthy { is_ruled_out(combination, egg) }
+
+  var found = List<Text>()
+  for title, combination in unhealthy {
+    if is_ruled_out(combination, egg) { continue }
+    found.push("{title} ({chance_of(combination, egg)?.text() else "chance unknown"})")
+  }
+
+  found
+}
+
+fn is_ruled_out(combination: Combination, egg: Forecast) -> Bool {
+  claim result == any name, needed in combination.needs {
+    egg.get(name) is some(found)
+      and every copies in needed..found.shares.size { found.shares[copies].value() == 0 }
+  }
+
+  for name, needed in combination.needs {
+    if egg.get(name) is some(found) and found.chance_from(needed).is_zero() { return true }
+  }
+
+  false
+}
+
+fn chance_of(combination: Combination, egg: Forecast) -> Fraction? {
+  var chance = Fraction.one()
+  for name, needed in combination.needs {
+    chance = chance.times((try egg.get(name)).chance_from(needed))
+  }
+
+  chance
+}
