@@ -1,17 +1,20 @@
 // The commands that write. Each edits a draft of the State, which is discarded if it's refused.
 import ./description { Mention }
+import ./health
 import ./mendel { Mode }
-import ./notebook { Notebook }
+import ./notebook { Notebook, Pair }
 import ./protocol { Command }
-import ./records { Animal, Name, Trait }
+import ./records { Animal, Name, Season, SeasonId, Sex, Trait }
 import ./reply { Refusal }
-import ./state { State, max_animals, max_traits, max_unhealthy }
+import ./state { State, max_animals, max_seasons, max_traits, max_unhealthy }
 
 // What a command did, for the reply that's worded once it has been saved.
 pub type Event =
   | trait_defined(name: Name)
   | animal_recorded(name: Name)
   | marked_unhealthy(title: Text)
+  | season_recorded(id: SeasonId)
+  | hatched(id: SeasonId, name: Name, before: Notebook)
 
 // Returns what happened, and the notebook as that leaves it.
 pub fn run(edit state: State, command: Command) -> (Event, Notebook) {
@@ -33,6 +36,18 @@ fn apply(edit state: State, command: Command) -> Event {
       :animal_recorded(name)
     }
     :mark_unhealthy(mentions) => mark_unhealthy(edit state, mentions)
+    :open_season(first, second) => {
+      book = Notebook.of(state)
+      open_season(edit state, book, book.find_pair(first, second))
+    }
+    :hatch(id, name, sex, mentions) => hatch(edit state, id, name, sex, mentions)
+    :close_season(id) => {
+      if not state.seasons.update(id, season => { season.is_open = false }) {
+        fail notebook.no_season(id)
+      }
+
+      :season_recorded(id)
+    }
   }
 }
 
@@ -73,4 +88,39 @@ fn mark_unhealthy(edit state: State, mentions: [Mention]) -> Event {
   check_room(state.unhealthy.size(), max_unhealthy, "unhealthy combinations")
   state.unhealthy.insert(title, combination)
   :marked_unhealthy(title)
+}
+
+fn open_season(edit state: State, book: Notebook, pair: Pair) -> Event {
+  // The records may have changed since the trial, so the pair is checked again.
+  claim if succeeds { health.check_pair(book, pair) returned _ }
+
+  season = Season { sire: book.entries[pair.sire].name, dam: book.entries[pair.dam].name }
+  for id, other in book.seasons {
+    if other == season {
+      fail Refusal(:exists, "season {id} is already open for {book.pair_name(pair)}")
+    }
+  }
+
+  health.check_pair(book, pair)
+  check_room(state.seasons.size(), max_seasons, "seasons")
+  state.last_season += 1
+  state.seasons.insert(state.last_season, season)
+  :season_recorded(state.last_season)
+}
+
+fn hatch(edit state: State, id: SeasonId, name: Name, sex: Sex, mentions: [Mention]) -> Event {
+  before = Notebook.of(state)
+  season = before.season(id)
+  if not season.is_open { fail Refusal(:closed, "season {id} is closed") }
+
+  morph = description.to_morph(mentions, before.traits)
+  add_animal(edit state, name, Animal {
+    sex,
+    sire: season.sire,
+    dam: season.dam,
+    morph,
+    hatched_in: id,
+  })
+
+  :hatched(id, name, before)
 }

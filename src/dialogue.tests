@@ -1,21 +1,32 @@
 // Helpers that carry out requests as talk.stet does, but with no network or disk.
 import ./commands
 import ./notebook { Notebook }
-import ./protocol
+import ./protocol { Request }
+import ./records { Name }
 import ./reply { Reply }
 import ./reports
 import ./state { State }
 
-// Returns the reply to a line. A refused request's draft is discarded.
 pub fn send(edit state: State, line: Str) -> Text {
+  request = protocol.parse(line) catch refusal { return refusal.text().trim_end() }
+  carry_out(edit state, request)
+}
+
+// What CONFIRM does after a trial of these two.
+pub fn confirm(edit state: State, first: Name, second: Name) -> Text {
+  carry_out(edit state, :command(:open_season(first, second)))
+}
+
+// A refused request's draft is discarded.
+fn carry_out(edit state: State, request: Request) -> Text {
   var draft = copy state
-  reply = respond(edit draft, line) catch refusal { return refusal.text().trim_end() }
+  reply = respond(edit draft, request) catch refusal { return refusal.text().trim_end() }
   state = draft
   reply.text().trim_end()
 }
 
-fn respond(edit state: State, line: Str) -> Reply {
-  match protocol.parse(line) {
+fn respond(edit state: State, request: Request) -> Reply {
+  match request {
     :query(query) => reports.answer(Notebook.of(state), query)
     :command(command) => {
       (event, book) = commands.run(edit state, command)

@@ -12,6 +12,15 @@ pub type Finding =
   | presumed_present  // It would take a surprise for it not to hide one.
   | too_tangled
 
+// A second witness adds nothing to a proof.
+pub fn Finding.says_same_as(self, other: Finding) -> Bool {
+  match (self, other) {
+    (:proven_single(_), :proven_single(_)) => true
+    (:possible(a), :possible(b)) => a.equals(b)
+    else => self == other
+  }
+}
+
 pub fn findings(locus: Locus, animals: [Size]) -> List<Finding> {
   claim result.size == animals.size
 

@@ -7,16 +7,26 @@ import ./records { Combination, Name }
 import ./reply { Refusal }
 
 pub fn check_pair(book: Notebook, pair: Pair) {
-  found = pair_risks(book, [pair])[0]
-  if not found.is_empty() {
-    fail Refusal(:unhealthy, "{book.pair_name(pair)} could produce {found.join(" or ")}")
-  }
+  claim succeeds == (last risks(book.unhealthy, _) returned found and found.is_empty())
+
+  egg = forecast.forecasts(book, [pair], marked_traits(book))[0]
+  if objection(book, pair, egg) is some(message) { fail Refusal(:unhealthy, message) }
 }
 
-// For each pair, the unhealthy combinations that it could produce, with their chances.
-pub fn pair_risks(book: Notebook, pairs: [Pair]) -> List<List<Text>> {
-  marked = book.traits.keys().filter(name => book.unhealthy.any((_, it) => it.needs.has(name)))
-  forecast.forecasts(book, pairs, marked).map(egg => risks(book.unhealthy, egg))
+// For each pair, why it would be refused, if it would.
+pub fn objections(book: Notebook, pairs: [Pair]) -> List<Text?> {
+  eggs = forecast.forecasts(book, pairs, marked_traits(book))
+  List.filled_by(pairs.size, at => objection(book, pairs[at], eggs[at]))
+}
+
+fn marked_traits(book: Notebook) -> List<Name> {
+  book.traits.keys().filter(name => book.unhealthy.any((_, it) => it.needs.has(name)))
+}
+
+fn objection(book: Notebook, pair: Pair, egg: Forecast) -> Text? {
+  found = risks(book.unhealthy, egg)
+  if found.is_empty() { return none }
+  "{book.pair_name(pair)} could produce {found.join(" or ")}"
 }
 
 // Whether an egg has any chance of these copies. A trait that wasn't worked out could have any.

@@ -2,6 +2,7 @@
 import ./findings { Finding, findings }
 import ./mendel { Look, Mode }
 import ./notebook { Notebook }
+import ./records { Name }
 
 // Returns a label for each of these animals, such as "pip, female: snow, 66% possible het albino".
 pub fn labels(book: Notebook, animals: [Size]) -> List<Text> {
@@ -58,6 +59,25 @@ pub fn explanations(book: Notebook, at: Size) -> List<Text> {
     chance = try exact_chance(book, at, row.mode, findings(book.locus(name), [at])[0])
     some("chance of {hidden_form(name, row.mode)}: {chance}")
   })
+}
+
+// Returns a line for each of these animals' chances that differs between two notebooks.
+pub fn revisions(before: Notebook, after: Notebook, animals: [Name]) -> List<Text> {
+  old_places = animals.map(animal => before.find(animal))
+  new_places = animals.map(animal => after.find(animal))
+  var lines = List<Text>()
+  for name, row in before.traits {
+    old_findings = findings(before.locus(name), old_places)
+    for index, finding in findings(after.locus(name), new_places) {
+      if finding.says_same_as(old_findings[index]) { continue }
+
+      was = exact_chance(before, old_places[index], row.mode, old_findings[index]) else continue
+      now = exact_chance(after, new_places[index], row.mode, finding) else continue
+      lines.push("{animals[index]}'s chance of {hidden_form(name, row.mode)}: was {was}, now {now}")
+    }
+  }
+
+  lines
 }
 
 fn exact_chance(book: Notebook, at: Size, mode: Mode, finding: Finding) -> Text? {

@@ -1,4 +1,5 @@
 // These tests run the real main on a simulated network, disk and clock.
+import tasks
 import server/scenarios { power_loss, set_disk_fault, start, write_bytes }
 
 with scenarios
@@ -44,5 +45,96 @@ test "a confirmed write survives a power failure, and one that couldn't be saved
     set_disk_fault(:full)
     expect send("after", "TRAIT albino recessive") == "ERR down: that wasn't saved; try again later"
     expect send("after", "TRAITS") == "  snow: blended\nOK 1 trait"
+  })
+}
+
+fn enter_pair() {
+  for line in [
+    "TRAIT albino recessive",
+    "ANIMAL pa male albino",
+    "ANIMAL ma female 1/2 het albino",
+  ] {
+    expect not send("keeper", line).starts_with("ERR")
+  }
+}
+
+const no_trial = "ERR missing: no trial is open; begin with TRIAL"
+
+test "a trial is confirmed once, on its own connection, and not after a refusal" {
+  with_server(() => {
+    enter_pair()
+    for mistake in ["TRIAL pa mo", "TRAIL pa ma"] {
+      _ = send("keeper", "TRIAL pa ma")
+      _ = send("keeper", mistake)
+      expect send("keeper", "CONFIRM") == no_trial
+    }
+
+    _ = send("keeper", "TRIAL pa ma")
+    expect send("keeper", "SEASONS") == "OK 0 seasons"
+    expect send("helper", "CONFIRM") == no_trial
+    expect send("keeper", "CONFIRM") == "OK season 1: pa x ma, open, 0 hatchlings"
+    expect send("keeper", "CONFIRM") == no_trial
+  })
+}
+
+test "a combination that's marked after the trial stops its confirmation" {
+  with_server(() => {
+    enter_pair()
+    _ = send("keeper", "TRIAL pa ma")
+    _ = send("helper", "UNHEALTHY albino")
+    expect send("keeper", "CONFIRM") == "ERR unhealthy: pa x ma could produce albino (1/4)"
+    expect send("keeper", "SEASONS") == "OK 0 seasons"
+  })
+}
+
+test "when a confirmation races with a mark, it's either refused or warned about" {
+  with_server(() => {
+    enter_pair()
+    _ = send("keeper", "TRIAL pa ma")
+    (confirmed, marked) = simulate(
+      only: [],
+      () => tasks.all(() => send("keeper", "CONFIRM"), () => send("helper", "UNHEALTHY albino")),
+    )
+    expect confirmed.starts_with("ERR unhealthy") != marked.contains("warning: in season 1")
+  })
+}
+
+test "clients that act at once open one season, and each hatchling counts once" {
+  with_server(() => {
+    enter_pair()
+    names = ["pip", "dot", "pip"]
+    replies = simulate(
+      only: [],
+      () => tasks.map_index(3, i => send("client-{i}", "TRIAL pa ma\nCONFIRM\nHATCH 1 {names[i]}")),
+    )
+    for news in ["OK season 1", "was 1/2, now 1/3", "was 1/3, now 1/5", "already an animal"] {
+      expect replies.count(reply => reply.contains(news)) == 1
+    }
+
+    expect send("keeper", "SEASONS") == "  season 1: pa x ma, open, 2 hatchlings\nOK 1 season"
+  })
+}
+
+test "an animal that's refused after its row was written leaves no trace" {
+  with_server(() => {
+    enter_pair()
+    _ = send("keeper", "TRAIT snow blended")
+    expect send("keeper", "ANIMAL pip male sire pa dam ma albino snow")
+      .starts_with("ERR impossible")
+    expect send("keeper", "ANIMALS")
+      == "  ma, female: normal, 50% possible het albino\n  pa, male: albino\nOK 2 animals"
+  })
+}
+
+test "whatever fails, a confirmed hatchling is kept, and sending it again doesn't count it twice" {
+  with_server(() => {
+    enter_pair()
+    _ = send("keeper", "TRIAL pa ma\nCONFIRM")
+    reply = simulate(() => send("keeper", "HATCH 1 pip"))
+
+    retry = send("again", "HATCH 1 pip")
+    if reply.contains("OK pip") { expect retry.starts_with("ERR exists") }
+    if reply.contains("wasn't saved") { expect retry.contains("OK pip") }
+    expect send("reader", "SHOW ma").contains("chance of het albino: 1/3\n")
   })
 }

@@ -2,7 +2,7 @@
 import graph
 import ./locus { Locus, Member }
 import ./mendel { Mode }
-import ./records { Animal, Combination, Name, Sex, Trait }
+import ./records { Animal, Combination, Name, Season, SeasonId, Sex, Trait }
 import ./reply { Refusal }
 import ./state { State }
 
@@ -18,6 +18,7 @@ pub data Pair { sire: Size, dam: Size }
 pub type Notebook {
   pub readonly traits: Map<Name, Trait>,
   pub readonly unhealthy: Map<Text, Combination>,
+  pub readonly seasons: Map<SeasonId, Season>,
   pub readonly entries: List<Entry> = [],  // Parents come before their children.
   positions: Map<Name, Size> = Map(),
 }
@@ -28,6 +29,7 @@ pub fn Notebook.of(state: State) -> Notebook {
   var book = Notebook {
     traits: state.traits.all().to_map(),
     unhealthy: state.unhealthy.all().to_map(),
+    seasons: state.seasons.all().to_map(),
   }
 
   for name in parents_first(animals) {
@@ -40,6 +42,8 @@ pub fn Notebook.of(state: State) -> Notebook {
     book.positions[name] = book.entries.size
     book.entries.push(Entry { name, animal, sire, dam, generation })
   }
+
+  for _, season in book.seasons { _ = book.pair_of(season) }
 
   book
 }
@@ -75,6 +79,20 @@ pub fn Notebook.find_pair(self, first: Name, second: Name) -> Pair {
     @entries[@find(first)].animal.sex is :female or @entries[@find(second)].animal.sex is :male
   (sire, dam) = if is_dam_first { (second, first) } else { (first, second) }
   Pair { sire: @find_with_sex(sire, :male), dam: @find_with_sex(dam, :female) }
+}
+
+pub fn no_season(id: SeasonId) -> Refusal { Refusal(:missing, "there is no season {id}") }
+
+pub fn Notebook.season(self, id: SeasonId) -> Season { @seasons.get(id) else fail no_season(id) }
+
+pub fn Notebook.pair_of(self, season: Season) -> Pair {
+  Pair { sire: @find_with_sex(season.sire, :male), dam: @find_with_sex(season.dam, :female) }
+}
+
+// In order of their names.
+pub fn Notebook.hatchlings(self, id: SeasonId) -> List<Size> {
+  brood = @positions.values().filter(at => @entries[at].animal.hatched_in == id)
+  brood.sorted_by(at => @entries[at].name[..])
 }
 
 pub fn Notebook.pair_name(self, pair: Pair) -> Text {

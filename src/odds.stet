@@ -18,6 +18,10 @@ pub fn Fraction.times(self, other: Fraction) -> Fraction {
 
 pub fn Fraction.is_zero(self) -> Bool { @numerator.is_zero() }
 
+pub fn Fraction.equals(self, other: Fraction) -> Bool {
+  @numerator.mul(other.denominator) == other.numerator.mul(@denominator)
+}
+
 pub fn Fraction.is_one(self) -> Bool { @numerator.compare(@denominator) == 0 }
 
 fn Fraction.in_lowest_terms(self) -> Fraction {

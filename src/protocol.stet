@@ -1,10 +1,10 @@
 // Parses a line into a request.
 import ./description { Mention }
 import ./mendel { Mode }
-import ./records { Name, Sex, parse_name }
+import ./records { Name, SeasonId, Sex, parse_name }
 import ./reply { Refusal }
 
-pub type Request = query(Query) | command(Command) | help | quit
+pub type Request = query(Query) | command(Command) | confirm | help | quit
 
 pub type Query =
   | traits
@@ -13,11 +13,16 @@ pub type Query =
   | show(name: Name)
   | unhealthy
   | trial(first: Name, second: Name)
+  | seasons
+  | season(id: SeasonId)
 
 pub type Command =
   | define_trait(name: Name, mode: Mode)
   | add_animal(name: Name, sex: Sex, parents: Parents, mentions: List<Mention>)
   | mark_unhealthy(mentions: List<Mention>)
+  | open_season(first: Name, second: Name)  // What CONFIRM stands for, after a trial.
+  | hatch(id: SeasonId, name: Name, sex: Sex, mentions: List<Mention>)
+  | close_season(id: SeasonId)
 
 pub data Parents { sire: Name? = none, dam: Name? = none }
 
@@ -30,6 +35,11 @@ pub const usages: List<Text> = [
   "SHOW name",
   "UNHEALTHY [morph]",
   "TRIAL sire dam",
+  "CONFIRM",
+  "HATCH season name [male|female] [morph]",
+  "CLOSE season",
+  "SEASON season",
+  "SEASONS",
   "HELP",
   "QUIT",
 ]
@@ -51,6 +61,15 @@ pub fn parse(line: [u8]) -> Request {
     ["unhealthy"] => :query(:unhealthy)
     ["unhealthy", ..] => :command(:mark_unhealthy(description.parse(words[1..])))
     ["trial", first, second] => :query(:trial(parse_name(first), parse_name(second)))
+    ["confirm"] => :confirm
+    ["hatch", id, name, ..] => {
+      sex = Sex.from_name(words.get(3) else "")
+      mentions = description.parse(if sex is none { words[3..] } else { words[4..] })
+      :command(:hatch(parse_season(id), parse_name(name), sex else :unsexed, mentions))
+    }
+    ["close", id] => :command(:close_season(parse_season(id)))
+    ["season", id] => :query(:season(parse_season(id)))
+    ["seasons"] => :query(:seasons)
     ["help"] => :help
     ["quit"] => :quit
     else => fail misuse(words.first() else "")
@@ -70,7 +89,8 @@ fn misuse(verb: Str) -> Refusal {
 fn parse_trait_name(word: Str) -> Name {
   name = parse_name(word)
   if not name[0].is_letter() { fail Refusal(:usage, "a trait's name begins with a letter") }
-  if word is "normal" | "het" | "super" | "sire" | "dam" | "proven" | "presumed" | "possible" {
+  if word is "normal" | "het" | "super" | "sire" | "dam" | "proven" | "presumed" | "possible"
+      or Sex.from_name(word) is not none {
     fail Refusal(:usage, "{name} can't be a trait's name")
   }
 
@@ -79,6 +99,10 @@ fn parse_trait_name(word: Str) -> Name {
 
 fn parse_mode(word: Str) -> Mode {
   Mode.from_name(word) else fail Refusal(:usage, "a trait is dominant, recessive or blended")
+}
+
+fn parse_season(word: Str) -> SeasonId {
+  word.parse_digits(10) else fail Refusal(:usage, "a season is given by its number")
 }
 
 fn parse_sex(word: Str) -> Sex {

@@ -24,9 +24,13 @@ pub data Morph {
 
 pub fn Morph.look(self, trait_name: Name) -> Look { @looks.get(trait_name) else :normal }
 
-pub data Animal { sex: Sex, sire: Name?, dam: Name?, morph: Morph }
+pub data Animal { sex: Sex, sire: Name?, dam: Name?, morph: Morph, hatched_in: SeasonId? = none }
 
 pub fn Animal.parents(self) -> List<Name> { [@sire, @dam].filter_map(parent => parent) }
 
 // An animal has a combination if it has at least this many copies of each of these traits.
 pub data Combination { needs: Map<Name, Copies> }
+
+pub type SeasonId = Int
+
+pub data Season { sire: Name, dam: Name, is_open: Bool = true }

@@ -12,6 +12,7 @@ pub type Reason =
   | sex         // A sire isn't male, or a dam isn't female.
   | impossible  // The records would contradict each other.
   | unhealthy   // The pairing could produce a combination that's marked unhealthy.
+  | closed      // The season is over.
   | full        // The notebook has no room for more of those.
   | down        // The server couldn't finish the request.
 

@@ -5,6 +5,7 @@ import ./labels { explanations, labels }
 import ./notebook { Notebook }
 import ./protocol { Query }
 import ./reply { Reply }
+import ./seasons
 import ./trial
 
 pub fn answer(book: Notebook, query: Query) -> Reply {
@@ -20,8 +21,16 @@ pub fn answer(book: Notebook, query: Query) -> Reply {
     :trial(first, second) => {
       pair = book.find_pair(first, second)
       health.check_pair(book, pair)
-      Reply { summary: "trial of {book.pair_name(pair)}", lines: trial.describe(book, pair) }
+      Reply {
+        summary: "trial of {book.pair_name(pair)}; CONFIRM opens a season",
+        lines: trial.describe(book, pair),
+      }
     }
+    :seasons => {
+      headings = book.seasons.map((id, season) => seasons.heading(book, id, season))
+      with_warnings(book, listing(headings, "season"))
+    }
+    :season(id) => with_warnings(book, seasons.page(book, id))
   }
 }
 
@@ -37,13 +46,23 @@ fn listing(take lines: List<Text>, noun: Str) -> Reply {
   Reply { summary: lines.size.with_noun(noun, "{noun}s"), lines }
 }
 
+fn with_warnings(book: Notebook, reply: Reply) -> Reply {
+  Reply { ..reply, lines: reply.lines + seasons.warnings(book) }
+}
+
 pub fn announce(book: Notebook, event: Event) -> Reply {
+  with_warnings(book, describe(book, event))
+}
+
+fn describe(book: Notebook, event: Event) -> Reply {
   match event {
     :trait_defined(name) if book.entries.is_empty() => Reply { summary: "{name} is defined" }
     :trait_defined(name) => Reply {
       summary: "{name} is defined, and no animal is recorded as showing it",
     }
     :marked_unhealthy(title) => Reply { summary: "{title} is marked unhealthy" }
+    :season_recorded(id) => Reply { summary: seasons.heading(book, id, book.season(id)) }
+    :hatched(id, name, before) => seasons.hatch_report(before, book, id, name)
     :animal_recorded(name) => Reply {
       summary: "{name} is recorded",
       lines: labels(book, [book.find(name)]),

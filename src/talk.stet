@@ -22,12 +22,17 @@ pub const options: listener.Options = listener.Options {
 pub fn handle_connection(edit connection: listener.Connection) {
   connection.send("OK Gecko Pairing Notebook; HELP lists the commands\n")
   var has_sent_command = false
+
+  // What CONFIRM would do. Any refusal clears it, so that a mistyped trial can't leave an earlier
+  // one to be confirmed in its place.
+  var pending: Command? = none
   loop {
     connection.mark_idle()
     line = connection.read_line(max_line_size)
     if line.trim().is_empty() { continue }
 
     request = protocol.parse(line) catch refusal {
+      pending = none
       connection.send(refusal.text())
 
       // A client that opens with something else may be speaking another protocol, so its later
@@ -38,18 +43,27 @@ pub fn handle_connection(edit connection: listener.Connection) {
 
     has_sent_command = true
     connection.flush()
-    connection.send(respond(request).text() catch refusal { refusal.text() })
+    text = respond(request, edit pending).text() catch refusal {
+      pending = none
+      refusal.text()
+    }
+
+    connection.send(text)
     if request is :quit { return }
   }
 }
 
-fn respond(request: Request) -> Reply {
+fn respond(request: Request, edit pending: Command?) -> Reply {
   match request {
     :query(query) => {
       book = Notebook.of(database.state())
-      compute(() => reports.answer(book, query))
+      reply = compute(() => reports.answer(book, query))
+      if query is :trial(first, second) { pending = :open_season(first, second) }
+      reply
     }
     :command(command) => save(command)
+    :confirm =>
+      save(pending.take() else fail Refusal(:missing, "no trial is open; begin with TRIAL"))
     :help => Reply { summary: "capitals and commas don't matter", lines: protocol.usages }
     :quit => Reply { summary: "goodbye" }
   }

@@ -12,7 +12,7 @@ test "a trial lists each look, likeliest first, and then the genes behind them" 
       albino: 1/8 visual, 1/2 het, 3/8 none
       snow: 1/4 super, 1/2 single-copy, 1/4 none
       no shared ancestors
-    OK trial of pa x ma
+    OK trial of pa x ma; CONFIRM opens a season
     """
 }
 

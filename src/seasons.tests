@@ -1,0 +1,75 @@
+import ./dialogue { confirm, rack, send }
+import ./state { State }
+
+fn season_of(sire: Str, dam: Str) -> State {
+  var state = rack(["ANIMAL pa male {sire}", "ANIMAL ma female {dam}"])
+  expect confirm(edit state, "pa", "ma") == "OK season 1: pa x ma, open, 0 hatchlings"
+  state
+}
+
+test "each hatchling revises its parents' chances, and its siblings' too" {
+  var state = season_of("het albino", "50% het albino")
+  expect send(edit state, "HATCH 1 pip") == """
+      pip, unsexed: normal, 57% possible het albino
+      pa, male: normal, presumed het albino
+      ma, female: normal, 42% possible het albino
+      ma's chance of het albino: was 1/2, now 3/7
+    OK pip is hatchling 1 of season 1
+    """
+  expect send(edit state, "HATCH 1 dot female").contains("was 3/7, now 9/25\n")
+  expect send(edit state, "HATCH 1 sol male albino")
+    .contains("was 9/25, now 1 (proven by its offspring sol)\n")
+  expect send(edit state, "SEASON 1") == """
+      pa, male: normal, proven het albino
+      ma, female: normal, proven het albino
+      dot, female: normal, 66% possible het albino
+      pip, unsexed: normal, 66% possible het albino
+      sol, male: albino
+    OK season 1: pa x ma, open, 3 hatchlings
+    """
+}
+
+test "a dominant parent's second copy grows likelier, until one normal hatchling rules it out" {
+  var state = season_of("1/3 super enigma", "normal")
+  expect send(edit state, "HATCH 1 a enigma")
+    .contains("pa's chance of super enigma: was 1/3, now 1/2\n")
+  expect send(edit state, "HATCH 1 c").contains("was 1/2, now 0 (proven by its offspring c)\n")
+  expect not send(edit state, "HATCH 1 b").contains("was")
+}
+
+test "a hatchling needs an open season, a new name and a possible look" {
+  var state = season_of("snow", "normal")
+  expect confirm(edit state, "ma", "pa") == "ERR exists: season 1 is already open for pa x ma"
+  for (words, refusal) in [
+    ("2 pip", "missing: there is no season 2"),
+    ("one pip", "usage: a season is given by its number"),
+    ("1 pa", "exists: there is already an animal called pa"),
+    (
+      "1 pip super snow",
+      "impossible: pip (super snow) can't come from pa (snow) and ma (not snow)",
+    ),
+  ] {
+    expect send(edit state, "HATCH {words}") == "ERR {refusal}"
+  }
+
+  expect send(edit state, "CLOSE 1") == "OK season 1: pa x ma, closed, 0 hatchlings"
+  expect send(edit state, "HATCH 1 pip") == "ERR closed: season 1 is closed"
+  expect confirm(edit state, "pa", "ma").starts_with("OK season 2")
+  expect send(edit state, "SEASONS") == """
+      season 1: pa x ma, closed, 0 hatchlings
+      season 2: pa x ma, open, 0 hatchlings
+    OK 2 seasons
+    """
+}
+
+test "an unhealthy surprise is recorded with a warning, and the pair gets no second season" {
+  var state = season_of("normal", "normal")
+  objection = "pa x ma could produce eclipse (1/4)"
+  expect send(edit state, "UNHEALTHY eclipse") == "OK eclipse is marked unhealthy"
+  for line in ["HATCH 1 pip eclipse", "SEASONS", "SEASON 1"] {
+    expect send(edit state, line).contains("  warning: in season 1, {objection}\nOK")
+  }
+
+  expect send(edit state, "CLOSE 1") == "OK season 1: pa x ma, closed, 1 hatchling"
+  expect confirm(edit state, "pa", "ma") == "ERR unhealthy: {objection}"
+}
