@@ -3,7 +3,7 @@ import ./description { Mention }
 import ./health
 import ./mendel { Mode }
 import ./notebook { Notebook, Pair }
-import ./protocol { Command }
+import ./protocol { Command, Correction, Mistake }
 import ./records { Animal, Name, Season, SeasonId, Sex, Trait }
 import ./reply { Refusal }
 import ./state { State, max_animals, max_seasons, max_traits, max_unhealthy }
@@ -15,6 +15,7 @@ pub type Event =
   | marked_unhealthy(title: Text)
   | season_recorded(id: SeasonId)
   | hatched(id: SeasonId, name: Name, before: Notebook)
+  | forgotten(what: Text)
 
 // Returns what happened, and the notebook as that leaves it.
 pub fn run(edit state: State, command: Command) -> (Event, Notebook) {
@@ -48,6 +49,8 @@ fn apply(edit state: State, command: Command) -> Event {
 
       :season_recorded(id)
     }
+    :correct(name, correction) => correct(edit state, name, correction)
+    :forget(mistake) => :forgotten(forget(edit state, mistake))
   }
 }
 
@@ -123,4 +126,77 @@ fn hatch(edit state: State, id: SeasonId, name: Name, sex: Sex, mentions: [Menti
   })
 
   :hatched(id, name, before)
+}
+
+fn correct(edit state: State, name: Name, correction: Correction) -> Event {
+  var animal = state.animals.get(name) else fail notebook.no_animal(name)
+  match correction {
+    :sex(sex) => animal.sex = sex
+    :morph(mentions) => animal.morph = description.to_morph(mentions, state.traits.all().to_map())
+    :parents(parents) => {
+      if (animal.sire, animal.dam) != (parents.sire, parents.dam) { animal.hatched_in = none }
+      animal.sire = parents.sire
+      animal.dam = parents.dam
+    }
+  }
+
+  check_stated_chances(name, animal)
+  state.animals.put(name, animal)
+  :animal_recorded(name)
+}
+
+// Removes a record that nothing else depends on, and returns what to call it.
+fn forget(edit state: State, mistake: Mistake) -> Text {
+  book = Notebook.of(state)
+  match mistake {
+    :animal(name) => {
+      check_unused(name, user_of_animal(book, name))
+      if not state.animals.has(name) { fail notebook.no_animal(name) }
+      state.animals.remove(name)
+      name
+    }
+    :trait_name(name) => {
+      check_unused(name, user_of_trait(book, name))
+      if not state.traits.has(name) { fail description.no_trait(name) }
+      state.traits.remove(name)
+      name
+    }
+    :unhealthy(mentions) => {
+      (title, _) = description.to_combination(mentions, book.traits)
+      if not state.unhealthy.has(title) { fail Refusal(:missing, "{title} isn't marked unhealthy") }
+      state.unhealthy.remove(title)
+      "the mark on {title}"
+    }
+    :season(id) => {
+      check_unused(
+        "season {id}",
+        book.entries.first_where(entry => entry.animal.hatched_in == id)?.name,
+      )
+      if not state.seasons.has(id) { fail notebook.no_season(id) }
+      state.seasons.remove(id)
+      "season {id}"
+    }
+  }
+}
+
+fn check_unused(what: Str, user: Text?) {
+  if user is some(record) {
+    fail Refusal(:needed, "the record of {record} mentions {what}")
+  }
+}
+
+fn user_of_animal(book: Notebook, name: Name) -> Text? {
+  for id, season in book.seasons {
+    if season.sire == name or season.dam == name { return "season {id}" }
+  }
+
+  book.entries.first_where(entry => entry.animal.parents().has(name))?.name
+}
+
+fn user_of_trait(book: Notebook, name: Name) -> Text? {
+  for title, combination in book.unhealthy {
+    if combination.needs.has(name) { return "unhealthy {title}" }
+  }
+
+  book.entries.first_where(entry => entry.animal.morph.mentions(name))?.name
 }

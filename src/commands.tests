@@ -1,4 +1,4 @@
-import ./dialogue { rack, send, state_after }
+import ./dialogue { confirm, rack, send, state_after }
 
 test "traits are defined once, and listed by name" {
   var state = state_after(["TRAIT Snow Blended", "trait albino recessive"])
@@ -74,4 +74,83 @@ test "a chance is from 0 to 1" {
   chance = each("101%", "3/2", "0/0", "1/1000001", "1", "1/", "0.5", "99999999999999999999%")
   expect send(edit state, "ANIMAL x male {chance} het albino")
     .starts_with("ERR usage: a chance is like")
+}
+
+fn proven_pair() -> State {
+  var state = rack(["ANIMAL pa male albino", "ANIMAL ma female 50% het albino"])
+  _ = confirm(edit state, "pa", "ma")
+  expect send(edit state, "HATCH 1 pip albino").contains("ma, female: normal, proven het albino")
+  state
+}
+
+test "a proof is withdrawn when the record behind it is corrected" {
+  (correction, chance, brood) = each(
+    ("MORPH pip normal", "33%", "1 hatchling"),
+    ("FORGET ANIMAL pip", "50%", "0 hatchlings"),
+    ("PARENTS pip sire pa", "50%", "0 hatchlings"),
+    ("PARENTS pip unknown", "50%", "0 hatchlings"),
+  )
+  var state = proven_pair()
+  _ = send(edit state, correction)
+  page = send(edit state, "SEASON 1")
+  expect page.contains("ma, female: normal, {chance} possible het albino\n")
+    and page.ends_with(brood)
+}
+
+test "a correction can't contradict the other records, or remove what they need" {
+  var state = proven_pair()
+  expect send(edit state, "SEX pip male") == "  pip, male: albino\nOK pip is recorded"
+  _ = send(edit state, "UNHEALTHY super enigma")
+  for (line, refusal) in [
+    ("SEX pa female", "sex: pa has to be male to be a sire"),
+    ("SEX bo female", "missing: there is no animal called bo"),
+    (
+      "MORPH pa super snow",
+      "impossible: pip (not snow) can't come from pa (super snow) and ma (not snow)",
+    ),
+    ("PARENTS pa sire pip", "impossible: pa would be its own ancestor"),
+    (
+      "PARENTS ma sire pa",
+      "usage: what ma hides is worked out from its parents, so state it on them",
+    ),
+    ("PARENTS pip pa ma", "usage: PARENTS name [SIRE name] [DAM name], or PARENTS name UNKNOWN"),
+    ("FORGET ANIMAL ma", "needed: the record of season 1 mentions ma"),
+    ("FORGET SEASON 1", "needed: the record of pip mentions season 1"),
+    ("FORGET TRAIT albino", "needed: the record of ma mentions albino"),
+    ("FORGET TRAIT enigma", "needed: the record of unhealthy super enigma mentions enigma"),
+    ("FORGET UNHEALTHY enigma", "missing: enigma isn't marked unhealthy"),
+  ] {
+    expect send(edit state, line) == "ERR {refusal}"
+  }
+}
+
+test "what nothing needs can be forgotten once, and a season's number isn't used again" {
+  var state = proven_pair()
+  _ = send(edit state, "UNHEALTHY super enigma")
+  for record in ["ANIMAL pip", "SEASON 1", "UNHEALTHY super enigma", "TRAIT enigma"] {
+    expect send(edit state, "FORGET {record}").ends_with("is forgotten")
+    expect send(edit state, "FORGET {record}").starts_with("ERR missing")
+  }
+
+  expect confirm(edit state, "pa", "ma").starts_with("OK season 2")
+}
+
+const vocabulary =
+  "pa ma pip bo albino snow enigma het super sire dam male female 1 50% animal season"
+
+test "whatever is typed gets an answer, and leaves a notebook that can be read" (
+  lines: List<(u8, List<u8>)>,
+  noise: Text,
+) {
+  var state = proven_pair()
+  words = vocabulary.words().list()
+  for (choice, picks) in lines {
+    verb = protocol.usages[Int(choice) % protocol.usages.size].cut(' ').0
+    if verb is "CONFIRM" | "HELP" | "QUIT" { continue }
+
+    line = "{verb} {picks.map(pick => words[Int(pick) % words.size]).join(" ")}"
+    _ = send(edit state, "{line} {noise}")
+    _ = send(edit state, line)
+    expect not send(edit state, "ANIMALS").starts_with("ERR")
+  }
 }

@@ -23,6 +23,12 @@ pub type Command =
   | open_season(first: Name, second: Name)  // What CONFIRM stands for, after a trial.
   | hatch(id: SeasonId, name: Name, sex: Sex, mentions: List<Mention>)
   | close_season(id: SeasonId)
+  | correct(name: Name, correction: Correction)
+  | forget(Mistake)
+
+pub type Correction = sex(Sex) | morph(List<Mention>) | parents(Parents)
+
+pub type Mistake = animal(Name) | trait_name(Name) | unhealthy(List<Mention>) | season(SeasonId)
 
 pub data Parents { sire: Name? = none, dam: Name? = none }
 
@@ -40,6 +46,13 @@ pub const usages: List<Text> = [
   "CLOSE season",
   "SEASON season",
   "SEASONS",
+  "SEX name male|female|unsexed",
+  "MORPH name morph",
+  "PARENTS name [SIRE name] [DAM name]",
+  "PARENTS name UNKNOWN",
+  "FORGET ANIMAL|TRAIT name",
+  "FORGET UNHEALTHY morph",
+  "FORGET SEASON season",
   "HELP",
   "QUIT",
 ]
@@ -70,10 +83,26 @@ pub fn parse(line: [u8]) -> Request {
     ["close", id] => :command(:close_season(parse_season(id)))
     ["season", id] => :query(:season(parse_season(id)))
     ["seasons"] => :query(:seasons)
+    ["sex", name, sex] => correct(name, :sex(parse_sex(sex)))
+    ["morph", name, _, ..] => correct(name, :morph(description.parse(words[2..])))
+    ["parents", name, "unknown"] => correct(name, :parents(Parents {}))
+    ["parents", name, _, ..] => {
+      (parents, length) = parse_parents(words[2..])
+      if 2 + length != words.size { fail misuse("parents") }
+      correct(name, :parents(parents))
+    }
+    ["forget", "animal", name] => :command(:forget(:animal(parse_name(name))))
+    ["forget", "trait", name] => :command(:forget(:trait_name(parse_name(name))))
+    ["forget", "unhealthy", ..] => :command(:forget(:unhealthy(description.parse(words[2..]))))
+    ["forget", "season", id] => :command(:forget(:season(parse_season(id))))
     ["help"] => :help
     ["quit"] => :quit
     else => fail misuse(words.first() else "")
   }
+}
+
+fn correct(name: Str, take correction: Correction) -> Request {
+  :command(:correct(parse_name(name), correction))
 }
 
 fn misuse(verb: Str) -> Refusal {

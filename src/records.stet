@@ -24,6 +24,10 @@ pub data Morph {
 
 pub fn Morph.look(self, trait_name: Name) -> Look { @looks.get(trait_name) else :normal }
 
+pub fn Morph.mentions(self, trait_name: Name) -> Bool {
+  @looks.has(trait_name) or @stated.has(trait_name)
+}
+
 pub data Animal { sex: Sex, sire: Name?, dam: Name?, morph: Morph, hatched_in: SeasonId? = none }
 
 pub fn Animal.parents(self) -> List<Name> { [@sire, @dam].filter_map(parent => parent) }

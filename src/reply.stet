@@ -13,6 +13,7 @@ pub type Reason =
   | impossible  // The records would contradict each other.
   | unhealthy   // The pairing could produce a combination that's marked unhealthy.
   | closed      // The season is over.
+  | needed      // Other records depend on it.
   | full        // The notebook has no room for more of those.
   | down        // The server couldn't finish the request.
 

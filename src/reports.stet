@@ -63,6 +63,7 @@ fn describe(book: Notebook, event: Event) -> Reply {
     :marked_unhealthy(title) => Reply { summary: "{title} is marked unhealthy" }
     :season_recorded(id) => Reply { summary: seasons.heading(book, id, book.season(id)) }
     :hatched(id, name, before) => seasons.hatch_report(before, book, id, name)
+    :forgotten(what) => Reply { summary: "{what} is forgotten" }
     :animal_recorded(name) => Reply {
       summary: "{name} is recorded",
       lines: labels(book, [book.find(name)]),

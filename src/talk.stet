@@ -64,7 +64,10 @@ fn respond(request: Request, edit pending: Command?) -> Reply {
     :command(command) => save(command)
     :confirm =>
       save(pending.take() else fail Refusal(:missing, "no trial is open; begin with TRIAL"))
-    :help => Reply { summary: "capitals and commas don't matter", lines: protocol.usages }
+    :help => Reply {
+      summary: "a morph is like: super snow, het albino, 2/3 het eclipse",
+      lines: protocol.usages,
+    }
     :quit => Reply { summary: "goodbye" }
   }
 }
