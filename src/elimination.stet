@@ -36,7 +36,8 @@ pub fn plan(scopes: [List<Size>]) -> List<Step> {
 
     (rank, variable) = queue.pop((a, b) => a < b) else return planner.steps
     is_current = planner.waiting.has(variable) and ranks.get(variable) == some(some(rank))
-    changed = if is_current { planner.remove(variable) } else { [] }
+    changed = if is_current { planner.affected_by(variable) } else { [] }
+    if is_current { planner.remove(variable) }
   }
 }
 
@@ -62,19 +63,33 @@ fn Planner.offer(edit self, take step: Step) {
 // The lowest rank goes first: the variable whose removal links the fewest others that weren't
 // linked yet, and then the one with the fewest neighbors. It's none if there are too many.
 fn Planner.rank(self, variable: Size) -> Int? {
-  around = @neighbors_of(variable)
-  if around.size >= max_step_variables { return none }
-
-  var new_links = 0
-  for a in around {
-    new_links += around.count(b => a < b and not @neighbors_of(a).has(b))
-  }
-
-  new_links * max_step_variables + around.size
+  count = @neighbors_of(variable).size
+  if count >= max_step_variables { return none }
+  @missing_links(variable) * max_step_variables + count
 }
 
-// Returns the variable's neighbors.
-fn Planner.remove(edit self, variable: Size) -> List<Size> {
+fn Planner.missing_links(self, variable: Size) -> Int {
+  around = @neighbors_of(variable)
+  var count = 0
+  for a in around {
+    count += around.count(b => a < b and not @neighbors_of(a).has(b))
+  }
+
+  count
+}
+
+// The variables whose ranks may change when this one is removed. A new link also matters to any
+// variable that's next to both of its ends.
+fn Planner.affected_by(self, variable: Size) -> List<Size> {
+  var affected = copy @neighbors_of(variable)
+  if @missing_links(variable) > 0 {
+    for neighbor in @neighbors_of(variable) { affected.add_all(@neighbors_of(neighbor)) }
+  }
+
+  affected.keys().filter(other => other != variable)
+}
+
+fn Planner.remove(edit self, variable: Size) {
   kept = @neighbors_of(variable).keys().sorted()
   used = (@waiting.swap_remove(variable) else panic("a variable is removed once")).keys()
   for other in kept {
@@ -96,11 +111,19 @@ fn Planner.remove(edit self, variable: Size) -> List<Size> {
   }
 
   @offer(@new_step(kept, variable, inputs))
-  kept
 }
 
 fn Planner.new_step(self, kept: List<Size>, removed: Size?, inputs: List<Size>) -> Step {
   step = Step { kept, removed, inputs }
   own_cost = inputs.size << step.variables().size
   Step { ..step, cost: own_cost + inputs.sum(at => @steps[at].cost) }
+}
+
+test "when every sire is paired with every dam, no step holds more than one side and one other" {
+  var scopes = List<List<Size>>()
+  for sire in 0..11 {
+    for dam in 11..22 { scopes.push([sire, dam]) }
+  }
+
+  expect plan(scopes).map(step => step.variables().size).max() == 12
 }
