@@ -6,27 +6,42 @@ import ./odds { Fraction }
 import ./records { Combination, Name }
 import ./reply { Refusal }
 
+// Any further risks are only counted.
+const max_named_risks = 3
+
 pub fn check_pair(book: Notebook, pair: Pair) {
   claim succeeds == (last risks(book.unhealthy, _) returned found and found.is_empty())
 
   egg = forecast.forecasts(book, [pair], marked_traits(book))[0]
-  if objection(book, pair, egg) is some(message) { fail Refusal(:unhealthy, message) }
+  titles = risks(book.unhealthy, egg)
+  if titles.is_empty() { return }
+
+  message = objection(book, pair, titles, title => {
+    combination = book.unhealthy.get(title) else panic("a risk is a marked combination")
+    "{title} ({chance_of(combination, egg)?.text() else "chance unknown"})"
+  })
+
+  fail Refusal(:unhealthy, message)
 }
 
-// For each pair, why it would be refused, if it would.
+// For each pair, why it would be refused, if it would. These come with many replies, so they leave
+// out the chances, which can be long.
 pub fn objections(book: Notebook, pairs: [Pair]) -> List<Text?> {
   eggs = forecast.forecasts(book, pairs, marked_traits(book))
-  List.filled_by(pairs.size, at => objection(book, pairs[at], eggs[at]))
+  List.filled_by(pairs.size, at => {
+    titles = risks(book.unhealthy, eggs[at])
+    if titles.is_empty() { none } else { some(objection(book, pairs[at], titles, title => title)) }
+  })
 }
 
 fn marked_traits(book: Notebook) -> List<Name> {
   book.traits.keys().filter(name => book.unhealthy.any((_, it) => it.needs.has(name)))
 }
 
-fn objection(book: Notebook, pair: Pair, egg: Forecast) -> Text? {
-  found = risks(book.unhealthy, egg)
-  if found.is_empty() { return none }
-  "{book.pair_name(pair)} could produce {found.join(" or ")}"
+fn objection(book: Notebook, pair: Pair, titles: [Text], describe: fn(Text) -> Text) -> Text {
+  var parts = titles.first_items(max_named_risks).map(describe)
+  if titles.size > parts.size { parts.push("{titles.size - parts.size} more") }
+  "{book.pair_name(pair)} could produce {parts.join(" or ")}"
 }
 
 // Whether an egg has any chance of these copies. A trait that wasn't worked out could have any.
@@ -42,6 +57,7 @@ spec fn has_combination(genes: Map<Name, Copies>, combination: Combination) -> B
   every name, needed in combination.needs { genes.get(name) is some(copies) and copies >= needed }
 }
 
+// The titles of the combinations that the egg could have.
 fn risks(unhealthy: Map<Text, Combination>, egg: Forecast) -> List<Text> {
   // With no risks, no hatchling that has any chance at all is an unhealthy one.
   claim if result.is_empty() {
@@ -57,8 +73,7 @@ fn risks(unhealthy: Map<Text, Combination>, egg: Forecast) -> List<Text> {
 
   var found = List<Text>()
   for title, combination in unhealthy {
-    if is_ruled_out(combination, egg) { continue }
-    found.push("{title} ({chance_of(combination, egg)?.text() else "chance unknown"})")
+    if not is_ruled_out(combination, egg) { found.push(title) }
   }
 
   found

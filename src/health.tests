@@ -31,7 +31,7 @@ test "a pairing that can produce only part of a combination is allowed" {
 
 test "a trait that couldn't be worked out counts as possible" {
   combination = Combination { needs: Map.of_pairs([("albino", 2)]) }
-  expect risks(Map.of_pairs([("albino", combination)]), Map()) == ["albino (chance unknown)"]
+  expect risks(Map.of_pairs([("albino", combination)]), Map()) == ["albino"]
 }
 
 test "a combination is marked once, however it's worded" {
@@ -42,4 +42,37 @@ test "a combination is marked once, however it's worded" {
   expect send(edit state, "UNHEALTHY 50% het albino") == "ERR usage: a combination takes no chances"
   expect send(edit state, "UNHEALTHY blue") == "ERR missing: there is no trait called blue"
   expect send(edit state, "UNHEALTHY") == "  enigma super snow\nOK 1 unhealthy combination"
+}
+
+test "a refusal names three risks, and counts the others" {
+  var state = rack(["ANIMAL pa male snow enigma", "ANIMAL ma female snow enigma"])
+  for morph in ["snow", "enigma", "super snow", "super enigma"] {
+    _ = send(edit state, "UNHEALTHY {morph}")
+  }
+
+  expect send(edit state, "TRIAL pa ma")
+    .ends_with("produce enigma (3/4) or snow (3/4) or super enigma (1/4) or 1 more")
+}
+
+test "a family that's too tangled still takes records, and is neither given a chance nor cleared" {
+  var state = rack([])
+  for at in 0..16 {
+    _ = send(edit state, "ANIMAL m{at} male 50% het albino")
+    _ = send(edit state, "ANIMAL f{at} female")
+  }
+
+  for at in 0..256 {
+    _ = send(edit state, "ANIMAL h{at} unsexed sire m{at / 16} dam f{at % 16}")
+  }
+
+  // One record then puts all the dams in doubt too.
+  _ = send(edit state, "ANIMAL old male")
+  for at in 0..16 { _ = send(edit state, "PARENTS f{at} sire old") }
+  expect send(edit state, "MORPH old het albino")
+    == "  old, male: normal, possible het albino (chance unknown)\nOK old is recorded"
+  expect send(edit state, "TRIAL m0 f0").contains("albino: left out, as the family is too tangled")
+
+  _ = send(edit state, "UNHEALTHY albino")
+  expect send(edit state, "TRIAL m0 f0")
+    == "ERR unhealthy: m0 x f0 could produce albino (chance unknown)"
 }

@@ -64,12 +64,12 @@ test "a hatchling needs an open season, a new name and a possible look" {
 
 test "an unhealthy surprise is recorded with a warning, and the pair gets no second season" {
   var state = season_of("normal", "normal")
-  objection = "pa x ma could produce eclipse (1/4)"
+  objection = "pa x ma could produce eclipse"
   expect send(edit state, "UNHEALTHY eclipse") == "OK eclipse is marked unhealthy"
   for line in ["HATCH 1 pip eclipse", "SEASONS", "SEASON 1"] {
     expect send(edit state, line).contains("  warning: in season 1, {objection}\nOK")
   }
 
   expect send(edit state, "CLOSE 1") == "OK season 1: pa x ma, closed, 1 hatchling"
-  expect confirm(edit state, "pa", "ma") == "ERR unhealthy: {objection}"
+  expect confirm(edit state, "pa", "ma") == "ERR unhealthy: {objection} (1/4)"
 }
