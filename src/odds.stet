@@ -58,6 +58,16 @@ pub fn Fraction.percent(self) -> Text {
   if division.quotient.is_zero() and not @is_zero() { "under 1%" } else { "{division.quotient}%" }
 }
 
+// A large, related colony's fractions run to hundreds of digits, which a person can't read.
+pub type Notation = exact | percent
+
+pub fn Fraction.text_in(self, notation: Notation) -> Text {
+  match notation {
+    :exact => @text()
+    :percent => @percent()
+  }
+}
+
 // The chances of some numbered outcomes, of which exactly one happens.
 pub type Odds { pub readonly shares: List<Nat>, pub readonly total: Nat }
   // They add up to one.

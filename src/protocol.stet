@@ -1,6 +1,7 @@
 // Parses a line into a request.
 import ./description { Mention }
 import ./mendel { Mode }
+import ./odds { Notation }
 import ./records { Name, SeasonId, Sex, parse_name }
 import ./reply { Refusal }
 
@@ -12,7 +13,7 @@ pub type Query =
   | labels(names: List<Name>)
   | show(name: Name)
   | unhealthy
-  | trial(first: Name, second: Name)
+  | trial(first: Name, second: Name, notation: Notation)
   | seasons
   | season(id: SeasonId)
 
@@ -40,7 +41,7 @@ pub const usages: List<Text> = [
   "LABEL name...",
   "SHOW name",
   "UNHEALTHY [morph]",
-  "TRIAL sire dam",
+  "TRIAL sire dam [PERCENT]",
   "CONFIRM",
   "HATCH season name [male|female] [morph]",
   "CLOSE season",
@@ -73,7 +74,9 @@ pub fn parse(line: [u8]) -> Request {
     ["show", name] => :query(:show(parse_name(name)))
     ["unhealthy"] => :query(:unhealthy)
     ["unhealthy", ..] => :command(:mark_unhealthy(description.parse(words[1..])))
-    ["trial", first, second] => :query(:trial(parse_name(first), parse_name(second)))
+    ["trial", first, second] => :query(:trial(parse_name(first), parse_name(second), :exact))
+    ["trial", first, second, "percent"] =>
+      :query(:trial(parse_name(first), parse_name(second), :percent))
     ["confirm"] => :confirm
     ["hatch", id, name, ..] => {
       sex = Sex.from_name(words.get(3) else "")

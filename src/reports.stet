@@ -18,12 +18,12 @@ pub fn answer(book: Notebook, query: Query) -> Reply {
     :labels(names) => listing(labels(book, names.map(name => book.find(name))), "label")
     :show(name) => Reply { summary: name, lines: show(book, book.find(name)) }
     :unhealthy => listing(book.unhealthy.keys(), "unhealthy combination")
-    :trial(first, second) => {
+    :trial(first, second, notation) => {
       pair = book.find_pair(first, second)
       health.check_pair(book, pair)
       Reply {
         summary: "trial of {book.pair_name(pair)}; CONFIRM opens a season",
-        lines: trial.describe(book, pair),
+        lines: trial.describe(book, pair, notation),
       }
     }
     :seasons => {

@@ -58,7 +58,7 @@ fn respond(request: Request, edit pending: Command?) -> Reply {
     :query(query) => {
       book = Notebook.of(database.state())
       reply = compute(() => reports.answer(book, query))
-      if query is :trial(first, second) { pending = :open_season(first, second) }
+      if query is :trial(first, second, _) { pending = :open_season(first, second) }
       reply
     }
     :command(command) => save(command)

@@ -4,28 +4,28 @@ import ./forecast { Forecast }
 import ./labels { join_looks, look_phrase }
 import ./mendel { Copies, Look, Mode }
 import ./notebook { Notebook, Pair }
-import ./odds { Fraction, Odds }
+import ./odds { Fraction, Notation, Odds }
 import ./records { Name }
 
 // Any further looks share one line.
 const max_listed_looks = 100
 
-pub fn describe(book: Notebook, pair: Pair) -> List<Text> {
+pub fn describe(book: Notebook, pair: Pair, notation: Notation) -> List<Text> {
   egg = forecast.forecasts(book, [pair], book.traits.keys())[0]
-  gene_lines = book.traits.filter_map((name, row) => gene_line(name, row.mode, egg))
-  look_lines(book, egg) + gene_lines + kinship_lines(book, pair)
+  gene_lines = book.traits.filter_map((name, row) => gene_line(name, row.mode, egg, notation))
+  look_lines(book, egg, notation) + gene_lines + kinship_lines(book, pair, notation)
 }
 
-fn look_lines(book: Notebook, egg: Forecast) -> List<Text> {
+fn look_lines(book: Notebook, egg: Forecast, notation: Notation) -> List<Text> {
   names = egg.keys()
   looks = egg.map((name, copies) => forecast.look_odds(book.mode(name), copies))
   all = forecast.likeliest(looks, max_listed_looks)
 
   var lines = all.listed.map(
-    joint => "{Fraction(joint.share, all.total).text()} {look_name(names, joint.outcomes)}"
+    joint => "{Fraction(joint.share, all.total).text_in(notation)} {look_name(names, joint.outcomes)}"
   )
   if not all.rest.is_zero() {
-    lines.push("{Fraction(all.rest, all.total).text()} (any other look)")
+    lines.push("{Fraction(all.rest, all.total).text_in(notation)} (any other look)")
   }
 
   lines
@@ -41,12 +41,13 @@ fn look_name(traits: [Name], outcomes: [Size]) -> Text {
 }
 
 // It's none for a trait that the egg has no chance of getting.
-fn gene_line(name: Name, mode: Mode, egg: Forecast) -> Text? {
+fn gene_line(name: Name, mode: Mode, egg: Forecast, notation: Notation) -> Text? {
   found = egg.get(name) else return "{name}: left out, as the family is too tangled"
   if found.chance(0).is_one() { return none }
 
   possible = [2, 1, 0].filter(copies => not found.chance(copies).is_zero())
-  parts = possible.map(copies => "{found.chance(copies).text()} {copies_name(mode, copies)}")
+  parts =
+    possible.map(copies => "{found.chance(copies).text_in(notation)} {copies_name(mode, copies)}")
   "{name}: {parts.join(", ")}"
 }
 
@@ -58,7 +59,7 @@ table copies_name(mode: Mode, copies: Copies) -> Str {
   _          | 2 => "super"
 }
 
-fn kinship_lines(book: Notebook, pair: Pair) -> List<Text> {
+fn kinship_lines(book: Notebook, pair: Pair, notation: Notation) -> List<Text> {
   shared = ancestry.shared_ancestors(book, pair)
   if shared.is_empty() { return ["no shared ancestors"] }
 
@@ -69,7 +70,7 @@ fn kinship_lines(book: Notebook, pair: Pair) -> List<Text> {
     "shared ancestor: {book.entries[ancestor.at].name} ({relations})"
   })
 
-  lines.push("inbreeding coefficient: {ancestry.inbreeding(book, pair).text()}")
+  lines.push("inbreeding coefficient: {ancestry.inbreeding(book, pair).text_in(notation)}")
   lines
 }
 

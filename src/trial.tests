@@ -66,3 +66,9 @@ test "the printed looks add up to one, even when there are too many to list" {
     expect shares[72] == 16 and shares[73] == 8 and shares[99] == 8
   }
 }
+
+test "PERCENT rounds the odds down" {
+  var state = rack(["ANIMAL pa male albino", "ANIMAL ma female 2/3 het albino"])
+  expect send(edit state, "TRIAL pa ma PERCENT")
+    .starts_with("  66% normal\n  33% albino\n  albino: 33% visual, 66% het\n")
+}
