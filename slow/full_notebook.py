@@ -1,0 +1,76 @@
+#!/usr/bin/env python3
+"""Fills the built server's notebook to each limit, checks its odds, and kills and restarts it.
+
+Run it in an empty folder, with the program's path in PROGRAM and a free port in PORT.
+"""
+import contextlib
+import os
+import socket
+import subprocess
+from fractions import Fraction
+
+
+@contextlib.contextmanager
+def dialogue():
+    port = os.environ["PORT"]
+    server = subprocess.Popen([os.environ["PROGRAM"], "--port", port], stdout=subprocess.PIPE)
+    try:
+        assert server.stdout.readline().startswith(b"listening")
+        with socket.create_connection(("127.0.0.1", int(port)), timeout=120) as connection:
+            stream = connection.makefile("rw")
+            assert stream.readline().startswith("OK Gecko")
+            yield stream
+    finally:
+        server.kill()
+        server.wait()
+
+
+def ask(stream, request, expected="OK"):
+    """Returns a reply's indented lines, and checks how its last line begins."""
+    stream.write(request + "\n")
+    stream.flush()
+    lines = []
+    while (line := stream.readline()).startswith("  "):
+        lines.append(line.strip())
+    assert line.startswith(expected), (request, line)
+    return lines
+
+
+with dialogue() as stream:
+    ask(stream, "ANIMAL pa male")
+    for number in range(1000):
+        ask(stream, f"ANIMAL dam{number} female")
+        ask(stream, f"TRIAL pa dam{number}")
+        ask(stream, "CONFIRM")
+    ask(stream, "ANIMAL ma female")
+    ask(stream, "TRIAL pa ma")
+    ask(stream, "CONFIRM", "ERR full")
+
+    # The traits come last, so that filling the notebook is quick.
+    for number in range(3997):
+        ask(stream, f"HATCH {1 + number % 1000} egg{number}")
+    ask(stream, "TRAIT albino recessive")
+    for number in range(31):
+        ask(stream, f"TRAIT t{number} blended")
+    ask(stream, "TRAIT more blended", "ERR full")
+    for number in range(100):
+        ask(stream, f"UNHEALTHY t30 t{number % 10} t{10 + number // 10}")
+    ask(stream, "UNHEALTHY t30", "ERR full")
+    ask(stream, "MORPH pa albino " + " ".join(f"t{number}" for number in range(30)))
+    ask(stream, "MORPH dam0 1/2 het albino")
+
+    # This is her fifth normal hatchling from an albino sire.
+    assert "dam0's chance of het albino: was 1/17, now 1/33" in ask(stream, "HATCH 1 last")
+    ask(stream, "HATCH 1 more", "ERR full")
+
+    looks = [line for line in ask(stream, "TRIAL pa dam0") if line[0].isdigit()]
+    assert len(looks) == 101 and sum(Fraction(line.split()[0]) for line in looks) == 1
+
+    reply = ask(stream, "MORPH pa albino " + " ".join(f"t{number}" for number in range(31)))
+    assert sum(line.startswith("warning") for line in reply) == 1000
+    ask(stream, "TRIAL pa ma", "ERR unhealthy")
+    labels = ask(stream, "ANIMALS", "OK 5,000 animals")
+
+with dialogue() as stream:
+    assert ask(stream, "ANIMALS") == labels
+    ask(stream, "SEASONS", "OK 1,000 seasons")
