@@ -13,3 +13,21 @@
 4. Every chance follows from all my records, with each hatchling counted once.
 5. My notebook never holds a family that inheritance makes impossible, and never turns away a hatchling just for being a surprise.
 6. What the server has confirmed is never lost, and what it has refused changes nothing.
+
+## Other rules
+- Each trait is a gene of its own. None is linked to another or to sex, and none masks another's look.
+- A morph is complete: an animal doesn't show a trait that it leaves out, even one that's defined later.
+- A hidden copy can be stated only for an animal with no recorded parents, since a seller's chance already sums them up. `66%` means 66/100, so write `2/3` for two thirds.
+- When the records need something that nothing suggested, only the explanations with the fewest such surprises count toward a chance. All of them count against a proof.
+- A parent that isn't recorded is presumed not to have any trait, and to be unrelated to everyone. For siblings to share one, enter a stand-in.
+- A mark covers any animal with at least those copies, so `snow` covers super snow, and `het albino` covers albino.
+- An unhealthy pair is refused at TRIAL, and checked again at CONFIRM. A refusal names three combinations and counts the rest. Animals and hatchlings are recorded whatever their health.
+- While an open season could produce a marked combination, every write, SEASON and SEASONS warn of it.
+- A trait that would take over two million multiplications in one family is too tangled. A trial says that it has left it out, and refusals and warnings count it as possible.
+- A trial lists the 100 likeliest looks, and gives the rest one line. It names the ancestors where the two lines meet, and not theirs in turn.
+- A trial lasts until the connection's next TRIAL, CONFIRM or ERR. The pair may be named in either order, but has to be a male and a female.
+- A pair has one open season at a time. An animal may be in several, and the keeper says which one an egg is from. A closed season takes no hatchlings.
+- A hatchling whose parents are corrected leaves its season.
+- A name is 1 to 40 of a-z, 0-9, - and _, and is printed in lower case. A trait's begins with a letter, and can't be a word that morphs or labels use, such as het or male.
+- The notebook holds 32 traits, 5,000 animals in 60 generations, 100 marks and 1,000 seasons.
+- The server hangs up after 30 idle minutes, after a line of over 4,096 bytes, and if an unknown command comes before any real one.
