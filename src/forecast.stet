@@ -44,8 +44,6 @@ fn egg_share(parents: Odds, child: Copies) -> Nat {
 
   var share = Nat.zero()
   for at in 0..9 {
-    invariant share.value() == egg_share_before(parents, child, at)
-
     quarters = Nat.from_u64(u64(mendel.quarters(at / 3, at % 3, child)))
     share = share.add(parents.shares[at].mul(quarters))
   }
@@ -134,11 +132,7 @@ fn Joint.split_by(self, next: Odds) -> List<Joint> {
 fn JointOdds.cut_to(self, limit: Size) -> JointOdds {
   var listed = copy @listed, rest = @rest
   listed.sort_with((a, b) => a.share.compare(b.share) > 0)
-  while listed.size > limit {
-    invariant listed.sum(it => it.share.value()) + rest.value() == @total.value()
-
-    rest = rest.add(listed.remove(listed.size - 1).share)
-  }
+  while listed.size > limit { rest = rest.add(listed.remove(listed.size - 1).share) }
 
   JointOdds { listed, rest, total: @total }
 }

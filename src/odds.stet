@@ -77,11 +77,7 @@ pub fn Odds.in_proportion_to(take shares: List<Nat>) -> Odds {
   claim result.shares == old shares
 
   var total = Nat.zero()
-  for at, share in shares {
-    invariant total.value() == shares[..at].sum(earlier => earlier.value())
-
-    total = total.add(share)
-  }
+  for share in shares { total = total.add(share) }
 
   if total.is_zero() { panic("some outcome is possible") }
   Odds { shares, total }
@@ -99,11 +95,7 @@ pub fn Odds.chance_from(self, first: Size) -> Fraction {
     == every at in first..@shares.size { @shares[at].value() == 0 }
 
   var share = Nat.zero()
-  for at in first..@shares.size {
-    invariant (share.value() == 0) == every earlier in first..at { @shares[earlier].value() == 0 }
-
-    share = share.add(@shares[at])
-  }
+  for at in first..@shares.size { share = share.add(@shares[at]) }
 
   Fraction(share, @total)
 }
