@@ -57,7 +57,10 @@ fn respond(request: Request, edit pending: Command?) -> Reply {
   match request {
     :query(query) => {
       book = Notebook.of(database.state())
-      reply = compute(() => reports.answer(book, query))
+
+      // A large family takes a while to work through, and other connections shouldn't wait for it.
+      reply = cores.compute(() => reports.answer(book, query))
+        else fail Refusal(:down, "the server is stopping")
       if query is :trial(first, second, _) { pending = :open_season(first, second) }
       reply
     }
@@ -82,13 +85,8 @@ fn save(command: Command) -> Reply {
     fail Refusal(:down, "that may or may not have been saved; it's safe to send it again")
   }
 
-  compute(() => reports.announce(book, event))
-}
-
-// A large family takes a while to work through, and other connections shouldn't wait for it.
-fn compute(work: pure fn() -> Reply fails Refusal) -> Reply {
-  cores.compute(work)
-    else fail Refusal(:down, "the server is stopping; it's safe to send that again")
+  // The change is on disk by now, so the reply is OK even if its details are cut short.
+  cores.compute(() => reports.announce(book, event)) else Reply { summary: "that is saved" }
 }
 
 pub fn send_goodbye(socket: net.Conn, reason: listener.EndReason) {
