@@ -100,7 +100,7 @@ A dominant trait can hide a second copy, so it has `possible super enigma`, `pre
 ## What's proved
 
 - One trait's records are found to prove a carrier only if every way to explain them gives that animal exactly one copy. Only that finding is worded "proven" on a label.
-- One trait's records are found impossible exactly when no genes could explain them. Every write runs that check before it succeeds.
+- One trait's records are found impossible exactly when no genes could explain them.
 - An egg's odds add up to one, for each trait and for its whole look, and reducing a fraction keeps its value.
 - Given the parents' odds, an egg's genes get a chance above zero exactly when those parents could pass them on.
 - Opening a season succeeds only after the health check. Given an egg's odds, a pair passes that check only if no hatchling with any chance has a marked combination, and always passes if each mark needs copies that have no chance.
@@ -108,7 +108,7 @@ A dominant trait can hide a second copy, so it has `possible super enigma`, `pre
 ## What's only tested
 
 - The chances themselves, including the parents' odds that the health check relies on. They're compared with a slow model that tries every explanation of 3,000 small inbred families, which also checks that no proof is missed.
-- Reading commands, gathering each trait's records, choosing the traits that the health check looks at, assembling replies, shared ancestry and corrections.
+- Reading commands, gathering each trait's records, refusing a write when they're impossible, choosing the traits that the health check looks at, assembling replies, shared ancestry and corrections.
 - That confirmed writes survive crashes and disk faults, that refused ones change nothing, and that clients who act at once don't count anything twice.
 
 The greatest common divisor that reduces a fraction is checked on every call to divide it exactly.

@@ -33,7 +33,7 @@ test "relatives have the textbook coefficients, and are told where their lines m
     == ["shared ancestor: old (3 generations above cat)", "inbreeding coefficient: 1/16"]
 }
 
-test "sixty generations of siblings follow Wright's recurrence exactly, and there's no room for more" {
+test "siblings follow Wright's recurrence exactly, up to the limit of sixty generations" {
   var state = state_after(["ANIMAL m1 male", "ANIMAL f1 female"])
   var before: i128 = 0, latest: i128 = 0
   one = i128(1) << 124

@@ -21,9 +21,11 @@ fn look_lines(book: Notebook, egg: Forecast, notation: Notation) -> List<Text> {
   looks = egg.map((name, copies) => forecast.look_odds(book.mode(name), copies))
   all = forecast.likeliest(looks, max_listed_looks)
 
-  var lines = all.listed.map(
-    joint => "{Fraction(joint.share, all.total).text_in(notation)} {look_name(names, joint.outcomes)}"
-  )
+  var lines = all.listed.map(joint => {
+    chance = Fraction(joint.share, all.total)
+    "{chance.text_in(notation)} {look_name(names, joint.outcomes)}"
+  })
+
   if not all.rest.is_zero() {
     lines.push("{Fraction(all.rest, all.total).text_in(notation)} (any other look)")
   }
