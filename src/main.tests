@@ -1,6 +1,6 @@
 // These tests run the real main on a simulated network, disk and clock.
 import tasks
-import server/scenarios { power_loss, set_disk_fault, start, write_bytes }
+import server/scenarios { power_loss, send_sigterm, set_disk_fault, start, write_bytes }
 
 with scenarios
 
@@ -136,5 +136,23 @@ test "whatever fails, a confirmed hatchling is kept, and sending it again doesn'
     if reply.contains("OK pip") { expect retry.starts_with("ERR exists") }
     if reply.contains("wasn't saved") { expect retry.contains("OK pip") }
     expect send("reader", "SHOW ma").contains("chance of het albino: 1/3\n")
+  })
+}
+
+test "a shutdown waits for a slow disk, and never denies a write that it gave up on" {
+  (delay, reply) = each(
+    (2s, "OK snow is defined"),
+    (10s, "ERR down: that may or may not have been saved; it's safe to send it again"),
+  )
+  with_server(() => {
+    _ = send("keeper", "TRAITS")
+    set_disk_fault(:slow(delay))
+    _ = write_bytes("keeper", "TRAIT snow blended\n", 100ms)
+    send_sigterm()
+    expect write_bytes("keeper", "", 1s).bytes() == "{reply}\n"
+
+    set_disk_fault(:ok)
+    start([])
+    expect send("after", "TRAITS") == "  snow: blended\nOK 1 trait"
   })
 }

@@ -1,0 +1,71 @@
+#!/usr/bin/env python3
+"""Stops the built server while it's wording the reply to a write that it has saved.
+
+No scenario test can do this, since work takes no time there.
+"""
+import contextlib
+import os
+import socket
+import subprocess
+
+PORT = os.environ["PORT"]
+MAY_CARRY_ALL = " ".join(f"499999/999983 het t{trait}" for trait in range(32))
+
+
+@contextlib.contextmanager
+def running_server():
+    server = subprocess.Popen([os.environ["PROGRAM"], "--port", PORT], stdout=subprocess.PIPE)
+    try:
+        assert server.stdout.readline().startswith(b"listening")
+        yield server
+    finally:
+        server.kill()
+        server.wait()
+
+
+def connect():
+    stream = socket.create_connection(("127.0.0.1", int(PORT)), timeout=60).makefile("rw")
+    assert stream.readline().startswith("OK Gecko")
+    return stream
+
+
+def ask(stream, request, expected="OK"):
+    """Checks how a reply's last line begins."""
+    print(request, file=stream, flush=True)
+    while (line := stream.readline()).startswith("  "):
+        pass
+    assert line.startswith(expected), (request, line)
+
+
+def enter_tangled_family(stream):
+    """Breeds each of 12 sires, who may carry any of 32 traits, with each of old's 12 daughters."""
+    ask(stream, "ANIMAL old male")
+    for number in range(12):
+        ask(stream, f"ANIMAL m{number} male")
+        ask(stream, f"ANIMAL f{number} female SIRE old")
+        ask(stream, f"TRIAL m{number} f{number}")
+        ask(stream, "CONFIRM")
+    for number in range(33 * 144):
+        ask(stream, f"ANIMAL h{number} unsexed SIRE m{number // 12 % 12} DAM f{number % 12}")
+    for trait in range(32):
+        ask(stream, f"TRAIT t{trait} recessive")
+        ask(stream, f"UNHEALTHY t{trait}")
+    for number in range(12):
+        ask(stream, f"MORPH m{number} {MAY_CARRY_ALL}")
+
+
+with running_server() as server:
+    keeper = connect()
+    enter_tangled_family(keeper)
+    ask(keeper, f"ANIMAL elder male {MAY_CARRY_ALL}")
+
+    # This puts old and his daughters in doubt too, so its label and warnings take far longer to
+    # work out than a shutdown waits. The reply to TRAITS shows that the server has read it.
+    ask(keeper, "TRAITS\nPARENTS old SIRE elder", "OK 32 traits")
+    server.terminate()
+    reply = keeper.read()
+    assert reply == "OK that is saved\n", reply
+    assert server.wait(30) == 0
+
+with running_server():
+    ask(connect(), "FORGET ANIMAL elder", "ERR needed: the record of old mentions elder")
