@@ -4,6 +4,7 @@ import error
 import net
 import server/listener
 import server/rules
+import server/saved_state
 import ./commands
 import ./notebook { Notebook }
 import ./protocol { Command, Request }
@@ -54,6 +55,14 @@ pub fn handle_connection(edit connection: listener.Connection) {
 }
 
 fn respond(request: Request, edit pending: Command?) -> Reply {
+  // A write is answered as its one save is, and nothing else saves.
+  claim save.calls.size <= 1
+  claim if request is :command(_) | :confirm {
+    succeeds == (save returned _)
+  } else {
+    save never called
+  }
+
   match request {
     :query(query) => {
       book = Notebook.of(database.state())
@@ -76,6 +85,9 @@ fn respond(request: Request, edit pending: Command?) -> Reply {
 }
 
 fn save(command: Command) -> Reply {
+  // The reply is OK exactly when the store says that the change is on disk.
+  claim succeeds == (saved_state.Database.change returned _)
+
   (event, book) = database.change(
     rules.no_caller(),
     (state, _) => commands.run(edit state, command),
@@ -86,7 +98,11 @@ fn save(command: Command) -> Reply {
   }
 
   // The change is on disk by now, so the reply is OK even if its details are cut short.
-  cores.compute(() => reports.announce(book, event)) else Reply { summary: "that is saved" }
+  details = cores.compute(() => reports.announce(book, event)) catch _ {
+    panic("an event only names records that were saved")
+  }
+
+  details else Reply { summary: "that is saved" }
 }
 
 pub fn send_goodbye(socket: net.Conn, reason: listener.EndReason) {
