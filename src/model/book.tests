@@ -1,0 +1,103 @@
+// The model's notebook, and what follows from it.
+import ./genes { Explanations, Gecko, Gene }
+
+pub data Book {
+  traits: Set<Gene> = Set(),
+  geckos: Map<Text, Gecko> = Map(),
+  explanations: List<Explanations> = [],  // By gene. `review` works them out again.
+}
+
+pub fn Book.genes(self) -> List<Gene> { Gene.all.filter(gene => @traits.has(gene)) }
+
+pub fn Book.gecko(self, name: Str) -> edit Gecko {
+  @geckos.get(name) else panic("the book has that animal")
+}
+
+// Goes over all of the records after an edit, and returns each reason to refuse it.
+pub fn Book.review(edit self) -> List<Text> {
+  var reasons = List<Text>()
+  for _, gecko in @geckos {
+    mentioned = gecko.morph.looks.keys() + gecko.morph.told.keys()
+    if not mentioned.all(gene => @traits.has(gene)) { reasons.push("missing") }
+    if not gecko.morph.told.is_empty() and not gecko.parents().is_empty() { reasons.push("usage") }
+    reasons.append(@unfit_as_parents(gecko.sire, gecko.dam))
+  }
+
+  family = @oldest_first()
+  if family.size < @geckos.size and not reasons.has("missing") { reasons.push("impossible") }
+  if not reasons.is_empty() { return reasons }
+
+  @explanations = Gene.all.map(gene => Explanations(gene, family))
+  if @explanations.any(it => it.is_empty()) { ["impossible"] } else { [] }
+}
+
+pub fn Book.unfit_as_parents(self, sire: Text?, dam: Text?) -> List<Text> {
+  var reasons = List<Text>()
+  for (parent, sex) in [(sire, "male"), (dam, "female")] {
+    match @geckos.get(parent else continue) {
+      none => reasons.push("missing")
+      some(gecko) => if gecko.sex != sex { reasons.push("sex") }
+    }
+  }
+
+  reasons
+}
+
+// It leaves out an animal that's its own ancestor.
+fn Book.oldest_first(self) -> List<(Text, Gecko)> {
+  var names = List<Text>()
+  for _ in 0..@geckos.size {
+    for name, gecko in @geckos {
+      if gecko.parents().all(parent => names.has(parent)) { names.push_unique(name) }
+    }
+  }
+
+  names.map(name => (copy name, copy @gecko(name)))
+}
+
+fn Book.has_one_copy_for_sure(self, name: Str, gene: Gene) -> Bool {
+  @explanations[Int(gene)].alternatives(name).all(copies => copies == 1)
+}
+
+pub fn look_name(looks: [Text]) -> Text {
+  shown = looks.filter(look => look != "")
+  if shown.is_empty() { "normal" } else { shown.join(" ") }
+}
+
+pub fn Book.label(self, name: Str) -> Text {
+  gecko = @gecko(name)
+  var label = "{name}, {gecko.sex}: {look_name(@genes().map(gene => gecko.morph.look(gene)))}"
+  for gene in @genes() {
+    copies = gene.copies_if_hiding(gecko.morph.look(gene)) else continue
+    chance = @explanations[Int(gene)].chance(name, copies)
+    if @has_one_copy_for_sure(name, gene) {
+      label += ", proven {if gene.is_recessive() { "het" } else { "single-copy" }} {gene.name}"
+    } else if chance.is_one() {
+      label += ", presumed {gene.hidden_form()}"
+    } else if not chance.is_zero() {
+      label += ", {chance.percent()} possible {gene.hidden_form()}"
+    }
+  }
+
+  label
+}
+
+// The fair ways to word an animal's exact chance of a hidden copy, since a proof may cite any
+// parent or child whose look settles it. There are none if it can't hide one.
+pub fn Book.chance_wordings(self, name: Str, gene: Gene) -> List<Text> {
+  gecko = @gecko(name)
+  copies = gene.copies_if_hiding(gecko.morph.look(gene)) else return []
+  chance = @explanations[Int(gene)].chance(name, copies)
+  if not @has_one_copy_for_sure(name, gene) {
+    return [chance.exact() + if chance.is_zero() or chance.is_one() { " (presumed)" } else { "" }]
+  }
+
+  var witnesses = List<Text>()
+  for other_name, other in @geckos {
+    if other.morph.look(gene) == gecko.morph.look(gene) { continue }
+    if gecko.parents().has(other_name) { witnesses.push("parent {other_name}") }
+    if other.parents().has(name) { witnesses.push("offspring {other_name}") }
+  }
+
+  witnesses.map(witness => "{chance.exact()} (proven by its {witness})")
+}

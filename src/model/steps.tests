@@ -1,0 +1,138 @@
+// What a keeper may type, and how a random one chooses.
+import random { Rng }
+import ./book { Book }
+import ./genes { Gecko, Gene, Morph }
+
+pub type Step =
+  | define(Gene)
+  | enter(name: Text, gecko: Gecko)
+  | set_sex(name: Text, sex: Text)
+  | set_morph(name: Text, morph: Morph)
+  | set_parents(name: Text, sire: Text?, dam: Text?)
+  | forget_animal(name: Text)
+  | forget_trait(Gene)
+  | animals
+  | label(names: List<Text>)
+  | show(name: Text)
+
+pub fn Step.line(self) -> Text {
+  match self {
+    :define(gene) => "TRAIT {gene.name} {gene.mode}"
+    :enter(name, gecko) =>
+      "ANIMAL {name} {gecko.sex} {parent_words(gecko.sire, gecko.dam)} {morph_words(gecko.morph)}"
+    :set_sex(name, sex) => "SEX {name} {sex}"
+    :set_morph(name, morph) => "MORPH {name} {morph_words(morph)}"
+    :set_parents(name, none, none) => "PARENTS {name} UNKNOWN"
+    :set_parents(name, sire, dam) => "PARENTS {name} {parent_words(sire, dam)}"
+    :forget_animal(name) => "FORGET ANIMAL {name}"
+    :forget_trait(gene) => "FORGET TRAIT {gene.name}"
+    :animals => "ANIMALS"
+    :label(names) => "LABEL {names.join(" ")}"
+    :show(name) => "SHOW {name}"
+  }
+}
+
+fn parent_words(sire: Text?, dam: Text?) -> Text {
+  "{sire.map(name => "SIRE {name}") else ""} {dam.map(name => "DAM {name}") else ""}"
+}
+
+fn morph_words(morph: Morph) -> Text {
+  phrases = Gene.all.map(gene => match morph.told.get(gene) {
+    none => morph.look(gene)
+    some(12) => gene.hidden_form()
+    some(6) => "50% {gene.hidden_form()}"
+    some(twelfths) => "{twelfths}/12 {gene.hidden_form()}"
+  })
+
+  book.look_name(phrases)
+}
+
+// The model's work doubles with each animal, so there are only these.
+const all_names: List<Text> = ["ash", "bo", "cy", "dot", "eve", "fig", "gus", "hal", "ivy"]
+const sexes: List<Text> = ["male", "female", "male", "female", "male", "female", "unsexed"]
+
+// She usually types what makes sense for the book as it stands, so that families grow deep.
+pub type Keeper { rng: Rng }
+
+pub fn Keeper.new(seed: u64) -> Keeper { Keeper { rng: random.new(seed) } }
+
+pub fn Keeper.next_steps(edit self, records: Book) -> List<Step> {
+  if records.traits.size < 3 { return [:define(@pick(Gene.all))] }
+
+  name = @animal(records)
+  match if records.geckos.size < 2 { 0 } else { @rng.below(16) } {
+    0..=3 => {
+      (sire, dam) = if @one_in(3) { (none, none) } else { @parents(records) }
+      gecko = Gecko { sex: @pick(sexes), sire, dam, morph: @morph(records, sire, dam) }
+      [:enter(@new_name(records), gecko)]
+    }
+    4 => [:define(@pick(Gene.all))]
+    5 => [:set_sex(name, @pick(sexes))]
+    6..=7 => {
+      gecko = records.geckos.get(name)
+      [:set_morph(name, @morph(records, gecko?.sire, gecko?.dam)), :animals]
+    }
+    8..=9 => {
+      (sire, dam) = @parents(records)
+      [:set_parents(name, sire, dam), :animals]
+    }
+    10..=11 => [:forget_animal(name), :animals]
+    12 => [:forget_trait(@pick(Gene.all))]
+    13 => [:label([name, @animal(records), @animal(records)])]
+    else => [:show(name)]
+  }
+}
+
+pub fn Keeper.one_in(edit self, count: Size) -> Bool { @rng.below(count) == 0 }
+
+fn Keeper.slips(edit self) -> Bool { @one_in(20) }
+
+fn Keeper.pick<T: Copy>(edit self, choices: [T]) -> T { choices[@rng.below(choices.size)] }
+
+fn Keeper.name_where(edit self, fits: fn(Text) -> Bool) -> Text {
+  fitting = all_names.filter(fits)
+  if fitting.is_empty() or @slips() { @pick(all_names) } else { @pick(fitting) }
+}
+
+fn Keeper.animal(edit self, records: Book) -> Text { @name_where(name => records.geckos.has(name)) }
+
+fn Keeper.new_name(edit self, records: Book) -> Text {
+  @name_where(name => not records.geckos.has(name))
+}
+
+fn Keeper.mate(edit self, records: Book, sex: Str) -> Text {
+  @name_where(name => records.geckos.get(name) is some(gecko) and gecko.sex == sex)
+}
+
+fn Keeper.parents(edit self, records: Book) -> (Text?, Text?) {
+  sire = if @one_in(4) { none } else { some(@mate(records, "male")) }
+  dam = if @one_in(4) { none } else { some(@mate(records, "female")) }
+  (sire, dam)
+}
+
+// Usually a morph that these parents could have produced, though often a surprising one.
+fn Keeper.morph(edit self, records: Book, sire: Text?, dam: Text?) -> Morph {
+  var morph = Morph {}
+  has_slipped = @slips()
+  for gene in Gene.all.filter(it => has_slipped or records.traits.has(it)) {
+    look = gene.looks[@gift(records, gene, sire) + @gift(records, gene, dam)]
+    if look != "" { morph.looks[gene] = look }
+
+    is_bought = has_slipped or (sire is none and dam is none)
+    if is_bought and gene.copies_if_hiding(look) is not none and @one_in(2) {
+      morph.told[gene] = @pick([0, 1, 6, 8, 12])
+    }
+  }
+
+  morph
+}
+
+fn Keeper.gift(edit self, records: Book, gene: Gene, parent: Text?) -> Int {
+  copies = if parent is some(name) and records.geckos.has(name) and not @slips() {
+    @pick(records.explanations[Int(gene)].alternatives(name))
+  } else {
+    @pick([0, 1, 1])
+  }
+
+  if @rng.below(2) < copies { 1 } else { 0 }
+}
