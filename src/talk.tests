@@ -6,19 +6,30 @@ import ./model/steps { Keeper, Step }
 
 with scenarios
 
-// Returns the lines of the reply, without their indent or any greeting.
+// The model doesn't give these lines. ancestry.tests checks the ones about shared ancestry.
+fn is_skipped(line: Str) -> Bool {
+  ["OK Gecko", "shared ancestor", "inbreeding coefficient"].any(words => line.contains(words))
+}
+
+// Returns the lines of the reply, without their indent.
 fn send(line: Str) -> List<Text> {
   reply = write_bytes("keeper", "{line}\n", 10s).bytes().utf8_lossy()
-  reply.lines().filter(it => not it.starts_with("OK Gecko")).map(it => "{it.trim()}")
+  reply.lines().filter(it => not is_skipped(it)).map(it => "{it.trim()}")
 }
 
 fn check_reply(edit model: Model, step: Step, reply: [Text]) {
   expected = model.reply(step) catch refused {
-    expect reply is [line] and refused.reasons.any(reason => line.starts_with("ERR {reason}"))
+    expect reply is [line] and refused.allows(line)
     return
   }
 
-  for at, wordings in expected { expect wordings.has(reply.get(at) else "") }
+  for at, wordings in expected {
+    expect wordings.has(reply.get(at) else "")
+
+    // Lines that may come in any order still come once each.
+    if wordings.size > 1 { expect reply.count(line => line == reply[at]) == 1 }
+  }
+
   expect reply.size == expected.size
 }
 

@@ -1,9 +1,24 @@
 // The model's notebook, and what follows from it.
-import ./genes { Explanations, Gecko, Gene }
+import ./genes { Explanations, Gecko, Gene, Pair }
+import ./ratio { Ratio }
+
+// The fewest copies of each gene that make an animal unhealthy.
+pub data Mark { needs: Map<Gene, Int> }
+
+pub fn Mark.phrases(self) -> List<Text> {
+  Gene.all.filter_map(gene => match (try @needs.get(gene), gene.is_recessive()) {
+    (1, true) => some("het {gene.name}")
+    (2, false) => some("super {gene.name}")
+    else => some("{gene.name}")
+  })
+}
+
+pub fn Mark.title(self) -> Text { @phrases().join(" ") }
 
 pub data Book {
   traits: Set<Gene> = Set(),
   geckos: Map<Text, Gecko> = Map(),
+  marks: List<Mark> = [],
   explanations: List<Explanations> = [],  // By gene. `review` works them out again.
 }
 
@@ -21,6 +36,10 @@ pub fn Book.review(edit self) -> List<Text> {
     if not mentioned.all(gene => @traits.has(gene)) { reasons.push("missing") }
     if not gecko.morph.told.is_empty() and not gecko.parents().is_empty() { reasons.push("usage") }
     reasons.append(@unfit_as_parents(gecko.sire, gecko.dam))
+  }
+
+  for mark in @marks {
+    if not mark.needs.all((gene, _) => @traits.has(gene)) { reasons.push("missing") }
   }
 
   family = @oldest_first()
@@ -100,4 +119,42 @@ pub fn Book.chance_wordings(self, name: Str, gene: Gene) -> List<Text> {
   }
 
   witnesses.map(witness => "{chance.exact()} (proven by its {witness})")
+}
+
+pub fn Book.egg_chance(self, pair: Pair, gene: Gene, counts: fn(Int) -> Bool) -> Ratio {
+  @explanations[Int(gene)].egg_chance(pair, counts)
+}
+
+// Why these two shouldn't be paired, if they shouldn't.
+pub fn Book.objection(self, pair: Pair) -> Text? {
+  var risks = List<Text>()
+  for mark in @marks.sorted_by(it => it.title()) {
+    var chance = Ratio(1, 1)
+    for gene, needed in mark.needs {
+      chance = chance.times(@egg_chance(pair, gene, copies => copies >= needed))
+    }
+
+    if not chance.is_zero() { risks.push("{mark.title()} ({chance.exact()})") }
+  }
+
+  if risks.is_empty() { return none }
+  if risks.size > 3 { risks = risks[..3] + ["{risks.size - 3} more"] }
+  "{pair.sire} x {pair.dam} could produce {risks.join(" or ")}"
+}
+
+pub data Outcome { looks: List<Text>, chance: Ratio }
+
+// Each look that an egg could have, likeliest first.
+pub fn Book.outcomes(self, pair: Pair) -> List<Outcome> {
+  var all: List<Outcome> = [Outcome { looks: [], chance: Ratio(1, 1) }]
+  for gene in @genes() {
+    all = Set.of(gene.looks.map(look => "{look}")).keys().flat_map(look => {
+      chance = @egg_chance(pair, gene, copies => gene.looks[copies] == look)
+      all.map(it => Outcome { looks: it.looks + [look], chance: it.chance.times(chance) })
+    })
+  }
+
+  all.retain(outcome => not outcome.chance.is_zero())
+  all.sort_with((a, b) => a.chance.exceeds(b.chance))
+  all
 }

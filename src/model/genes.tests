@@ -30,6 +30,8 @@ pub data Gecko { sex: Text, sire: Text?, dam: Text?, morph: Morph }
 
 pub fn Gecko.parents(self) -> List<Text> { [@sire, @dam].filter_map(parent => parent) }
 
+pub data Pair { sire: Text, dam: Text }
+
 // One way for an animal to come by its copies, or for a parent to give some.
 type Deal { copies: Int, ways: Int, surprises: Int = 0 }
 
@@ -110,4 +112,18 @@ pub fn Explanations.chance(self, name: Str, copies: Int) -> Ratio {
   worlds = @least_surprising()
   ways = worlds.sum(world => if world.copies[at] == copies { world.ways } else { 0 })
   Ratio(ways, worlds.sum(world => world.ways))
+}
+
+// The chance that an egg of these two has a number of copies that counts.
+pub fn Explanations.egg_chance(self, pair: Pair, counts: fn(Int) -> Bool) -> Ratio {
+  (sire, dam) = (@place(pair.sire), @place(pair.dam))
+  var ways = 0, total = 0
+  for world in @least_surprising() {
+    for egg in births(world.copies[sire], world.copies[dam]) {
+      total += world.ways * egg.ways
+      if counts(egg.copies) { ways += world.ways * egg.ways }
+    }
+  }
+
+  Ratio(ways, total)
 }

@@ -16,6 +16,14 @@ fn quotient(number: Nat, divisor: Nat) -> Nat {
   number.div_rem(divisor)?.quotient else panic("a divisor isn't zero")
 }
 
+pub fn Ratio.times(self, other: Ratio) -> Ratio {
+  reduced(@above.mul(other.above), @below.mul(other.below))
+}
+
+pub fn Ratio.exceeds(self, other: Ratio) -> Bool {
+  @above.mul(other.below).compare(other.above.mul(@below)) > 0
+}
+
 pub fn Ratio.is_zero(self) -> Bool { @above.is_zero() }
 
 pub fn Ratio.is_one(self) -> Bool { @above == @below }
@@ -27,4 +35,8 @@ pub fn Ratio.exact(self) -> Text {
 pub fn Ratio.percent(self) -> Text {
   whole = quotient(@above.mul(Nat.from_u64(100)), @below)
   if whole.is_zero() and not @is_zero() { "under 1%" } else { "{whole}%" }
+}
+
+pub fn Ratio.text(self, in_percent: Bool) -> Text {
+  if in_percent { @percent() } else { @exact() }
 }

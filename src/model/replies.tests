@@ -1,13 +1,17 @@
 // What the server should answer to each step.
-import ./book { Book }
-import ./genes { Gecko }
+import ./book { Book, look_name }
+import ./genes { Gecko, Gene, Pair }
 import ./steps { Step }
 
 // The wordings that a line may have. Nearly every line has just one.
 pub type Line = List<Text>
 
-// How a refusal may begin, after its ERR. If several reasons apply, the server gives one of them.
+// Each reason is the word after ERR, or all that follows ERR. The server may give any one of them.
 pub data Refused { reasons: List<Text> }
+
+pub fn Refused.allows(self, line: Str) -> Bool {
+  @reasons.any(reason => line == "ERR {reason}" or line.starts_with("ERR {reason}: "))
+}
 
 pub type Model { pub readonly book: Book = Book {} }
 
@@ -62,6 +66,17 @@ fn Model.carry_out(edit self, step: Step) -> List<Line> {
     :animals => listing(@labels(@book.geckos.keys().sorted()), "animal")
     :label(names) => listing(@labels(names), "label")
     :show(name) => @show(name)
+    :mark(mark) => {
+      refuse_if(@book.marks.has(mark), "exists")
+      @book.marks.push(mark)
+      @save("{mark.title()} is marked unhealthy")
+    }
+    :forget_mark(mark) => {
+      refuse_if(not @book.marks.has(mark), "missing")
+      @book.marks.retain(other => other != mark)
+      @save("the mark on {mark.title()} is forgotten")
+    }
+    :trial(pair, _, in_percent) => @trial(pair, in_percent)
   }
 }
 
@@ -102,4 +117,44 @@ fn Model.show(self, name: Str) -> List<Line> {
   }
 
   lines + exactly(["OK {name}"])
+}
+
+fn Model.check_pair(self, pair: Pair) {
+  refuse_for(@book.unfit_as_parents(pair.sire, pair.dam))
+  if @book.objection(pair) is some(objection) { refuse_for(["unhealthy: {objection}"]) }
+}
+
+// The two may be named in either order.
+fn Model.male_first(self, pair: Pair) -> Pair {
+  is_male = @book.geckos.get(pair.sire) is some(gecko) and gecko.sex == "male"
+  if is_male { pair } else { Pair { sire: pair.dam, dam: pair.sire } }
+}
+
+// It leaves out the lines about shared ancestry.
+fn Model.trial(edit self, named: Pair, in_percent: Bool) -> List<Line> {
+  pair = @male_first(named)
+  @check_pair(pair)
+
+  // Looks that are equally likely may come in any order.
+  outcomes = @book.outcomes(pair)
+  looks = outcomes.map(outcome => {
+    ties = outcomes.filter(other => other.chance == outcome.chance)
+    ties.map(tie => "{tie.chance.text(in_percent)} {look_name(tie.looks)}")
+  })
+
+  gene_lines = @book.genes().filter_map(gene => @gene_line(pair, gene, in_percent))
+  looks + exactly(gene_lines + ["OK trial of {pair.sire} x {pair.dam}; CONFIRM opens a season"])
+}
+
+fn Model.gene_line(self, pair: Pair, gene: Gene, in_percent: Bool) -> Text? {
+  if @book.egg_chance(pair, gene, copies => copies > 0).is_zero() { return none }
+
+  (two, one) = if gene.is_recessive() { ("visual", "het") } else { ("super", "single-copy") }
+  var parts = List<Text>()
+  for (count, word) in [(2, two), (1, one), (0, "none")] {
+    chance = @book.egg_chance(pair, gene, copies => copies == count)
+    if not chance.is_zero() { parts.push("{chance.text(in_percent)} {word}") }
+  }
+
+  "{gene.name}: {parts.join(", ")}"
 }

@@ -1,7 +1,7 @@
 // What a keeper may type, and how a random one chooses.
 import random { Rng }
-import ./book { Book }
-import ./genes { Gecko, Gene, Morph }
+import ./book { Book, Mark }
+import ./genes { Gecko, Gene, Morph, Pair }
 
 pub type Step =
   | define(Gene)
@@ -14,6 +14,9 @@ pub type Step =
   | animals
   | label(names: List<Text>)
   | show(name: Text)
+  | mark(Mark)
+  | forget_mark(Mark)
+  | trial(pair: Pair, is_dam_first: Bool, in_percent: Bool)
 
 pub fn Step.line(self) -> Text {
   match self {
@@ -29,6 +32,12 @@ pub fn Step.line(self) -> Text {
     :animals => "ANIMALS"
     :label(names) => "LABEL {names.join(" ")}"
     :show(name) => "SHOW {name}"
+    :mark(mark) => "UNHEALTHY {mark.phrases().reversed().join(", ")}"
+    :forget_mark(mark) => "FORGET UNHEALTHY {mark.title()}"
+    :trial(pair, is_dam_first, in_percent) => {
+      names = if is_dam_first { "{pair.dam} {pair.sire}" } else { "{pair.sire} {pair.dam}" }
+      "TRIAL {names} {if in_percent { "PERCENT" } else { "" }}"
+    }
   }
 }
 
@@ -60,7 +69,7 @@ pub fn Keeper.next_steps(edit self, records: Book) -> List<Step> {
   if records.traits.size < 3 { return [:define(@pick(Gene.all))] }
 
   name = @animal(records)
-  match if records.geckos.size < 2 { 0 } else { @rng.below(16) } {
+  match if records.geckos.size < 2 { 0 } else { @rng.below(23) } {
     0..=3 => {
       (sire, dam) = if @one_in(3) { (none, none) } else { @parents(records) }
       gecko = Gecko { sex: @pick(sexes), sire, dam, morph: @morph(records, sire, dam) }
@@ -79,8 +88,23 @@ pub fn Keeper.next_steps(edit self, records: Book) -> List<Step> {
     10..=11 => [:forget_animal(name), :animals]
     12 => [:forget_trait(@pick(Gene.all))]
     13 => [:label([name, @animal(records), @animal(records)])]
-    else => [:show(name)]
+    14..=15 => [:show(name)]
+    16..=17 => [:mark(@mark())]
+    18 => [:forget_mark(@pick(records.marks + [@mark()]))]
+    else => [@trial(records)]
   }
+}
+
+fn Keeper.mark(edit self) -> Mark {
+  var mark = Mark { needs: Map() }
+  for _ in 0..@pick([1, 2, 2, 3]) { mark.needs[@pick(Gene.all)] = @pick([1, 2, 2]) }
+
+  mark
+}
+
+fn Keeper.trial(edit self, records: Book) -> Step {
+  pair = Pair { sire: @mate(records, "male"), dam: @mate(records, "female") }
+  :trial(pair, @one_in(2), @one_in(4))
 }
 
 pub fn Keeper.one_in(edit self, count: Size) -> Bool { @rng.below(count) == 0 }
