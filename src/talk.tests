@@ -37,7 +37,7 @@ fn check_reply(edit model: Model, step: Step, reply: [Text]) {
 fn play(seed: u64) -> List<Text> {
   var keeper = Keeper(seed), model = Model(), heard = List<Text>()
   scenarios.run(main.main, settings: ["--port", "8090"], () => {
-    for _ in 0..60 {
+    for _ in 0..80 {
       for step in keeper.next_steps(model.book) {
         reply = send(step.line())
         check_reply(edit model, step, reply)
@@ -46,6 +46,7 @@ fn play(seed: u64) -> List<Text> {
           power_loss()
           start([])
           close("keeper")
+          model.hang_up()
         }
       }
     }
@@ -55,3 +56,33 @@ fn play(seed: u64) -> List<Text> {
 }
 
 test "a whole dialogue agrees with the model, through power failures" (seed: u64) { _ = play(seed) }
+
+test "the random dialogues reach each kind of reply" {
+  var heard = List<Text>()
+  for seed in 0..30 { heard.append(play(u64(seed))) }
+
+  for words in [
+    "proven het",
+    "proven single-copy",
+    "presumed het",
+    "presumed super",
+    "% possible het",
+    "% possible super",
+    "(proven by its parent",
+    "(presumed), now 1 (proven by its offspring",
+    "now 0 (proven by its offspring",
+    "% visual",
+    "albino eclipse enigma super snow",
+    "is hatchling 4 of",
+    "warning: in season 2",
+    " more",
+    ", closed, ",
+    "season 1 is forgotten",
+    "ERR closed",
+    "ERR impossible",
+    "ERR needed",
+    "ERR unhealthy",
+  ] {
+    expect heard.any(line => line.contains(words))
+  }
+}

@@ -15,10 +15,14 @@ pub fn Mark.phrases(self) -> List<Text> {
 
 pub fn Mark.title(self) -> Text { @phrases().join(" ") }
 
+pub data Season { id: Int, pair: Pair, is_open: Bool = true }
+
 pub data Book {
   traits: Set<Gene> = Set(),
   geckos: Map<Text, Gecko> = Map(),
   marks: List<Mark> = [],
+  seasons: List<Season> = [],
+  last_season: Int = 0,
   explanations: List<Explanations> = [],  // By gene. `review` works them out again.
 }
 
@@ -26,6 +30,12 @@ pub fn Book.genes(self) -> List<Gene> { Gene.all.filter(gene => @traits.has(gene
 
 pub fn Book.gecko(self, name: Str) -> edit Gecko {
   @geckos.get(name) else panic("the book has that animal")
+}
+
+pub fn Book.season(self, id: Int) -> edit Season? { @seasons.first_where(it => it.id == id) }
+
+pub fn Book.hatchlings(self, id: Int) -> List<Text> {
+  @geckos.keys().filter(name => @gecko(name).hatched_in == id).sorted()
 }
 
 // Goes over all of the records after an edit, and returns each reason to refuse it.
@@ -36,6 +46,11 @@ pub fn Book.review(edit self) -> List<Text> {
     if not mentioned.all(gene => @traits.has(gene)) { reasons.push("missing") }
     if not gecko.morph.told.is_empty() and not gecko.parents().is_empty() { reasons.push("usage") }
     reasons.append(@unfit_as_parents(gecko.sire, gecko.dam))
+    if gecko.hatched_in is some(id) and @season(id) is none { reasons.push("missing") }
+  }
+
+  for season in @seasons {
+    reasons.append(@unfit_as_parents(season.pair.sire, season.pair.dam))
   }
 
   for mark in @marks {
@@ -126,7 +141,7 @@ pub fn Book.egg_chance(self, pair: Pair, gene: Gene, counts: fn(Int) -> Bool) ->
 }
 
 // Why these two shouldn't be paired, if they shouldn't.
-pub fn Book.objection(self, pair: Pair) -> Text? {
+pub fn Book.objection(self, pair: Pair, with_chances: Bool) -> Text? {
   var risks = List<Text>()
   for mark in @marks.sorted_by(it => it.title()) {
     var chance = Ratio(1, 1)
@@ -134,7 +149,8 @@ pub fn Book.objection(self, pair: Pair) -> Text? {
       chance = chance.times(@egg_chance(pair, gene, copies => copies >= needed))
     }
 
-    if not chance.is_zero() { risks.push("{mark.title()} ({chance.exact()})") }
+    if chance.is_zero() { continue }
+    risks.push(if with_chances { "{mark.title()} ({chance.exact()})" } else { mark.title() })
   }
 
   if risks.is_empty() { return none }

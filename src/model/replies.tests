@@ -1,6 +1,6 @@
 // What the server should answer to each step.
-import ./book { Book, look_name }
-import ./genes { Gecko, Gene, Pair }
+import ./book { Book, Season, look_name }
+import ./genes { Gecko, Gene, Morph, Pair }
 import ./steps { Step }
 
 // The wordings that a line may have. Nearly every line has just one.
@@ -13,17 +13,22 @@ pub fn Refused.allows(self, line: Str) -> Bool {
   @reasons.any(reason => line == "ERR {reason}" or line.starts_with("ERR {reason}: "))
 }
 
-pub type Model { pub readonly book: Book = Book {} }
+pub type Model { pub readonly book: Book = Book {}, last_trial: Pair? = none }
 
 pub fn Model.new() -> Model { Model {} }
 
-// A step that's refused changes nothing.
+pub fn Model.hang_up(edit self) { @last_trial = none }
+
+// A step that's refused changes nothing, except that it ends a trial.
 pub fn Model.reply(edit self, step: Step) -> List<Line> {
   var draft = copy self
+  @last_trial = none
   lines = draft.carry_out(step)
   self = draft
   lines
 }
+
+const missing = Refused { reasons: ["missing"] }
 
 fn refuse_for(take reasons: List<Text>) {
   if not reasons.is_empty() { fail Refused { reasons } }
@@ -47,14 +52,15 @@ fn Model.carry_out(edit self, step: Step) -> List<Line> {
       @save("{gene.name} is defined{note}")
     }
     :enter(name, gecko) => {
-      is_taken = @book.geckos.put(name, gecko) is not none
-      if is_taken { refuse_for(@book.review() + ["exists"]) }
+      @add(name, gecko)
       @save_animal(name)
     }
     :set_sex(name, sex) => @correct(name, (edit gecko) => { gecko.sex = sex })
     :set_morph(name, morph) => @correct(name, (edit gecko) => { gecko.morph = morph })
-    :set_parents(name, sire, dam) =>
-      @correct(name, (edit gecko) => { (gecko.sire, gecko.dam) = (sire, dam) })
+    :set_parents(name, sire, dam) => @correct(name, (edit gecko) => {
+      if gecko.sire != sire or gecko.dam != dam { gecko.hatched_in = none }
+      (gecko.sire, gecko.dam) = (sire, dam)
+    })
     :forget_animal(name) => {
       refuse_if(@book.geckos.swap_remove(name) is none, "missing")
       @save_without(name)
@@ -77,13 +83,48 @@ fn Model.carry_out(edit self, step: Step) -> List<Line> {
       @save("the mark on {mark.title()} is forgotten")
     }
     :trial(pair, _, in_percent) => @trial(pair, in_percent)
+    :confirm => @confirm()
+    :hatch(id, name, sex, morph) => @hatch(@season(id), name, sex, morph)
+    :close(id) => {
+      edit season = @book.season(id) else fail missing
+      season.is_open = false
+      @save(@heading(@season(id)))
+    }
+    :forget_season(id) => {
+      refuse_if(@book.season(id) is none, "missing")
+      @book.seasons.retain(season => season.id != id)
+      @save_without("season {id}")
+    }
+    :season(id) => {
+      season = @season(id)
+      names = [season.pair.sire, season.pair.dam] + @book.hatchlings(id)
+      exactly(@labels(names)) + @ending(@heading(season))
+    }
+    :seasons => {
+      headings = @book.seasons.map(season => @heading(season))
+      exactly(headings) + @ending(headings.size.with_noun("season", "seasons"))
+    }
   }
+}
+
+fn Model.add(edit self, name: Str, gecko: Gecko) {
+  is_taken = @book.geckos.put(name, gecko) is not none
+  if is_taken { refuse_for(@book.review() + ["exists"]) }
 }
 
 // Returns the lines that end the reply to a write.
 fn Model.save(edit self, summary: Str) -> List<Line> {
   refuse_for(@book.review())
-  exactly(["OK {summary}"])
+  @ending(summary)
+}
+
+fn Model.ending(self, summary: Str) -> List<Line> {
+  warnings = @book.seasons.filter(season => season.is_open).filter_map(season => {
+    objection = try @book.objection(season.pair, with_chances: false)
+    some("warning: in season {season.id}, {objection}")
+  })
+
+  exactly(warnings + ["OK {summary}"])
 }
 
 fn Model.save_animal(edit self, name: Str) -> List<Line> {
@@ -121,7 +162,9 @@ fn Model.show(self, name: Str) -> List<Line> {
 
 fn Model.check_pair(self, pair: Pair) {
   refuse_for(@book.unfit_as_parents(pair.sire, pair.dam))
-  if @book.objection(pair) is some(objection) { refuse_for(["unhealthy: {objection}"]) }
+  if @book.objection(pair, with_chances: true) is some(objection) {
+    refuse_for(["unhealthy: {objection}"])
+  }
 }
 
 // The two may be named in either order.
@@ -134,6 +177,7 @@ fn Model.male_first(self, pair: Pair) -> Pair {
 fn Model.trial(edit self, named: Pair, in_percent: Bool) -> List<Line> {
   pair = @male_first(named)
   @check_pair(pair)
+  @last_trial = pair
 
   // Looks that are equally likely may come in any order.
   outcomes = @book.outcomes(pair)
@@ -157,4 +201,44 @@ fn Model.gene_line(self, pair: Pair, gene: Gene, in_percent: Bool) -> Text? {
   }
 
   "{gene.name}: {parts.join(", ")}"
+}
+
+fn Model.season(self, id: Int) -> Season { @book.season(id) else fail missing }
+
+fn Model.heading(self, season: Season) -> Text {
+  status = if season.is_open { "open" } else { "closed" }
+  brood = @book.hatchlings(season.id).size.with_noun("hatchling", "hatchlings")
+  "season {season.id}: {season.pair.sire} x {season.pair.dam}, {status}, {brood}"
+}
+
+fn Model.confirm(edit self) -> List<Line> {
+  pair = @male_first(@last_trial.take() else fail missing)
+  refuse_if(@book.seasons.any(season => season.is_open and season.pair == pair), "exists")
+  @check_pair(pair)
+
+  @book.last_season += 1
+  season = Season { id: @book.last_season, pair }
+  @book.seasons.push(season)
+  @save(@heading(season))
+}
+
+fn Model.hatch(edit self, season: Season, name: Text, sex: Str, morph: Morph) -> List<Line> {
+  refuse_if(not season.is_open, "closed")
+
+  before = copy @book
+  Pair { sire, dam } = season.pair
+  @add(name, Gecko { sex, sire, dam, morph, hatched_in: season.id })
+  ending = @save("{name} is hatchling {@book.hatchlings(season.id).size} of season {season.id}")
+  revisions = @book.genes()
+    .flat_map(gene => [sire, dam].filter_map(parent => @revision(before, parent, gene)))
+  exactly(@labels([name, sire, dam])) + revisions + ending
+}
+
+// It's none if the old wording still holds, even if there's now another witness.
+fn Model.revision(self, before: Book, name: Str, gene: Gene) -> Line? {
+  (earlier, later) = (before.chance_wordings(name, gene), @book.chance_wordings(name, gene))
+  if earlier.all(was => later.has(was)) { return none }
+
+  subject = "{name}'s chance of {gene.hidden_form()}"
+  earlier.flat_map(was => later.map(now => "{subject}: was {was}, now {now}"))
 }

@@ -17,6 +17,12 @@ pub type Step =
   | mark(Mark)
   | forget_mark(Mark)
   | trial(pair: Pair, is_dam_first: Bool, in_percent: Bool)
+  | confirm
+  | hatch(id: Int, name: Text, sex: Text, morph: Morph)
+  | close(id: Int)
+  | forget_season(id: Int)
+  | season(id: Int)
+  | seasons
 
 pub fn Step.line(self) -> Text {
   match self {
@@ -38,6 +44,13 @@ pub fn Step.line(self) -> Text {
       names = if is_dam_first { "{pair.dam} {pair.sire}" } else { "{pair.sire} {pair.dam}" }
       "TRIAL {names} {if in_percent { "PERCENT" } else { "" }}"
     }
+    :confirm => "CONFIRM"
+    :hatch(id, name, "unsexed", morph) => "HATCH {id} {name} {morph_words(morph)}"
+    :hatch(id, name, sex, morph) => "HATCH {id} {name} {sex} {morph_words(morph)}"
+    :close(id) => "CLOSE {id}"
+    :forget_season(id) => "FORGET SEASON {id}"
+    :season(id) => "SEASON {id}"
+    :seasons => "SEASONS"
   }
 }
 
@@ -57,7 +70,7 @@ fn morph_words(morph: Morph) -> Text {
 }
 
 // The model's work doubles with each animal, so there are only these.
-const all_names: List<Text> = ["ash", "bo", "cy", "dot", "eve", "fig", "gus", "hal", "ivy"]
+const all_names: List<Text> = ["ash", "bo", "cy", "dot", "eve", "fig", "gus", "hal", "ivy", "jo"]
 const sexes: List<Text> = ["male", "female", "male", "female", "male", "female", "unsexed"]
 
 // She usually types what makes sense for the book as it stands, so that families grow deep.
@@ -69,19 +82,20 @@ pub fn Keeper.next_steps(edit self, records: Book) -> List<Step> {
   if records.traits.size < 3 { return [:define(@pick(Gene.all))] }
 
   name = @animal(records)
-  match if records.geckos.size < 2 { 0 } else { @rng.below(23) } {
-    0..=3 => {
+  id = @season(records)
+  match if records.geckos.size < 3 { 0 } else { @rng.below(36) } {
+    0..=2 => {
       (sire, dam) = if @one_in(3) { (none, none) } else { @parents(records) }
       gecko = Gecko { sex: @pick(sexes), sire, dam, morph: @morph(records, sire, dam) }
       [:enter(@new_name(records), gecko)]
     }
-    4 => [:define(@pick(Gene.all))]
-    5 => [:set_sex(name, @pick(sexes))]
-    6..=7 => {
+    3 => [:define(@pick(Gene.all))]
+    4 => [:set_sex(name, @pick(sexes))]
+    5..=6 => {
       gecko = records.geckos.get(name)
       [:set_morph(name, @morph(records, gecko?.sire, gecko?.dam)), :animals]
     }
-    8..=9 => {
+    7..=9 => {
       (sire, dam) = @parents(records)
       [:set_parents(name, sire, dam), :animals]
     }
@@ -91,8 +105,22 @@ pub fn Keeper.next_steps(edit self, records: Book) -> List<Step> {
     14..=15 => [:show(name)]
     16..=17 => [:mark(@mark())]
     18 => [:forget_mark(@pick(records.marks + [@mark()]))]
-    else => [@trial(records)]
+    19..=21 => [@trial(records)]
+    22..=24 => [@trial(records), :confirm]
+    25 => [@trial(records), :mark(@mark()), :confirm]
+    26 => [:confirm]
+    27 => [:close(id)]
+    28 => [:forget_season(id)]
+    29 => [:season(id), :seasons]
+    else => {
+      pair = records.season(id)?.pair
+      [:hatch(id, @new_name(records), @pick(sexes), @morph(records, pair?.sire, pair?.dam))]
+    }
   }
+}
+
+fn Keeper.season(edit self, records: Book) -> Int {
+  if records.seasons.is_empty() or @slips() { @rng.below(4) } else { @pick(records.seasons).id }
 }
 
 fn Keeper.mark(edit self) -> Mark {
