@@ -19,34 +19,97 @@ pub type Notebook {
   pub readonly traits: Map<Name, Trait>,
   pub readonly unhealthy: Map<Text, Combination>,
   pub readonly seasons: Map<SeasonId, Season>,
-  pub readonly entries: List<Entry> = [],  // Parents come before their children.
-  positions: Map<Name, Size> = Map(),
+  pub readonly entries: List<Entry>,  // Parents come before their children.
+  positions: Map<Name, Size>,
+  pub readonly saved: ProofOnly<State>,  // What it was read from.
+}
+  // It has the saved traits and marks, and no others.
+  claim every name: Name { @traits.get(name) == @saved.traits.row(name) }
+  claim every title: Text {
+    identical(@unhealthy.get(title), @saved.unhealthy.row(title))
+  }
+
+  // It has each saved animal once, and no other, linked to its saved parents.
+  claim every name: Name {
+    if @saved.animals.row(name) is not none { @positions.has(name) }
+  }
+  claim every entry in @entries {
+    identical(@saved.animals.row(entry.name), some(entry.animal))
+  }
+  claim are_linked(@entries, @positions)
+
+spec fn are_linked(entries: [Entry], positions: Map<Name, Size>) -> Bool {
+  (every name, at in positions { at < entries.size and entries[at].name == name })
+    and every at, entry in entries {
+      positions.get(entry.name) == at
+        and is_link(entries, entry.sire, entry.animal.sire)
+        and is_link(entries, entry.dam, entry.animal.dam)
+    }
+}
+
+spec fn is_link(entries: [Entry], link: Size?, parent: Name?) -> Bool {
+  if link is some(at) { at < entries.size and parent == entries[at].name } else { parent is none }
 }
 
 // Fails unless each parent is in the notebook, has the right sex and isn't its own ancestor.
 pub fn Notebook.of(state: State) -> Notebook {
-  animals = state.animals.all().to_map()
-  var book = Notebook {
+  claim if succeeds { identical(result.saved, state) }
+
+  Tree { entries, positions } = take Tree.of(state.animals.all().to_map())
+  book = Notebook {
     traits: state.traits.all().to_map(),
     unhealthy: state.unhealthy.all().to_map(),
     seasons: state.seasons.all().to_map(),
-  }
-
-  for name in parents_first(animals) {
-    animal = animals.get(name) else fail no_animal(name)
-    sire = book.find_parent(animal.sire, :male)
-    dam = book.find_parent(animal.dam, :female)
-    generation = 1 + max(book.generation_of(sire), book.generation_of(dam))
-    if generation > max_generations { fail no_room(max_generations, "generations") }
-
-    book.positions[name] = book.entries.size
-    book.entries.push(Entry { name, animal, sire, dam, generation })
+    entries,
+    positions,
+    saved: proof_only(state),
   }
 
   for _, season in book.seasons { _ = book.pair_of(season) }
 
   book
 }
+
+// The animals as they're being linked up.
+type Tree { entries: List<Entry> = [], positions: Map<Name, Size> = Map() }
+  claim are_linked(@entries, @positions)
+
+fn Tree.of(animals: Map<Name, Animal>) -> Tree {
+  claim if succeeds {
+    every name, _ in animals { result.positions.has(name) }
+  }
+
+  claim if succeeds {
+    every entry in result.entries { identical(animals.get(entry.name), some(entry.animal)) }
+  }
+
+  var tree = Tree {}
+  for name in parents_first(animals) {
+    invariant every entry in tree.entries { identical(animals.get(entry.name), some(entry.animal)) }
+
+    if tree.positions.has(name) { panic("the order has no animal twice") }
+    animal = animals.get(name) else fail no_animal(name)
+    sire = tree.find_parent(animal.sire, :male)
+    dam = tree.find_parent(animal.dam, :female)
+    generation = 1 + max(tree.generation_of(sire), tree.generation_of(dam))
+    if generation > max_generations { fail no_room(max_generations, "generations") }
+
+    tree.positions[name] = tree.entries.size
+    tree.entries.push(Entry { name, animal, sire, dam, generation })
+  }
+
+  if not animals.all((name, _) => tree.positions.has(name)) { panic("the order has every animal") }
+  tree
+}
+
+fn Tree.find_parent(self, parent: Name?, sex: Sex) -> Size? {
+  name = try parent
+  at = @positions.get(name) else fail no_animal(name)
+  @entries[at].check_sex(sex)
+  at
+}
+
+fn Tree.generation_of(self, parent: Size?) -> Int { @entries[parent else return 0].generation }
 
 fn parents_first(animals: Map<Name, Animal>) -> List<Name> {
   var links = List<(Name, Name)>()
@@ -62,8 +125,6 @@ fn parents_first(animals: Map<Name, Animal>) -> List<Name> {
     :cycle(names) => fail Refusal(:impossible, "{names[0]} would be its own ancestor")
   }
 }
-
-fn Notebook.generation_of(self, parent: Size?) -> Int { @entries[parent else return 0].generation }
 
 pub fn no_room(limit: Int, things: Str) -> Refusal {
   Refusal(:full, "the notebook has room for {limit} {things}")
@@ -99,16 +160,17 @@ pub fn Notebook.pair_name(self, pair: Pair) -> Text {
   "{@entries[pair.sire].name} x {@entries[pair.dam].name}"
 }
 
-fn Notebook.find_parent(self, parent: Name?, sex: Sex) -> Size? { @find_with_sex(try parent, sex) }
-
 fn Notebook.find_with_sex(self, name: Name, sex: Sex) -> Size {
   at = @find(name)
-  if @entries[at].animal.sex != sex {
-    role = if sex is :male { "sire" } else { "dam" }
-    fail Refusal(:sex, "{name} has to be {sex.name} to be a {role}")
-  }
-
+  @entries[at].check_sex(sex)
   at
+}
+
+fn Entry.check_sex(self, sex: Sex) {
+  if @animal.sex != sex {
+    role = if sex is :male { "sire" } else { "dam" }
+    fail Refusal(:sex, "{@name} has to be {sex.name} to be a {role}")
+  }
 }
 
 pub fn Notebook.mode(self, trait_name: Name) -> Mode {
