@@ -20,7 +20,10 @@ pub type Event =
 // Returns what happened, and the notebook as that leaves it.
 pub fn run(edit state: State, command: Command) -> (Event, Notebook) {
   // No command gets through unless the whole family is still possible after it.
-  claim if succeeds { Notebook.check_inheritance(result.1) returned _ }
+  claim if succeeds { state.is_possible() and identical(result.1.saved, state) }
+
+  // And inheritance stops no command that leaves it possible, however surprising.
+  claim if apply returned _ and Notebook.of(state) returns _ and state.is_possible() { succeeds }
 
   event = apply(edit state, command)
   book = Notebook.of(state)
@@ -112,6 +115,27 @@ fn open_season(edit state: State, book: Notebook, pair: Pair) -> Event {
 }
 
 fn hatch(edit state: State, id: SeasonId, name: Name, sex: Sex, mentions: [Mention]) -> Event {
+  // It's saved under a new name, as a child of its open season's pair, and no other animal changes.
+  claim if succeeds {
+    (old state).seasons.row(id) is some(season)
+      and season.is_open
+      and (old state).animals.row(name) is none
+      and state.animals.row(name) is some(animal)
+      and animal.sire == season.sire
+      and animal.dam == season.dam
+      and state.animals.differs_only_at((old state).animals, name)
+  }
+
+  // Nothing here asks how likely it was.
+  claim if Notebook.of(old state) returns book
+      and book.seasons.get(id)?.is_open == true
+      and description.to_morph(mentions, book.traits) returns morph
+      and morph.stated.is_empty()
+      and (old state).animals.row(name) is none
+      and (old state).animals.size() < max_animals {
+    succeeds
+  }
+
   before = Notebook.of(state)
   season = before.season(id)
   if not season.is_open { fail Refusal(:closed, "season {id} is closed") }

@@ -61,9 +61,7 @@ pub fn Locus.impossible_member(self) -> Size? {
     every copies: [Copies] { not @is_explained_by(copies) }
   }
 
-  claim if result is none {
-    @is_explained_by(range_list(0, @members.size).map(at => @most_flexible_copies(at)))
-  }
+  claim if result is none { @is_explained_by(@flexible_explanation()) }
 
   for at, member in @members {
     own = @most_flexible_copies(at)
@@ -82,6 +80,14 @@ pub fn Locus.impossible_member(self) -> Size? {
 fn Locus.most_flexible_copies(self, animal: Size?) -> Copies {
   at = animal else return 1
   if @can_hide_copy(at) { 1 } else { @visible_copies(at) }
+}
+
+pub spec fn Locus.flexible_explanation(self) -> [Copies] {
+  @members.map(member => if mendel.can_hide_copy(@mode, member.look) {
+    1
+  } else {
+    mendel.visible_copies(@mode, member.look)
+  })
 }
 
 // For each member whose own look leaves its copies open, a parent or a child whose look proves that

@@ -1,10 +1,12 @@
 // All of the records at one moment, checked against each other and linked into a family tree.
+part proofs/notebook
+
 import graph
 import ./locus { Locus, Member }
-import ./mendel { Mode }
+import ./mendel { Copies, Mode }
 import ./records { Animal, Combination, Name, Season, SeasonId, Sex, Trait }
 import ./reply { Refusal }
-import ./state { State }
+import ./state { Genes, State, copies_of }
 
 pub const max_generations = 60
 
@@ -23,8 +25,9 @@ pub type Notebook {
   positions: Map<Name, Size>,
   pub readonly saved: ProofOnly<State>,  // What it was read from.
 }
-  // It has the saved traits and marks, and no others.
+  // It has the saved traits, marks and seasons, and no others.
   claim every name: Name { @traits.get(name) == @saved.traits.row(name) }
+  claim every id: SeasonId { @seasons.get(id) == @saved.seasons.row(id) }
   claim every title: Text {
     identical(@unhealthy.get(title), @saved.unhealthy.row(title))
   }
@@ -178,6 +181,11 @@ pub fn Notebook.mode(self, trait_name: Name) -> Mode {
 }
 
 pub fn Notebook.locus(self, trait_name: Name) -> Locus {
+  // The same genes explain it as explain the saved animals.
+  claim every genes: Genes {
+    result.is_explained_by(@in_order(genes)) == @saved.is_explained_by(trait_name, genes)
+  }
+
   members = @entries.map(entry => Member {
     sire: entry.sire,
     dam: entry.dam,
@@ -190,12 +198,27 @@ pub fn Notebook.locus(self, trait_name: Name) -> Locus {
 
 // Fails if no genes could explain how the animals look.
 pub fn Notebook.check_inheritance(self) {
+  claim succeeds == @saved.is_possible()
+
   for trait_name, _ in @traits {
-    at = @locus(trait_name).impossible_member() else continue
+    at = @impossible_animal(trait_name) else continue
     child = @entries[at]
     parents = child.parents().map(parent => @describe(parent, trait_name))
     fail Refusal(:impossible, "{@describe(at, trait_name)} can't come from {parents.join(" and ")}")
   }
+}
+
+fn Notebook.impossible_animal(self, trait_name: Name) -> Size? {
+  claim (result is none) == @saved.can_explain(trait_name)
+
+  family = @locus(trait_name)
+  proof has_genes(self, family.flexible_explanation())
+  family.impossible_member()
+}
+
+// Each entry's copies, as a Locus lists them.
+pub spec fn Notebook.in_order(self, genes: Genes) -> [Copies] {
+  @entries.map(entry => copies_of(genes, entry.name))
 }
 
 fn Notebook.describe(self, at: Size, trait_name: Name) -> Text {

@@ -1,6 +1,7 @@
-// The saved tables.
+// The saved tables, what they mean, and the rules that every change has to follow.
 import server/saved_state
 import server/store
+import ./mendel { Copies }
 import ./records { Animal, Combination, Name, Season, SeasonId, Trait }
 
 pub const max_traits = 32
@@ -19,7 +20,49 @@ pub data State {
 pub State is store.Tables
 
 pub State is saved_state.Stored {
-  fn rules(_before: State, _after: State, edit _tx: saved_state.Tx) {}
+  // These are proved for every write, including any that's added later.
+  fn rules(_before: State, after: State, edit _tx: saved_state.Tx) {
+    // Inheritance can explain every family that's saved.
+    proved require after.is_possible()
+  }
 }
 
 pub const database = saved_state.Database<State>.new()
+
+// ## What the records mean
+
+// Each animal's true copies of one trait, by its name. One that's left out has none.
+pub type Genes = SpecMap<Name, Copies>
+
+pub spec fn copies_of(genes: Genes, name: Name) -> Copies { genes.get(name) else 0 }
+
+// A parent that isn't recorded could have given either gene, like one with a single copy.
+spec fn parent_copies(genes: Genes, parent: Name?) -> Int {
+  if parent is some(name) { copies_of(genes, name) } else { 1 }
+}
+
+// Whether each animal would look as recorded, and could have got its genes from its parents.
+pub spec fn State.is_explained_by(self, trait_name: Name, genes: Genes) -> Bool {
+  mode = @traits.row(trait_name)?.mode else return false
+  every name: Name {
+    if @animals.row(name) is some(animal) {
+      own = copies_of(genes, name)
+      mendel.look_of(mode, own) == (animal.morph.looks.get(trait_name) else :normal)
+        and mendel.can_inherit(
+          parent_copies(genes, animal.sire),
+          parent_copies(genes, animal.dam),
+          own,
+        )
+    }
+  }
+}
+
+pub spec fn State.can_explain(self, trait_name: Name) -> Bool {
+  any genes: Genes { @is_explained_by(trait_name, genes) }
+}
+
+pub spec fn State.is_possible(self) -> Bool {
+  every trait_name: Name {
+    if @traits.row(trait_name) is not none { @can_explain(trait_name) }
+  }
+}
