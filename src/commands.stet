@@ -32,6 +32,15 @@ pub fn run(edit state: State, command: Command) -> (Event, Notebook) {
 }
 
 fn apply(edit state: State, command: Command) -> Event {
+  claim if succeeds { health.clears_new_seasons(old state, state) }
+
+  // No other command opens a season.
+  claim if command is not :open_season(_, _) {
+    every id: SeasonId {
+      if (old state).seasons.row(id) is none { state.seasons.row(id) is none }
+    }
+  }
+
   match command {
     :define_trait(name, mode) => define_trait(edit state, name, mode)
     :add_animal(name, sex, parents, mentions) => {
@@ -40,10 +49,7 @@ fn apply(edit state: State, command: Command) -> Event {
       :animal_recorded(name)
     }
     :mark_unhealthy(mentions) => mark_unhealthy(edit state, mentions)
-    :open_season(first, second) => {
-      book = Notebook.of(state)
-      open_season(edit state, book, book.find_pair(first, second))
-    }
+    :open_season(first, second) => open_season(edit state, first, second)
     :hatch(id, name, sex, mentions) => hatch(edit state, id, name, sex, mentions)
     :close_season(id) => {
       if not state.seasons.update(id, season => { season.is_open = false }) {
@@ -96,10 +102,19 @@ fn mark_unhealthy(edit state: State, mentions: [Mention]) -> Event {
   :marked_unhealthy(title)
 }
 
-fn open_season(edit state: State, book: Notebook, pair: Pair) -> Event {
+fn open_season(edit state: State, first: Name, second: Name) -> Event {
   // The records may have changed since the trial, so the pair is checked again.
-  claim if succeeds { health.check_pair(book, pair) returned _ }
+  claim if succeeds { health.clears_new_seasons(old state, state) }
 
+  // The season that's saved is for these two.
+  claim if succeeds {
+    result is :season_recorded(id)
+      and (state.seasons.row(id) == Season { sire: first, dam: second }
+        or state.seasons.row(id) == Season { sire: second, dam: first })
+  }
+
+  book = Notebook.of(state)
+  pair = book.find_pair(first, second)
   season = Season { sire: book.entries[pair.sire].name, dam: book.entries[pair.dam].name }
   for id, other in book.seasons {
     if other == season {

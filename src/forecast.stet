@@ -10,31 +10,98 @@ import ./records { Name }
 pub type Forecast = Map<Name, Odds>
 
 pub fn forecasts(book: Notebook, pairs: [Pair], traits: [Name]) -> List<Forecast> {
-  groups = List<List<Size>>.filled_by(pairs.size, at => [pairs[at].sire, pairs[at].dam])
-  var all = List.filled(pairs.size, Map<Name, Odds>())
-  for name in traits {
-    for at, found in inference.copies_odds(book.locus(name), groups) {
-      if found is some(parents) { all[at][name] = egg_odds(parents) }
+  claim result.size == pairs.size
+
+  // Each egg has a chance of just what its own parents could give it.
+  claim every at, egg in result {
+    every name: Name {
+      is_forecast(
+        egg.get(name),
+        if traits.has(name) { pair_odds(book, pairs, at, name) } else { none },
+      )
     }
+  }
+
+  var all = List.filled(pairs.size, Map<Name, Odds>())
+  for done, name in traits {
+    invariant all.size == pairs.size
+    invariant every at, egg in all {
+      every other: Name {
+        is_forecast(
+          egg.get(other),
+          if traits[..done].has(other) { pair_odds(book, pairs, at, other) } else { none },
+        )
+      }
+    }
+
+    found = parents_odds(book, pairs, name)
+    prove every at in 0..pairs.size { pair_odds(book, pairs, at, name) == found[at] }
+    add_trait(edit all, name, found)
   }
 
   all
 }
 
-// An outcome of `parents` is 3 times the sire's copies plus the dam's.
+spec fn is_forecast(egg: Odds?, parents: Odds?) -> Bool {
+  if parents is some(known) {
+    egg is some(copies) and is_egg_of(copies, known)
+  } else {
+    egg is none
+  }
+}
+
+fn add_trait(edit eggs: List<Forecast>, name: Name, parents: [Odds?]) {
+  require eggs.size == parents.size
+  claim eggs.size == parents.size
+  claim every at, egg in eggs {
+    every other: Name {
+      if other == name and parents[at] is some(known) {
+        egg.get(other) is some(copies) and is_egg_of(copies, known)
+      } else {
+        egg.get(other) == (old eggs)[at].get(other)
+      }
+    }
+  }
+
+  for at, found in parents {
+    if found is some(known) { eggs[at][name] = egg_odds(known) }
+  }
+}
+
+// The odds of each pair's copies. An outcome is 3 times the sire's plus the dam's.
+fn parents_odds(book: Notebook, pairs: [Pair], trait_name: Name) -> List<Odds?> {
+  claim result.size == pairs.size
+
+  groups = List<List<Size>>.filled_by(pairs.size, at => [pairs[at].sire, pairs[at].dam])
+  inference.copies_odds(book.locus(trait_name), groups)
+}
+
+// One pair's, for claims. To a proof it's none unless the call returns, so none has to assume that.
+pub fn pair_odds(book: Notebook, pairs: [Pair], at: Size, trait_name: Name) -> Odds? {
+  parents_odds(book, pairs, trait_name)[at]
+}
+
+pub spec fn could_give(parents: Odds, child: Int) -> Bool {
+  any at in 0..9 {
+    at < parents.shares.size
+      and parents.shares[at].value() > 0
+      and mendel.can_inherit(at / 3, at % 3, child)
+  }
+}
+
+// Whatever the parents have any chance of producing has a chance above zero, and nothing else does.
+spec fn is_egg_of(egg: Odds, parents: Odds) -> Bool {
+  egg.shares.size == 3 and every child: Copies {
+    (egg.shares[child].value() > 0) == could_give(parents, child)
+  }
+}
+
 fn egg_odds(parents: Odds) -> Odds {
   require parents.shares.size == 9
 
   // Every cell of every Punnett square is counted once.
   claim result.shares.size == 3 and result.total.value() == 4 * parents.total.value()
-
-  // Whatever the parents have any chance of producing has a chance above zero, and nothing else
-  // does.
-  claim every child: Copies {
-    (result.shares[child].value() > 0) == any at in 0..9 {
-      parents.shares[at].value() > 0 and mendel.can_inherit(at / 3, at % 3, child)
-    }
-  }
+  claim is_egg_of(result, parents)
 
   Odds.in_proportion_to([egg_share(parents, 0), egg_share(parents, 1), egg_share(parents, 2)])
 }

@@ -3,16 +3,17 @@ import ./forecast { Forecast }
 import ./mendel { Copies }
 import ./notebook { Notebook, Pair }
 import ./odds { Fraction }
-import ./records { Combination, Name }
+import ./records { Combination, Name, Season, SeasonId }
 import ./reply { Refusal }
+import ./state { State }
 
 // Any further risks are only counted.
 const max_named_risks = 3
 
 pub fn check_pair(book: Notebook, pair: Pair) {
-  claim succeeds == (last risks(book.unhealthy, _) returned found and found.is_empty())
+  claim succeeds == is_cleared(book, pair)
 
-  egg = forecast.forecasts(book, [pair], marked_traits(book))[0]
+  egg = marked_odds(book, pair)
   titles = risks(book.unhealthy, egg)
   if titles.is_empty() { return }
 
@@ -22,6 +23,56 @@ pub fn check_pair(book: Notebook, pair: Pair) {
   })
 
   fail Refusal(:unhealthy, message)
+}
+
+// Whether each mark needs more copies of some trait than this pair has any chance of giving.
+spec fn is_cleared(book: Notebook, pair: Pair) -> Bool {
+  every _, combination in book.unhealthy {
+    any name, needed in combination.needs { falls_short(book, pair, name, needed) }
+  }
+}
+
+spec fn falls_short(book: Notebook, pair: Pair, name: Name, needed: Copies) -> Bool {
+  opaque
+  book.traits.has(name)
+    and forecast.pair_odds(book, [pair], 0, name) is some(parents)
+    and every copies in needed..3 { not forecast.could_give(parents, copies) }
+}
+
+// Whether each season that a change adds is for a sire and a dam who are cleared, on the same
+// records that are saved with it.
+pub spec fn clears_new_seasons(before: State, after: State) -> Bool {
+  every id: SeasonId {
+    if before.seasons.row(id) is none and after.seasons.row(id) is some(season) {
+      is_cleared_season(before, season)
+        and identical(after.traits, before.traits)
+        and identical(after.animals, before.animals)
+        and identical(after.unhealthy, before.unhealthy)
+    }
+  }
+}
+
+spec fn is_cleared_season(state: State, season: Season) -> Bool {
+  Notebook.of(state) returns book and any pair: Pair {
+    book.entries.get(pair.sire)?.name == season.sire
+      and book.entries.get(pair.dam)?.name == season.dam
+      and is_cleared(book, pair)
+  }
+}
+
+fn marked_odds(book: Notebook, pair: Pair) -> Forecast {
+  claim every _, combination in book.unhealthy {
+    every name, needed in combination.needs {
+      has_no_chance(result, name, needed) == falls_short(book, pair, name, needed)
+    }
+  }
+
+  forecast.forecasts(book, [pair], marked_traits(book))[0]
+}
+
+spec fn has_no_chance(egg: Forecast, name: Name, needed: Copies) -> Bool {
+  egg.get(name) is some(found)
+    and every copies in needed..found.shares.size { found.shares[copies].value() == 0 }
 }
 
 // For each pair, why it would be refused, if it would. These come with many replies, so they leave
@@ -35,6 +86,10 @@ pub fn objections(book: Notebook, pairs: [Pair]) -> List<Text?> {
 }
 
 fn marked_traits(book: Notebook) -> List<Name> {
+  claim every _, combination in book.unhealthy {
+    every name, _ in combination.needs { result.has(name) == book.traits.has(name) }
+  }
+
   book.traits.keys().filter(name => book.unhealthy.any((_, it) => it.needs.has(name)))
 }
 
@@ -69,7 +124,9 @@ fn risks(unhealthy: Map<Text, Combination>, egg: Forecast) -> List<Text> {
   }
 
   // And a pair isn't refused for what it can't produce.
-  claim result.is_empty() == every _, combination in unhealthy { is_ruled_out(combination, egg) }
+  claim result.is_empty() == every _, combination in unhealthy {
+    any name, needed in combination.needs { has_no_chance(egg, name, needed) }
+  }
 
   var found = List<Text>()
   for title, combination in unhealthy {
@@ -80,10 +137,7 @@ fn risks(unhealthy: Map<Text, Combination>, egg: Forecast) -> List<Text> {
 }
 
 fn is_ruled_out(combination: Combination, egg: Forecast) -> Bool {
-  claim result == any name, needed in combination.needs {
-    egg.get(name) is some(found)
-      and every copies in needed..found.shares.size { found.shares[copies].value() == 0 }
-  }
+  claim result == any name, needed in combination.needs { has_no_chance(egg, name, needed) }
 
   for name, needed in combination.needs {
     if egg.get(name) is some(found) and found.chance_from(needed).is_zero() { return true }

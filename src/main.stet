@@ -10,6 +10,9 @@ import server/saved_state
 import ./state { database }
 import ./talk
 
+// Only `save` makes a change, so its claims cover them all.
+claim never uses saved_state.Database.change except [talk.save]
+
 data Options is cli.Cli {
   port: net.Port,   // where to listen, on this machine
   data: cli.File?,  // the folder that holds the notebook (data by default)

@@ -21,9 +21,17 @@ pub State is store.Tables
 
 pub State is saved_state.Stored {
   // These are proved for every write, including any that's added later.
-  fn rules(_before: State, after: State, edit _tx: saved_state.Tx) {
+  fn rules(before: State, after: State, edit tx: saved_state.Tx) {
     // Inheritance can explain every family that's saved.
     proved require after.is_possible()
+
+    only_closes = after.seasons.all_changes(before.seasons, (_, was, now) => match (was, now) {
+      (some(old_season), some(season)) => season == Season { ..old_season, is_open: false }
+      else => true
+    })
+
+    kept_only_closes = tx.keeps_rule("a season keeps its pair, and never reopens", only_closes)
+    proved require kept_only_closes
   }
 }
 

@@ -6,6 +6,7 @@ import server/listener
 import server/rules
 import server/saved_state
 import ./commands
+import ./health
 import ./notebook { Notebook }
 import ./protocol { Command, Request }
 import ./reply { Refusal, Reply }
@@ -87,11 +88,14 @@ fn respond(request: Request, edit pending: Command?) -> Reply {
 fn save(command: Command) -> Reply {
   // The reply is OK exactly when the store says that the change is on disk.
   claim succeeds == (saved_state.Database.change returned _)
+  claim saved_state.Database.change.calls.size <= 1
 
-  (event, book) = database.change(
-    rules.no_caller(),
-    (state, _) => commands.run(edit state, command),
-  ) catch error.Error(failure) {
+  (event, book) = database.change(rules.no_caller(), (state, _) => {
+    // This can't be one of the State's rules, since those can't call the code that works out odds.
+    claim if succeeds { health.clears_new_seasons(old state, state) }
+
+    commands.run(edit state, command)
+  }) catch error.Error(failure) {
     Log.line("can't save a change: {failure}")
     if failure.had_no_effect() { fail Refusal(:down, "that wasn't saved; try again later") }
     fail Refusal(:down, "that may or may not have been saved; it's safe to send it again")
