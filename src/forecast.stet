@@ -78,6 +78,18 @@ fn parents_odds(book: Notebook, pairs: [Pair], trait_name: Name) -> List<Odds?> 
 
 // One pair's, for claims. To a proof it's none unless the call returns, so none has to assume that.
 pub fn pair_odds(book: Notebook, pairs: [Pair], at: Size, trait_name: Name) -> Odds? {
+  // An egg always has a chance of getting the gene from each parent that plainly carries it.
+  claim if result is some(parents)
+      and book.entries.get(pairs[at].sire) is some(sire)
+      and book.entries.get(pairs[at].dam) is some(dam) {
+    any copies: Copies {
+      could_give(parents, copies)
+        and copies
+          >= book.saved.plain_gift(sire.name, trait_name)
+            + book.saved.plain_gift(dam.name, trait_name)
+    }
+  }
+
   parents_odds(book, pairs, trait_name)[at]
 }
 

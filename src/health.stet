@@ -13,6 +13,11 @@ const max_named_risks = 3
 pub fn check_pair(book: Notebook, pair: Pair) {
   claim succeeds == is_cleared(book, pair)
 
+  // No slip in working out the odds could clear a pair whose looks show that it's unhealthy.
+  claim if book.entries.get(pair.sire) is some(sire) and book.entries.get(pair.dam) is some(dam) {
+    if book.saved.is_plainly_unhealthy(sire.name, dam.name) { fails }
+  }
+
   egg = marked_odds(book, pair)
   titles = risks(book.unhealthy, egg)
   if titles.is_empty() { return }

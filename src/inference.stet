@@ -15,6 +15,15 @@ const max_cost = 2_000_000
 //
 // The odds are none if the family is too tangled. The locus mustn't have an impossible member.
 pub fn copies_odds(locus: Locus, groups: [List<Size>]) -> List<Odds?> {
+  claim result.size == groups.size
+
+  // Whatever the weights come to, a mate that plainly has the gene gets no chance of lacking it.
+  claim every index, found in result {
+    if found is some(known) and groups[index] is [first, second] {
+      respects_carriers(known.shares, locus.plainly_carries(first), locus.plainly_carries(second))
+    }
+  }
+
   settled = settled_copies(locus)
   questions = groups.map(group => group.filter(at => settled[at] is none))
   var tables = List<Factor>()
@@ -24,22 +33,55 @@ pub fn copies_odds(locus: Locus, groups: [List<Size>]) -> List<Odds?> {
 
   answers = factors.marginals(tables, questions, max_cost)
   List.filled_by(groups.size, index => {
-    var shares = List.filled(3.pow(groups[index].size), Nat.zero())
-    for cell, amount in weight.least_surprising(try answers[index]) {
-      setting = Setting { locus, settled, variables: questions[index], cell }
-      var outcome = 0
-      for at in groups[index] { outcome = 3 * outcome + setting.copies(at) }
+    amounts = weight.least_surprising(try answers[index])
+    some(group_odds(locus, settled, groups[index], questions[index], amounts))
+  })
+}
 
-      shares[outcome] = amount
+// There's an amount for each setting of `variables`, which are the group's members in doubt.
+fn group_odds(
+  locus: Locus,
+  settled: [Copies?],
+  group: [Size],
+  variables: [Size],
+  amounts: [Nat],
+) -> Odds {
+  claim if group is [first, second] and keeps_carriers(locus, settled) {
+    respects_carriers(result.shares, locus.plainly_carries(first), locus.plainly_carries(second))
+  }
+
+  var shares = List.filled(3.pow(group.size), Nat.zero())
+  for cell, amount in amounts {
+    invariant if group is [first, second] and keeps_carriers(locus, settled) {
+      respects_carriers(shares, locus.plainly_carries(first), locus.plainly_carries(second))
     }
 
-    some(Odds.in_proportion_to(shares))
-  })
+    shares[Setting { locus, settled, variables, cell }.outcome(group)] = amount
+  }
+
+  Odds.in_proportion_to(shares)
+}
+
+// Whether a pair's shares give nothing to an outcome in which a carrier has no copies.
+spec fn respects_carriers(shares: [Nat], first_carries: Bool, second_carries: Bool) -> Bool {
+  shares.size == 9 and every outcome, share in shares {
+    if share.value() > 0 {
+      (outcome / 3 > 0 or not first_carries) and (outcome % 3 > 0 or not second_carries)
+    }
+  }
+}
+
+spec fn keeps_carriers(locus: Locus, settled: [Copies?]) -> Bool {
+  settled.size == locus.members.size and every at, copies in settled {
+    if locus.plainly_carries(at) { (copies else locus.visible_copies(at)) > 0 }
+  }
 }
 
 // Each member's copies, or none if they're in doubt. Settling all that we can keeps the tables
 // small.
 fn settled_copies(locus: Locus) -> List<Copies?> {
+  claim keeps_carriers(locus, result)
+
   witnesses = locus.witnesses()
   fewest = List.filled_by(witnesses.size, at => if witnesses[at] is none {
     locus.visible_copies(at)
@@ -86,6 +128,14 @@ fn Setting.copies(self, at: Size) -> Copies {
   if @settled[at] is some(copies) { return copies }
   bit = @variables.find(at) else panic("an animal in doubt is a variable")
   @locus.visible_copies(at) + ((@cell >> bit) & 1)
+}
+
+fn Setting.outcome(self, group: [Size]) -> Int {
+  match group {
+    [only] => @copies(only)
+    [first, second] => 3 * @copies(first) + @copies(second)
+    else => panic("a group is one animal or two")
+  }
 }
 
 // How likely a member's copies are, given its parents'. It's none if all of those are settled.

@@ -21,6 +21,10 @@ pub fn Member.has_parent_in(self, marks: [Bool]) -> Bool {
 
 pub fn Member.parents(self) -> List<Size> { [@sire, @dam].filter_map(parent => parent) }
 
+pub spec fn Member.is_child_of(self, parent: Int) -> Bool {
+  (@sire is some(sire) and sire == parent) or (@dam is some(dam) and dam == parent)
+}
+
 fn comes_before(parent: Size?, child: Int) -> Bool { parent is not some(at) or at < child }
 
 pub data Locus { mode: Mode, members: List<Member> }
@@ -44,6 +48,15 @@ spec fn Locus.explains_member(self, copies: [Copies], at: Int) -> Bool {
 // A parent that isn't in the notebook could have given either gene, like one with a single copy.
 spec fn copies_in(copies: [Copies], parent: Size?) -> Int {
   if parent is some(at) and at < copies.size { copies[at] } else { 1 }
+}
+
+// See `State.plainly_carries`.
+pub spec fn Locus.plainly_carries(self, at: Int) -> Bool {
+  member = @members.get(at) else return false
+  member.look is not :normal
+    or (@mode is :recessive and any other, relative in @members {
+      relative.look is not :normal and (member.is_child_of(other) or relative.is_child_of(at))
+    })
 }
 
 pub fn Locus.can_hide_copy(self, at: Size) -> Bool {
@@ -99,6 +112,15 @@ pub fn Locus.witnesses(self) -> List<Size?> {
   claim every copies: [Copies] {
     every at, witness in result {
       if witness is not none and @is_explained_by(copies) { copies[at] == 1 }
+    }
+  }
+
+  // None is missed.
+  claim every child, member in @members {
+    every parent in 0..child {
+      if member.is_child_of(parent) and @can_hide_copy(child) != @can_hide_copy(parent) {
+        result[if @can_hide_copy(child) { child } else { parent }] is not none
+      }
     }
   }
 

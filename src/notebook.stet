@@ -186,6 +186,10 @@ pub fn Notebook.locus(self, trait_name: Name) -> Locus {
     result.is_explained_by(@in_order(genes)) == @saved.is_explained_by(trait_name, genes)
   }
 
+  claim every at, entry in @entries {
+    if @saved.plainly_carries(entry.name, trait_name) { result.plainly_carries(at) }
+  }
+
   members = @entries.map(entry => Member {
     sire: entry.sire,
     dam: entry.dam,

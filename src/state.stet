@@ -32,6 +32,13 @@ pub State is saved_state.Stored {
 
     kept_only_closes = tx.keeps_rule("a season keeps its pair, and never reopens", only_closes)
     proved require kept_only_closes
+
+    // No season opens for a pair whose family's looks show that it's unhealthy.
+    proved require every id: SeasonId {
+      if before.seasons.row(id) is none and after.seasons.row(id) is some(season) {
+        not after.is_plainly_unhealthy(season.sire, season.dam)
+      }
+    }
   }
 }
 
@@ -73,4 +80,35 @@ pub spec fn State.is_possible(self) -> Bool {
   every trait_name: Name {
     if @traits.row(trait_name) is not none { @can_explain(trait_name) }
   }
+}
+
+spec fn State.shows(self, name: Name, trait_name: Name) -> Bool {
+  @animals.row(name) is some(animal)
+    and animal.morph.looks.get(trait_name) is some(:visual | :super)
+}
+
+spec fn State.is_child_of(self, child: Name, parent: Name) -> Bool {
+  @animals.row(child) is some(animal) and (animal.sire == parent or animal.dam == parent)
+}
+
+// Whether an animal shows a trait, or it's a recessive one that a parent or a child shows.
+pub spec fn State.plainly_carries(self, name: Name, trait_name: Name) -> Bool {
+  @shows(name, trait_name)
+    or (@traits.row(trait_name)?.mode == :recessive and any other: Name {
+      @shows(other, trait_name) and (@is_child_of(name, other) or @is_child_of(other, name))
+    })
+}
+
+// Whether a hatchling would have a marked combination, if each parent gave it every gene that it
+// plainly carries. No chance comes into this.
+pub spec fn State.is_plainly_unhealthy(self, sire: Name, dam: Name) -> Bool {
+  any title: Text {
+    @unhealthy.row(title) is some(combination) and every trait_name, needed in combination.needs {
+      needed <= @plain_gift(sire, trait_name) + @plain_gift(dam, trait_name)
+    }
+  }
+}
+
+pub spec fn State.plain_gift(self, parent: Name, trait_name: Name) -> Int {
+  if @plainly_carries(parent, trait_name) { 1 } else { 0 }
 }
