@@ -2,7 +2,10 @@
 import ./inference
 import ./locus { Locus }
 import ./mendel { Copies }
+import ./notebook { Notebook }
 import ./odds { Fraction, Odds }
+import ./records { Name }
+import ./state { State }
 
 pub type Finding =
   | in_plain_sight                // Its look tells how many copies it has.
@@ -21,7 +24,27 @@ pub fn Finding.says_same_as(self, other: Finding) -> Bool {
   }
 }
 
-pub fn findings(locus: Locus, animals: [Size]) -> List<Finding> {
+// Whether a finding is a proof only if the records leave no alternative, and is one for a het whose
+// parent or child shows the trait.
+pub spec fn Finding.is_fair(self, saved: State, name: Name, trait_name: Name) -> Bool {
+  if self is :proven_single(_) {
+    saved.proves_one_copy(name, trait_name)
+  } else {
+    not saved.is_plainly_het(name, trait_name)
+  }
+}
+
+pub fn findings(book: Notebook, trait_name: Name, animals: [Size]) -> List<Finding> {
+  claim result.size == animals.size
+  claim every index, found in result {
+    book.entries.get(animals[index]) is some(entry)
+      and found.is_fair(book.saved, entry.name, trait_name)
+  }
+
+  findings_at(book.locus(trait_name), animals)
+}
+
+fn findings_at(locus: Locus, animals: [Size]) -> List<Finding> {
   claim result.size == animals.size
 
   // Whatever the odds say, a proof means that the records leave no alternative.
@@ -31,6 +54,13 @@ pub fn findings(locus: Locus, animals: [Size]) -> List<Finding> {
         copies[animals[index]] == 1
       }
     }
+  }
+
+  claim every index, at in animals {
+    locus.members.get(at) is some(member)
+      and if member.look is :normal and locus.plainly_carries(at) {
+        result[index] is :proven_single(_)
+      }
   }
 
   witnesses = locus.witnesses()

@@ -82,6 +82,13 @@ pub spec fn State.is_possible(self) -> Bool {
   }
 }
 
+// Whether the records leave no alternative to this animal's having exactly one copy.
+pub spec fn State.proves_one_copy(self, name: Name, trait_name: Name) -> Bool {
+  every genes: Genes {
+    if @is_explained_by(trait_name, genes) { copies_of(genes, name) == 1 }
+  }
+}
+
 spec fn State.shows(self, name: Name, trait_name: Name) -> Bool {
   @animals.row(name) is some(animal)
     and animal.morph.looks.get(trait_name) is some(:visual | :super)
@@ -97,6 +104,10 @@ pub spec fn State.plainly_carries(self, name: Name, trait_name: Name) -> Bool {
     or (@traits.row(trait_name)?.mode == :recessive and any other: Name {
       @shows(other, trait_name) and (@is_child_of(name, other) or @is_child_of(other, name))
     })
+}
+
+pub spec fn State.is_plainly_het(self, name: Name, trait_name: Name) -> Bool {
+  @plainly_carries(name, trait_name) and not @shows(name, trait_name)
 }
 
 // Whether a hatchling would have a marked combination, if each parent gave it every gene that it
