@@ -20,6 +20,14 @@ test "a badly worded trait is told what's wrong" {
   }
 }
 
+test "a trait can't be named with a word that labels use" {
+  var state = State {}
+  label = "normal super proven single-copy presumed under possible het chance unknown unsexed"
+  for word in label.words() {
+    expect send(edit state, "TRAIT {word} dominant") == "ERR usage: {word} can't be a trait's name"
+  }
+}
+
 test "the notebook has room for 32 traits" {
   var state = State {}
   for number in 0..32 {

@@ -117,12 +117,14 @@ fn misuse(verb: Str) -> Refusal {
   Refusal(:usage, forms.join(", or "))
 }
 
+const reserved_words =
+  "normal het super sire dam proven single-copy presumed possible under chance unknown"
+
 // A trait's name stands among other words in descriptions and labels, so it mustn't look like them.
 fn parse_trait_name(word: Str) -> Name {
   name = parse_name(word)
   if not name[0].is_letter() { fail Refusal(:usage, "a trait's name begins with a letter") }
-  if word is "normal" | "het" | "super" | "sire" | "dam" | "proven" | "presumed" | "possible"
-      or Sex.from_name(word) is not none {
+  if reserved_words.words().has(word) or Sex.from_name(word) is not none {
     fail Refusal(:usage, "{name} can't be a trait's name")
   }
 
