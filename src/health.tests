@@ -1,4 +1,4 @@
-import ./dialogue { rack, send }
+import ./dialogue { confirm, rack, send }
 
 // Returns the last line of the reply to a trial.
 fn verdict(unhealthy: Str, sire: Str, dam: Str) -> Text {
@@ -71,8 +71,11 @@ test "a family that's too tangled still takes records, and is neither given a ch
   expect send(edit state, "MORPH old het albino")
     == "  old, male: normal, possible het albino (chance unknown)\nOK old is recorded"
   expect send(edit state, "TRIAL m0 f0").contains("albino: left out, as the family is too tangled")
+  expect send(edit state, "SHOW m0").contains("het albino: unknown (the family is too tangled)\n")
 
-  _ = send(edit state, "UNHEALTHY albino")
+  _ = confirm(edit state, "m1", "f1")
+  expect send(edit state, "UNHEALTHY albino")
+    == "  warning: in season 1, m1 x f1 could produce albino\nOK albino is marked unhealthy"
   expect send(edit state, "TRIAL m0 f0")
     == "ERR unhealthy: m0 x f0 could produce albino (chance unknown)"
 }

@@ -1,5 +1,5 @@
 #!/usr/bin/env python3
-"""Stops the built server while it's wording the reply to a write that it has saved.
+"""Stops the built server while it's wording the reply to a write that it has saved, or a query.
 
 No scenario test can do this, since work takes no time there.
 """
@@ -54,18 +54,28 @@ def enter_tangled_family(stream):
         ask(stream, f"MORPH m{number} {MAY_CARRY_ALL}")
 
 
+def reply_during_shutdown(server, stream, request):
+    # The reply to TRAITS shows that the server has read the request behind it.
+    ask(stream, f"TRAITS\n{request}")
+    server.terminate()
+    reply = stream.read()
+    assert server.wait(30) == 0
+    return reply
+
+
 with running_server() as server:
     keeper = connect()
     enter_tangled_family(keeper)
     ask(keeper, f"ANIMAL elder male {MAY_CARRY_ALL}")
 
-    # This puts old and his daughters in doubt too, so its label and warnings take far longer to
-    # work out than a shutdown waits. The reply to TRAITS shows that the server has read it.
-    ask(keeper, "TRAITS\nPARENTS old SIRE elder", "OK 32 traits")
-    server.terminate()
-    reply = keeper.read()
+    # This puts old and his daughters in doubt too, so its label and warnings take about ten times
+    # as long to work out as a shutdown waits.
+    reply = reply_during_shutdown(server, keeper, "PARENTS old SIRE elder")
     assert reply == "OK that is saved\n", reply
-    assert server.wait(30) == 0
 
-with running_server():
-    ask(connect(), "FORGET ANIMAL elder", "ERR needed: the record of old mentions elder")
+with running_server() as server:
+    keeper = connect()
+    ask(keeper, "FORGET ANIMAL elder", "ERR needed: the record of old mentions elder")
+
+    reply = reply_during_shutdown(server, keeper, "SEASONS")
+    assert reply == "ERR down: the server is stopping\n", reply
