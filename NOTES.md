@@ -31,3 +31,4 @@
 - A name is 1 to 40 of a-z, 0-9, - and _, and is printed in lower case. A trait's begins with a letter, and can't be a word that morphs or labels use, such as het or male.
 - The notebook holds 32 traits, 5,000 animals in 60 generations, 100 marks and 1,000 seasons.
 - The server hangs up after 30 idle minutes, after a line of over 4,096 bytes, and if an unknown command comes before any real one.
+- A shutdown gives a request about three seconds. After that, a write that was saved gets just "OK that is saved", with no labels or warnings. One that the disk hasn't confirmed gets "ERR down", which says that it may have been saved.

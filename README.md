@@ -97,20 +97,41 @@ Capitals and commas don't matter. A *morph* is `normal`, or traits in these form
 
 A dominant trait can hide a second copy, so it has `possible super enigma`, `presumed super enigma` and `proven single-copy enigma`.
 
-## What's proved
+## What's proved, and what's only tested
 
-- One trait's records are found to prove a carrier only if every way to explain them gives that animal exactly one copy. Only that finding is worded "proven" on a label.
-- One trait's records are found impossible exactly when no genes could explain them.
-- An egg's odds add up to one, for each trait and for its whole look, and reducing a fraction keeps its value.
-- Given the parents' odds, an egg's genes get a chance above zero exactly when those parents could pass them on.
-- Opening a season succeeds only after the health check. Given an egg's odds, a pair passes that check only if no hatchling with any chance has a marked combination, and always passes if each mark needs copies that have no chance.
+These are the rules in NOTES.md. The proofs take the store's word for what it saves and reads, and most say nothing of a request that panics. src/mendel.stet and the end of src/state.stet define what it means for genes to explain the records.
 
-## What's only tested
+**1. Odds are exact, and add up to one.**
+- Proved: An egg's odds add up to one, for each trait and for its whole look, and reducing a fraction keeps its value.
+- Checked on every call: The greatest common divisor that reduces a fraction divides it exactly.
+- Only tested: Printing the odds, each beside its own look.
 
-- The chances themselves, including the parents' odds that the health check relies on. They're compared with a slow model that tries every explanation of 3,000 small inbred families, which also checks that no proof is missed.
-- Reading commands, gathering each trait's records, refusing a write when they're impossible, choosing the traits that the health check looks at, assembling replies, shared ancestry and corrections.
-- That confirmed writes survive crashes and disk faults, that refused ones change nothing, and that clients who act at once don't count anything twice.
+**2. "Proven" means that there's no alternative.**
+- Proved: Where a label lists what an animal hides, it says "proven het albino" or "proven single-copy enigma" only if every way to explain the saved looks and parents gives that animal exactly one copy of that trait. No other phrase there begins with "proven". An animal that doesn't show a recessive trait, but has a parent or a child that does, is always labeled a proven het.
+- Only tested: That no other proof is missed, the rest of a label's words, which labels go in a reply, and the lines of SHOW and HATCH that give a chance and its witness.
 
-The greatest common divisor that reduces a fraction is checked on every call to divide it exactly.
+**3. No season opens for an unhealthy pair.**
+- Proved: Whatever the write, a new season's own sire and dam have passed the health check, on the records that are saved with it. A season keeps its pair and never reopens.
+- Proved: A pair passes exactly when each mark needs more copies of some trait than they have any chance of giving, by the odds that were worked out for that pair. Even if those odds were wrong, no season opens for a pair who could produce a marked combination from the genes that they plainly have. Those are the traits that each shows, and the recessive ones that its parent or child shows.
+- Only tested: The odds of a gene that's less plain than that, such as a seller's het. So are reading a mark's words, remembering which pair CONFIRM is for, refusing at TRIAL, and the warnings about open seasons.
 
-test/readme.py plays the dialogue above against the built server, and slow/full_notebook.py fills a notebook.
+**4. Every chance follows from all the records.**
+- Proved: The family that chances are worked out from has just the saved animals, with their saved parents. A hatchling is saved under a new name, as a child of its season's pair.
+- Checked on every call: Putting that family in order neither drops an animal nor repeats one.
+- Only tested: The chances themselves, and that clients who act at once don't count anything twice.
+
+**5. No family is impossible, and no surprise is turned away.**
+- Proved: After any write, some genes explain every saved animal's look and parents, for every trait. The check of inheritance refuses a write only if none could. A hatchling isn't refused before that check if it has a new name, an open season, a valid morph with no stated chances, and a place in the notebook and the family tree.
+- Only tested: Reading a morph, and the family tree's own refusals: a missing parent, one of the wrong sex, an animal that's its own ancestor, and too many generations.
+
+**6. What's confirmed is kept, and what's refused changes nothing.**
+- Proved: A request makes at most one change, and a write is refused only if the store doesn't confirm it, and accepted only if it does.
+- Only tested: Wording and sending that answer, that confirmed writes survive crashes, disk faults and shutdowns, and that refused ones change nothing.
+
+Reading commands, shared ancestry, and that a correction changes what it says it does are only tested.
+
+## Tests
+
+- src/talk.tests plays random dialogues of several traits, marks, seasons, hatchlings and corrections against the real server, with power failures. It checks the printed labels, odds, refusals and warnings against src/model/, which tries every explanation of up to ten animals and shares no code with the server.
+- src/inference.tests compares one trait's chances and proofs with another slow model, for 3,000 small inbred families.
+- Three scripts run the built server. test/readme.py plays the dialogue above, test/shutdown.py stops it partway through a reply, and slow/full_notebook.py fills a notebook.
