@@ -1,6 +1,8 @@
 // These tests run the real main on a simulated network, disk and clock.
 import tasks
-import server/scenarios { power_loss, send_sigterm, set_disk_fault, start, write_bytes }
+import server/scenarios {
+  Reply, power_loss, send_sigterm, set_disk_fault, start, write_bytes, write_bytes_until,
+}
 
 with scenarios
 
@@ -8,9 +10,13 @@ const greeting = "OK Gecko Pairing Notebook; HELP lists the commands\n"
 
 fn with_server(scenario: fn()) { scenarios.run(main, settings: ["--port", "8090"], scenario) }
 
+fn after_greeting(reply: Reply) -> Text {
+  reply.bytes().utf8_lossy().trim_prefix(greeting).trim_end()
+}
+
 // Sends a line on the named connection, which stays open. Returns the reply, without any greeting.
 fn send(connection: Str, line: Str) -> Text {
-  write_bytes(connection, "{line}\n", 10s).bytes().utf8_lossy().trim_prefix(greeting).trim_end()
+  after_greeting(write_bytes_until(connection, "{line}\n", 10s, it => after_greeting(it) != ""))
 }
 
 test "the server greets, skips blank lines, and hangs up after QUIT" {
@@ -135,6 +141,19 @@ test "whatever fails, a confirmed hatchling is kept, and sending it again doesn'
     retry = send("again", "HATCH 1 pip")
     if reply.contains("OK pip") { expect retry.starts_with("ERR exists") }
     if reply.contains("wasn't saved") { expect retry.contains("OK pip") }
+    expect send("reader", "SHOW ma").contains("chance of het albino: 1/3\n")
+  })
+}
+
+test "a hatchling that's sent again while it's still being saved counts once" {
+  with_server(() => {
+    enter_pair()
+    _ = send("keeper", "TRIAL pa ma\nCONFIRM")
+    set_disk_fault(:slow(700ms))
+    _ = write_bytes("keeper", "HATCH 1 pip\n", 10ms)
+    scenarios.close("keeper")
+
+    expect send("again", "HATCH 1 pip") == "ERR exists: there is already an animal called pip"
     expect send("reader", "SHOW ma").contains("chance of het albino: 1/3\n")
   })
 }
