@@ -2,7 +2,7 @@
 import ./commands
 import ./notebook { Notebook }
 import ./protocol { Request }
-import ./records { Name }
+import ./records { Animal, Morph, Name, Season }
 import ./reply { Reply }
 import ./reports
 import ./state { State }
@@ -52,4 +52,42 @@ pub fn rack(lines: [Str]) -> State {
     "TRAIT snow blended",
   ]
   state_after(traits[..] + lines)
+}
+
+// With this many sires and dams, a colony's albino and enigma are too tangled to work out.
+pub const tangled_size = 16
+
+// Sires m0, m1, ... and dams f0, f1, ..., who all show enigma and may carry albino.
+pub fn breeders(size: Size) -> State {
+  var state = rack([])
+  for at in 0..size {
+    for animal in ["m{at} male", "f{at} female"] {
+      expect send(edit state, "ANIMAL {animal} enigma 50% het albino").ends_with("is recorded")
+    }
+  }
+
+  state
+}
+
+// The breeders, with an enigma from each sire and each dam.
+pub fn colony(size: Size) -> State {
+  var state = breeders(size)
+  morph = Morph { looks: Map.of_pairs([("enigma", :visual)]) }
+  for at in 0..size * size {
+    parents = ("m{at / size}", "f{at % size}")
+    state.animals.insert("h{at}", Animal { sex: :unsexed, sire: parents.0, dam: parents.1, morph })
+  }
+
+  state
+}
+
+// The breeders, with an open season for each sire and each dam, but no eggs yet.
+pub fn busy_rack(size: Size) -> State {
+  var state = breeders(size)
+  for at in 0..size * size {
+    state.last_season += 1
+    state.seasons.insert(state.last_season, Season { sire: "m{at / size}", dam: "f{at % size}" })
+  }
+
+  state
 }

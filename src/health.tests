@@ -1,4 +1,4 @@
-import ./dialogue { confirm, rack, send }
+import ./dialogue { busy_rack, colony, confirm, rack, send, tangled_size }
 
 // Returns the last line of the reply to a trial.
 fn verdict(unhealthy: Str, sire: Str, dam: Str) -> Text {
@@ -78,4 +78,19 @@ test "a family that's too tangled still takes records, and is neither given a ch
     == "  warning: in season 1, m1 x f1 could produce albino\nOK albino is marked unhealthy"
   expect send(edit state, "TRIAL m0 f0")
     == "ERR unhealthy: m0 x f0 could produce albino (chance unknown)"
+}
+
+test "a gecko from a tangled family can still be paired with one that lacks the gene" {
+  var state = colony(tangled_size)
+  _ = send(edit state, "ANIMAL fresh female")
+  _ = send(edit state, "UNHEALTHY {each("albino", "super enigma")}")
+  expect send(edit state, "TRIAL m0 fresh").ends_with("CONFIRM opens a season")
+  expect confirm(edit state, "m0", "fresh") == "OK season 1: m0 x fresh, open, 0 hatchlings"
+}
+
+test "other open seasons don't bring a warning on a pair that lacks the gene" {
+  var state = busy_rack(tangled_size)
+  _ = send(edit state, "ANIMAL fresh female")
+  expect confirm(edit state, "m0", "fresh").starts_with("OK season 257")
+  expect not send(edit state, "UNHEALTHY albino").contains("fresh")
 }
