@@ -1,4 +1,5 @@
 import ./dialogue { busy_rack, colony, confirm, rack, send, tangled_size }
+import ./state { State }
 
 // Returns the last line of the reply to a trial.
 fn verdict(unhealthy: Str, sire: Str, dam: Str) -> Text {
@@ -93,4 +94,32 @@ test "other open seasons don't bring a warning on a pair that lacks the gene" {
   _ = send(edit state, "ANIMAL fresh female")
   expect confirm(edit state, "m0", "fresh").starts_with("OK season 257")
   expect not send(edit state, "UNHEALTHY albino").contains("fresh")
+}
+
+// Whether a new mate for m0 or f0 is refused at TRIAL and at CONFIRM, and warned of if its season
+// opened before the mark.
+fn verdicts(others: State, is_dam: Bool, morph: Str, mark: Str) -> [Bool; 3] {
+  var state = copy others
+  (sex, partner) = if is_dam { ("female", "m0") } else { ("male", "f0") }
+  expect send(edit state, "ANIMAL mate {sex} {morph}").ends_with("OK mate is recorded")
+
+  var opened = copy state
+  expect confirm(edit opened, partner, "mate").contains("OK season")
+  _ = send(edit state, "UNHEALTHY {mark}")
+  [
+    send(edit state, "TRIAL {partner} mate").starts_with("ERR unhealthy"),
+    confirm(edit state, partner, "mate").starts_with("ERR unhealthy"),
+    send(edit opened, "UNHEALTHY {mark}").contains("mate"),
+  ]
+}
+
+test "how many others a gecko is paired with doesn't decide whether a mate is healthy for it" {
+  small = colony(1)
+  large = if each(true, false) { colony(tangled_size) } else { busy_rack(tangled_size) }
+  is_dam = each(true, false)
+  for morph in ["normal", "0% het albino", "1/9 het albino", "albino", "enigma", "albino enigma"] {
+    for mark in ["het albino", "albino", "enigma", "super enigma", "albino super enigma"] {
+      expect verdicts(large, is_dam, morph, mark) == verdicts(small, is_dam, morph, mark)
+    }
+  }
 }
