@@ -112,8 +112,8 @@ These are the rules in NOTES.md. The proofs take the store's word for what it sa
 
 **3. No season opens for an unhealthy pair.**
 - Proved: Whatever the write, a new season's own sire and dam have passed the health check, on the records that are saved with it. A season keeps its pair and never reopens.
-- Proved: A pair passes exactly when each mark needs more copies of some trait than they have any chance of giving, by the odds that were worked out for that pair. Even if those odds were wrong, no season opens for a pair who could produce a marked combination from the genes that they plainly have. Those are the traits that each shows, and the recessive ones that its parent or child shows.
-- Only tested: The odds of a gene that's less plain than that, such as a seller's het. So are reading a mark's words, remembering which pair CONFIRM is for, refusing at TRIAL, and the warnings about open seasons.
+- Proved: A pair passes exactly when each mark needs more copies of some trait than they have any chance of giving, by the odds that were worked out for that pair, or for a tangled trait by which of the two may have the gene. Even if those were wrong, no season opens for a pair who could produce a marked combination from the genes that they plainly have. Those are the traits that each shows, and the recessive ones that its parent or child shows.
+- Only tested: The odds of a gene that's less plain than that, such as a seller's het, and who may have it. So are reading a mark's words, remembering which pair CONFIRM is for, refusing at TRIAL, and the warnings about open seasons.
 
 **4. Every chance follows from all the records.**
 - Proved: The family that chances are worked out from has just the saved animals, with their saved parents. A hatchling is saved under a new name, as a child of its season's pair.

@@ -6,8 +6,35 @@ import ./notebook { Notebook, Pair }
 import ./odds { Odds }
 import ./records { Name }
 
-// For each trait, the odds of an egg's copies. One that's too tangled to work out is left out.
-pub type Forecast = Map<Name, Odds>
+// The odds for one trait. If it's too tangled to work out, an egg still gets at most one copy from
+// each parent that may have the gene.
+pub type Outlook = known(Odds) | tangled(most_copies: Copies)
+
+pub fn Outlook.odds(self) -> Odds? {
+  if self is :known(found) { found } else { none }
+}
+
+// Whether an egg has any chance of this many copies, as far as is known.
+pub spec fn Outlook.allows(self, copies: Copies) -> Bool {
+  match self {
+    :known(egg) => copies < egg.shares.size and egg.shares[copies].value() > 0
+    :tangled(most_copies) => copies <= most_copies
+  }
+}
+
+// Whether an egg has no chance of this many copies, or of more.
+pub fn Outlook.rules_out(self, fewest: Copies) -> Bool {
+  require self is not :known(found) or found.shares.size == 3
+  claim result == every copies in fewest..3 { not @allows(copies) }
+
+  match self {
+    :known(egg) => egg.chance_from(fewest).is_zero()
+    :tangled(most_copies) => most_copies < fewest
+  }
+}
+
+// For each trait, the outlook for an egg's copies.
+pub type Forecast = Map<Name, Outlook>
 
 pub fn forecasts(book: Notebook, pairs: [Pair], traits: [Name]) -> List<Forecast> {
   claim result.size == pairs.size
@@ -17,32 +44,32 @@ pub fn forecasts(book: Notebook, pairs: [Pair], traits: [Name]) -> List<Forecast
     every name: Name {
       is_forecast(
         egg.get(name),
-        if traits.has(name) { pair_odds(book, pairs, at, name) } else { none },
+        if traits.has(name) { pair_outlook(book, pairs, at, name) } else { none },
       )
     }
   }
 
-  var all = List.filled(pairs.size, Map<Name, Odds>())
+  var all = List.filled(pairs.size, Map<Name, Outlook>())
   for done, name in traits {
     invariant all.size == pairs.size
     invariant every at, egg in all {
       every other: Name {
         is_forecast(
           egg.get(other),
-          if traits[..done].has(other) { pair_odds(book, pairs, at, other) } else { none },
+          if traits[..done].has(other) { pair_outlook(book, pairs, at, other) } else { none },
         )
       }
     }
 
-    found = parents_odds(book, pairs, name)
-    prove every at in 0..pairs.size { pair_odds(book, pairs, at, name) == found[at] }
+    found = parents_outlooks(book, pairs, name)
+    prove every at in 0..pairs.size { pair_outlook(book, pairs, at, name) == found[at] }
     add_trait(edit all, name, found)
   }
 
   all
 }
 
-spec fn is_forecast(egg: Odds?, parents: Odds?) -> Bool {
+spec fn is_forecast(egg: Outlook?, parents: Outlook?) -> Bool {
   if parents is some(known) {
     egg is some(copies) and is_egg_of(copies, known)
   } else {
@@ -50,34 +77,42 @@ spec fn is_forecast(egg: Odds?, parents: Odds?) -> Bool {
   }
 }
 
-fn add_trait(edit eggs: List<Forecast>, name: Name, parents: [Odds?]) {
+fn add_trait(edit eggs: List<Forecast>, name: Name, parents: [Outlook]) {
   require eggs.size == parents.size
   claim eggs.size == parents.size
   claim every at, egg in eggs {
     every other: Name {
-      if other == name and parents[at] is some(known) {
-        egg.get(other) is some(copies) and is_egg_of(copies, known)
+      if other == name {
+        egg.get(other) is some(copies) and is_egg_of(copies, parents[at])
       } else {
         egg.get(other) == (old eggs)[at].get(other)
       }
     }
   }
 
-  for at, found in parents {
-    if found is some(known) { eggs[at][name] = egg_odds(known) }
-  }
+  for at, found in parents { eggs[at][name] = egg_outlook(found) }
 }
 
-// The odds of each pair's copies. An outcome is 3 times the sire's plus the dam's.
-fn parents_odds(book: Notebook, pairs: [Pair], trait_name: Name) -> List<Odds?> {
+// The outlook for each pair's copies. An outcome is 3 times the sire's plus the dam's.
+fn parents_outlooks(book: Notebook, pairs: [Pair], trait_name: Name) -> List<Outlook> {
   claim result.size == pairs.size
 
   groups = List<List<Size>>.filled_by(pairs.size, at => [pairs[at].sire, pairs[at].dam])
-  inference.copies_odds(book.locus(trait_name), groups)
+  locus = book.locus(trait_name)
+  found = inference.copies_odds(locus, groups)
+  may_carry = inference.possible_carriers(locus)
+  List.filled_by(pairs.size, at => match found[at] {
+    some(known) => Outlook.known(known)
+    none => Outlook.tangled(gift(may_carry[pairs[at].sire]) + gift(may_carry[pairs[at].dam]))
+  })
+}
+
+fn gift(may_carry: Bool) -> Int {
+  if may_carry { 1 } else { 0 }
 }
 
 // One pair's, for claims. To a proof it's none unless the call returns, so none has to assume that.
-pub fn pair_odds(book: Notebook, pairs: [Pair], at: Size, trait_name: Name) -> Odds? {
+pub fn pair_outlook(book: Notebook, pairs: [Pair], at: Size, trait_name: Name) -> Outlook? {
   // An egg always has a chance of getting the gene from each parent that plainly carries it.
   claim if result is some(parents)
       and book.entries.get(pairs[at].sire) is some(sire)
@@ -90,10 +125,17 @@ pub fn pair_odds(book: Notebook, pairs: [Pair], at: Size, trait_name: Name) -> O
     }
   }
 
-  parents_odds(book, pairs, trait_name)[at]
+  parents_outlooks(book, pairs, trait_name)[at]
 }
 
-pub spec fn could_give(parents: Odds, child: Int) -> Bool {
+pub spec fn could_give(parents: Outlook, child: Int) -> Bool {
+  match parents {
+    :known(pair) => has_chance_of_giving(pair, child)
+    :tangled(most_copies) => child <= most_copies
+  }
+}
+
+spec fn has_chance_of_giving(parents: Odds, child: Int) -> Bool {
   any at in 0..9 {
     at < parents.shares.size
       and parents.shares[at].value() > 0
@@ -102,10 +144,15 @@ pub spec fn could_give(parents: Odds, child: Int) -> Bool {
 }
 
 // Whatever the parents have any chance of producing has a chance above zero, and nothing else does.
-spec fn is_egg_of(egg: Odds, parents: Odds) -> Bool {
-  egg.shares.size == 3 and every child: Copies {
-    (egg.shares[child].value() > 0) == could_give(parents, child)
-  }
+spec fn is_egg_of(egg: Outlook, parents: Outlook) -> Bool {
+  (egg is not :known(found) or found.shares.size == 3)
+    and every child: Copies { egg.allows(child) == could_give(parents, child) }
+}
+
+fn egg_outlook(parents: Outlook) -> Outlook {
+  claim is_egg_of(result, parents)
+
+  if parents is :known(pair) { :known(egg_odds(pair)) } else { parents }
 }
 
 fn egg_odds(parents: Odds) -> Odds {
@@ -113,7 +160,9 @@ fn egg_odds(parents: Odds) -> Odds {
 
   // Every cell of every Punnett square is counted once.
   claim result.shares.size == 3 and result.total.value() == 4 * parents.total.value()
-  claim is_egg_of(result, parents)
+  claim every child: Copies {
+    (result.shares[child].value() > 0) == has_chance_of_giving(parents, child)
+  }
 
   Odds.in_proportion_to([egg_share(parents, 0), egg_share(parents, 1), egg_share(parents, 2)])
 }

@@ -40,7 +40,7 @@ spec fn is_cleared(book: Notebook, pair: Pair) -> Bool {
 spec fn falls_short(book: Notebook, pair: Pair, name: Name, needed: Copies) -> Bool {
   opaque
   book.traits.has(name)
-    and forecast.pair_odds(book, [pair], 0, name) is some(parents)
+    and forecast.pair_outlook(book, [pair], 0, name) is some(parents)
     and every copies in needed..3 { not forecast.could_give(parents, copies) }
 }
 
@@ -76,8 +76,7 @@ fn marked_odds(book: Notebook, pair: Pair) -> Forecast {
 }
 
 spec fn has_no_chance(egg: Forecast, name: Name, needed: Copies) -> Bool {
-  egg.get(name) is some(found)
-    and every copies in needed..found.shares.size { found.shares[copies].value() == 0 }
+  egg.get(name) is some(found) and every copies in needed..3 { not found.allows(copies) }
 }
 
 // For each pair, why it would be refused, if it would. These come with many replies, so they leave
@@ -104,12 +103,10 @@ fn objection(book: Notebook, pair: Pair, titles: [Text], describe: fn(Text) -> T
   "{book.pair_name(pair)} could produce {parts.join(" or ")}"
 }
 
-// Whether an egg has any chance of these copies. A trait that wasn't worked out could have any.
+// Whether an egg has any chance of these copies. A trait that's left out could have any.
 spec fn could_hatch(egg: Forecast, genes: Map<Name, Copies>) -> Bool {
   every name, copies in genes {
-    if egg.get(name) is some(found) {
-      copies < found.shares.size and found.shares[copies].value() > 0
-    }
+    if egg.get(name) is some(found) { found.allows(copies) }
   }
 }
 
@@ -145,7 +142,7 @@ fn is_ruled_out(combination: Combination, egg: Forecast) -> Bool {
   claim result == any name, needed in combination.needs { has_no_chance(egg, name, needed) }
 
   for name, needed in combination.needs {
-    if egg.get(name) is some(found) and found.chance_from(needed).is_zero() { return true }
+    if egg.get(name) is some(found) and found.rules_out(needed) { return true }
   }
 
   false
@@ -154,7 +151,7 @@ fn is_ruled_out(combination: Combination, egg: Forecast) -> Bool {
 fn chance_of(combination: Combination, egg: Forecast) -> Fraction? {
   var chance = Fraction.one()
   for name, needed in combination.needs {
-    chance = chance.times((try egg.get(name)).chance_from(needed))
+    chance = chance.times((try egg.get(name)?.odds()).chance_from(needed))
   }
 
   chance

@@ -77,6 +77,16 @@ spec fn keeps_carriers(locus: Locus, settled: [Copies?]) -> Bool {
   }
 }
 
+// Which members may have the gene. The others have no chance of it, however tangled the family is.
+pub fn possible_carriers(locus: Locus) -> List<Bool> {
+  claim result.size == locus.members.size
+  claim every at, may_carry in result {
+    if locus.plainly_carries(at) { may_carry }
+  }
+
+  settled_copies(locus).map(copies => copies != 0)
+}
+
 // Each member's copies, or none if they're in doubt. Settling all that we can keeps the tables
 // small.
 fn settled_copies(locus: Locus) -> List<Copies?> {

@@ -138,6 +138,10 @@ test "chances and proofs agree with trying every explanation" {
       expect (witness is not none) == (has_no_alternative and mode is not :blended)
     }
 
+    for at, may_carry in possible_carriers(locus) {
+      expect may_carry or likely.all(world => world.copies[at] == 0)
+    }
+
     (sire, dam) = (2 * rng.below(5), 2 * rng.below(4) + 1)
     pair = copies_odds(locus, [[sire, dam]])[0] else panic("too tangled")
     expect_odds_match(pair, likely, world => 3 * world.copies[sire] + world.copies[dam])

@@ -17,8 +17,9 @@ pub fn describe(book: Notebook, pair: Pair, notation: Notation) -> List<Text> {
 }
 
 fn look_lines(book: Notebook, egg: Forecast, notation: Notation) -> List<Text> {
-  names = egg.keys()
-  looks = egg.map((name, copies) => forecast.look_odds(book.mode(name), copies))
+  names = egg.filter_map((name, found) => if found is :known(_) { some(name) } else { none })
+  looks =
+    egg.filter_map((name, found) => some(forecast.look_odds(book.mode(name), try found.odds())))
   all = forecast.likeliest(looks, max_listed_looks)
 
   var lines = all.listed.map(joint => {
@@ -44,7 +45,7 @@ fn look_name(traits: [Name], outcomes: [Size]) -> Text {
 
 // It's none for a trait that the egg has no chance of getting.
 fn gene_line(name: Name, mode: Mode, egg: Forecast, notation: Notation) -> Text? {
-  found = egg.get(name) else return "{name}: left out, as the family is too tangled"
+  found = egg.get(name)?.odds() else return "{name}: left out, as the family is too tangled"
   if found.chance(0).is_one() { return none }
 
   possible = [2, 1, 0].filter(copies => not found.chance(copies).is_zero())
