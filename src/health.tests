@@ -123,3 +123,20 @@ test "how many others a gecko is paired with doesn't decide whether a mate is he
     }
   }
 }
+
+// The two are the parents of a proven carrier, so one of them is presumed to carry albino.
+fn enter_suspects(edit state: State) {
+  for animal in ["pa male", "ma female", "son male sire pa dam ma", "pip male sire son albino"] {
+    expect send(edit state, "ANIMAL {animal}").ends_with("is recorded")
+  }
+}
+
+test "a warning says so when its risk couldn't be worked out" {
+  var state = busy_rack(tangled_size)
+  enter_suspects(edit state)
+  for dam in ["f0", "ma"] { _ = confirm(edit state, "pa", dam) }
+
+  expect send(edit state, "UNHEALTHY albino")
+    .contains("pa x ma could produce albino (chance unknown)\n")
+  expect send(edit state, "TRIAL pa ma").starts_with("  1 normal\n")
+}
