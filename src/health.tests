@@ -140,3 +140,33 @@ test "a warning says so when its risk couldn't be worked out" {
     .contains("pa x ma could produce albino (chance unknown)\n")
   expect send(edit state, "TRIAL pa ma").starts_with("  1 normal\n")
 }
+
+test "each open season's warning agrees with its trial, or admits that it doesn't know" {
+  var state = match each(0..3) {
+    0 => colony(1)
+    1 => colony(tangled_size)
+    else => busy_rack(tangled_size)
+  }
+
+  enter_suspects(edit state)
+  _ = send(edit state, "ANIMAL fresh female snow")
+  sires: List<Name> = ["m0", "pa", "son", "pip"]
+  dams: List<Name> = ["f0", "ma", "fresh"]
+  for sire in sires {
+    for dam in dams { _ = confirm(edit state, sire, dam) }
+  }
+
+  mark = each("het albino", "albino", "super enigma", "albino enigma", "het albino snow")
+  warnings = send(edit state, "UNHEALTHY {mark}").lines().map(line => "{line}")
+  for sire in sires {
+    for dam in dams {
+      trial = send(edit state, "TRIAL {sire} {dam}")
+      match warnings.first_where(line => line.contains(", {sire} x {dam} could")) {
+        none => expect trial.ends_with("CONFIRM opens a season")
+        some(warning) => if not warning.ends_with("(chance unknown)") {
+          expect trial.starts_with("ERR unhealthy") and not trial.ends_with("(chance unknown)")
+        }
+      }
+    }
+  }
+}
