@@ -22,12 +22,7 @@ pub fn check_pair(book: Notebook, pair: Pair) {
   titles = risks(book.unhealthy, egg)
   if titles.is_empty() { return }
 
-  message = objection(book, pair, titles, title => {
-    combination = book.unhealthy.get(title) else panic("a risk is a marked combination")
-    "{title} ({chance_of(combination, egg)?.text() else "chance unknown"})"
-  })
-
-  fail Refusal(:unhealthy, message)
+  fail Refusal(:unhealthy, objection(book, pair, egg, titles, with_chances: true))
 }
 
 // Whether each mark needs more copies of some trait than this pair has any chance of giving.
@@ -85,7 +80,7 @@ pub fn objections(book: Notebook, pairs: [Pair]) -> List<Text?> {
   eggs = forecast.forecasts(book, pairs, marked_traits(book))
   List.filled_by(pairs.size, at => {
     titles = risks(book.unhealthy, eggs[at])
-    if titles.is_empty() { none } else { some(objection(book, pairs[at], titles, title => title)) }
+    if titles.is_empty() { none } else { some(objection(book, pairs[at], eggs[at], titles)) }
   })
 }
 
@@ -97,8 +92,19 @@ fn marked_traits(book: Notebook) -> List<Name> {
   book.traits.keys().filter(name => book.unhealthy.any((_, it) => it.needs.has(name)))
 }
 
-fn objection(book: Notebook, pair: Pair, titles: [Text], describe: fn(Text) -> Text) -> Text {
-  var parts = titles.first_items(max_named_risks).map(describe)
+fn objection(
+  book: Notebook,
+  pair: Pair,
+  egg: Forecast,
+  titles: [Text],
+  with_chances: Bool = false,
+) -> Text {
+  var parts = titles.first_items(max_named_risks).map(title => {
+    combination = book.unhealthy.get(title) else panic("a risk is a marked combination")
+    chances = needed_chances(combination, egg) else return "{title} (chance unknown)"
+    if with_chances { "{title} ({product(chances).text()})" } else { title }
+  })
+
   if titles.size > parts.size { parts.push("{titles.size - parts.size} more") }
   "{book.pair_name(pair)} could produce {parts.join(" or ")}"
 }
@@ -148,11 +154,19 @@ fn is_ruled_out(combination: Combination, egg: Forecast) -> Bool {
   false
 }
 
-fn chance_of(combination: Combination, egg: Forecast) -> Fraction? {
-  var chance = Fraction.one()
+// The chance of each part of a combination. It's none if one of its traits is too tangled.
+fn needed_chances(combination: Combination, egg: Forecast) -> List<Fraction>? {
+  var chances = List<Fraction>()
   for name, needed in combination.needs {
-    chance = chance.times((try egg.get(name)?.odds()).chance_from(needed))
+    chances.push((try egg.get(name)?.odds()).chance_from(needed))
   }
 
-  chance
+  chances
+}
+
+fn product(chances: [Fraction]) -> Fraction {
+  var all = Fraction.one()
+  for chance in chances { all = all.times(chance) }
+
+  all
 }

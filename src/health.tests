@@ -75,8 +75,8 @@ test "a family that's too tangled still takes records, and is neither given a ch
   expect send(edit state, "SHOW m0").contains("het albino: unknown (the family is too tangled)\n")
 
   _ = confirm(edit state, "m1", "f1")
-  expect send(edit state, "UNHEALTHY albino")
-    == "  warning: in season 1, m1 x f1 could produce albino\nOK albino is marked unhealthy"
+  warning = "warning: in season 1, m1 x f1 could produce albino (chance unknown)"
+  expect send(edit state, "UNHEALTHY albino") == "  {warning}\nOK albino is marked unhealthy"
   expect send(edit state, "TRIAL m0 f0")
     == "ERR unhealthy: m0 x f0 could produce albino (chance unknown)"
 }
