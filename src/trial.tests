@@ -1,4 +1,4 @@
-import ./dialogue { rack, send, state_after }
+import ./dialogue { colony, rack, send, state_after, tangled_size }
 
 test "a trial lists each look, likeliest first, and then the genes behind them" {
   var state = rack(["ANIMAL pa male snow het albino", "ANIMAL ma female snow 50% het albino"])
@@ -71,4 +71,9 @@ test "PERCENT rounds the odds down" {
   var state = rack(["ANIMAL pa male albino", "ANIMAL ma female 2/3 het albino"])
   expect send(edit state, "TRIAL pa ma PERCENT")
     .starts_with("  66% normal\n  33% albino\n  albino: 33% visual, 66% het\n")
+}
+
+test "the looks of a tangled family's egg say which traits they leave out" {
+  var state = colony(tangled_size)
+  expect send(edit state, "TRIAL m0 f0").starts_with("  1 normal, not counting albino or enigma\n")
 }
