@@ -1,4 +1,4 @@
-import ./dialogue { colony, rack, send, state_after, tangled_size }
+import ./dialogue { breeders, colony, rack, send, state_after, tangled_size }
 
 test "a trial lists each look, likeliest first, and then the genes behind them" {
   var state = rack(["ANIMAL pa male snow het albino", "ANIMAL ma female snow 50% het albino"])
@@ -42,6 +42,18 @@ test "a trial needs a male and a female" {
   expect send(edit state, "TRIAL pa bo") == "ERR missing: there is no animal called bo"
 }
 
+type PrintedLook { share: Int, words: Text }  // A share of 4,096.
+
+fn printed_looks(reply: Str) -> List<PrintedLook> {
+  reply.lines().filter_map(line => {
+    (chance, words) = line.trim().cut(' ')
+    (above, below) = chance.cut('/')
+    numerator = try above.to_int()
+    share = 4_096 * numerator / ((below else "1").to_int() else panic("not a fraction"))
+    some(PrintedLook { share, words: try words })
+  })
+}
+
 test "the printed looks add up to one, even when there are too many to list" {
   names = ["a", "b", "c", "d", "e", "f"][..each(0..7)]
   var state = state_after([])
@@ -50,14 +62,7 @@ test "the printed looks add up to one, even when there are too many to list" {
     _ = send(edit state, "ANIMAL {animal} {names.join(" ")}")
   }
 
-  var shares = List<Int>()
-  reply = send(edit state, "TRIAL pa ma")
-  for line in reply.lines() {
-    (above, below) = line.trim().cut(' ').0.cut('/')
-    numerator = above.to_int() else continue
-    shares.push(4_096 * numerator / ((below else "1").to_int() else panic("not a fraction")))
-  }
-
+  shares = printed_looks(send(edit state, "TRIAL pa ma")).map(look => look.share)
   expect shares.sum() == 4_096
   expect shares.size == min(3.pow(names.size), 101)
 
@@ -76,4 +81,27 @@ test "PERCENT rounds the odds down" {
 test "the looks of a tangled family's egg say which traits they leave out" {
   var state = colony(tangled_size)
   expect send(edit state, "TRIAL m0 f0").starts_with("  1 normal, not counting albino or enigma\n")
+}
+
+// A look's traits, without any that are named in the caveat.
+fn counted(look: Str, caveat: Str) -> List<Text> {
+  look.words().filter(word => word != "normal" and not caveat.words().has(word)).map(it => "{it}")
+}
+
+test "each look that a tangled trial prints has the chance that it has with no tangle" {
+  mate =
+    each("normal", "albino", "1/2 het albino, snow", "enigma eclipse", "albino enigma super snow")
+  var small = breeders(1), large = colony(tangled_size)
+  _ = send(edit small, "ANIMAL mate female {mate}")
+  _ = send(edit large, "ANIMAL mate female {mate}")
+
+  truth = printed_looks(send(edit small, "TRIAL m0 mate"))
+  printed = printed_looks(send(edit large, "TRIAL m0 mate"))
+  expect printed.sum(look => look.share) == 4_096
+  for line in printed {
+    (look, rest) = line.words.cut_text(", not counting ")
+    caveat = rest else ""
+    alike = truth.filter(it => counted(it.words, caveat) == counted(look, caveat))
+    expect line.share == alike.sum(it => it.share)
+  }
 }
