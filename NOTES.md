@@ -23,7 +23,7 @@
 - A mark covers any animal with at least those copies, so `snow` covers super snow, and `het albino` covers albino.
 - An unhealthy pair is refused at TRIAL, and checked again at CONFIRM. A refusal names three combinations and counts the rest. Animals and hatchlings are recorded whatever their health.
 - While an open season could produce a marked combination, every write, SEASON and SEASONS warn of it. The open seasons are worked out together, so many of them can be too tangled when each one's trial isn't. A warning or a refusal that rests on a tangled trait says "chance unknown".
-- A trait that would take over two million multiplications in one family is too tangled. A trial says that it has left it out. Refusals and warnings count a copy as possible from each parent that any record suggests could have it, and none from one that's presumed not to.
+- A trait that would take over two million multiplications in one family is too tangled. A trial leaves it out, and says so beside each look, as in "1/2 snow, not counting albino". Refusals and warnings count a copy as possible from each parent that any record suggests could have it, and none from one that's presumed not to.
 - A trial lists the 100 likeliest looks, and gives the rest one line. It names the ancestors where the two lines meet, and not theirs in turn.
 - A trial lasts until the connection's next TRIAL, CONFIRM or ERR. The pair may be named in either order, but has to be a male and a female.
 - A pair has one open season at a time. An animal may be in several, and the keeper says which one an egg is from. A closed season takes no hatchlings.

@@ -17,14 +17,23 @@ pub fn describe(book: Notebook, pair: Pair, notation: Notation) -> List<Text> {
 }
 
 fn look_lines(book: Notebook, egg: Forecast, notation: Notation) -> List<Text> {
-  names = egg.filter_map((name, found) => if found is :known(_) { some(name) } else { none })
-  looks =
-    egg.filter_map((name, found) => some(forecast.look_odds(book.mode(name), try found.odds())))
+  var names = List<Name>(), looks = List<Odds>(), tangled = List<Name>()
+  for name, outlook in egg {
+    match outlook {
+      :known(copies) => {
+        names.push(name)
+        looks.push(forecast.look_odds(book.mode(name), copies))
+      }
+      :tangled(_) => tangled.push(name)
+    }
+  }
+
+  caveat = if tangled.is_empty() { "" } else { ", not counting {tangled.join(" or ")}" }
   all = forecast.likeliest(looks, max_listed_looks)
 
   var lines = all.listed.map(joint => {
     chance = Fraction(joint.share, all.total)
-    "{chance.text_in(notation)} {look_name(names, joint.outcomes)}"
+    "{chance.text_in(notation)} {look_name(names, joint.outcomes)}{caveat}"
   })
 
   if not all.rest.is_zero() {
