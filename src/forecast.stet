@@ -191,6 +191,15 @@ pub fn look_odds(mode: Mode, egg: Odds) -> Odds {
   require egg.shares.size == 3
   claim result.total.value() == egg.total.value()
 
+  // Each look has the shares of just the copies that give it.
+  claim result.shares.size == 3 and every at, share in result.shares {
+    share.value() == [0, 1, 2].sum(copies => if mendel.look_of(mode, copies) == Look.all[at] {
+      egg.shares[copies].value()
+    } else {
+      0
+    })
+  }
+
   Odds.in_proportion_to([
     look_share(mode, egg, :normal),
     look_share(mode, egg, :visual),

@@ -60,6 +60,8 @@ fn visible_part(book: Notebook, entry: Entry) -> Text {
 }
 
 fn with_phrases(start: Str, phrases: [Text]) -> Text {
+  claim result.starts_with(start) and every phrase in phrases { result.contains(phrase) }
+
   if phrases.is_empty() { start } else { "{start}, {phrases.join(", ")}" }
 }
 
