@@ -1,3 +1,5 @@
+import big { Nat }
+import random
 import ./dialogue { send, state_after }
 import ./state { State }
 
@@ -50,4 +52,74 @@ test "siblings follow Wright's recurrence exactly, up to the limit of sixty gene
   expect ancestry_lines(edit state, "m60 f60").last() == "inbreeding coefficient: {expected.text()}"
   expect send(edit state, "ANIMAL m61 male dam f60")
     == "ERR full: the notebook has room for 60 generations"
+}
+
+// ## A slow model, which numbers every gene that enters the family and tries each way to pass it on
+
+// Each animal's recorded sire and dam. Those at even positions are male.
+type Family = List<[Int?; 2]>
+
+fn random_family(edit rng: random.Rng) -> Family {
+  List.filled_by(8, at => {
+    sire = if at >= 2 and rng.below(5) > 0 { some(2 * rng.below((at + 1) / 2)) } else { none }
+    dam = if at >= 2 and rng.below(5) > 0 { some(2 * rng.below(at / 2) + 1) } else { none }
+    [sire, dam]
+  })
+}
+
+// The chance that an egg of these two gets the same gene twice.
+fn model_inbreeding(family: Family, sire: Int, dam: Int) -> Fraction {
+  var worlds: List<List<Int>> = [[]]
+  for parents in family {
+    for parent in parents {
+      worlds = worlds.flat_map(genes => {
+        gifts: List<Int> = if parent is some(at) {
+          copy genes[2 * at..2 * at + 2]
+        } else {
+          [genes.size]
+        }
+
+        gifts.map(gift => genes + [gift])
+      })
+    }
+  }
+
+  alike = worlds.sum(
+    genes => [0, 1].sum(his => [0, 1].count(hers => genes[2 * sire + his] == genes[2 * dam + hers]))
+  )
+  Fraction(Nat.from_u64(u64(alike)), Nat.from_u64(u64(4 * worlds.size)))
+}
+
+// The fewest generations from an animal up to an ancestor, or to itself.
+fn model_height(family: Family, animal: Int, ancestor: Int) -> Int? {
+  if animal == ancestor { return 0 }
+  1 + try family[animal].filter_map(parent => model_height(family, try parent, ancestor)).min()
+}
+
+test "shared ancestry agrees with following every gene" (seed: u64) {
+  var rng = random.new(seed), state = State {}
+  family = random_family(edit rng)
+  for at, [his, hers] in family {
+    sex = if at % 2 == 0 { "male" } else { "female" }
+    parents = "{his.map(it => "sire g{it}") else ""} {hers.map(it => "dam g{it}") else ""}"
+    expect send(edit state, "ANIMAL g{at} {sex} {parents}").ends_with("is recorded")
+  }
+
+  (sire, dam) = (2 * rng.below(4), 2 * rng.below(4) + 1)
+  book = Notebook.of(state)
+  pair = Pair { sire: book.find("g{sire}"), dam: book.find("g{dam}") }
+  expect inbreeding(book, pair).equals(model_inbreeding(family, sire, dam))
+
+  // Each one that's named is shared, and each that's shared is named or is above one that is.
+  named = shared_ancestors(book, pair).map(shared => {
+    at = book.entries[shared.at].name[1..].to_int() else panic("a name is g and a number")
+    expect model_height(family, sire, at) == shared.above_sire
+    expect model_height(family, dam, at) == shared.above_dam
+    at
+  })
+
+  for at in 0..family.size {
+    is_shared = [sire, dam].all(mate => model_height(family, mate, at) is not none)
+    expect is_shared == named.any(other => model_height(family, other, at) is not none)
+  }
 }
