@@ -1,9 +1,12 @@
 # Notes
 
 ## Open questions
-- **What does a gecko carry when nothing is known about it?** The spec doesn't say. If every gecko might carry everything, one unhealthy recessive trait would forbid every pairing. So a gecko is presumed to hide nothing until a record suggests it, and "could produce" means any chance above zero on that presumption. A pairing of two carriers that nothing points to is therefore allowed.
+- **What does a gecko carry when nothing is known about it?** The spec doesn't say. If every gecko might carry everything, one unhealthy recessive trait would forbid every pairing. So a gecko is presumed to hide nothing until a record suggests it, and "could produce" means any chance above zero on that presumption. A pairing of two carriers that nothing points to is therefore allowed. So is pairing a proven het's two normal parents again: each is "50% possible het", but only one is presumed to carry it. The alternative is to refuse any pair whose labels both allow the gene.
+- **Should hatchlings wear down a presumption?** They change a chance between 0 and 1, but only a proof moves one that's 0 or 1. A seller's "het albino" stays "presumed het albino" after 30 normal hatchlings from an albino mate, and an enigma whose 30 hatchlings by a normal mate are all enigmas is still presumed single-copy. Doing otherwise takes a figure for how often sellers are wrong, and how common each gene is. For now the keeper can state her own doubt, as in `99% het albino` or `10% super enigma`.
 - **Is a seller's "100% het" a proof?** Here it isn't. It counts in full toward odds and refusals, but the label says "presumed". Only looks and parentage prove anything.
 - **What if a season turns out to be unhealthy after it has opened?** Its eggs may be laid already, so it stays open and the keeper is warned.
+- **May an animal be named like a trait or a sex?** It may, so `HATCH 1 albino`, with the name forgotten, records a normal hatchling called albino. The reply shows that, and FORGET undoes it. Refusing such names would also rule out a gecko called snow.
+- **How long may a request take?** There's no limit, since the chances are exact. A colony of 3,000 with four traits answers a HATCH in a quarter of a second. One that's built to be hard, with 5,000 animals and 32 traits in doubt, takes half a minute, and other writes wait that long for a CONFIRM. A limit would make more traits "too tangled".
 - **Is there more than one keeper?** The spec speaks of one, so there is one notebook, with no sign-in, that only this machine can reach.
 
 ## Rules that must always hold

@@ -102,9 +102,9 @@ A dominant trait can hide a second copy, so it has `possible super enigma`, `pre
 These are the rules in NOTES.md. The proofs take the store's word for what it saves and reads, and most say nothing of a request that panics. src/mendel.stet and the end of src/state.stet define what it means for genes to explain the records.
 
 **1. Odds are exact, and add up to one.**
-- Proved: An egg's odds add up to one, for each trait and for its whole look, and reducing a fraction keeps its value.
+- Proved: An egg's odds add up to one, for each trait and for its whole look, and reducing a fraction keeps its value. Each look of a trait has the odds of just the copies that give it.
 - Checked on every call: The greatest common divisor that reduces a fraction divides it exactly.
-- Only tested: Printing the odds, each beside its own look.
+- Only tested: Printing the odds, each beside its own look, and with any tangled trait that it doesn't count.
 
 **2. "Proven" means that there's no alternative.**
 - Proved: Where a label lists what an animal hides, it says "proven het albino" or "proven single-copy enigma" only if every way to explain the saved looks and parents gives that animal exactly one copy of that trait. No other phrase there begins with "proven". An animal that doesn't show a recessive trait, but has a parent or a child that does, is always labeled a proven het.
@@ -134,4 +134,6 @@ Reading commands, shared ancestry, and that a correction changes what it says it
 
 - src/talk.tests plays random dialogues of several traits, marks, seasons, hatchlings and corrections against the real server, with power failures. It checks the printed labels, odds, refusals and warnings against src/model/, which tries every explanation of up to ten animals and shares no code with the server.
 - src/inference.tests compares one trait's chances and proofs with another slow model, for 3,000 small inbred families.
+- src/ancestry.tests compares shared ancestry with following every gene through small families.
+- No model can work out a tangled family, so src/health.tests and src/trial.tests compare its refusals, warnings and looks with those of a small one.
 - Three scripts run the built server. test/readme.py plays the dialogue above, test/shutdown.py stops it partway through a reply, and slow/full_notebook.py fills a notebook.
