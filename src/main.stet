@@ -12,6 +12,7 @@ import ./talk
 
 // Only `save` makes a change, so its claims cover them all.
 claim never uses saved_state.Database.change except [talk.save]
+claim never uses saved_state.Database.write
 
 data Options is cli.Cli {
   port: net.Port,   // where to listen, on this machine
