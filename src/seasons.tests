@@ -73,3 +73,26 @@ test "an unhealthy surprise is recorded with a warning, and the pair gets no sec
   expect send(edit state, "CLOSE 1") == "OK season 1: pa x ma, closed, 1 hatchling"
   expect confirm(edit state, "pa", "ma") == "ERR unhealthy: {objection} (1/4)"
 }
+
+test "a hatchling whose name was forgotten is refused, and changes no chance" {
+  var state = season_of("snow, het albino", "snow, 50% het albino")
+  for (words, word) in [
+    ("albino", "albino"),
+    ("Super snow", "super"),
+    ("female albino", "female"),
+    ("normal", "normal"),
+    ("het albino", "het"),
+    ("male", "male"),
+    ("unsexed snow", "unsexed"),
+  ] {
+    expect send(edit state, "HATCH 1 {words}")
+      == "ERR usage: {word} can't be a hatchling's name; give its name first"
+  }
+
+  expect send(edit state, "SEASON 1") == """
+      pa, male: snow, presumed het albino
+      ma, female: snow, 50% possible het albino
+    OK season 1: pa x ma, open, 0 hatchlings
+    """
+  expect send(edit state, "HATCH 1 albino1 albino").ends_with("albino1 is hatchling 1 of season 1")
+}
