@@ -1,4 +1,5 @@
 import ./dialogue { confirm, rack, send }
+import ./mendel { Mode }
 import ./state { State }
 
 fn season_of(sire: Str, dam: Str) -> State {
@@ -95,4 +96,33 @@ test "a hatchling whose name was forgotten is refused, and changes no chance" {
     OK season 1: pa x ma, open, 0 hatchlings
     """
   expect send(edit state, "HATCH 1 albino1 albino").ends_with("albino1 is hatchling 1 of season 1")
+}
+
+// Each way to put up to three of these words in a row.
+fn phrases(words: [Str]) -> List<Text> {
+  var all = List<Text>(), longest: List<Text> = [""]
+  for _ in 0..3 {
+    longest = longest.flat_map(start => words.map(word => "{start} {word}"))
+    all.extend(longest)
+  }
+
+  all
+}
+
+test "no words that could follow a name record a hatchling without one" {
+  var state = season_of("enigma snow", "enigma snow")
+  _ = send(edit state, "TRAIT late {each(Mode.all).name}")
+  words = "male female unsexed normal het super possible 50% 2/3 Albino, enigma snow late"
+  var tried = 0
+  for phrase in phrases(words.words().list()) {
+    // ANIMAL is the judge of what's a sex or a morph, with or without a sex before it.
+    var scratch = copy state
+    replies = ["x", "y male"].map(start => send(edit scratch, "ANIMAL {start} {phrase}"))
+    if replies.all(reply => reply.starts_with("ERR")) { continue }
+
+    expect send(edit state, "HATCH 1 {phrase}").starts_with("ERR usage")
+    tried += 1
+  }
+
+  expect tried > 200 and send(edit state, "ANIMALS").ends_with("OK 2 animals")
 }
