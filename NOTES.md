@@ -5,7 +5,6 @@
 - **Should hatchlings wear down a presumption?** They change a chance between 0 and 1, but only a proof moves one that's 0 or 1. A seller's "het albino" stays "presumed het albino" after 30 normal hatchlings from an albino mate, and an enigma whose 30 hatchlings by a normal mate are all enigmas is still presumed single-copy. Doing otherwise takes a figure for how often sellers are wrong, and how common each gene is. For now the keeper can state her own doubt, as in `99% het albino` or `10% super enigma`.
 - **Is a seller's "100% het" a proof?** Here it isn't. It counts in full toward odds and refusals, but the label says "presumed". Only looks and parentage prove anything.
 - **What if a season turns out to be unhealthy after it has opened?** Its eggs may be laid already, so it stays open and the keeper is warned.
-- **May an animal be named like a trait or a sex?** It may, so `HATCH 1 albino`, with the name forgotten, records a normal hatchling called albino. The reply shows that, and FORGET undoes it. Refusing such names would also rule out a gecko called snow.
 - **How long may a request take?** There's no limit, since the chances are exact. A colony of 3,000 with four traits answers a HATCH in a quarter of a second. One that's built to be hard, with 5,000 animals and 32 traits in doubt, takes half a minute, and other writes wait that long for a CONFIRM. A limit would make more traits "too tangled".
 - **Is there more than one keeper?** The spec speaks of one, so there is one notebook, with no sign-in, that only this machine can reach.
 
@@ -16,6 +15,7 @@
 4. Every chance follows from all my records, with each hatchling counted once.
 5. My notebook never holds a family that inheritance makes impossible, and never turns away a hatchling just for being a surprise.
 6. What the server has confirmed is never lost, and what it has refused changes nothing.
+7. A HATCH whose name I forgot, so that it begins with a sex or a morph, records nothing.
 
 ## Other rules
 - Each trait is a gene of its own. None is linked to another or to sex, and none masks another's look.
@@ -32,6 +32,7 @@
 - A pair has one open season at a time. An animal may be in several, and the keeper says which one an egg is from. A closed season takes no hatchlings.
 - A hatchling whose parents are corrected leaves its season.
 - A name is 1 to 40 of a-z, 0-9, - and _, and is printed in lower case. A trait's begins with a letter, and can't be a word that morphs or labels use, such as het or male.
+- HATCH refuses a name that is a defined trait, or is normal, het, super, male, female or unsexed, before it looks at the season. ANIMAL takes those names, and a trait may be named like an animal.
 - The notebook holds 32 traits, 5,000 animals in 60 generations, 100 marks and 1,000 seasons.
 - The server hangs up after 30 idle minutes, after a line of over 4,096 bytes, and if an unknown command comes before any real one.
 - A shutdown gives a request about three seconds. After that, a write that was saved gets just "OK that is saved", with no labels or warnings. One that the disk hasn't confirmed gets "ERR down", which says that it may have been saved.

@@ -79,7 +79,7 @@ Capitals and commas don't matter. A *morph* is `normal`, or traits in these form
 | `SHOW name` | Gives an animal's parents, its exact chances and what proves them. |
 | `TRIAL sire dam [PERCENT]` | Gives an egg's odds and the pair's shared ancestry. A large colony's fractions get very long, and `PERCENT` rounds them down. |
 | `CONFIRM` | Opens a season for this connection's trial. |
-| `HATCH season name [male\|female] [morph]` | Records a hatchling. |
+| `HATCH season name [male\|female] [morph]` | Records a hatchling. Its name can't be a trait, a sex, `normal`, `het` or `super`, so a forgotten name is caught. |
 | `SEASONS`, `SEASON season`, `CLOSE season` | Lists the seasons, prints one's labels, or ends one. |
 | `SEX name sex`, `MORPH name morph`, `PARENTS name [SIRE name] [DAM name]`, `PARENTS name UNKNOWN` | Replaces that part of an animal's record. |
 | `FORGET ANIMAL\|TRAIT\|UNHEALTHY\|SEASON ...` | Removes a record that no other mentions. |
@@ -121,12 +121,16 @@ These are the rules in NOTES.md. The proofs take the store's word for what it sa
 - Only tested: The chances themselves, and that clients who act at once don't count anything twice.
 
 **5. No family is impossible, and no surprise is turned away.**
-- Proved: After any write, some genes explain every saved animal's look and parents, for every trait. The check of inheritance refuses a write only if none could. A hatchling isn't refused before that check if it has a new name, an open season, a valid morph with no stated chances, and a place in the notebook and the family tree.
+- Proved: After any write, some genes explain every saved animal's look and parents, for every trait. The check of inheritance refuses a write only if none could. A hatchling isn't refused before that check if it has a new name that rule 7 allows, an open season, a valid morph with no stated chances, and a place in the notebook and the family tree.
 - Only tested: Reading a morph, and the family tree's own refusals: a missing parent, one of the wrong sex, an animal that's its own ancestor, and too many generations.
 
 **6. What's confirmed is kept, and what's refused changes nothing.**
 - Proved: A request makes at most one change, and a write is refused only if the store doesn't confirm it, and accepted only if it does.
 - Only tested: Wording and sending that answer, that confirmed writes survive crashes, disk faults and shutdowns, and that refused ones change nothing.
+
+**7. A HATCH with a forgotten name records nothing.**
+- Proved: HATCH never saves a name that is a defined trait, or is normal, het, super, male, female or unsexed.
+- Only tested: That a sex or a morph can't begin with any other name, and which word of the line is read as the name.
 
 Reading commands, shared ancestry, and that a correction changes what it says it does are only tested.
 

@@ -141,8 +141,15 @@ fn hatch(edit state: State, id: SeasonId, name: Name, sex: Sex, mentions: [Menti
       and state.animals.differs_only_at((old state).animals, name)
   }
 
+  // A sex, or the first word of a morph, is never taken for its name.
+  claim if succeeds {
+    (old state).traits.row(name) is none
+      and name is not "normal" | "het" | "super" | "male" | "female" | "unsexed"
+  }
+
   // Nothing here asks how likely it was.
   claim if Notebook.of(old state) returns book
+      and not begins_details(name, book.traits)
       and book.seasons.get(id)?.is_open == true
       and description.to_morph(mentions, book.traits) returns morph
       and morph.stated.is_empty()
@@ -152,6 +159,10 @@ fn hatch(edit state: State, id: SeasonId, name: Name, sex: Sex, mentions: [Menti
   }
 
   before = Notebook.of(state)
+  if begins_details(name, before.traits) {
+    fail Refusal(:usage, "{name} can't be a hatchling's name; give its name first")
+  }
+
   season = before.season(id)
   if not season.is_open { fail Refusal(:closed, "season {id} is closed") }
 
@@ -165,6 +176,11 @@ fn hatch(edit state: State, id: SeasonId, name: Name, sex: Sex, mentions: [Menti
   })
 
   :hatched(id, name, before)
+}
+
+// Whether a sex or a morph could begin with this word. A chance could too, but is never a Name.
+fn begins_details(word: Name, traits: Map<Name, Trait>) -> Bool {
+  Sex.from_name(word) is not none or word is "normal" | "het" | "super" or traits.has(word)
 }
 
 fn correct(edit state: State, name: Name, correction: Correction) -> Event {

@@ -126,3 +126,14 @@ test "no words that could follow a name record a hatchling without one" {
 
   expect tried > 200 and send(edit state, "ANIMALS").ends_with("OK 2 animals")
 }
+
+test "only HATCH refuses a name that's like a trait, and an animal that has one keeps it" {
+  var state = season_of("normal", "normal")
+  expect send(edit state, "ANIMAL snow male") == "  snow, male: normal\nOK snow is recorded"
+  expect send(edit state, "HATCH 1 snow").starts_with("ERR usage: snow can't be a hatchling's name")
+
+  _ = send(edit state, "HATCH 1 blizzard")
+  expect send(edit state, "TRAIT blizzard recessive").starts_with("OK")
+  expect send(edit state, "SEX blizzard male")
+    == "  blizzard, male: normal\nOK blizzard is recorded"
+}
