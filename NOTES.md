@@ -1,12 +1,7 @@
 # Notes
 
 ## Open questions
-- **What does a gecko carry when nothing is known about it?** The spec doesn't say. If every gecko might carry everything, one unhealthy recessive trait would forbid every pairing. So a gecko is presumed to hide nothing until a record suggests it, and "could produce" means any chance above zero on that presumption. A pairing of two carriers that nothing points to is therefore allowed. So is pairing a proven het's two normal parents again: each is "50% possible het", but only one is presumed to carry it. The alternative is to refuse any pair whose labels both allow the gene.
 - **Should hatchlings wear down a presumption?** They change a chance between 0 and 1, but only a proof moves one that's 0 or 1. A seller's "het albino" stays "presumed het albino" after 30 normal hatchlings from an albino mate, and an enigma whose 30 hatchlings by a normal mate are all enigmas is still presumed single-copy. Doing otherwise takes a figure for how often sellers are wrong, and how common each gene is. For now the keeper can state her own doubt, as in `99% het albino` or `10% super enigma`.
-- **Is a seller's "100% het" a proof?** Here it isn't. It counts in full toward odds and refusals, but the label says "presumed". Only looks and parentage prove anything.
-- **What if a season turns out to be unhealthy after it has opened?** Its eggs may be laid already, so it stays open and the keeper is warned.
-- **How long may a request take?** There's no limit, since the chances are exact. A colony of 3,000 with four traits answers a HATCH in a quarter of a second. One that's built to be hard, with 5,000 animals and 32 traits in doubt, takes half a minute, and other writes wait that long for a CONFIRM. A limit would make more traits "too tangled".
-- **Is there more than one keeper?** The spec speaks of one, so there is one notebook, with no sign-in, that only this machine can reach.
 
 ## Rules that must always hold
 1. The odds that I'm shown are exact fractions, and they add up to one.
@@ -20,12 +15,14 @@
 ## Other rules
 - Each trait is a gene of its own. None is linked to another or to sex, and none masks another's look.
 - A morph is complete: an animal doesn't show a trait that it leaves out, even one that's defined later.
+- A gecko is presumed to hide nothing until a record suggests it, and "could produce" means any chance above zero on that presumption. So two carriers that nothing points to may be paired, and a proven het's two normal parents may be paired again.
+- A seller's het, even at 100%, is presumed and not proven. It counts in full toward odds and refusals, but only looks and parentage prove anything.
 - A hidden copy can be stated only for an animal with no recorded parents, since a seller's chance already sums them up. `66%` means 66/100, so write `2/3` for two thirds.
 - When the records need something that nothing suggested, only the explanations with the fewest such surprises count toward a chance. All of them count against a proof.
 - A parent that isn't recorded is presumed not to have any trait, and to be unrelated to everyone. For siblings to share one, enter a stand-in.
 - A mark covers any animal with at least those copies, so `snow` covers super snow, and `het albino` covers albino.
 - An unhealthy pair is refused at TRIAL, and checked again at CONFIRM. A refusal names three combinations and counts the rest. Animals and hatchlings are recorded whatever their health.
-- While an open season could produce a marked combination, every write, SEASON and SEASONS warn of it. The open seasons are worked out together, so many of them can be too tangled when each one's trial isn't. A warning or a refusal that rests on a tangled trait says "chance unknown".
+- A season that turns out unhealthy stays open. While it could produce a marked combination, every write, SEASON and SEASONS warn of it. The open seasons are worked out together, so many of them can be too tangled when each one's trial isn't. A warning or a refusal that rests on a tangled trait says "chance unknown".
 - A trait that would take over two million multiplications in one family is too tangled. A trial leaves it out, and says so beside each look, as in "1/2 snow, not counting albino". Refusals and warnings count a copy as possible from each parent that any record suggests could have it, and none from one that's presumed not to.
 - A trial lists the 100 likeliest looks, and gives the rest one line. It names the ancestors where the two lines meet, and not theirs in turn.
 - A trial lasts until the connection's next TRIAL, CONFIRM or ERR. The pair may be named in either order, but has to be a male and a female.
@@ -34,5 +31,7 @@
 - A name is 1 to 40 of a-z, 0-9, - and _, and is printed in lower case. A trait's begins with a letter, and can't be a word that morphs or labels use, such as het or male.
 - HATCH refuses a name that is a defined trait, or is normal, het, super, male, female or unsexed, before it looks at the season. ANIMAL takes those names, and a trait may be named like an animal.
 - The notebook holds 32 traits, 5,000 animals in 60 generations, 100 marks and 1,000 seasons.
+- There is one keeper, on this machine, so there is one notebook and no sign-in.
+- A request has no time limit. In a notebook that's built to be hard, with 5,000 animals and 32 uncertain traits, a HATCH takes half a minute, and other writes can wait that long for a CONFIRM.
 - The server hangs up after 30 idle minutes, after a line of over 4,096 bytes, and if an unknown command comes before any real one.
 - A shutdown gives a request about three seconds. After that, a write that was saved gets just "OK that is saved", with no labels or warnings. One that the disk hasn't confirmed gets "ERR down", which says that it may have been saved.
