@@ -1,7 +1,7 @@
 # Notes
 
 ## Open questions
-- **Should hatchlings wear down a presumption?** They change a chance between 0 and 1, but only a proof moves one that's 0 or 1. A seller's "het albino" stays "presumed het albino" after 30 normal hatchlings from an albino mate, and an enigma whose 30 hatchlings by a normal mate are all enigmas is still presumed single-copy. Doing otherwise takes a figure for how often sellers are wrong, and how common each gene is. For now the keeper can state her own doubt, as in `99% het albino` or `10% super enigma`.
+None.
 
 ## Rules that must always hold
 1. The odds that I'm shown are exact fractions, and they add up to one.
@@ -11,12 +11,16 @@
 5. My notebook never holds a family that inheritance makes impossible, and never turns away a hatchling just for being a surprise.
 6. What the server has confirmed is never lost, and what it has refused changes nothing.
 7. A HATCH whose name I forgot, so that it begins with a sex or a morph, records nothing.
+8. A presumption is called doubtful exactly when the test-mating product in README.md is under 1/100.
+9. Doubt never changes a chance, and never lets an unhealthy pair through.
 
 ## Other rules
 - Each trait is a gene of its own. None is linked to another or to sex, and none masks another's look.
 - A morph is complete: an animal doesn't show a trait that it leaves out, even one that's defined later.
 - A gecko is presumed to hide nothing until a record suggests it, and "could produce" means any chance above zero on that presumption. So two carriers that nothing points to may be paired, and a proven het's two normal parents may be paired again.
 - A seller's het, even at 100%, is presumed and not proven. It counts in full toward odds and refusals, but only looks and parentage prove anything.
+- Doubt shows only in labels, in SHOW and in an allowed TRIAL. A HATCH's line about a changed chance doesn't mention it, as in "was 1 (presumed), now 1 (proven by its offspring sol)", and there's no such line when only the doubt changes.
+- A het that's presumed from its relatives can be doubtful, like one that's presumed from a seller's word. A presumed super never is, and nor is an animal that's presumed not to be a het.
 - A hidden copy can be stated only for an animal with no recorded parents, since a seller's chance already sums them up. `66%` means 66/100, so write `2/3` for two thirds.
 - When the records need something that nothing suggested, only the explanations with the fewest such surprises count toward a chance. All of them count against a proof.
 - A parent that isn't recorded is presumed not to have any trait, and to be unrelated to everyone. For siblings to share one, enter a stand-in.
@@ -28,7 +32,7 @@
 - A trial lasts until the connection's next TRIAL, CONFIRM or ERR. The pair may be named in either order, but has to be a male and a female.
 - A pair has one open season at a time. An animal may be in several, and the keeper says which one an egg is from. A closed season takes no hatchlings.
 - A hatchling whose parents are corrected leaves its season.
-- A name is 1 to 40 of a-z, 0-9, - and _, and is printed in lower case. A trait's begins with a letter, and can't be a word that morphs or labels use, such as het or male.
+- A name is 1 to 40 of a-z, 0-9, - and _, and is printed in lower case. A trait's begins with a letter, and a new one's can't be a word that morphs or labels use, such as het, male or doubtful. A trait that's already called doubtful still works.
 - HATCH refuses a name that is a defined trait, or is normal, het, super, male, female or unsexed, before it looks at the season. ANIMAL takes those names, and a trait may be named like an animal.
 - The notebook holds 32 traits, 5,000 animals in 60 generations, 100 marks and 1,000 seasons.
 - There is one keeper, on this machine, so there is one notebook and no sign-in.

@@ -97,6 +97,22 @@ Capitals and commas don't matter. A *morph* is `normal`, or traits in these form
 
 A dominant trait can hide a second copy, so it has `possible super enigma`, `presumed super enigma` and `proven single-copy enigma`.
 
+### Doubtful presumptions
+
+A presumption is *doubtful* when the animal's own children would be very unlikely if it were true. This is the usual test-mating sum. Start from 1, and go through its recorded children, from any season or none:
+
+| The animal | The child's other parent | Multiply by |
+|-|-|-|
+| is a presumed het of a recessive trait | shows the trait | 1/2 |
+| is a presumed het of a recessive trait | is a proven or presumed het, doubtful or not | 3/4 |
+| shows a dominant trait, and is presumed to have a single copy | is recorded, and doesn't show the trait | 1/2 |
+
+No other child counts. The presumption is doubtful while the product is under 1/100, which takes 7 children at 1/2, or 17 at 3/4. It follows from the present records, so a correction or a proof can end it. What's proven, or only possible, is never doubtful.
+
+Labels then say `presumed het albino (doubtful)` or `presumed single-copy enigma (doubtful)`, SHOW says `(presumed, doubtful)`, and an allowed TRIAL adds a line such as `doubtful: mango's presumed het albino, which these odds still count`.
+
+It has limits. It counts only an animal's own children, and not its grandchildren or other relatives. And it changes no chance, odds, refusal or warning, so relatives' chances still rest on the presumption until you state your own figure, as in `MORPH mango 50% het albino`. For an animal with recorded parents, state it on the ancestors that it comes from.
+
 ## What's proved, and what's only tested
 
 These are the rules in NOTES.md. The proofs take the store's word for what it saves and reads, and most say nothing of a request that panics. src/mendel.stet and the end of src/state.stet define what it means for genes to explain the records.
