@@ -22,10 +22,20 @@ test "a badly worded trait is told what's wrong" {
 
 test "a trait can't be named with a word that labels use" {
   var state = State {}
-  label = "normal super proven single-copy presumed under possible het chance unknown unsexed"
+  label =
+    "normal super proven single-copy presumed doubtful under possible het chance unknown unsexed"
   for word in label.words() {
     expect send(edit state, "TRAIT {word} dominant") == "ERR usage: {word} can't be a trait's name"
   }
+}
+
+test "a trait that was already called doubtful can still be used, and forgotten" {
+  var state = State {}
+  state.traits.insert("doubtful", Trait { mode: :recessive })
+  expect send(edit state, "ANIMAL x male het doubtful")
+    == "  x, male: normal, presumed het doubtful\nOK x is recorded"
+  expect send(edit state, "FORGET ANIMAL x") == "OK x is forgotten"
+  expect send(edit state, "FORGET TRAIT doubtful") == "OK doubtful is forgotten"
 }
 
 test "the notebook has room for 32 traits" {

@@ -118,7 +118,7 @@ fn misuse(verb: Str) -> Refusal {
 }
 
 const reserved_words =
-  "normal het super sire dam proven single-copy presumed possible under chance unknown"
+  "normal het super sire dam proven single-copy presumed doubtful possible under chance unknown"
 
 // A trait's name stands among other words in descriptions and labels, so it mustn't look like them.
 fn parse_trait_name(word: Str) -> Name {
