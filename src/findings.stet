@@ -34,17 +34,22 @@ pub spec fn Finding.is_fair(self, saved: State, name: Name, trait_name: Name) ->
   }
 }
 
-pub fn findings(book: Notebook, trait_name: Name, animals: [Size]) -> List<Finding> {
+pub fn findings(
+  book: Notebook,
+  trait_name: Name,
+  animals: [Size],
+  cost_limit: Int = inference.max_cost,
+) -> List<Finding> {
   claim result.size == animals.size
   claim every index, found in result {
     book.entries.get(animals[index]) is some(entry)
       and found.is_fair(book.saved, entry.name, trait_name)
   }
 
-  findings_at(book.locus(trait_name), animals)
+  findings_at(book.locus(trait_name), animals, cost_limit)
 }
 
-fn findings_at(locus: Locus, animals: [Size]) -> List<Finding> {
+fn findings_at(locus: Locus, animals: [Size], cost_limit: Int) -> List<Finding> {
   claim result.size == animals.size
 
   // Whatever the odds say, a proof means that the records leave no alternative.
@@ -64,9 +69,8 @@ fn findings_at(locus: Locus, animals: [Size]) -> List<Finding> {
   }
 
   witnesses = locus.witnesses()
-  all_odds = inference.copies_odds(locus, List<List<Size>>.filled_by(animals.size, index => [
-    animals[index],
-  ]))
+  groups = List<List<Size>>.filled_by(animals.size, index => [animals[index]])
+  all_odds = inference.copies_odds(locus, groups, cost_limit)
   var all = List<Finding>()
   for index, at in animals {
     all.push(

@@ -1,4 +1,5 @@
 // Words what's known about an animal, so that it claims no more than the records support.
+import ./doubt { doubtful }
 import ./findings { Finding, findings }
 import ./mendel { Look, Mode }
 import ./notebook { Entry, Notebook }
@@ -74,15 +75,23 @@ fn hidden_phrases(book: Notebook, animals: [Size]) -> List<List<Text>> {
 
   names = book.traits.keys()
   by_trait = names.map(name => findings(book, name, animals))
+  doubted = List.filled_by(names.size, at => doubtful(book, names[at], animals, by_trait[at]))
   List.filled_by(animals.size, index => {
     own = by_trait.map(found => found[index])
-    phrases_of(book, book.entries[animals[index]].name, names, own)
+    doubts = doubted.map(them => them.has(animals[index]))
+    phrases_of(book, book.entries[animals[index]].name, names, own, doubts)
   })
 }
 
-// Words one animal's findings, of which there's one for each trait.
-fn phrases_of(book: Notebook, name: Name, traits: [Name], found: [Finding]) -> List<Text> {
-  require traits.size == found.size
+// Words one animal's findings, of which there's one for each trait, and says which are doubtful.
+fn phrases_of(
+  book: Notebook,
+  name: Name,
+  traits: [Name],
+  found: [Finding],
+  doubts: [Bool],
+) -> List<Text> {
+  require traits.size == found.size and traits.size == doubts.size
   proved require every trait_name, _ in book.traits { traits.has(trait_name) }
   proved require every at, finding in found { finding.is_fair(book.saved, name, traits[at]) }
   claim are_fair(result, book.saved, name)
@@ -94,7 +103,9 @@ fn phrases_of(book: Notebook, name: Name, traits: [Name], found: [Finding]) -> L
       if book.saved.is_plainly_het(name, done) { says_proven_het(phrases, done) }
     }
 
-    phrases.push(finding_phrase(trait_name, book.mode(trait_name), found[at]) else continue)
+    phrases.push(
+      finding_phrase(trait_name, book.mode(trait_name), found[at], doubts[at]) else continue
+    )
   }
 
   phrases
@@ -117,7 +128,12 @@ fn hidden_form(trait_name: Str, mode: Mode) -> Text {
   if mode is :recessive { "het {trait_name}" } else { "super {trait_name}" }
 }
 
-fn finding_phrase(trait_name: Name, mode: Mode, finding: Finding) -> Text? {
+// And one that has exactly one copy.
+fn one_copy_form(trait_name: Str, mode: Mode) -> Text {
+  if mode is :recessive { "het {trait_name}" } else { "single-copy {trait_name}" }
+}
+
+fn finding_phrase(trait_name: Name, mode: Mode, finding: Finding, is_doubtful: Bool) -> Text? {
   // The word "proven" is kept for a proof.
   claim (result is some(phrase) and phrase.starts_with("proven")) == (finding is :proven_single(_))
   claim if finding is :proven_single(_) {
@@ -126,9 +142,10 @@ fn finding_phrase(trait_name: Name, mode: Mode, finding: Finding) -> Text? {
 
   form = hidden_form(trait_name, mode)
   match finding {
+    :presumed_absent | :presumed_present if is_doubtful =>
+      "presumed {one_copy_form(trait_name, mode)} (doubtful)"
     :in_plain_sight | :presumed_absent => none
-    :proven_single(_) if mode is :recessive => "proven {form}"
-    :proven_single(_) => "proven single-copy {trait_name}"
+    :proven_single(_) => "proven {one_copy_form(trait_name, mode)}"
     :possible(chance) => "{chance.percent()} possible {form}"
     :presumed_present => "presumed {form}"
     :too_tangled => "possible {form} (chance unknown)"

@@ -1,0 +1,96 @@
+// Says when an animal's own children have made a presumption about it doubtful, by the usual
+// test-mating sum. It only reads findings, and no chance depends on it.
+import ./findings { Finding, findings }
+import ./mendel { Mode }
+import ./notebook { Notebook }
+import ./records { Name }
+
+// Whether this is a presumed het, or a dominant trait's presumed single copy.
+table presumes_one_copy(mode: Mode, finding: Finding) -> Bool {
+  :recessive | :presumed_present => true
+  :dominant  | :presumed_absent  => true
+  _          | _                 => false
+}
+
+// What a child multiplies the product by, in quarters. So it's 4 for one that doesn't count.
+type Quarters = Int where 2 <= it <= 4
+
+table child_factor(mode: Mode, mate_shows: Bool, mate_is_het: Bool) -> Quarters {
+  :recessive | true  | _    => 2
+  :recessive | false | true => 3
+  :dominant  | false | _    => 2
+  _          | _     | _    => 4
+}
+
+// For each of some animals, the other parent of each of its children that has one.
+type Broods = Map<Size, List<Size>>
+
+// Returns those of these animals whose finding is a doubtful presumption.
+pub fn doubtful(book: Notebook, trait_name: Name, animals: [Size], found: [Finding]) -> Set<Size> {
+  require animals.size == found.size
+
+  mode = book.mode(trait_name)
+  var known = Map<Size, Finding>(), presumed = List<Size>()
+  for index, at in animals {
+    known[at] = found[index]
+    if presumes_one_copy(mode, found[index]) { presumed.push(at) }
+  }
+
+  var broods = suspect_broods(book, trait_name, presumed)
+  if mode is :recessive { add_mates(book, trait_name, broods, edit known) }
+
+  broods.retain((_, mates) => is_unlikely(book, trait_name, mates, mate => {
+    known.get(mate) is some(:proven_single(_) | :presumed_present)
+  }))
+
+  Set.of(broods.keys())
+}
+
+// Findings are slow to work out, so this leaves out each animal that has too few children to be
+// doubted, whichever of its mates are hets.
+fn suspect_broods(book: Notebook, trait_name: Name, animals: [Size]) -> Broods {
+  var broods = Map.of(animals, at => (at, List<Size>()))
+  if broods.is_empty() { return broods }
+
+  for child in book.entries {
+    (some(sire), some(dam)) = (child.sire, child.dam) else continue
+    if edit broods.get(sire) is some(mates) { mates.push(dam) }
+    if edit broods.get(dam) is some(mates) { mates.push(sire) }
+  }
+
+  broods.retain((_, mates) => is_unlikely(book, trait_name, mates, _ => true))
+  broods
+}
+
+// A presumed het's children link it to its mates, so its own finding shows that their family can be
+// worked out. Asking about more of it costs a little more, which mustn't hide the doubt.
+fn add_mates(book: Notebook, trait_name: Name, broods: Broods, edit known: Map<Size, Finding>) {
+  mates = Set.of(broods.values().flat_map(it => it)).keys().filter(mate => not known.has(mate))
+  if mates.is_empty() { return }
+
+  for index, finding in findings(book, trait_name, mates, cost_limit: Int.max_value()) {
+    known[mates[index]] = finding
+  }
+}
+
+fn is_unlikely(book: Notebook, trait_name: Name, mates: [Size], is_het: fn(Size) -> Bool) -> Bool {
+  mode = book.mode(trait_name)
+  is_under_a_hundredth(mates.map(mate => {
+    shows = book.entries[mate].animal.morph.look(trait_name) is not :normal
+    child_factor(mode, shows, is_het(mate))
+  }))
+}
+
+// No factor raises the product, so this stops once it's low enough, after at most 17 that count.
+fn is_under_a_hundredth(factors: [Quarters]) -> Bool {
+  var numerator = 1, denominator = 1
+  for factor in factors {
+    if factor == 4 { continue }
+
+    numerator *= factor
+    denominator *= 4
+    if 100 * numerator < denominator { return true }
+  }
+
+  false
+}
