@@ -81,3 +81,14 @@ test "a seventh enigma by a normal mate makes a single copy doubtful, until a no
   _ = send(edit state, "HATCH 1 h8")
   expect label(edit state, "mango") == "mango, male: enigma, proven single-copy enigma"
 }
+
+test "SHOW gives the same chance, and says that it's doubtful" {
+  var state = test_mating("het albino, enigma", "albino", 7, "enigma")
+  expect send(edit state, "SHOW mango") == """
+      mango, male: enigma, presumed het albino (doubtful), presumed single-copy enigma (doubtful)
+      chance of het albino: 1 (presumed, doubtful)
+      chance of het eclipse: 0 (presumed)
+      chance of super enigma: 0 (presumed, doubtful)
+    OK mango
+    """
+}

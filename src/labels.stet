@@ -155,12 +155,14 @@ fn finding_phrase(trait_name: Name, mode: Mode, finding: Finding, is_doubtful: B
 // Returns a line for each trait that the animal could hide, with the exact chance and its grounds.
 pub fn explanations(book: Notebook, at: Size) -> List<Text> {
   book.traits.filter_map((name, row) => {
-    chance = try exact_chance(book, at, name, findings(book, name, [at])[0])
+    found = findings(book, name, [at])
+    chance = try exact_chance(book, at, name, found[0], doubtful(book, name, [at], found).has(at))
     some("chance of {hidden_form(name, row.mode)}: {chance}")
   })
 }
 
-// Returns a line for each of these animals' chances that differs between two notebooks.
+// Returns a line for each of these animals' chances that differs between two notebooks. Doubt
+// changes no chance, so these lines leave it out.
 pub fn revisions(before: Notebook, after: Notebook, animals: [Name]) -> List<Text> {
   old_places = animals.map(animal => before.find(animal))
   new_places = animals.map(animal => after.find(animal))
@@ -179,11 +181,18 @@ pub fn revisions(before: Notebook, after: Notebook, animals: [Name]) -> List<Tex
   lines
 }
 
-fn exact_chance(book: Notebook, at: Size, trait_name: Name, finding: Finding) -> Text? {
+fn exact_chance(
+  book: Notebook,
+  at: Size,
+  trait_name: Name,
+  finding: Finding,
+  is_doubtful: Bool = false,
+) -> Text? {
   // A finding can't be shown for another animal or trait.
   proved require book.entries.get(at) is some(entry)
     and finding.is_fair(book.saved, entry.name, trait_name)
 
+  presumed = if is_doubtful { "presumed, doubtful" } else { "presumed" }
   match finding {
     :in_plain_sight => none
     :proven_single(witness) => {
@@ -191,9 +200,9 @@ fn exact_chance(book: Notebook, at: Size, trait_name: Name, finding: Finding) ->
       relative = if witness < at { "parent" } else { "offspring" }
       "{chance} (proven by its {relative} {book.entries[witness].name})"
     }
-    :presumed_absent => "0 (presumed)"
+    :presumed_absent => "0 ({presumed})"
     :possible(chance) => chance.text()
-    :presumed_present => "1 (presumed)"
+    :presumed_present => "1 ({presumed})"
     :too_tangled => "unknown (the family is too tangled)"
   }
 }
