@@ -46,6 +46,13 @@ pub fn doubtful(book: Notebook, trait_name: Name, animals: [Size], found: [Findi
   Set.of(broods.keys())
 }
 
+// The same, for a caller that has no other use for their findings.
+pub fn doubtful_among(book: Notebook, trait_name: Name, animals: [Size]) -> Set<Size> {
+  suspects = suspect_broods(book, trait_name, animals).keys()
+  if suspects.is_empty() { return Set() }
+  doubtful(book, trait_name, suspects, findings(book, trait_name, suspects))
+}
+
 // Findings are slow to work out, so this leaves out each animal that has too few children to be
 // doubted, whichever of its mates are hets.
 fn suspect_broods(book: Notebook, trait_name: Name, animals: [Size]) -> Broods {

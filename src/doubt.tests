@@ -92,3 +92,39 @@ test "SHOW gives the same chance, and says that it's doubtful" {
     OK mango
     """
 }
+
+test "a trial's odds still count a doubtful presumption, and it says so" {
+  var state = test_mating("het albino", "albino", 7)
+  expect send(edit state, "TRIAL mango lily") == """
+      1/2 normal
+      1/2 albino
+      albino: 1/2 visual, 1/2 het
+      doubtful: mango's presumed het albino, which these odds still count
+      no shared ancestors
+    OK trial of mango x lily; CONFIRM opens a season
+    """
+}
+
+test "a trial gives the sire's doubts first, and each parent's by trait" {
+  var state = test_mating("het eclipse, enigma", "het eclipse, het albino", 17, "enigma")
+  _ = send(edit state, "MORPH mango albino, het eclipse, enigma")
+  expect send(edit state, "TRIAL lily mango").ends_with("""
+      doubtful: mango's presumed het eclipse, which these odds still count
+      doubtful: mango's presumed single-copy enigma, which these odds still count
+      doubtful: lily's presumed het albino, which these odds still count
+      doubtful: lily's presumed het eclipse, which these odds still count
+      no shared ancestors
+    OK trial of mango x lily; CONFIRM opens a season
+    """)
+}
+
+test "doubt lifts no refusal and no warning" {
+  var state = test_mating("het albino", "albino", each(7, 30))
+  _ = send(edit state, "ANIMAL fern female het albino")
+  expect send(edit state, "UNHEALTHY albino")
+    .starts_with("  warning: in season 1, mango x lily could produce albino\n")
+
+  refusal = "ERR unhealthy: mango x fern could produce albino (1/4)"
+  expect send(edit state, "TRIAL mango fern") == refusal
+  expect confirm(edit state, "mango", "fern") == refusal
+}

@@ -129,7 +129,7 @@ fn hidden_form(trait_name: Str, mode: Mode) -> Text {
 }
 
 // And one that has exactly one copy.
-fn one_copy_form(trait_name: Str, mode: Mode) -> Text {
+pub fn one_copy_form(trait_name: Str, mode: Mode) -> Text {
   if mode is :recessive { "het {trait_name}" } else { "single-copy {trait_name}" }
 }
 

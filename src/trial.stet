@@ -1,7 +1,8 @@
 // Words what a trial pairing would produce.
 import ./ancestry
+import ./doubt { doubtful_among }
 import ./forecast { Forecast }
-import ./labels { join_looks, look_phrase }
+import ./labels { join_looks, look_phrase, one_copy_form }
 import ./mendel { Copies, Look, Mode }
 import ./notebook { Notebook, Pair }
 import ./odds { Fraction, Notation, Odds }
@@ -13,7 +14,10 @@ const max_listed_looks = 100
 pub fn describe(book: Notebook, pair: Pair, notation: Notation) -> List<Text> {
   egg = forecast.forecasts(book, [pair], book.traits.keys())[0]
   gene_lines = book.traits.filter_map((name, row) => gene_line(name, row.mode, egg, notation))
-  look_lines(book, egg, notation) + gene_lines + kinship_lines(book, pair, notation)
+  look_lines(book, egg, notation)
+    + gene_lines
+    + doubt_lines(book, pair)
+    + kinship_lines(book, pair, notation)
 }
 
 fn look_lines(book: Notebook, egg: Forecast, notation: Notation) -> List<Text> {
@@ -69,6 +73,16 @@ table copies_name(mode: Mode, copies: Copies) -> Str {
   :recessive | 2 => "visual"
   _          | 1 => "single-copy"
   _          | 2 => "super"
+}
+
+fn doubt_lines(book: Notebook, pair: Pair) -> List<Text> {
+  parents = [pair.sire, pair.dam]
+  doubted = Map.of(book.traits.keys(), name => (name, doubtful_among(book, name, parents)))
+  parents.flat_map(at => doubted.filter_map((name, them) => {
+    if not them.has(at) { return none }
+    form = one_copy_form(name, book.mode(name))
+    some("doubtful: {book.entries[at].name}'s presumed {form}, which these odds still count")
+  }))
 }
 
 fn kinship_lines(book: Notebook, pair: Pair, notation: Notation) -> List<Text> {
