@@ -34,11 +34,12 @@ fn check_reply(edit model: Model, step: Step, reply: [Text]) {
 }
 
 // Returns all that the server said.
-fn play(seed: u64) -> List<Text> {
+fn play(seed: u64, begins_with_test_mating: Bool = false) -> List<Text> {
   var keeper = Keeper(seed), model = Model(), heard = List<Text>()
   scenarios.run(main.main, settings: ["--port", "8090"], () => {
-    for _ in 0..80 {
-      for step in keeper.next_steps(model.book) {
+    for turn in 0..80 {
+      is_opening = turn == 0 and begins_with_test_mating
+      for step in if is_opening { keeper.test_mating() } else { keeper.next_steps(model.book) } {
         reply = send(step.line())
         check_reply(edit model, step, reply)
         heard.append(reply)
@@ -56,6 +57,23 @@ fn play(seed: u64) -> List<Text> {
 }
 
 test "a whole dialogue agrees with the model, through power failures" (seed: u64) { _ = play(seed) }
+
+test "a dialogue that begins with a test mating agrees with the model too" {
+  var heard = List<Text>()
+  for seed in 0..12 { heard.append(play(u64(seed), begins_with_test_mating: true)) }
+
+  for words in [
+    "presumed het albino (doubtful)",
+    "presumed single-copy enigma (doubtful)",
+    "1 (presumed, doubtful)",
+    "0 (presumed, doubtful)",
+    "doubtful: ash's",
+    "doubtful: bo's",
+    "can't be a hatchling's name",
+  ] {
+    expect heard.any(line => line.contains(words))
+  }
+}
 
 test "the random dialogues reach each kind of reply" {
   var heard = List<Text>()

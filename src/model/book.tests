@@ -93,6 +93,33 @@ fn Book.has_one_copy_for_sure(self, name: Str, gene: Gene) -> Bool {
   @explanations[Int(gene)].alternatives(name).all(copies => copies == 1)
 }
 
+// Whether it has exactly one copy, by proof or by presumption, though its look allows otherwise.
+fn Book.is_taken_for_single(self, name: Str, gene: Gene) -> Bool {
+  gene.copies_if_hiding(@gecko(name).morph.look(gene)) is not none
+    and @explanations[Int(gene)].chance(name, 1).is_one()
+}
+
+// The test-mating sum.
+pub fn Book.is_doubtful(self, name: Str, gene: Gene) -> Bool {
+  if not @is_taken_for_single(name, gene) or @has_one_copy_for_sure(name, gene) { return false }
+
+  var product = Ratio(1, 1)
+  for _, child in @geckos {
+    if not child.parents().has(name) { continue }
+
+    mate = child.parents().first_where(parent => parent != name) else continue
+    mate_shows = @gecko(mate).morph.look(gene) != ""
+    if gene.is_recessive() {
+      if mate_shows { product = product.times(Ratio(1, 2)) }
+      if @is_taken_for_single(mate, gene) { product = product.times(Ratio(3, 4)) }
+    } else if not mate_shows {
+      product = product.times(Ratio(1, 2))
+    }
+  }
+
+  Ratio(1, 100).exceeds(product)
+}
+
 pub fn look_name(looks: [Text]) -> Text {
   shown = looks.filter(look => look != "")
   if shown.is_empty() { "normal" } else { shown.join(" ") }
@@ -105,7 +132,9 @@ pub fn Book.label(self, name: Str) -> Text {
     copies = gene.copies_if_hiding(gecko.morph.look(gene)) else continue
     chance = @explanations[Int(gene)].chance(name, copies)
     if @has_one_copy_for_sure(name, gene) {
-      label += ", proven {if gene.is_recessive() { "het" } else { "single-copy" }} {gene.name}"
+      label += ", proven {gene.single_form()}"
+    } else if @is_doubtful(name, gene) {
+      label += ", presumed {gene.single_form()} (doubtful)"
     } else if chance.is_one() {
       label += ", presumed {gene.hidden_form()}"
     } else if not chance.is_zero() {

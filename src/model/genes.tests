@@ -16,6 +16,10 @@ pub fn Gene.hidden_form(self) -> Text {
   if @is_recessive() { "het {@name}" } else { "super {@name}" }
 }
 
+pub fn Gene.single_form(self) -> Text {
+  if @is_recessive() { "het {@name}" } else { "single-copy {@name}" }
+}
+
 // The copies that an animal with this look has if it hides one. It's none if it can't.
 pub fn Gene.copies_if_hiding(self, look: Str) -> Int? {
   [1, 2].filter(copies => @looks[copies] == look and @looks[copies - 1] == look).first()

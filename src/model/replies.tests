@@ -84,7 +84,12 @@ fn Model.carry_out(edit self, step: Step) -> List<Line> {
     }
     :trial(pair, _, in_percent) => @trial(pair, in_percent)
     :confirm => @confirm()
-    :hatch(id, name, sex, morph) => @hatch(@season(id), name, sex, morph)
+    :hatch(id, name, sex, morph) => {
+      is_misplaced = @book.genes().any(gene => gene.name == name)
+        or name is "normal" | "het" | "super" | "male" | "female" | "unsexed"
+      refuse_if(is_misplaced, "usage: {name} can't be a hatchling's name; give its name first")
+      @hatch(@season(id), name, sex, morph)
+    }
     :close(id) => {
       edit season = @book.season(id) else fail missing
       season.is_open = false
@@ -153,7 +158,8 @@ fn Model.show(self, name: Str) -> List<Line> {
   if @book.gecko(name).sire is some(sire) { lines.push(["sire: {sire}"]) }
   if @book.gecko(name).dam is some(dam) { lines.push(["dam: {dam}"]) }
   for gene in @book.genes() {
-    line = @book.chance_wordings(name, gene).map(it => "chance of {gene.hidden_form()}: {it}")
+    var line = @book.chance_wordings(name, gene).map(it => "chance of {gene.hidden_form()}: {it}")
+    if @book.is_doubtful(name, gene) { line = line.map(it => it.replace(")", ", doubtful)")) }
     if not line.is_empty() { lines.push(line) }
   }
 
@@ -187,7 +193,16 @@ fn Model.trial(edit self, named: Pair, in_percent: Bool) -> List<Line> {
   })
 
   gene_lines = @book.genes().filter_map(gene => @gene_line(pair, gene, in_percent))
-  looks + exactly(gene_lines + ["OK trial of {pair.sire} x {pair.dam}; CONFIRM opens a season"])
+  doubts = [pair.sire, pair.dam].flat_map(name => {
+    doubted = @book.genes().filter(gene => @book.is_doubtful(name, gene))
+    doubted.map(
+      it => "doubtful: {name}'s presumed {it.single_form()}, which these odds still count"
+    )
+  })
+
+  looks + exactly(
+    gene_lines + doubts + ["OK trial of {pair.sire} x {pair.dam}; CONFIRM opens a season"]
+  )
 }
 
 fn Model.gene_line(self, pair: Pair, gene: Gene, in_percent: Bool) -> Text? {

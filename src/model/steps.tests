@@ -78,6 +78,25 @@ pub type Keeper { rng: Rng }
 
 pub fn Keeper.new(seed: u64) -> Keeper { Keeper { rng: random.new(seed) } }
 
+// A first season with just enough eggs to raise a doubt, which random steps would hardly ever do.
+pub fn Keeper.test_mating(edit self) -> List<Step> {
+  het = Morph { told: Map.of_pairs([(Gene.albino, 12)]) }
+  albino = Morph { looks: Map.of_pairs([(Gene.albino, "albino")]) }
+  enigma: Map<Gene, Text> = Map.of_pairs([(Gene.enigma, "enigma")])
+  (tested, egg) =
+    @pick([(het, Morph {}), (Morph { ..het, looks: enigma }, Morph { looks: enigma })])
+  (his, hers) = @pick([(tested, albino), (albino, tested)])
+  trial = Step.trial(Pair { sire: "ash", dam: "bo" }, false, false)
+
+  var steps = Gene.all.map(gene => Step.define(gene))
+  steps.push(:enter("ash", Gecko { sex: "male", sire: none, dam: none, morph: his }))
+  steps.push(:enter("bo", Gecko { sex: "female", sire: none, dam: none, morph: hers }))
+  steps.extend([trial, :confirm])
+  for name in all_names[2..9] { steps.push(:hatch(1, name, @pick(sexes), egg)) }
+
+  steps + [:show("ash"), :show("bo"), trial, :hatch(1, @pick(Gene.all).name, "male", egg)]
+}
+
 pub fn Keeper.next_steps(edit self, records: Book) -> List<Step> {
   if records.traits.size < 3 { return [:define(@pick(Gene.all))] }
 
