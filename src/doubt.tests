@@ -1,4 +1,6 @@
-import ./dialogue { confirm, rack, send }
+import random { Rng }
+import ./dialogue { colony, confirm, rack, send }
+import ./model/ratio { Ratio }
 import ./state { State }
 
 // Season 1 of mango and lily, with this many hatchlings of one morph, called h1, h2, ...
@@ -127,4 +129,114 @@ test "doubt lifts no refusal and no warning" {
   refusal = "ERR unhealthy: mango x fern could produce albino (1/4)"
   expect send(edit state, "TRIAL mango fern") == refusal
   expect confirm(edit state, "mango", "fern") == refusal
+}
+
+test "mates count even if asking about them would pass the limit on a tangle" {
+  var state = colony(13)
+  for name in ["m0", "f0"] { _ = send(edit state, "MORPH {name} enigma, het albino") }
+  for number in 0..16 {
+    _ = send(edit state, "ANIMAL c{number} unsexed SIRE m0 DAM f0 enigma")
+  }
+
+  // This family is just over the limit. His finding stands for one from a family just under it.
+  book = Notebook.of(state)
+  (sire, dam) = (book.find("m0"), book.find("f0"))
+  expect findings(book, "albino", [dam]) == [:too_tangled]
+  expect doubtful(book, "albino", [sire], [:presumed_present]).has(sire)
+  expect doubtful_among(book, "albino", [sire]).is_empty()
+}
+
+// ## Families too large for src/model/, where the sum is done by hand from the printed labels
+
+// Sires m0 to m2 and dams f0 to f2, of whom m2 and f2 may be bred here, with some large broods.
+fn random_rack(edit rng: Rng) -> State {
+  morphs = ["het albino", "het albino", "het albino enigma", "albino", "2/3 het albino", "enigma"]
+  var state = rack([])
+  for animal in ["m0 male", "f0 female", "m1 male", "f1 female", "m2 male", "f2 female"] {
+    is_bred = animal[1] == '2' and rng.below(2) == 0
+    origin = if is_bred { "SIRE m0 DAM f1" } else { morphs[rng.below(morphs.size)] }
+    if send(edit state, "ANIMAL {animal} {origin}").starts_with("ERR impossible") {
+      _ = send(edit state, "ANIMAL {animal} {origin} albino")  // Both parents are albinos.
+    }
+  }
+
+  // Eggs that are impossible are refused, and the others seldom prove anything.
+  for _ in 0..10 {
+    sire = ["SIRE m0", "SIRE m1", "SIRE m2", ""][rng.below(4)]
+    dam = ["DAM f0", "DAM f1", "DAM f2", ""][rng.below(4)]
+    for _ in 0..rng.below(10) {
+      start = "ANIMAL c{state.animals.size()} unsexed {sire} {dam}"
+      look = if rng.below(80) == 0 { "albino" } else { "" }
+      parents = [sire, dam].filter_map(words => state.animals.get(Name(try words.cut(' ').1)))
+      is_enigma = parents.any(parent => parent.morph.looks.has("enigma")) and rng.below(40) > 0
+      _ = send(edit state, "{start} {look} {if is_enigma { "enigma" } else { "" }}")
+    }
+  }
+
+  state
+}
+
+// The presumptions that should be doubtful, such as "het albino".
+fn doubts_by_hand(state: State, labels: [Str], name: Str) -> List<Text> {
+  var as_het = Ratio(1, 1), as_single = Ratio(1, 1)
+  for _, child in state.animals.all().to_map() {
+    if not child.parents().any(parent => parent == name) { continue }
+
+    mate = label_in(labels, child.parents().first_where(parent => parent != name) else continue)
+    if mate.contains(": albino") { as_het = as_het.times(Ratio(1, 2)) }
+    if mate.contains("proven het albino") or mate.contains("presumed het albino") {
+      as_het = as_het.times(Ratio(3, 4))
+    }
+
+    if not shows_enigma(mate) { as_single = as_single.times(Ratio(1, 2)) }
+  }
+
+  own = label_in(labels, name)
+  is_presumed_single =
+    shows_enigma(own) and not own.contains("super enigma") and not own.contains("proven single")
+  var doubts = List<Text>()
+  if own.contains("presumed het albino") and Ratio(1, 100).exceeds(as_het) {
+    doubts.push("het albino")
+  }
+
+  if is_presumed_single and Ratio(1, 100).exceeds(as_single) { doubts.push("single-copy enigma") }
+  doubts
+}
+
+fn label_in(labels: [Str], name: Str) -> Text {
+  labels.first_where(line => line.starts_with("  {name},")) else panic("every animal has a label")
+}
+
+fn shows_enigma(label: Str) -> Bool {
+  label.contains(": enigma") or label.contains(": albino enigma")
+}
+
+test "every reply doubts just the presumptions whose product is under 1/100" {
+  set_time_limit(120s)
+  var rng = random.new(1), seen = List<Text>()
+  for _ in 0..200 {
+    var state = random_rack(edit rng)
+    everyone = send(edit state, "ANIMALS")
+    labels = everyone.lines()
+    for (sire, dam) in [("m0", "f0"), ("m1", "f1"), ("m2", "f2")] {
+      var notes = List<Text>()
+      for name in [sire, dam] {
+        doubts = doubts_by_hand(state, labels, name)
+        own = label_in(labels, name).trim()
+        expect own.count("doubtful") == doubts.size and label(edit state, name) == own
+        expect send(edit state, "SHOW {name}").count("(presumed, doubtful)") == doubts.size
+        for form in doubts {
+          expect own.contains("presumed {form} (doubtful)")
+          notes.push("  doubtful: {name}'s presumed {form}, which these odds still count")
+        }
+
+        seen.extend(doubts)
+      }
+
+      trial = send(edit state, "TRIAL {sire} {dam}")
+      expect trial.lines().filter(line => line.contains("doubtful")).join("\n") == notes.join("\n")
+    }
+  }
+
+  expect seen.count(it => it == "het albino") > 50 and seen.count(it => it != "het albino") > 50
 }
