@@ -19,7 +19,7 @@ None.
 - A morph is complete: an animal doesn't show a trait that it leaves out, even one that's defined later.
 - A gecko is presumed to hide nothing until a record suggests it, and "could produce" means any chance above zero on that presumption. So two carriers that nothing points to may be paired, and a proven het's two normal parents may be paired again.
 - A seller's het, even at 100%, is presumed and not proven. It counts in full toward odds and refusals, but only looks and parentage prove anything.
-- Doubt shows only in labels, in SHOW and in an allowed TRIAL. A HATCH's line about a changed chance doesn't mention it, as in "was 1 (presumed), now 1 (proven by its offspring sol)", and there's no such line when only the doubt changes.
+- Doubt shows only in labels, in SHOW and in an allowed TRIAL. A HATCH's line about a changed chance doesn't mention it, as in "was 1 (presumed), now 1 (proven by its offspring sol)", and there's no such line when only the doubt changes. A trial names a doubt even in a trait that it leaves out as too tangled.
 - A het that's presumed from its relatives can be doubtful, like one that's presumed from a seller's word. A presumed super never is, and nor is an animal that's presumed not to be a het.
 - A hidden copy can be stated only for an animal with no recorded parents, since a seller's chance already sums them up. `66%` means 66/100, so write `2/3` for two thirds.
 - When the records need something that nothing suggested, only the explanations with the fewest such surprises count toward a chance. All of them count against a proof.

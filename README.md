@@ -91,6 +91,7 @@ Capitals and commas don't matter. A *morph* is `normal`, or traits in these form
 |-|-|
 | proven het albino | The family's looks leave no alternative. |
 | presumed het albino | It is, unless a seller was wrong or an animal hides a gene that no record suggests. |
+| presumed het albino (doubtful) | It's still presumed, but its own children tell against that. See below. |
 | 66% possible het albino | The chance from all the records, rounded down. |
 | nothing about albino | It's presumed not to carry it. No number of normal hatchlings can prove that. |
 | possible het albino (chance unknown) | The family has too many loops to work out exactly, and the server doesn't guess. |
@@ -148,12 +149,22 @@ These are the rules in NOTES.md. The proofs take the store's word for what it sa
 - Proved: HATCH never saves a name that is a defined trait, or is normal, het, super, male, female or unsexed.
 - Only tested: That a sex or a morph can't begin with any other name, and which word of the line is read as the name.
 
+**8. A presumption is doubtful exactly when its product is under 1/100.**
+- Proved: Comparing the product with 1/100 is exact, however many children there are. The sum never doubts what's proven or only possible.
+- Only tested: Which presumptions are put to the sum, which children count and by how much, and where the replies say so.
+
+**9. Doubt changes no chance, and lets no unhealthy pair through.**
+- Proved: What rule 3 says of the health check holds whatever is doubtful.
+- Checked by the compiler: Only the code that words labels and trials may ask what's doubtful.
+- Only tested: That the printed chances, odds, refusals and warnings are the same with a doubt as without.
+
 Reading commands, shared ancestry, and that a correction changes what it says it does are only tested.
 
 ## Tests
 
 - src/talk.tests plays random dialogues of several traits, marks, seasons, hatchlings and corrections against the real server, with power failures. It checks the printed labels, odds, refusals and warnings against src/model/, which tries every explanation of up to ten animals and shares no code with the server.
 - src/inference.tests compares one trait's chances and proofs with another slow model, for 3,000 small inbred families.
+- src/doubt.tests does the test-mating sum by hand, from the printed labels, for 200 families whose broods are too large for src/model/.
 - src/ancestry.tests compares shared ancestry with following every gene through small families.
 - No model can work out a tangled family, so src/health.tests and src/trial.tests compare its refusals, warnings and looks with those of a small one.
 - Three scripts run the built server. test/readme.py plays the dialogue above, test/shutdown.py stops it partway through a reply, and slow/full_notebook.py fills a notebook.

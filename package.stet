@@ -5,3 +5,6 @@ limits src/main.stet
   may listen on 127.0.0.1:$--port
   may read $BACKUP_SENT
   may edit $--data, data
+
+  // Doubt is only for wording a reply, so the code for chances and refusals can't ask about it.
+  only src/labels, src/trial may use src/doubt.stet

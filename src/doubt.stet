@@ -29,6 +29,13 @@ type Broods = Map<Size, List<Size>>
 pub fn doubtful(book: Notebook, trait_name: Name, animals: [Size], found: [Finding]) -> Set<Size> {
   require animals.size == found.size
 
+  // What's proven, or only possible, is never doubtful.
+  claim every at in result {
+    any index, finding in found {
+      animals[index] == at and finding is :presumed_present | :presumed_absent
+    }
+  }
+
   mode = book.mode(trait_name)
   var known = Map<Size, Finding>(), presumed = List<Size>()
   for index, at in animals {
@@ -56,6 +63,8 @@ pub fn doubtful_among(book: Notebook, trait_name: Name, animals: [Size]) -> Set<
 // Findings are slow to work out, so this leaves out each animal that has too few children to be
 // doubted, whichever of its mates are hets.
 fn suspect_broods(book: Notebook, trait_name: Name, animals: [Size]) -> Broods {
+  claim every at, _ in result { animals.has(at) }
+
   var broods = Map.of(animals, at => (at, List<Size>()))
   if broods.is_empty() { return broods }
 
@@ -90,14 +99,37 @@ fn is_unlikely(book: Notebook, trait_name: Name, mates: [Size], is_het: fn(Size)
 
 // No factor raises the product, so this stops once it's low enough, after at most 17 that count.
 fn is_under_a_hundredth(factors: [Quarters]) -> Bool {
+  claim result == (100 * product(factors) < 4.power(factors.size))
+
   var numerator = 1, denominator = 1
-  for factor in factors {
+  for at, factor in factors {
+    invariant 0 < numerator and 0 < denominator <= 100 * numerator
+    invariant numerator * 4.power(at) == denominator * product(factors[..at])
+
     if factor == 4 { continue }
 
     numerator *= factor
     denominator *= 4
-    if 100 * numerator < denominator { return true }
+    if 100 * numerator < denominator {
+      proof stays_low(factors, at + 1)
+      return true
+    }
   }
 
   false
+}
+
+spec fn product(factors: [Quarters]) -> Int {
+  claim result > 0
+
+  last = factors.last() else return 1
+  product(factors[..factors.size - 1]) * last
+}
+
+proof fn stays_low(factors: [Quarters], done: Int) {
+  require 0 <= done <= factors.size and 100 * product(factors[..done]) < 4.power(done)
+  claim 100 * product(factors) < 4.power(factors.size)
+  decreases factors.size - done
+
+  if done < factors.size { stays_low(factors, done + 1) }
 }
