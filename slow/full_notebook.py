@@ -74,3 +74,12 @@ with dialogue() as stream:
 with dialogue() as stream:
     assert ask(stream, "ANIMALS") == labels
     ask(stream, "SEASONS", "OK 1,000 seasons")
+
+    # These two dams each have four normal hatchlings, which is too many for a het and an albino.
+    ask(stream, "MORPH pa het albino")
+    assert "pa, male: normal, presumed het albino" in ask(stream, "SHOW pa")
+    ask(stream, "MORPH dam1 albino")
+    ask(stream, "MORPH dam2 albino")
+    assert "chance of het albino: 1 (presumed, doubtful)" in ask(stream, "SHOW pa")
+    assert ask(stream, "TRIAL pa ma")[-2].startswith("doubtful: pa's presumed het albino")
+    assert sum("(doubtful)" in label for label in ask(stream, "ANIMALS")) == 1
