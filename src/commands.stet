@@ -142,14 +142,11 @@ fn hatch(edit state: State, id: SeasonId, name: Name, sex: Sex, mentions: [Menti
   }
 
   // A sex, or the first word of a morph, is never taken for its name.
-  claim if succeeds {
-    (old state).traits.row(name) is none
-      and name is not "normal" | "het" | "super" | "male" | "female" | "unsexed"
-  }
+  claim if succeeds { suits_hatchling(old state, name) }
 
   // Nothing here asks how likely it was.
   claim if Notebook.of(old state) returns book
-      and not begins_details(name, book.traits)
+      and suits_hatchling(old state, name)
       and book.seasons.get(id)?.is_open == true
       and description.to_morph(mentions, book.traits) returns morph
       and morph.stated.is_empty()
@@ -176,6 +173,11 @@ fn hatch(edit state: State, id: SeasonId, name: Name, sex: Sex, mentions: [Menti
   })
 
   :hatched(id, name, before)
+}
+
+spec fn suits_hatchling(state: State, name: Name) -> Bool {
+  state.traits.row(name) is none
+    and name is not "normal" | "het" | "super" | "male" | "female" | "unsexed"
 }
 
 // Whether a sex or a morph could begin with this word. A chance could too, but is never a Name.
