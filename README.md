@@ -112,7 +112,7 @@ No other child counts. The presumption is doubtful while the product is under 1/
 
 Labels then say `presumed het albino (doubtful)` or `presumed single-copy enigma (doubtful)`, SHOW says `(presumed, doubtful)`, and an allowed TRIAL adds a line such as `doubtful: mango's presumed het albino, which these odds still count`.
 
-It has limits. It counts only an animal's own children, and not its grandchildren or other relatives. And it changes no chance, odds, refusal or warning, so relatives' chances still rest on the presumption until you state your own figure, as in `MORPH mango 50% het albino`. For an animal with recorded parents, state it on the ancestors that it comes from.
+It has limits. It counts only an animal's own children, and not its grandchildren or other relatives. And it changes no chance, odds, refusal or warning, so relatives' chances still rest on the presumption until you state your own figure, as in `MORPH mango 50% het albino`. You can state one only for an animal with no recorded parents, and a het that's the only likely source of a relative's gene stays presumed until you give another source a chance.
 
 ## What's proved, and what's only tested
 

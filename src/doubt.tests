@@ -75,6 +75,19 @@ test "only the children of a visual or a het count, from any season or none" {
   expect label(edit state, "ivy") == "ivy, female: normal, proven het albino"
 }
 
+test "a het that's presumed from a relative is doubted too, however often it's asked about" {
+  var state = test_mating("50% het albino", "albino", 7)
+  for words in ["ma female", "son male SIRE mango DAM ma", "sol male SIRE son albino"] {
+    expect send(edit state, "ANIMAL {words}").ends_with("is recorded")
+  }
+
+  expect send(edit state, "LABEL mango mango")
+    == "  {presumed} (doubtful)\n".repeat(2) + "OK 2 labels"
+  expect send(edit state, "MORPH mango 10% het albino").contains("{presumed} (doubtful)\n")
+  _ = send(edit state, "MORPH ma 50% het albino")
+  expect label(edit state, "mango") == "mango, male: normal, under 1% possible het albino"
+}
+
 test "a seventh enigma by a normal mate makes a single copy doubtful, until a normal proves it" {
   var state = test_mating("enigma", "normal", 6, "enigma")
   expect label(edit state, "mango") == "mango, male: enigma"
