@@ -13,13 +13,16 @@ None.
 7. A HATCH whose name I forgot, so that it begins with a sex or a morph, records nothing.
 8. A presumption is called doubtful exactly when the test-mating product in README.md is under 1/100.
 9. Doubt never changes a chance, and never lets an unhealthy pair through.
+10. A plan never offers a pair that TRIAL would refuse.
+11. A plan's chances are exact, and follow from all my records. More eggs never lower one, and it never exceeds the chance that the pair has the genes to give that morph.
+12. A plan never passes over a better pair that it could have offered.
 
 ## Other rules
 - Each trait is a gene of its own. None is linked to another or to sex, and none masks another's look.
 - A morph is complete: an animal doesn't show a trait that it leaves out, even one that's defined later.
 - A gecko is presumed to hide nothing until a record suggests it, and "could produce" means any chance above zero on that presumption. So two carriers that nothing points to may be paired, and a proven het's two normal parents may be paired again.
 - A seller's het, even at 100%, is presumed and not proven. It counts in full toward odds and refusals, but only looks and parentage prove anything.
-- Doubt shows only in labels, in SHOW and in an allowed TRIAL. A HATCH's line about a changed chance doesn't mention it, as in "was 1 (presumed), now 1 (proven by its offspring sol)", and there's no such line when only the doubt changes. A trial names a doubt even in a trait that it leaves out as too tangled.
+- Doubt shows only in labels, in SHOW, in an allowed TRIAL and in a plan. A HATCH's line about a changed chance doesn't mention it, as in "was 1 (presumed), now 1 (proven by its offspring sol)", and there's no such line when only the doubt changes. A trial names a doubt even in a trait that it leaves out as too tangled.
 - A het that's presumed from its relatives can be doubtful, like one that's presumed from a seller's word. A presumed super never is, and nor is an animal that's presumed not to be a het.
 - A hidden copy can be stated only for an animal with no recorded parents, since a seller's chance already sums them up. `66%` means 66/100, so write `2/3` for two thirds.
 - When the records need something that nothing suggested, only the explanations with the fewest such surprises count toward a chance. All of them count against a proof.
@@ -30,11 +33,14 @@ None.
 - A trait that would take over two million multiplications in one family is too tangled. A trial leaves it out, and says so beside each look, as in "1/2 snow, not counting albino". Refusals and warnings count a copy as possible from each parent that any record suggests could have it, and none from one that's presumed not to.
 - A trial lists the 100 likeliest looks, and gives the rest one line. It names the ancestors where the two lines meet, and not theirs in turn.
 - A trial lasts until the connection's next TRIAL, CONFIRM or ERR. The pair may be named in either order, but has to be a male and a female.
+- A breeder is male or female, and stays listed through any other correction. The list changes no label, chance, trial or season. BREEDER refuses an unknown name first, then an unsexed animal, then a list that's too long, and a name that's given twice counts once.
+- A plan judges each pair as its own TRIAL would, whoever else is a breeder. If a wanted trait is too tangled for a pair, it still has no chance when too few of the two may have the gene, as in a refusal.
+- A plan's IN and PERCENT are read from the end of the line, so a trait may be called in or percent. MATES checks its animal before it looks up the morph's traits. A plan that's refused ends the connection's trial, like any ERR.
 - A pair has one open season at a time. An animal may be in several, and the keeper says which one an egg is from. A closed season takes no hatchlings.
 - A hatchling whose parents are corrected leaves its season.
 - A name is 1 to 40 of a-z, 0-9, - and _, and is printed in lower case. A trait's begins with a letter, and a new one's can't be a word that morphs or labels use, such as het, male or doubtful. A trait that's already called doubtful still works.
 - HATCH refuses a name that is a defined trait, or is normal, het, super, male, female or unsexed, before it looks at the season. ANIMAL takes those names, and a trait may be named like an animal.
-- The notebook holds 32 traits, 5,000 animals in 60 generations, 100 marks and 1,000 seasons.
+- The notebook holds 32 traits, 5,000 animals in 60 generations, 100 marks, 100 breeders and 1,000 seasons.
 - There is one keeper, on this machine, so there is one notebook and no sign-in.
 - A request has no time limit. In a notebook that's built to be hard, with 5,000 animals and 32 uncertain traits, a HATCH takes half a minute, and other writes can wait that long for a CONFIRM.
 - The server hangs up after 30 idle minutes, after a line of over 4,096 bytes, and if an unknown command comes before any real one.
