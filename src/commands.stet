@@ -6,7 +6,7 @@ import ./notebook { Notebook, Pair }
 import ./protocol { Command, Correction, Mistake }
 import ./records { Animal, Name, Season, SeasonId, Sex, Trait }
 import ./reply { Refusal }
-import ./state { State, max_animals, max_seasons, max_traits, max_unhealthy }
+import ./state { State, max_animals, max_breeders, max_seasons, max_traits, max_unhealthy }
 
 // What a command did, for the reply that's worded once it has been saved.
 pub type Event =
@@ -15,6 +15,7 @@ pub type Event =
   | marked_unhealthy(title: Text)
   | season_recorded(id: SeasonId)
   | hatched(id: SeasonId, name: Name, before: Notebook)
+  | breeders_set
   | forgotten(what: Text)
 
 // Returns what happened, and the notebook as that leaves it.
@@ -58,6 +59,7 @@ fn apply(edit state: State, command: Command) -> Event {
 
       :season_recorded(id)
     }
+    :set_breeders(names, is_breeder) => set_breeders(edit state, names, is_breeder)
     :correct(name, correction) => correct(edit state, name, correction)
     :forget(mistake) => :forgotten(forget(edit state, mistake))
   }
@@ -185,6 +187,29 @@ fn begins_details(word: Name, traits: Map<Name, Trait>) -> Bool {
   Sex.from_name(word) is not none or word is "normal" | "het" | "super" or traits.has(word)
 }
 
+fn set_breeders(edit state: State, names: [Name], is_breeder: Bool) -> Event {
+  for name in names {
+    if not state.animals.update(name, animal => { animal.is_breeder = is_breeder }) {
+      fail notebook.no_animal(name)
+    }
+  }
+
+  animals = state.animals.all().to_map()
+  for name, animal in animals { check_breeder(name, animal) }
+
+  if animals.count((_, animal) => animal.is_breeder) > max_breeders {
+    fail notebook.no_room(max_breeders, "breeders")
+  }
+
+  :breeders_set
+}
+
+fn check_breeder(name: Name, animal: Animal) {
+  if animal.is_breeder and animal.sex is :unsexed {
+    fail Refusal(:sex, "{name} has to be male or female to be a breeder")
+  }
+}
+
 fn correct(edit state: State, name: Name, correction: Correction) -> Event {
   var animal = state.animals.get(name) else fail notebook.no_animal(name)
   match correction {
@@ -198,6 +223,7 @@ fn correct(edit state: State, name: Name, correction: Correction) -> Event {
   }
 
   check_stated_chances(name, animal)
+  check_breeder(name, animal)
   state.animals.put(name, animal)
   :animal_recorded(name)
 }

@@ -1,4 +1,4 @@
-import ./dialogue { confirm, rack, send, state_after }
+import ./dialogue { breeding_group, confirm, rack, send, state_after }
 
 test "traits are defined once, and listed by name" {
   var state = state_after(["TRAIT Snow Blended", "trait albino recessive"])
@@ -151,6 +151,55 @@ test "what nothing needs can be forgotten once, and a season's number isn't used
   }
 
   expect confirm(edit state, "pa", "ma").starts_with("OK season 2")
+}
+
+test "breeders are added and retired, and one that's already as asked is no error" {
+  var state = breeding_group()
+  expect send(edit state, "BREEDER mango, mango") == "OK 5 breeders"
+  expect send(edit state, "RETIRE ghost ghost lily") == "OK 4 breeders"
+  expect send(edit state, "TRIAL ghost fern").ends_with("CONFIRM opens a season")
+
+  _ = send(edit state, "FORGET ANIMAL dot")
+  _ = send(edit state, "ANIMAL dot female")
+  expect send(edit state, "BREEDERS") == """
+      fern, female: normal, presumed het albino
+      kiwi, female: snow, 50% possible het albino
+      mango, male: snow, presumed het albino
+    OK 3 breeders
+    """
+  expect send(edit state, "RETIRE kiwi fern") == "OK 1 breeder"
+}
+
+test "one wrong name refuses a whole change to the breeders, and a breeder stays sexed" {
+  var state = breeding_group()
+  _ = send(edit state, "ANIMAL egg unsexed")
+  for (line, refusal) in [
+    ("BREEDER lily egg", "sex: egg has to be male or female to be a breeder"),
+    ("BREEDER egg lily nobody", "missing: there is no animal called nobody"),
+    ("RETIRE dot nobody", "missing: there is no animal called nobody"),
+    ("SEX dot unsexed", "sex: dot has to be male or female to be a breeder"),
+    ("BREEDER", "usage: BREEDER name..."),
+    ("RETIRE", "usage: RETIRE name..."),
+  ] {
+    expect send(edit state, line) == "ERR {refusal}"
+  }
+
+  for line in ["SEX dot male", "MORPH dot snow", "PARENTS dot sire mango", "RETIRE egg"] {
+    expect not send(edit state, line).starts_with("ERR")
+    expect send(edit state, "BREEDERS").ends_with("OK 5 breeders")
+  }
+}
+
+test "the notebook has room for 100 breeders" {
+  var state = State {}
+  names = List.filled_by(101, at => "g{at}")
+  for name in names { _ = send(edit state, "ANIMAL {name} female") }
+
+  full = "ERR full: the notebook has room for 100 breeders"
+  expect send(edit state, "BREEDER {names.join(" ")}") == full
+  expect send(edit state, "BREEDER {names[..99].join(" ")}") == "OK 99 breeders"
+  expect send(edit state, "BREEDER g0 g99 g99") == "OK 100 breeders"
+  expect send(edit state, "BREEDER g100") == full
 }
 
 const vocabulary =

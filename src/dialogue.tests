@@ -91,3 +91,16 @@ pub fn busy_rack(size: Size) -> State {
 
   state
 }
+
+// Six animals, of which all but lily are listed as breeders.
+pub fn breeding_group() -> State {
+  rack([
+    "ANIMAL mango male snow, het albino",
+    "ANIMAL ghost male albino",
+    "ANIMAL kiwi female snow, 50% het albino",
+    "ANIMAL fern female het albino",
+    "ANIMAL dot female",
+    "ANIMAL lily female albino",
+    "BREEDER mango ghost kiwi fern dot",
+  ])
+}

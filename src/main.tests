@@ -83,6 +83,28 @@ test "a trial is confirmed once, on its own connection, and not after a refusal"
   })
 }
 
+test "the breeders survive a power failure" {
+  with_server(() => {
+    enter_pair()
+    expect send("keeper", "BREEDER pa ma") == "OK 2 breeders"
+    expect send("keeper", "RETIRE ma") == "OK 1 breeder"
+    power_loss()
+    start([])
+    expect send("after", "BREEDERS") == "  pa, male: albino\nOK 1 breeder"
+  })
+}
+
+test "when listing a breeder races with unsexing it, one of the two is refused" {
+  with_server(() => {
+    enter_pair()
+    (listed, unsexed) = simulate(
+      only: [],
+      () => tasks.all(() => send("keeper", "BREEDER pa"), () => send("helper", "SEX pa unsexed")),
+    )
+    expect listed.starts_with("ERR sex") != unsexed.starts_with("ERR sex")
+  })
+}
+
 test "a combination that's marked after the trial stops its confirmation" {
   with_server(() => {
     enter_pair()

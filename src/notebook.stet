@@ -159,6 +159,12 @@ pub fn Notebook.hatchlings(self, id: SeasonId) -> List<Size> {
   brood.sorted_by(at => @entries[at].name[..])
 }
 
+// In order of their names.
+pub fn Notebook.breeders(self) -> List<Size> {
+  listed = @positions.values().filter(at => @entries[at].animal.is_breeder)
+  listed.sorted_by(at => @entries[at].name[..])
+}
+
 pub fn Notebook.pair_name(self, pair: Pair) -> Text {
   "{@entries[pair.sire].name} x {@entries[pair.dam].name}"
 }

@@ -16,6 +16,7 @@ pub type Query =
   | trial(first: Name, second: Name, notation: Notation)
   | seasons
   | season(id: SeasonId)
+  | breeders
 
 pub type Command =
   | define_trait(name: Name, mode: Mode)
@@ -24,6 +25,7 @@ pub type Command =
   | open_season(first: Name, second: Name)  // What CONFIRM stands for, after a trial.
   | hatch(id: SeasonId, name: Name, sex: Sex, mentions: List<Mention>)
   | close_season(id: SeasonId)
+  | set_breeders(names: List<Name>, is_breeder: Bool)
   | correct(name: Name, correction: Correction)
   | forget(Mistake)
 
@@ -47,6 +49,9 @@ pub const usages: List<Text> = [
   "CLOSE season",
   "SEASON season",
   "SEASONS",
+  "BREEDER name...",
+  "RETIRE name...",
+  "BREEDERS",
   "SEX name male|female|unsexed",
   "MORPH name morph",
   "PARENTS name [SIRE name] [DAM name]",
@@ -70,7 +75,7 @@ pub fn parse(line: [u8]) -> Request {
       :command(:add_animal(parse_name(name), parse_sex(sex), parents, mentions))
     }
     ["animals"] => :query(:animals)
-    ["label", _, ..] => :query(:labels(words[1..].map(word => parse_name(word))))
+    ["label", _, ..] => :query(:labels(parse_names(words[1..])))
     ["show", name] => :query(:show(parse_name(name)))
     ["unhealthy"] => :query(:unhealthy)
     ["unhealthy", ..] => :command(:mark_unhealthy(description.parse(words[1..])))
@@ -86,6 +91,9 @@ pub fn parse(line: [u8]) -> Request {
     ["close", id] => :command(:close_season(parse_season(id)))
     ["season", id] => :query(:season(parse_season(id)))
     ["seasons"] => :query(:seasons)
+    ["breeder", _, ..] => :command(:set_breeders(parse_names(words[1..]), true))
+    ["retire", _, ..] => :command(:set_breeders(parse_names(words[1..]), false))
+    ["breeders"] => :query(:breeders)
     ["sex", name, sex] => correct(name, :sex(parse_sex(sex)))
     ["morph", name, _, ..] => correct(name, :morph(description.parse(words[2..])))
     ["parents", name, "unknown"] => correct(name, :parents(Parents {}))
@@ -130,6 +138,8 @@ fn parse_trait_name(word: Str) -> Name {
 
   name
 }
+
+fn parse_names(words: [Str]) -> List<Name> { words.map(word => parse_name(word)) }
 
 fn parse_mode(word: Str) -> Mode {
   Mode.from_name(word) else fail Refusal(:usage, "a trait is dominant, recessive or blended")

@@ -28,7 +28,14 @@ pub fn Morph.mentions(self, trait_name: Name) -> Bool {
   @looks.has(trait_name) or @stated.has(trait_name)
 }
 
-pub data Animal { sex: Sex, sire: Name?, dam: Name?, morph: Morph, hatched_in: SeasonId? = none }
+pub data Animal {
+  sex: Sex,
+  sire: Name?,
+  dam: Name?,
+  morph: Morph,
+  hatched_in: SeasonId? = none,
+  is_breeder: Bool = false,
+}
 
 pub fn Animal.parents(self) -> List<Name> { [@sire, @dam].filter_map(parent => parent) }
 

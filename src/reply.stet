@@ -9,7 +9,7 @@ pub type Reason =
   | usage       // The command's words are wrong.
   | exists      // The notebook has that already.
   | missing     // The notebook has no such thing.
-  | sex         // A sire isn't male, or a dam isn't female.
+  | sex         // A sire isn't male, a dam isn't female, or a breeder is unsexed.
   | impossible  // The records would contradict each other.
   | unhealthy   // The pairing could produce a combination that's marked unhealthy.
   | closed      // The season is over.

@@ -31,6 +31,7 @@ pub fn answer(book: Notebook, query: Query) -> Reply {
       with_warnings(book, listing(headings, "season"))
     }
     :season(id) => with_warnings(book, seasons.page(book, id))
+    :breeders => listing(labels(book, book.breeders()), "breeder")
   }
 }
 
@@ -63,6 +64,7 @@ fn describe(book: Notebook, event: Event) -> Reply {
     :marked_unhealthy(title) => Reply { summary: "{title} is marked unhealthy" }
     :season_recorded(id) => Reply { summary: seasons.heading(book, id, book.season(id)) }
     :hatched(id, name, before) => seasons.hatch_report(before, book, id, name)
+    :breeders_set => Reply { summary: book.breeders().size.with_noun("breeder", "breeders") }
     :forgotten(what) => Reply { summary: "{what} is forgotten" }
     :animal_recorded(name) => Reply {
       summary: "{name} is recorded",

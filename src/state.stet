@@ -7,6 +7,7 @@ import ./records { Animal, Combination, Name, Season, SeasonId, Trait }
 pub const max_traits = 32
 pub const max_animals = 5_000
 pub const max_unhealthy = 100
+pub const max_breeders = 100
 pub const max_seasons = 1_000
 
 pub data State {
