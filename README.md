@@ -82,6 +82,7 @@ Capitals and commas don't matter. A *morph* is `normal`, or traits in these form
 | `HATCH season name [male\|female] [morph]` | Records a hatchling. Its name can't be a trait, a sex, `normal`, `het` or `super`, so a forgotten name is caught. |
 | `SEASONS`, `SEASON season`, `CLOSE season` | Lists the seasons, prints one's labels, or ends one. |
 | `BREEDER name...`, `RETIRE name...` | Lists males and females as breeders, or takes them off the list. `BREEDERS` prints their labels. |
+| `PLAN morph IN eggs [PERCENT]` | Finds the pairs of breeders that are likeliest to give a morph in 1 to 50 eggs. |
 | `SEX name sex`, `MORPH name morph`, `PARENTS name [SIRE name] [DAM name]`, `PARENTS name UNKNOWN` | Replaces that part of an animal's record. |
 | `FORGET ANIMAL\|TRAIT\|UNHEALTHY\|SEASON ...` | Removes a record that no other mentions. |
 | `HELP`, `QUIT` | Lists the commands, or hangs up. |

@@ -38,19 +38,26 @@ fn lineage(book: Notebook, animals: [Size]) -> Map<Size, Int> {
 // A kinship is halved at most twice for each generation, so in these units it's a whole number.
 const whole: i128 = i128(1) << (2 * max_generations)
 
-// Wright's coefficient: the chance that an egg's two genes are copies of one ancestor's gene.
 pub fn inbreeding(book: Notebook, pair: Pair) -> Fraction {
-  var kinships = Kinships {}
-  for at in lineage(book, [pair.sire, pair.dam]).keys().sorted() {
-    kinships.add(at, book.entries[at].parents())
-  }
-
-  kinship = kinships.between(kinships.row_of(pair.sire), kinships.row_of(pair.dam))
-  Fraction(Integer.from_i128(kinship).magnitude, Integer.from_i128(whole).magnitude)
+  Kinships.of(book, [pair.sire, pair.dam]).inbreeding(pair)
 }
 
 // Each animal has a row, of its kinship with those before it and then with itself.
-type Kinships { rows: List<List<i128>> = [], row_numbers: Map<Size, Size> = Map() }
+pub type Kinships { rows: List<List<i128>> = [], row_numbers: Map<Size, Size> = Map() }
+
+// Enough for any pair of these animals.
+pub fn Kinships.of(book: Notebook, animals: [Size]) -> Kinships {
+  var kinships = Kinships {}
+  for at in lineage(book, animals).keys().sorted() { kinships.add(at, book.entries[at].parents()) }
+
+  kinships
+}
+
+// Wright's coefficient: the chance that an egg's two genes are copies of one ancestor's gene.
+pub fn Kinships.inbreeding(self, pair: Pair) -> Fraction {
+  kinship = @between(@row_of(pair.sire), @row_of(pair.dam))
+  Fraction(Integer.from_i128(kinship).magnitude, Integer.from_i128(whole).magnitude)
+}
 
 fn Kinships.row_of(self, animal: Size) -> Size {
   @row_numbers.get(animal) else panic("parents are added first")

@@ -94,7 +94,7 @@ fn add_trait(edit eggs: List<Forecast>, name: Name, parents: [Outlook]) {
 }
 
 // The outlook for each pair's copies. An outcome is 3 times the sire's plus the dam's.
-fn parents_outlooks(book: Notebook, pairs: [Pair], trait_name: Name) -> List<Outlook> {
+pub fn parents_outlooks(book: Notebook, pairs: [Pair], trait_name: Name) -> List<Outlook> {
   claim result.size == pairs.size
 
   groups = List<List<Size>>.filled_by(pairs.size, at => [pairs[at].sire, pairs[at].dam])
@@ -149,7 +149,7 @@ spec fn is_egg_of(egg: Outlook, parents: Outlook) -> Bool {
     and every child: Copies { egg.allows(child) == could_give(parents, child) }
 }
 
-fn egg_outlook(parents: Outlook) -> Outlook {
+pub fn egg_outlook(parents: Outlook) -> Outlook {
   claim is_egg_of(result, parents)
 
   if parents is :known(pair) { :known(egg_odds(pair)) } else { parents }

@@ -25,6 +25,11 @@ pub fn check_pair(book: Notebook, pair: Pair) {
   fail Refusal(:unhealthy, objection(book, pair, egg, titles, with_chances: true))
 }
 
+// The same check, for a caller that has no use for the reason.
+pub fn is_healthy(book: Notebook, pair: Pair) -> Bool {
+  risks(book.unhealthy, marked_odds(book, pair)).is_empty()
+}
+
 // Whether each mark needs more copies of some trait than this pair has any chance of giving.
 spec fn is_cleared(book: Notebook, pair: Pair) -> Bool {
   every _, combination in book.unhealthy {

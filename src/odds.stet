@@ -22,6 +22,10 @@ pub fn Fraction.equals(self, other: Fraction) -> Bool {
   @numerator.mul(other.denominator) == other.numerator.mul(@denominator)
 }
 
+pub fn Fraction.exceeds(self, other: Fraction) -> Bool {
+  @numerator.mul(other.denominator).compare(other.numerator.mul(@denominator)) > 0
+}
+
 pub fn Fraction.is_one(self) -> Bool { @numerator.compare(@denominator) == 0 }
 
 fn Fraction.in_lowest_terms(self) -> Fraction {

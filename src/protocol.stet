@@ -17,6 +17,7 @@ pub type Query =
   | seasons
   | season(id: SeasonId)
   | breeders
+  | plan(Goal)
 
 pub type Command =
   | define_trait(name: Name, mode: Mode)
@@ -35,6 +36,13 @@ pub type Mistake = animal(Name) | trait_name(Name) | unhealthy(List<Mention>) | 
 
 pub data Parents { sire: Name? = none, dam: Name? = none }
 
+const max_eggs = 50
+
+pub type Eggs = Int where 1 <= it <= max_eggs
+
+// What a plan looks for.
+pub data Goal { mentions: List<Mention>, eggs: Eggs, notation: Notation }
+
 pub const usages: List<Text> = [
   "TRAIT name dominant|recessive|blended",
   "TRAITS",
@@ -52,6 +60,7 @@ pub const usages: List<Text> = [
   "BREEDER name...",
   "RETIRE name...",
   "BREEDERS",
+  "PLAN morph IN eggs [PERCENT]",
   "SEX name male|female|unsexed",
   "MORPH name morph",
   "PARENTS name [SIRE name] [DAM name]",
@@ -94,6 +103,7 @@ pub fn parse(line: [u8]) -> Request {
     ["breeder", _, ..] => :command(:set_breeders(parse_names(words[1..]), true))
     ["retire", _, ..] => :command(:set_breeders(parse_names(words[1..]), false))
     ["breeders"] => :query(:breeders)
+    ["plan", ..] => :query(:plan(parse_goal("plan", words[1..])))
     ["sex", name, sex] => correct(name, :sex(parse_sex(sex)))
     ["morph", name, _, ..] => correct(name, :morph(description.parse(words[2..])))
     ["parents", name, "unknown"] => correct(name, :parents(Parents {}))
@@ -151,6 +161,22 @@ fn parse_season(word: Str) -> SeasonId {
 
 fn parse_sex(word: Str) -> Sex {
   Sex.from_name(word) else fail Refusal(:usage, "an animal is male, female or unsexed")
+}
+
+// This reads from the end, since a trait may be called "in" or "percent".
+fn parse_goal(verb: Str, words: [Str]) -> Goal {
+  (length, count, notation) = match words {
+    [.., "in", count, "percent"] => (words.size - 3, count, Notation.percent)
+    [.., "in", count] => (words.size - 2, count, Notation.exact)
+    else => fail misuse(verb)
+  }
+
+  Goal { mentions: description.parse(words[..length]), eggs: parse_eggs(count), notation }
+}
+
+fn parse_eggs(word: Str) -> Eggs {
+  if word.parse_digits(10) is some(count) and Eggs.of(count) is some(eggs) { return eggs }
+  fail Refusal(:usage, "a plan is for 1 to {max_eggs} eggs")
 }
 
 // Returns the parents that the words begin with, and how many words they take.

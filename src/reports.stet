@@ -3,6 +3,7 @@ import ./commands { Event }
 import ./health
 import ./labels { explanations, labels }
 import ./notebook { Notebook }
+import ./plan
 import ./protocol { Query }
 import ./reply { Reply }
 import ./seasons
@@ -32,6 +33,7 @@ pub fn answer(book: Notebook, query: Query) -> Reply {
     }
     :season(id) => with_warnings(book, seasons.page(book, id))
     :breeders => listing(labels(book, book.breeders()), "breeder")
+    :plan(goal) => plan.among(book, book.breeders(), goal)
   }
 }
 

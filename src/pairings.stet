@@ -1,0 +1,75 @@
+// Finds the pairs that are likeliest to give a wanted morph.
+import ./ancestry { Kinships }
+import ./clutch { Prospects }
+import ./forecast
+import ./health
+import ./notebook { Notebook, Pair }
+import ./odds { Fraction }
+import ./records { Combination }
+
+pub data Offer { pair: Pair, in_clutch: Fraction, each_egg: Fraction, inbreeding: Fraction }
+
+// A pair with no chance of the morph is neither offered nor counted.
+pub data Survey { offers: List<Offer> = [], unhealthy: Int = 0, tangled: Int = 0 }
+
+// Looks at each of the males among these animals with each of the females.
+pub fn survey(book: Notebook, animals: [Size], wanted: Combination, eggs: Size) -> Survey {
+  kinships = Kinships.of(book, animals)
+  var found = Survey {}
+  for pair in pairs_among(book, animals) {
+    match judge(book, pair, wanted) {
+      :no_chance => {}
+      :unhealthy => found.unhealthy += 1
+      :tangled => found.tangled += 1
+      :allowed(prospects) => found.offers.push(Offer {
+        pair,
+        in_clutch: prospects.chance_in(eggs),
+        each_egg: prospects.chance_in(1),
+        inbreeding: kinships.inbreeding(pair),
+      })
+    }
+  }
+
+  found
+}
+
+// In order of the sire's name, and then the dam's.
+fn pairs_among(book: Notebook, animals: [Size]) -> List<Pair> {
+  by_name = animals.sorted_by(at => book.entries[at].name[..])
+  sires = by_name.filter(at => book.entries[at].animal.sex is :male)
+  dams = by_name.filter(at => book.entries[at].animal.sex is :female)
+  sires.flat_map(sire => dams.map(dam => Pair { sire, dam }))
+}
+
+type Verdict = no_chance | unhealthy | tangled | allowed(Prospects)
+
+// Each pair is asked about alone, as in its trial, since many together can be too tangled.
+fn judge(book: Notebook, pair: Pair, wanted: Combination) -> Verdict {
+  var prospects = Prospects(), is_tangled = false
+  for name, needed in wanted.needs {
+    parents = forecast.parents_outlooks(book, [pair], name)[0]
+    if forecast.egg_outlook(parents).rules_out(needed) { return :no_chance }
+
+    match parents {
+      :known(copies) => prospects = prospects.wanting(needed, copies)
+      :tangled(_) => is_tangled = true
+    }
+  }
+
+  if not health.is_healthy(book, pair) { return :unhealthy }
+  if is_tangled { :tangled } else { :allowed(prospects) }
+}
+
+// The best offers, best first. Those that tie stay in the order that they came in.
+pub fn best(offers: [Offer], limit: Size) -> List<Offer> {
+  var ranked = copy offers
+  ranked.sort_with((a, b) => a.beats(b))
+  ranked.truncate(limit)
+  ranked
+}
+
+fn Offer.beats(self, other: Offer) -> Bool {
+  if not @in_clutch.equals(other.in_clutch) { return @in_clutch.exceeds(other.in_clutch) }
+  if not @each_egg.equals(other.each_egg) { return @each_egg.exceeds(other.each_egg) }
+  other.inbreeding.exceeds(@inbreeding)
+}

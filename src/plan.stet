@@ -1,0 +1,37 @@
+// Words the reply to a plan.
+import ./description
+import ./notebook { Notebook }
+import ./pairings { Offer }
+import ./protocol { Goal }
+import ./records { Season }
+import ./reply { Reply }
+
+// Any further pairs are only counted.
+const max_listed_pairs = 20
+
+// Plans each of the males among these animals with each of the females.
+pub fn among(book: Notebook, animals: [Size], goal: Goal) -> Reply {
+  (_, wanted) = description.to_combination(goal.mentions, book.traits)
+  found = pairings.survey(book, animals, wanted, goal.eggs)
+  listed = pairings.best(found.offers, max_listed_pairs)
+
+  var lines = listed.map(offer => offer_line(book, offer, goal))
+  if found.unhealthy > 0 { lines.push("left out as unhealthy: {found.unhealthy}") }
+  if found.tangled > 0 { lines.push("left out as too tangled: {found.tangled}") }
+  Reply { summary: found.offers.size.with_noun("pair", "pairs"), lines }
+}
+
+fn offer_line(book: Notebook, offer: Offer, goal: Goal) -> Text {
+  var parts: List<Text> = [
+    "{offer.in_clutch.text_in(goal.notation)} in {goal.eggs.with_noun("egg", "eggs")}",
+    "{offer.each_egg.text_in(goal.notation)} each",
+    "inbreeding {offer.inbreeding.text_in(goal.notation)}",
+  ]
+
+  open = Season { sire: book.entries[offer.pair.sire].name, dam: book.entries[offer.pair.dam].name }
+  for id, season in book.seasons {
+    if season == open { parts.push("season {id} is open") }
+  }
+
+  "{book.pair_name(offer.pair)}: {parts.join(", ")}"
+}

@@ -1,0 +1,153 @@
+import ./dialogue { breeding_group, confirm, rack, send }
+
+test "a plan ranks the breeders' pairs by the chance of at least one such egg" {
+  var state = breeding_group()
+  expect send(edit state, "PLAN albino IN 4") == """
+      ghost x fern: 15/16 in 4 eggs, 1/2 each, inbreeding 0
+      mango x fern: 175/256 in 4 eggs, 1/4 each, inbreeding 0
+      ghost x kiwi: 15/32 in 4 eggs, 1/4 each, inbreeding 0
+      mango x kiwi: 175/512 in 4 eggs, 1/8 each, inbreeding 0
+    OK 4 pairs
+    """
+  expect send(edit state, "PLAN albino IN 1") == """
+      ghost x fern: 1/2 in 1 egg, 1/2 each, inbreeding 0
+      ghost x kiwi: 1/4 in 1 egg, 1/4 each, inbreeding 0
+      mango x fern: 1/4 in 1 egg, 1/4 each, inbreeding 0
+      mango x kiwi: 1/8 in 1 egg, 1/8 each, inbreeding 0
+    OK 4 pairs
+    """
+
+  _ = send(edit state, "RETIRE mango ghost kiwi fern dot")
+  expect send(edit state, "PLAN albino IN 4") == "OK 0 pairs"
+}
+
+test "an unhealthy pair is left out, and counted only if it has a chance of the morph" {
+  var state = breeding_group()
+  _ = send(edit state, "UNHEALTHY super snow")
+  expect send(edit state, "PLAN albino snow IN 2") == """
+      mango x fern: 15/64 in 2 eggs, 1/8 each, inbreeding 0
+      ghost x kiwi: 7/32 in 2 eggs, 1/8 each, inbreeding 0
+      left out as unhealthy: 1
+    OK 2 pairs
+    """
+  expect send(edit state, "PLAN super snow IN 2") == "  left out as unhealthy: 1\nOK 0 pairs"
+  expect send(edit state, "PLAN enigma IN 2") == "OK 0 pairs"
+}
+
+test "a plan counts a season's hatchlings, and mentions the season while it's open" {
+  var state = breeding_group()
+  _ = confirm(edit state, "ghost", "kiwi")
+  for name in ["pip", "sol"] { _ = send(edit state, "HATCH 1 {name}") }
+
+  line = "  ghost x kiwi: 3/16 in 4 eggs, 1/10 each, inbreeding 0"
+  reply = send(edit state, "PLAN albino IN 4")
+  expect reply.contains("{line}, season 1 is open\n") and reply.count("season") == 1
+
+  _ = send(edit state, "CLOSE 1")
+  expect send(edit state, "PLAN albino IN 4").contains("{line}\n")
+}
+
+test "siblings hide a gene together, and a tie goes to the pair that's less inbred" {
+  var state = rack([
+    "ANIMAL pa male 50% het albino",
+    "ANIMAL ma female",
+    "ANIMAL bo male sire pa dam ma",
+    "ANIMAL bea female sire pa dam ma",
+    "ANIMAL zed male 25% het albino",
+    "BREEDER bo bea zed",
+  ])
+  expect send(edit state, "PLAN albino IN 4") == """
+      bo x bea: 175/2048 in 4 eggs, 1/32 each, inbreeding 1/4
+      zed x bea: 175/4096 in 4 eggs, 1/64 each, inbreeding 0
+    OK 2 pairs
+    """
+
+  _ = send(edit state, "MORPH pa het albino")
+  _ = send(edit state, "MORPH zed 50% het albino")
+  expect send(edit state, "PLAN albino IN 4") == """
+      zed x bea: 175/1024 in 4 eggs, 1/16 each, inbreeding 0
+      bo x bea: 175/1024 in 4 eggs, 1/16 each, inbreeding 1/4
+    OK 2 pairs
+    """
+}
+
+test "a tie in the first figure goes to the higher second one" {
+  var state = rack([
+    "ANIMAL al male het albino",
+    "ANIMAL zed male 7/12 het albino",
+    "ANIMAL amy female het albino",
+    "ANIMAL zoe female albino",
+    "BREEDER al zed amy zoe",
+  ])
+  expect send(edit state, "PLAN albino IN 2") == """
+      al x zoe: 3/4 in 2 eggs, 1/2 each, inbreeding 0
+      zed x zoe: 7/16 in 2 eggs, 7/24 each, inbreeding 0
+      al x amy: 7/16 in 2 eggs, 1/4 each, inbreeding 0
+      zed x amy: 49/192 in 2 eggs, 7/48 each, inbreeding 0
+    OK 4 pairs
+    """
+}
+
+test "pairs that round to the same percent are still ranked by their exact chances" {
+  var state = rack([
+    "ANIMAL pa male albino",
+    "ANIMAL amy female 999998/1000000 het albino",
+    "ANIMAL zoe female 999999/1000000 het albino",
+    "BREEDER pa amy zoe",
+  ])
+  expect send(edit state, "PLAN albino IN 50 PERCENT") == """
+      pa x zoe: 99% in 50 eggs, 49% each, inbreeding 0%
+      pa x amy: 99% in 50 eggs, 49% each, inbreeding 0%
+    OK 2 pairs
+    """
+}
+
+test "only the best 20 pairs are printed, but all are counted" {
+  var state = rack([])
+  for at in reverse 1..=5 {
+    for line in ["ANIMAL m{at} male snow", "ANIMAL f{at} female", "BREEDER m{at} f{at}"] {
+      _ = send(edit state, line)
+    }
+  }
+
+  expect send(edit state, "PLAN snow IN 2")
+    == "{with_each_dam([1, 2, 3, 4], "3/4 in 2 eggs, 1/2 each")}OK 25 pairs"
+
+  _ = send(edit state, "MORPH m5 super snow")
+  expect send(edit state, "PLAN snow IN 2")
+    == with_each_dam([5], "1 in 2 eggs, 1 each")
+      + "{with_each_dam([1, 2, 3], "3/4 in 2 eggs, 1/2 each")}OK 25 pairs"
+}
+
+fn with_each_dam(sires: [Int], chances: Str) -> Text {
+  dams = [1, 2, 3, 4, 5]
+  sires.flat_map(sire => dams.map(dam => "  m{sire} x f{dam}: {chances}, inbreeding 0\n")).join("")
+}
+
+test "a badly worded plan is told what's wrong" {
+  var state = breeding_group()
+  for (words, refusal) in [
+    ("albino", "usage: PLAN morph IN eggs [PERCENT]"),
+    ("albino IN 4 5", "usage: PLAN morph IN eggs [PERCENT]"),
+    ("albino IN 0", "usage: a plan is for 1 to 50 eggs"),
+    ("albino IN 51", "usage: a plan is for 1 to 50 eggs"),
+    ("albino IN PERCENT", "usage: a plan is for 1 to 50 eggs"),
+    ("IN 4", "usage: a combination needs a trait"),
+    ("normal IN 4", "usage: a combination needs a trait"),
+    ("50% het albino IN 4", "usage: a combination takes no chances"),
+    ("het snow IN 4", `usage: snow is blended, so leave out "het"`),
+    ("tangerine IN 4", "missing: there is no trait called tangerine"),
+  ] {
+    expect send(edit state, "PLAN {words}") == "ERR {refusal}"
+  }
+}
+
+test "a wanted trait may be called in or percent" {
+  name = each("in", "percent")
+  var state = breeding_group()
+  _ = send(edit state, "TRAIT {name} blended")
+  expect send(edit state, "PLAN {name} IN 4 PERCENT") == "OK 0 pairs"
+
+  _ = send(edit state, "MORPH dot {name}")
+  expect send(edit state, "PLAN {name} IN 1").starts_with("  ghost x dot: 1/2 in 1 egg,")
+}
