@@ -83,6 +83,7 @@ Capitals and commas don't matter. A *morph* is `normal`, or traits in these form
 | `SEASONS`, `SEASON season`, `CLOSE season` | Lists the seasons, prints one's labels, or ends one. |
 | `BREEDER name...`, `RETIRE name...` | Lists males and females as breeders, or takes them off the list. `BREEDERS` prints their labels. |
 | `PLAN morph IN eggs [PERCENT]` | Finds the pairs of breeders that are likeliest to give a morph in 1 to 50 eggs. |
+| `MATES name morph IN eggs [PERCENT]` | Does the same for one animal, breeder or not, with each breeder of the other sex. |
 | `SEX name sex`, `MORPH name morph`, `PARENTS name [SIRE name] [DAM name]`, `PARENTS name UNKNOWN` | Replaces that part of an animal's record. |
 | `FORGET ANIMAL\|TRAIT\|UNHEALTHY\|SEASON ...` | Removes a record that no other mentions. |
 | `HELP`, `QUIT` | Lists the commands, or hangs up. |

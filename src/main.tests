@@ -83,6 +83,40 @@ test "a trial is confirmed once, on its own connection, and not after a refusal"
   })
 }
 
+test "a plan leaves the connection's trial as it was, unless it's refused" {
+  with_server(() => {
+    for line in [
+      "TRAIT albino recessive",
+      "TRAIT snow blended",
+      "UNHEALTHY super snow",
+      "ANIMAL mango male snow, het albino",
+      "ANIMAL ghost male albino",
+      "ANIMAL kiwi female snow, 50% het albino",
+      "ANIMAL fern female het albino",
+      "BREEDER mango ghost kiwi fern",
+      "TRIAL ghost kiwi",
+      "PLAN albino IN 4",
+      "MATES fern albino IN 4",
+    ] {
+      expect not send("keeper", line).starts_with("ERR")
+    }
+
+    expect send("keeper", "CONFIRM") == "OK season 1: ghost x kiwi, open, 0 hatchlings"
+    for name in ["pip", "sol"] { _ = send("keeper", "HATCH 1 {name}") }
+
+    ending = "season 1 is open\n  left out as unhealthy: 1\nOK 1 pair"
+    expect send("keeper", "MATES kiwi albino IN 4")
+      == "  ghost x kiwi: 3/16 in 4 eggs, 1/10 each, inbreeding 0, {ending}"
+    expect send("keeper", "MATES kiwi albino IN 50 PERCENT")
+      == "  ghost x kiwi: 19% in 50 eggs, 10% each, inbreeding 0%, {ending}"
+    expect send("keeper", "CONFIRM") == no_trial
+
+    _ = send("keeper", "TRIAL ghost fern")
+    _ = send("keeper", "PLAN tangerine IN 4")
+    expect send("keeper", "CONFIRM") == no_trial
+  })
+}
+
 test "the breeders survive a power failure" {
   with_server(() => {
     enter_pair()

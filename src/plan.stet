@@ -3,8 +3,8 @@ import ./description
 import ./notebook { Notebook }
 import ./pairings { Offer }
 import ./protocol { Goal }
-import ./records { Season }
-import ./reply { Reply }
+import ./records { Name, Season }
+import ./reply { Refusal, Reply }
 
 // Any further pairs are only counted.
 const max_listed_pairs = 20
@@ -19,6 +19,17 @@ pub fn among(book: Notebook, animals: [Size], goal: Goal) -> Reply {
   if found.unhealthy > 0 { lines.push("left out as unhealthy: {found.unhealthy}") }
   if found.tangled > 0 { lines.push("left out as too tangled: {found.tangled}") }
   Reply { summary: found.offers.size.with_noun("pair", "pairs"), lines }
+}
+
+// Plans one animal, which needn't be a breeder, with each breeder of the other sex.
+pub fn mates(book: Notebook, name: Name, goal: Goal) -> Reply {
+  at = book.find(name)
+  sex = book.entries[at].animal.sex
+  if sex is :unsexed {
+    fail Refusal(:sex, "{name} has to be male or female to have mates")
+  }
+
+  among(book, [at] + book.breeders().filter(other => book.entries[other].animal.sex != sex), goal)
 }
 
 fn offer_line(book: Notebook, offer: Offer, goal: Goal) -> Text {

@@ -151,3 +151,31 @@ test "a wanted trait may be called in or percent" {
   _ = send(edit state, "MORPH dot {name}")
   expect send(edit state, "PLAN {name} IN 1").starts_with("  ghost x dot: 1/2 in 1 egg,")
 }
+
+test "MATES pairs one animal, breeder or not, with each breeder of the other sex" {
+  var state = breeding_group()
+  expect send(edit state, "MATES lily albino IN 2") == """
+      ghost x lily: 1 in 2 eggs, 1 each, inbreeding 0
+      mango x lily: 3/4 in 2 eggs, 1/2 each, inbreeding 0
+    OK 2 pairs
+    """
+  expect send(edit state, "MATES ghost albino IN 2") == """
+      ghost x fern: 3/4 in 2 eggs, 1/2 each, inbreeding 0
+      ghost x kiwi: 3/8 in 2 eggs, 1/4 each, inbreeding 0
+    OK 2 pairs
+    """
+}
+
+test "MATES needs an animal that's recorded and sexed" {
+  var state = breeding_group()
+  _ = send(edit state, "ANIMAL egg unsexed")
+  for (words, refusal) in [
+    ("nobody albino IN 4", "missing: there is no animal called nobody"),
+    ("egg albino IN 4", "sex: egg has to be male or female to have mates"),
+    ("kiwi IN 4", "usage: a combination needs a trait"),
+    ("IN 4", "usage: MATES name morph IN eggs [PERCENT]"),
+    ("", "usage: MATES name morph IN eggs [PERCENT]"),
+  ] {
+    expect send(edit state, "MATES {words}") == "ERR {refusal}"
+  }
+}

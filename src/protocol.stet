@@ -18,6 +18,7 @@ pub type Query =
   | season(id: SeasonId)
   | breeders
   | plan(Goal)
+  | mates(name: Name, goal: Goal)
 
 pub type Command =
   | define_trait(name: Name, mode: Mode)
@@ -61,6 +62,7 @@ pub const usages: List<Text> = [
   "RETIRE name...",
   "BREEDERS",
   "PLAN morph IN eggs [PERCENT]",
+  "MATES name morph IN eggs [PERCENT]",
   "SEX name male|female|unsexed",
   "MORPH name morph",
   "PARENTS name [SIRE name] [DAM name]",
@@ -104,6 +106,7 @@ pub fn parse(line: [u8]) -> Request {
     ["retire", _, ..] => :command(:set_breeders(parse_names(words[1..]), false))
     ["breeders"] => :query(:breeders)
     ["plan", ..] => :query(:plan(parse_goal("plan", words[1..])))
+    ["mates", name, ..] => :query(:mates(parse_name(name), parse_goal("mates", words[2..])))
     ["sex", name, sex] => correct(name, :sex(parse_sex(sex)))
     ["morph", name, _, ..] => correct(name, :morph(description.parse(words[2..])))
     ["parents", name, "unknown"] => correct(name, :parents(Parents {}))

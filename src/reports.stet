@@ -34,6 +34,7 @@ pub fn answer(book: Notebook, query: Query) -> Reply {
     :season(id) => with_warnings(book, seasons.page(book, id))
     :breeders => listing(labels(book, book.breeders()), "breeder")
     :plan(goal) => plan.among(book, book.breeders(), goal)
+    :mates(name, goal) => plan.mates(book, name, goal)
   }
 }
 
