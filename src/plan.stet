@@ -5,6 +5,7 @@ import ./pairings { Offer }
 import ./protocol { Goal }
 import ./records { Name, Season }
 import ./reply { Refusal, Reply }
+import ./trial
 
 // Any further pairs are only counted.
 const max_listed_pairs = 20
@@ -16,6 +17,7 @@ pub fn among(book: Notebook, animals: [Size], goal: Goal) -> Reply {
   listed = pairings.best(found.offers, max_listed_pairs)
 
   var lines = listed.map(offer => offer_line(book, offer, goal))
+  lines.append(doubt_lines(book, listed, wanted.needs.keys()))
   if found.unhealthy > 0 { lines.push("left out as unhealthy: {found.unhealthy}") }
   if found.tangled > 0 { lines.push("left out as too tangled: {found.tangled}") }
   Reply { summary: found.offers.size.with_noun("pair", "pairs"), lines }
@@ -45,4 +47,12 @@ fn offer_line(book: Notebook, offer: Offer, goal: Goal) -> Text {
   }
 
   "{book.pair_name(offer.pair)}: {parts.join(", ")}"
+}
+
+// What these pairs' own trials would say of these traits, once each.
+fn doubt_lines(book: Notebook, offers: [Offer], traits: [Name]) -> List<Text> {
+  var doubts = offers.flat_map(offer => trial.doubts(book, offer.pair, traits))
+  doubts.sort_by(it => (it.animal[..], it.trait_name[..]))
+  doubts.dedup()
+  doubts.map(it => it.line(book))
 }

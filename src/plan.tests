@@ -1,4 +1,5 @@
 import ./dialogue { breeding_group, confirm, rack, send }
+import ./state { State }
 
 test "a plan ranks the breeders' pairs by the chance of at least one such egg" {
   var state = breeding_group()
@@ -178,4 +179,61 @@ test "MATES needs an animal that's recorded and sexed" {
   ] {
     expect send(edit state, "MATES {words}") == "ERR {refusal}"
   }
+}
+
+// Seven children are enough to doubt a presumption that would have shown in half of them.
+fn add_seven(edit state: State, sire: Str, dam: Str, morph: Str) {
+  for at in 0..7 {
+    expect send(edit state, "ANIMAL {sire}-{dam}-{at} unsexed sire {sire} dam {dam} {morph}")
+      .ends_with("is recorded")
+  }
+}
+
+test "a plan names a doubt once, and only in a wanted trait" {
+  var state = rack([
+    "ANIMAL mango male snow, het albino",
+    "ANIMAL lily female albino",
+    "ANIMAL fern female het albino",
+    "BREEDER mango lily fern",
+  ])
+  add_seven(edit state, "mango", "lily", "normal")
+  expect send(edit state, "PLAN albino IN 1") == """
+      mango x lily: 1/2 in 1 egg, 1/2 each, inbreeding 0
+      mango x fern: 1/4 in 1 egg, 1/4 each, inbreeding 0
+      doubtful: mango's presumed het albino, which these odds still count
+    OK 2 pairs
+    """
+  expect send(edit state, "PLAN snow IN 1") == """
+      mango x fern: 1/2 in 1 egg, 1/2 each, inbreeding 0
+      mango x lily: 1/2 in 1 egg, 1/2 each, inbreeding 0
+    OK 2 pairs
+    """
+}
+
+test "doubts come by animal and then trait, and only for the pairs that are printed" {
+  var state = rack([
+    "TRAIT zebra recessive",
+    "ANIMAL zed male enigma, het zebra",
+    "ANIMAL amy female het zebra",
+    "ANIMAL pa male zebra",
+    "ANIMAL ma female zebra",
+    "BREEDER zed amy",
+  ])
+  add_seven(edit state, "zed", "ma", "enigma")
+  add_seven(edit state, "pa", "amy", "normal")
+  expect send(edit state, "PLAN zebra enigma IN 1") == """
+      zed x amy: 1/8 in 1 egg, 1/8 each, inbreeding 0
+      doubtful: amy's presumed het zebra, which these odds still count
+      doubtful: zed's presumed single-copy enigma, which these odds still count
+      doubtful: zed's presumed het zebra, which these odds still count
+    OK 1 pair
+    """
+
+  for at in 0..20 {
+    for line in ["ANIMAL f{at} female zebra", "BREEDER f{at}"] { _ = send(edit state, line) }
+  }
+
+  reply = send(edit state, "PLAN zebra IN 1")
+  expect reply.contains("doubtful: zed's") and not reply.contains("amy")
+  expect reply.ends_with("OK 21 pairs")
 }

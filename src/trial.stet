@@ -16,7 +16,7 @@ pub fn describe(book: Notebook, pair: Pair, notation: Notation) -> List<Text> {
   gene_lines = book.traits.filter_map((name, row) => gene_line(name, row.mode, egg, notation))
   look_lines(book, egg, notation)
     + gene_lines
-    + doubt_lines(book, pair)
+    + doubts(book, pair, book.traits.keys()).map(it => it.line(book))
     + kinship_lines(book, pair, notation)
 }
 
@@ -75,14 +75,20 @@ table copies_name(mode: Mode, copies: Copies) -> Str {
   _          | 2 => "super"
 }
 
-fn doubt_lines(book: Notebook, pair: Pair) -> List<Text> {
+// A doubtful presumption about one of a pair.
+pub data Doubt { animal: Name, trait_name: Name }
+
+pub fn doubts(book: Notebook, pair: Pair, traits: [Name]) -> List<Doubt> {
   parents = [pair.sire, pair.dam]
-  doubted = Map.of(book.traits.keys(), name => (name, doubtful_among(book, name, parents)))
-  parents.flat_map(at => doubted.filter_map((name, them) => {
-    if not them.has(at) { return none }
-    form = one_copy_form(name, book.mode(name))
-    some("doubtful: {book.entries[at].name}'s presumed {form}, which these odds still count")
+  doubted = Map.of(traits, name => (name, doubtful_among(book, name, parents)))
+  parents.flat_map(at => doubted.filter_map((trait_name, them) => {
+    if them.has(at) { some(Doubt { animal: book.entries[at].name, trait_name }) } else { none }
   }))
+}
+
+pub fn Doubt.line(self, book: Notebook) -> Text {
+  form = one_copy_form(@trait_name, book.mode(@trait_name))
+  "doubtful: {@animal}'s presumed {form}, which these odds still count"
 }
 
 fn kinship_lines(book: Notebook, pair: Pair, notation: Notation) -> List<Text> {
