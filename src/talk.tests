@@ -34,12 +34,16 @@ fn check_reply(edit model: Model, step: Step, reply: [Text]) {
 }
 
 // Returns all that the server said.
-fn play(seed: u64, begins_with_test_mating: Bool = false) -> List<Text> {
+fn play(seed: u64, begins_with_test_mating: Bool = false, plans: Bool = false) -> List<Text> {
   var keeper = Keeper(seed), model = Model(), heard = List<Text>()
   scenarios.run(main.main, settings: ["--port", "8090"], () => {
     for turn in 0..80 {
       is_opening = turn == 0 and begins_with_test_mating
-      for step in if is_opening { keeper.test_mating() } else { keeper.next_steps(model.book) } {
+      var steps = if is_opening { keeper.test_mating() } else { keeper.next_steps(model.book) }
+      if plans and is_opening { steps.append(keeper.doubted_plan()) }
+      if plans { steps.append(keeper.planning_steps(model.book)) }
+
+      for step in steps {
         reply = send(step.line())
         check_reply(edit model, step, reply)
         heard.append(reply)
@@ -103,4 +107,29 @@ test "the random dialogues reach each kind of reply" {
   ] {
     expect heard.any(line => line.contains(words))
   }
+}
+
+test "a dialogue with breeders and plans agrees with the model" (seed: u64) {
+  _ = play(seed, plans: true)
+}
+
+test "the dialogues with plans reach each kind of line" {
+  var heard = List<Text>()
+  for seed in 0..8 {
+    heard.append(play(u64(seed), begins_with_test_mating: seed % 2 == 0, plans: true))
+  }
+
+  kinds = [
+    " in 1 egg, ",
+    "% in 50 eggs, ",
+    "each, inbreeding 1/4",
+    "is open",
+    "which these odds still count\nOK 1 pair",
+    "left out as unhealthy: 2",
+    "OK 6 pairs",
+    "to be a breeder",
+    "to have mates",
+  ]
+  all = heard.join("\n")
+  expect kinds.filter(words => not all.contains(words)) == []
 }

@@ -23,6 +23,7 @@ pub data Book {
   marks: List<Mark> = [],
   seasons: List<Season> = [],
   last_season: Int = 0,
+  breeders: Set<Text> = Set(),
   explanations: List<Explanations> = [],  // By gene. `review` works them out again.
 }
 
@@ -38,6 +39,10 @@ pub fn Book.hatchlings(self, id: Int) -> List<Text> {
   @geckos.keys().filter(name => @gecko(name).hatched_in == id).sorted()
 }
 
+pub fn Book.breeders_of(self, sex: Str) -> List<Text> {
+  @breeders.keys().filter(name => @gecko(name).sex == sex)
+}
+
 // Goes over all of the records after an edit, and returns each reason to refuse it.
 pub fn Book.review(edit self) -> List<Text> {
   var reasons = List<Text>()
@@ -51,6 +56,13 @@ pub fn Book.review(edit self) -> List<Text> {
 
   for season in @seasons {
     reasons.append(@unfit_as_parents(season.pair.sire, season.pair.dam))
+  }
+
+  for name in @breeders {
+    match @geckos.get(name) {
+      none => reasons.push("missing")
+      some(gecko) => if gecko.sex == "unsexed" { reasons.push("sex") }
+    }
   }
 
   for mark in @marks {

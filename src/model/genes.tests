@@ -118,6 +118,14 @@ pub fn Explanations.chance(self, name: Str, copies: Int) -> Ratio {
   Ratio(ways, worlds.sum(world => world.ways))
 }
 
+// The chance that these two have just these copies.
+pub fn Explanations.pair_chance(self, pair: Pair, his: Int, hers: Int) -> Ratio {
+  (sire, dam) = (@place(pair.sire), @place(pair.dam))
+  worlds = @least_surprising()
+  fitting = worlds.filter(world => world.copies[sire] == his and world.copies[dam] == hers)
+  Ratio(fitting.sum(world => world.ways), worlds.sum(world => world.ways))
+}
+
 // The chance that an egg of these two has a number of copies that counts.
 pub fn Explanations.egg_chance(self, pair: Pair, counts: fn(Int) -> Bool) -> Ratio {
   (sire, dam) = (@place(pair.sire), @place(pair.dam))

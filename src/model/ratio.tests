@@ -20,6 +20,15 @@ pub fn Ratio.times(self, other: Ratio) -> Ratio {
   reduced(@above.mul(other.above), @below.mul(other.below))
 }
 
+pub fn Ratio.plus(self, other: Ratio) -> Ratio {
+  reduced(@above.mul(other.below).add(other.above.mul(@below)), @below.mul(other.below))
+}
+
+// The chance that it doesn't happen.
+pub fn Ratio.opposite(self) -> Ratio {
+  reduced(@below.checked_sub(@above) else panic("a chance is at most one"), @below)
+}
+
 pub fn Ratio.exceeds(self, other: Ratio) -> Bool {
   @above.mul(other.below).compare(other.above.mul(@below)) > 0
 }

@@ -1,6 +1,7 @@
 // What the server should answer to each step.
 import ./book { Book, Season, look_name }
 import ./genes { Gecko, Gene, Morph, Pair }
+import ./plans { Goal, plan_lines }
 import ./steps { Step }
 
 // The wordings that a line may have. Nearly every line has just one.
@@ -63,6 +64,7 @@ fn Model.carry_out(edit self, step: Step) -> List<Line> {
     })
     :forget_animal(name) => {
       refuse_if(@book.geckos.swap_remove(name) is none, "missing")
+      @book.breeders.swap_remove(name)
       @save_without(name)
     }
     :forget_trait(gene) => {
@@ -109,7 +111,32 @@ fn Model.carry_out(edit self, step: Step) -> List<Line> {
       headings = @book.seasons.map(season => @heading(season))
       exactly(headings) + @ending(headings.size.with_noun("season", "seasons"))
     }
+    :breeder(names) => {
+      @book.breeders.extend(names)
+      @save(@book.breeders.size.with_noun("breeder", "breeders"))
+    }
+    :retire(names) => {
+      refuse_if(not names.all(name => @book.geckos.has(name)), "missing")
+      @book.breeders.retain(name => not names.has(name))
+      @save(@book.breeders.size.with_noun("breeder", "breeders"))
+    }
+    :breeders => listing(@labels(@book.breeders.keys().sorted()), "breeder")
+    :plan(goal) => @plan(@book.breeders_of("male"), @book.breeders_of("female"), goal)
+    :mates(name, goal) => {
+      gecko = @book.geckos.get(name) else fail missing
+      refuse_if(gecko.sex == "unsexed", "sex")
+      if gecko.sex == "male" {
+        @plan([name], @book.breeders_of("female"), goal)
+      } else {
+        @plan(@book.breeders_of("male"), [name], goal)
+      }
+    }
   }
+}
+
+fn Model.plan(self, sires: [Text], dams: [Text], goal: Goal) -> List<Line> {
+  refuse_if(not goal.morph.needs.all((gene, _) => @book.traits.has(gene)), "missing")
+  exactly(plan_lines(@book, sires, dams, goal))
 }
 
 fn Model.add(edit self, name: Str, gecko: Gecko) {

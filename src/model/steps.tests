@@ -2,6 +2,7 @@
 import random { Rng }
 import ./book { Book, Mark }
 import ./genes { Gecko, Gene, Morph, Pair }
+import ./plans { Goal }
 
 pub type Step =
   | define(Gene)
@@ -23,6 +24,11 @@ pub type Step =
   | forget_season(id: Int)
   | season(id: Int)
   | seasons
+  | breeder(names: List<Text>)
+  | retire(names: List<Text>)
+  | breeders
+  | plan(Goal)
+  | mates(name: Text, goal: Goal)
 
 pub fn Step.line(self) -> Text {
   match self {
@@ -51,7 +57,16 @@ pub fn Step.line(self) -> Text {
     :forget_season(id) => "FORGET SEASON {id}"
     :season(id) => "SEASON {id}"
     :seasons => "SEASONS"
+    :breeder(names) => "BREEDER {names.join(" ")}"
+    :retire(names) => "RETIRE {names.join(" ")}"
+    :breeders => "BREEDERS"
+    :plan(goal) => "PLAN {goal_words(goal)}"
+    :mates(name, goal) => "MATES {name} {goal_words(goal)}"
   }
+}
+
+fn goal_words(goal: Goal) -> Text {
+  "{goal.morph.title()} IN {goal.eggs} {if goal.in_percent { "PERCENT" } else { "" }}"
 }
 
 fn parent_words(sire: Text?, dam: Text?) -> Text {
@@ -138,6 +153,23 @@ pub fn Keeper.next_steps(edit self, records: Book) -> List<Step> {
   }
 }
 
+// A plan for the test mating's pair, while its doubt still stands.
+pub fn Keeper.doubted_plan(edit self) -> List<Step> {
+  morph = Mark { needs: Map.of_pairs([(Gene.albino, 2)]) }
+  [:breeder(["ash", "bo"]), :plan(Goal { ..@goal(), morph })]
+}
+
+pub fn Keeper.planning_steps(edit self, records: Book) -> List<Step> {
+  name = @animal(records)
+  match @rng.below(9) {
+    0..=2 => [:breeder([name, @mate(records, "male"), @mate(records, "female")])]
+    3 => [:retire([name, @animal(records)]), :breeders]
+    4..=6 => [:plan(@goal())]
+    7 => [:mates(name, @goal())]
+    else => [@trial(records), :plan(@goal()), :confirm]
+  }
+}
+
 fn Keeper.season(edit self, records: Book) -> Int {
   if records.seasons.is_empty() or @slips() { @rng.below(4) } else { @pick(records.seasons).id }
 }
@@ -147,6 +179,13 @@ fn Keeper.mark(edit self) -> Mark {
   for _ in 0..@pick([1, 2, 2, 3]) { mark.needs[@pick(Gene.all)] = @pick([1, 2, 2]) }
 
   mark
+}
+
+fn Keeper.goal(edit self) -> Goal {
+  var morph = Mark { needs: Map() }
+  for _ in 0..@pick([1, 1, 2, 3]) { morph.needs[@pick(Gene.all)] = @pick([1, 1, 2]) }
+
+  Goal { morph, eggs: @pick([1, 2, 3, 4, 9, 50]), in_percent: @one_in(4) }
 }
 
 fn Keeper.trial(edit self, records: Book) -> Step {
