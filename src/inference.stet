@@ -87,6 +87,16 @@ pub fn possible_carriers(locus: Locus) -> List<Bool> {
   settled_copies(locus).map(copies => copies != 0)
 }
 
+// Those of them that have a chance of it for sure, since they have it or could have inherited it
+// with no surprise. They could all have it at once, as one copy never stops an animal giving either
+// gene.
+pub fn suggested_carriers(locus: Locus) -> List<Bool> {
+  settled = settled_copies(locus)
+  has_gene = List.filled_by(settled.size, at => (settled[at] else locus.visible_copies(at)) > 0)
+  is_heir = heirs(locus, has_gene)
+  List.filled_by(settled.size, at => is_heir[at] and settled[at] != 0)
+}
+
 // Each member's copies, or none if they're in doubt. Settling all that we can keeps the tables
 // small.
 fn settled_copies(locus: Locus) -> List<Copies?> {
@@ -110,10 +120,7 @@ fn settled_copies(locus: Locus) -> List<Copies?> {
 // that has it or was said to. If one has it from no such source, each of its ancestors is a
 // suspect.
 fn may_have_gene(locus: Locus, has_gene: [Bool]) -> List<Bool> {
-  var may_have =
-    List.filled_by(has_gene.size, at => has_gene[at] or locus.members[at].stated.numerator > 0)
-  mark_descendants(locus, edit may_have)
-
+  may_have = heirs(locus, has_gene)
   var is_suspect = List.filled(has_gene.size, false)
   for at, member in reverse locus.members {
     if is_suspect[at] or (has_gene[at] and not member.has_parent_in(may_have)) {
@@ -123,6 +130,14 @@ fn may_have_gene(locus: Locus, has_gene: [Bool]) -> List<Bool> {
 
   mark_descendants(locus, edit is_suspect)
   List.filled_by(has_gene.size, at => may_have[at] or is_suspect[at])
+}
+
+// The members that have the gene or were said to, and their descendants.
+fn heirs(locus: Locus, has_gene: [Bool]) -> List<Bool> {
+  var marks =
+    List.filled_by(has_gene.size, at => has_gene[at] or locus.members[at].stated.numerator > 0)
+  mark_descendants(locus, edit marks)
+  marks
 }
 
 fn mark_descendants(locus: Locus, edit marks: List<Bool>) {

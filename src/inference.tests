@@ -142,6 +142,11 @@ test "chances and proofs agree with trying every explanation" {
       expect may_carry or likely.all(world => world.copies[at] == 0)
     }
 
+    suggested = suggested_carriers(locus)
+    expect likely.any(
+      world => List.filled_by(9, at => at).all(at => not suggested[at] or world.copies[at] > 0)
+    )
+
     (sire, dam) = (2 * rng.below(5), 2 * rng.below(4) + 1)
     pair = copies_odds(locus, [[sire, dam]])[0] else panic("too tangled")
     expect_odds_match(pair, likely, world => 3 * world.copies[sire] + world.copies[dam])

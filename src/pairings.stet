@@ -3,9 +3,10 @@ import ./ancestry { Kinships }
 import ./clutch { Prospects }
 import ./forecast
 import ./health
+import ./inference
 import ./notebook { Notebook, Pair }
 import ./odds { Fraction }
-import ./records { Combination }
+import ./records { Combination, Name }
 
 pub data Offer { pair: Pair, in_clutch: Fraction, each_egg: Fraction, inbreeding: Fraction }
 
@@ -14,9 +15,10 @@ pub data Survey { offers: List<Offer> = [], unhealthy: Int = 0, tangled: Int = 0
 
 // Looks at each of the males among these animals with each of the females.
 pub fn survey(book: Notebook, animals: [Size], wanted: Combination, eggs: Size) -> Survey {
+  (pairs, unhealthy) = screen(book, pairs_among(book, animals), wanted)
   kinships = Kinships.of(book, animals)
-  var found = Survey {}
-  for pair in pairs_among(book, animals) {
+  var found = Survey { unhealthy }
+  for pair in pairs {
     match judge(book, pair, wanted) {
       :no_chance => {}
       :unhealthy => found.unhealthy += 1
@@ -39,6 +41,30 @@ fn pairs_among(book: Notebook, animals: [Size]) -> List<Pair> {
   sires = by_name.filter(at => book.entries[at].animal.sex is :male)
   dams = by_name.filter(at => book.entries[at].animal.sex is :female)
   sires.flat_map(sire => dams.map(dam => Pair { sire, dam }))
+}
+
+// Leaves out the pairs that need no odds to be left out, and counts the unhealthy ones. A trial
+// refuses those without working out the wanted traits, and a plan mustn't be slower.
+fn screen(book: Notebook, pairs: [Pair], wanted: Combination) -> (List<Pair>, Int) {
+  traits = book.traits.keys()
+  possible = Map.of(traits, name => (name, inference.possible_carriers(book.locus(name))))
+  suggested = Map.of(traits, name => (name, inference.suggested_carriers(book.locus(name))))
+
+  hopeful = pairs.filter(pair => has_carriers(pair, wanted, possible))
+  kept = hopeful.filter(pair => {
+    is_risky = book.unhealthy.any((_, mark) => has_carriers(pair, mark, suggested))
+    not (is_risky and has_carriers(pair, wanted, suggested))
+  })
+
+  (kept, hopeful.size - kept.size)
+}
+
+// Whether the pair has a carrier for each copy that the combination needs.
+fn has_carriers(pair: Pair, combination: Combination, carriers: Map<Name, List<Bool>>) -> Bool {
+  combination.needs.all((name, needed) => {
+    carries = carriers.get(name) else panic("a combination has only defined traits")
+    [pair.sire, pair.dam].count(at => carries[at]) >= needed
+  })
 }
 
 type Verdict = no_chance | unhealthy | tangled | allowed(Prospects)

@@ -1,4 +1,4 @@
-import ./dialogue { breeding_group, confirm, rack, send }
+import ./dialogue { breeding_group, colony, confirm, rack, send, tangled_size }
 import ./state { State }
 
 test "a plan ranks the breeders' pairs by the chance of at least one such egg" {
@@ -236,4 +236,39 @@ test "doubts come by animal and then trait, and only for the pairs that are prin
   reply = send(edit state, "PLAN zebra IN 1")
   expect reply.contains("doubtful: zed's") and not reply.contains("amy")
   expect reply.ends_with("OK 21 pairs")
+}
+
+test "a pair is left out for no chance, then as unhealthy, and only then as too tangled" {
+  var state = colony(tangled_size)
+  for line in [
+    "ANIMAL fresh female",
+    "ANIMAL lily female albino",
+    "ANIMAL ghost male albino",
+    "BREEDER m0 ghost f0 fresh lily",
+  ] {
+    expect not send(edit state, line).starts_with("ERR")
+  }
+
+  best = "  ghost x lily: 1 in 2 eggs, 1 each, inbreeding 0\n"
+  expect send(edit state, "PLAN albino IN 2") == "{best}  left out as too tangled: 3\nOK 1 pair"
+  expect send(edit state, "PLAN albino snow IN 2") == "OK 0 pairs"
+
+  _ = send(edit state, "UNHEALTHY super enigma")
+  expect send(edit state, "PLAN albino IN 2")
+    == "{best}  left out as unhealthy: 1\n  left out as too tangled: 2\nOK 1 pair"
+}
+
+test "two suspects of whom only one can have the gene have no chance, so aren't counted" {
+  var state = rack([
+    "ANIMAL pa male snow",
+    "ANIMAL ma female snow",
+    "ANIMAL son male sire pa dam ma",
+    "ANIMAL pip male sire son albino",
+    "BREEDER pa ma",
+    "UNHEALTHY {each("super snow", "albino")}",
+  ])
+  expect send(edit state, "PLAN albino IN 4") == "OK 0 pairs"
+
+  _ = send(edit state, "UNHEALTHY het albino")
+  expect send(edit state, "PLAN het albino IN 4") == "  left out as unhealthy: 1\nOK 0 pairs"
 }
