@@ -14,15 +14,12 @@ pub fn marginals(factors: [Factor], questions: [List<Size>], max_cost: Int) -> L
   var tables = questions.map(question => List.filled(1 << question.size, Weight.of(1)))
   for factor in factors { tables.push(factor.cells) }
 
-  var is_asked = List<Bool>()
-  for at, step in steps {
-    is_asked.push(at < questions.size or step.inputs.any(input => is_asked[input]))
-  }
+  is_asked = asked_steps(steps, questions.size)
 
   // For a step, `outside` is the product of all the tables in its tree that don't lead to it.
   var outside = Map<Size, List<Weight>>(), is_needed = List.filled(steps.size, false)
   for at, step in reverse steps {
-    if step.kept.is_empty() and is_asked[at] and step.cost <= max_cost {
+    if is_asked[at] and is_affordable_end(step, max_cost) {
       outside[at] = [Weight.of(1)]
       is_needed[at] = true
     }
@@ -42,6 +39,51 @@ pub fn marginals(factors: [Factor], questions: [List<Size>], max_cost: Int) -> L
   }
 
   List.filled_by(questions.size, at => outside.swap_remove(at))
+}
+
+// The same, but a question is left unanswered just when it would be if it were the only one. An
+// answer's weights may all be larger by one factor. Sharing the arithmetic about halves the time.
+pub fn separate_marginals(
+  factors: [Factor],
+  questions: [List<Size>],
+  max_cost: Int,
+) -> List<List<Weight>?> {
+  var answers = marginals(factors, questions, max_cost)
+  if questions.size == 1 { return answers }
+
+  scopes = factors.map(factor => factor.variables)
+  for at, question in questions {
+    if answers[at] is none {
+      answers[at] = marginals(factors, [question], max_cost)[0]
+    } else if not is_affordable(question, scopes, max_cost) {
+      // The planner doesn't always find the best order, so other questions can even help it.
+      answers[at] = none
+    }
+  }
+
+  answers
+}
+
+fn is_affordable(question: List<Size>, scopes: [List<Size>], max_cost: Int) -> Bool {
+  if question.is_empty() { return true }
+
+  steps = elimination.plan([question] + scopes)
+  last = asked_steps(steps, 1).find_last_where(it => it) else panic("the question is a step")
+  is_affordable_end(steps[last], max_cost)
+}
+
+// Which steps the questions lead to. They're the first steps themselves.
+fn asked_steps(steps: [Step], questions: Size) -> List<Bool> {
+  var is_asked = List<Bool>()
+  for at, step in steps {
+    is_asked.push(at < questions or step.inputs.any(input => is_asked[input]))
+  }
+
+  is_asked
+}
+
+fn is_affordable_end(step: Step, max_cost: Int) -> Bool {
+  step.kept.is_empty() and step.cost <= max_cost
 }
 
 // For each of a step's inputs, which bit of the step's cells each of its variables is.

@@ -55,3 +55,43 @@ test "a tangle leaves only its own questions unanswered" {
   expect answers[0] is none
   expect answers[1] == some(factors[0].cells)
 }
+
+// Whether two answers give the same odds.
+fn are_in_proportion(a: [Weight], b: [Weight]) -> Bool {
+  a.size == b.size
+    and List.filled_by(a.size, at => a[at].times(b[0]) == b[at].times(a[0])).all(it => it)
+}
+
+test "a separate question is answered just as it would be alone, whatever the limit" {
+  var rng = random.new(1), helped = 0, hindered = 0
+  for _ in 0..100 {
+    factors = List.filled_by(60, _ => {
+      variables = random_variables(edit rng, 30)
+      Factor {
+        variables,
+        cells: List.filled_by(1 << variables.size, _ => Weight.of(1 + rng.below(9))),
+      }
+    })
+
+    questions = List.filled_by(1 + rng.below(3), _ => random_variables(edit rng, 30)) + [[]]
+    steps = elimination.plan([questions[0]] + factors.map(factor => factor.variables))
+    cost = steps.map(step => step.cost).max() else panic("there are steps")
+    for limit in [0, cost - 1, cost, 2 * cost] {
+      together = marginals(factors, questions, limit)
+      for at, answer in separate_marginals(factors, questions, limit) {
+        match marginals(factors, [questions[at]], limit)[0] {
+          some(alone) => {
+            expect answer is some(cells) and are_in_proportion(cells, alone)
+            if together[at] is none { hindered += 1 }
+          }
+          none => {
+            expect answer is none
+            if together[at] is not none { helped += 1 }
+          }
+        }
+      }
+    }
+  }
+
+  expect helped > 0 and hindered > 0
+}

@@ -1,6 +1,6 @@
 // The odds for one egg of a pairing.
 import big { Nat }
-import ./inference
+import ./inference { Asking }
 import ./mendel { Copies, Look, Mode }
 import ./notebook { Notebook, Pair }
 import ./odds { Odds }
@@ -94,12 +94,17 @@ fn add_trait(edit eggs: List<Forecast>, name: Name, parents: [Outlook]) {
 }
 
 // The outlook for each pair's copies. An outcome is 3 times the sire's plus the dam's.
-pub fn parents_outlooks(book: Notebook, pairs: [Pair], trait_name: Name) -> List<Outlook> {
+pub fn parents_outlooks(
+  book: Notebook,
+  pairs: [Pair],
+  trait_name: Name,
+  asking: Asking = :together,
+) -> List<Outlook> {
   claim result.size == pairs.size
 
   groups = List<List<Size>>.filled_by(pairs.size, at => [pairs[at].sire, pairs[at].dam])
   locus = book.locus(trait_name)
-  found = inference.copies_odds(locus, groups)
+  found = inference.copies_odds(locus, groups, asking: asking)
   may_carry = inference.possible_carriers(locus)
   List.filled_by(pairs.size, at => match found[at] {
     some(known) => Outlook.known(known)

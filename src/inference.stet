@@ -9,12 +9,20 @@ import ./weight { Weight }
 // The most multiplications for one trait in one family, which is about a second's work.
 pub const max_cost = 2_000_000
 
+// Groups that are asked about together can be too tangled when each one alone isn't.
+pub type Asking = together | separately
+
 // Returns the odds of how many copies each group's members have. For one animal, the outcome is its
 // copies, and for two it's 3 times the first's plus the second's. Mates have to be asked about
 // together, since relatives and the parents of a brood don't carry a trait independently.
 //
 // The odds are none if the family is too tangled. The locus mustn't have an impossible member.
-pub fn copies_odds(locus: Locus, groups: [List<Size>], cost_limit: Int = max_cost) -> List<Odds?> {
+pub fn copies_odds(
+  locus: Locus,
+  groups: [List<Size>],
+  cost_limit: Int = max_cost,
+  asking: Asking = :together,
+) -> List<Odds?> {
   claim result.size == groups.size
 
   // Whatever the weights come to, a mate that plainly has the gene gets no chance of lacking it.
@@ -31,7 +39,11 @@ pub fn copies_odds(locus: Locus, groups: [List<Size>], cost_limit: Int = max_cos
     for at in 0..locus.members.size { tables.push(birth_factor(locus, settled, at) else continue) }
   }
 
-  answers = factors.marginals(tables, questions, cost_limit)
+  answers = match asking {
+    :together => factors.marginals(tables, questions, cost_limit)
+    :separately => factors.separate_marginals(tables, questions, cost_limit)
+  }
+
   List.filled_by(groups.size, index => {
     amounts = weight.least_surprising(try answers[index])
     some(group_odds(locus, settled, groups[index], questions[index], amounts))

@@ -1,9 +1,10 @@
 // Finds the pairs that are likeliest to give a wanted morph.
 import ./ancestry { Kinships }
 import ./clutch { Prospects }
-import ./forecast
+import ./forecast { Outlook }
 import ./health
 import ./inference
+import ./mendel { Copies }
 import ./notebook { Notebook, Pair }
 import ./odds { Fraction }
 import ./records { Combination, Name }
@@ -18,17 +19,24 @@ pub fn survey(book: Notebook, animals: [Size], wanted: Combination, eggs: Size) 
   (pairs, unhealthy) = screen(book, pairs_among(book, animals), wanted)
   kinships = Kinships.of(book, animals)
   var found = Survey { unhealthy }
-  for pair in pairs {
-    match judge(book, pair, wanted) {
-      :no_chance => {}
-      :unhealthy => found.unhealthy += 1
-      :tangled => found.tangled += 1
-      :allowed(prospects) => found.offers.push(Offer {
-        pair,
-        in_clutch: prospects.chance_in(eggs),
-        each_egg: prospects.chance_in(1),
-        inbreeding: kinships.inbreeding(pair),
-      })
+
+  // One sire's pairs cost little more to work out than one of them does.
+  for row in pairs.chunks_by(pair => pair.sire) {
+    traits = wanted.needs.map(
+      (name, needed) => (needed, forecast.parents_outlooks(book, row, name, :separately))
+    )
+    for at, pair in row {
+      match judge(book, pair, traits.map(((needed, outlooks)) => (needed, outlooks[at]))) {
+        :no_chance => {}
+        :unhealthy => found.unhealthy += 1
+        :tangled => found.tangled += 1
+        :allowed(prospects) => found.offers.push(Offer {
+          pair,
+          in_clutch: prospects.chance_in(eggs),
+          each_egg: prospects.chance_in(1),
+          inbreeding: kinships.inbreeding(pair),
+        })
+      }
     }
   }
 
@@ -69,11 +77,10 @@ fn has_carriers(pair: Pair, combination: Combination, carriers: Map<Name, List<B
 
 type Verdict = no_chance | unhealthy | tangled | allowed(Prospects)
 
-// Each pair is asked about alone, as in its trial, since many together can be too tangled.
-fn judge(book: Notebook, pair: Pair, wanted: Combination) -> Verdict {
+// Each wanted trait comes with the copies that are needed, and the outlook for the pair's own.
+fn judge(book: Notebook, pair: Pair, wanted: [(Copies, Outlook)]) -> Verdict {
   var prospects = Prospects(), is_tangled = false
-  for name, needed in wanted.needs {
-    parents = forecast.parents_outlooks(book, [pair], name)[0]
+  for (needed, parents) in wanted {
     if forecast.egg_outlook(parents).rules_out(needed) { return :no_chance }
 
     match parents {

@@ -1,4 +1,4 @@
-import ./dialogue { breeding_group, colony, confirm, rack, send, tangled_size }
+import ./dialogue { breeders, breeding_group, colony, confirm, rack, send, tangled_size }
 import ./state { State }
 
 test "a plan ranks the breeders' pairs by the chance of at least one such egg" {
@@ -271,4 +271,13 @@ test "two suspects of whom only one can have the gene have no chance, so aren't 
 
   _ = send(edit state, "UNHEALTHY het albino")
   expect send(edit state, "PLAN het albino IN 4") == "  left out as unhealthy: 1\nOK 0 pairs"
+}
+
+test "many breeders don't tangle a pair whose own trial isn't tangled" {
+  var state = breeders(30)
+  for at in 0..30 { _ = send(edit state, "BREEDER m{at} f{at}") }
+
+  reply = send(edit state, "PLAN albino IN 4")
+  expect reply.starts_with("  m0 x f0: 175/1024 in 4 eggs, 1/16 each, inbreeding 0\n")
+  expect reply.ends_with("inbreeding 0\nOK 900 pairs")
 }
