@@ -27,11 +27,16 @@ pub fn check_pair(book: Notebook, pair: Pair) {
 
 // The same check, for a caller that has no use for the reason.
 pub fn is_healthy(book: Notebook, pair: Pair) -> Bool {
+  claim result == is_cleared(book, pair)
+  claim if book.entries.get(pair.sire) is some(sire) and book.entries.get(pair.dam) is some(dam) {
+    if book.saved.is_plainly_unhealthy(sire.name, dam.name) { not result }
+  }
+
   risks(book.unhealthy, marked_odds(book, pair)).is_empty()
 }
 
 // Whether each mark needs more copies of some trait than this pair has any chance of giving.
-spec fn is_cleared(book: Notebook, pair: Pair) -> Bool {
+pub spec fn is_cleared(book: Notebook, pair: Pair) -> Bool {
   every _, combination in book.unhealthy {
     any name, needed in combination.needs { falls_short(book, pair, name, needed) }
   }

@@ -14,8 +14,28 @@ pub data Offer { pair: Pair, in_clutch: Fraction, each_egg: Fraction, inbreeding
 // A pair with no chance of the morph is neither offered nor counted.
 pub data Survey { offers: List<Offer> = [], unhealthy: Int = 0, tangled: Int = 0 }
 
+// Whether these are a male and a female who pass TRIAL's health check, and whose looks don't show
+// that they're unhealthy.
+pub spec fn may_pair(book: Notebook, pair: Pair) -> Bool {
+  is_male_and_female(book, pair) and is_safe(book, pair)
+}
+
+spec fn is_male_and_female(book: Notebook, pair: Pair) -> Bool {
+  book.entries.get(pair.sire)?.animal.sex == :male
+    and book.entries.get(pair.dam)?.animal.sex == :female
+}
+
+spec fn is_safe(book: Notebook, pair: Pair) -> Bool {
+  health.is_cleared(book, pair)
+    and if book.entries.get(pair.sire) is some(sire) and book.entries.get(pair.dam) is some(dam) {
+      not book.saved.is_plainly_unhealthy(sire.name, dam.name)
+    }
+}
+
 // Looks at each of the males among these animals with each of the females.
 pub fn survey(book: Notebook, animals: [Size], wanted: Combination, eggs: Size) -> Survey {
+  claim every offer in result.offers { may_pair(book, offer.pair) }
+
   (pairs, unhealthy) = screen(book, pairs_among(book, animals), wanted)
   kinships = Kinships.of(book, animals)
   var found = Survey { unhealthy }
@@ -45,6 +65,8 @@ pub fn survey(book: Notebook, animals: [Size], wanted: Combination, eggs: Size) 
 
 // In order of the sire's name, and then the dam's.
 fn pairs_among(book: Notebook, animals: [Size]) -> List<Pair> {
+  claim every pair in result { is_male_and_female(book, pair) }
+
   by_name = animals.sorted_by(at => book.entries[at].name[..])
   sires = by_name.filter(at => book.entries[at].animal.sex is :male)
   dams = by_name.filter(at => book.entries[at].animal.sex is :female)
@@ -54,6 +76,8 @@ fn pairs_among(book: Notebook, animals: [Size]) -> List<Pair> {
 // Leaves out the pairs that need no odds to be left out, and counts the unhealthy ones. A trial
 // refuses those without working out the wanted traits, and a plan mustn't be slower.
 fn screen(book: Notebook, pairs: [Pair], wanted: Combination) -> (List<Pair>, Int) {
+  claim every pair in result.0 { pairs.has(pair) }
+
   traits = book.traits.keys()
   possible = Map.of(traits, name => (name, inference.possible_carriers(book.locus(name))))
   suggested = Map.of(traits, name => (name, inference.suggested_carriers(book.locus(name))))
@@ -79,6 +103,8 @@ type Verdict = no_chance | unhealthy | tangled | allowed(Prospects)
 
 // Each wanted trait comes with the copies that are needed, and the outlook for the pair's own.
 fn judge(book: Notebook, pair: Pair, wanted: [(Copies, Outlook)]) -> Verdict {
+  claim if result is :allowed(_) { is_safe(book, pair) }
+
   var prospects = Prospects(), is_tangled = false
   for (needed, parents) in wanted {
     if forecast.egg_outlook(parents).rules_out(needed) { return :no_chance }

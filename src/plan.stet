@@ -35,6 +35,9 @@ pub fn mates(book: Notebook, name: Name, goal: Goal) -> Reply {
 }
 
 fn offer_line(book: Notebook, offer: Offer, goal: Goal) -> Text {
+  // No line can offer a pair that TRIAL would refuse.
+  proved require pairings.may_pair(book, offer.pair)
+
   var parts: List<Text> = [
     "{offer.in_clutch.text_in(goal.notation)} in {goal.eggs.with_noun("egg", "eggs")}",
     "{offer.each_egg.text_in(goal.notation)} each",
