@@ -22,8 +22,25 @@ pub fn Fraction.equals(self, other: Fraction) -> Bool {
   @numerator.mul(other.denominator) == other.numerator.mul(@denominator)
 }
 
-pub fn Fraction.exceeds(self, other: Fraction) -> Bool {
-  @numerator.mul(other.denominator).compare(other.numerator.mul(@denominator)) > 0
+// Returns 1, -1 or 0 if this is the larger, the smaller or neither.
+pub fn Fraction.compare(self, other: Fraction) -> Int {
+  claim result == @lead_over(other).sign()
+
+  @numerator.mul(other.denominator).compare(other.numerator.mul(@denominator))
+}
+
+// Positive if this is the larger one, negative if it's the smaller, and otherwise zero.
+pub spec fn Fraction.lead_over(self, other: Fraction) -> Int {
+  @numerator.value() * other.denominator.value() - other.numerator.value() * @denominator.value()
+}
+
+pub proof fn leads_add_up(a: Fraction, b: Fraction, c: Fraction) {
+  claim if a.lead_over(b) <= 0 and b.lead_over(c) <= 0 { a.lead_over(c) <= 0 }
+  claim if a.lead_over(b) < 0 and b.lead_over(c) <= 0 { a.lead_over(c) < 0 }
+  claim if a.lead_over(b) <= 0 and b.lead_over(c) < 0 { a.lead_over(c) < 0 }
+
+  prove a.lead_over(c) * b.denominator.value()
+    == a.lead_over(b) * c.denominator.value() + b.lead_over(c) * a.denominator.value()
 }
 
 pub fn Fraction.is_one(self) -> Bool { @numerator.compare(@denominator) == 0 }

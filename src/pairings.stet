@@ -121,14 +121,84 @@ fn judge(book: Notebook, pair: Pair, wanted: [(Copies, Outlook)]) -> Verdict {
 
 // The best offers, best first. Those that tie stay in the order that they came in.
 pub fn best(offers: [Offer], limit: Size) -> List<Offer> {
-  var ranked = copy offers
-  ranked.sort_with((a, b) => a.beats(b))
+  claim result.size == min(limit, offers.size) and is_ranked(result)
+  claim every offer in result { offers.has(offer) }
+
+  // None is passed over for a worse one.
+  claim every offer in offers {
+    result.has(offer) or every chosen in result { not is_better(offer, chosen) }
+  }
+
+  var ranked = List<Offer>()
+  for done, offer in offers {
+    invariant ranked.size == done and is_ranked(ranked)
+    invariant every other in ranked { offers.has(other) }
+    invariant every other in offers[..done] { ranked.has(other) }
+
+    add_in_order(edit ranked, offer)
+  }
+
   ranked.truncate(limit)
   ranked
 }
 
+fn add_in_order(edit ranked: List<Offer>, take offer: Offer) {
+  proved require is_ranked(ranked)
+  claim is_ranked(ranked) and ranked.size == (old ranked).size + 1
+  claim every other: Offer {
+    ranked.has(other) == (other == old offer or (old ranked).has(other))
+  }
+
+  var low = 0, high = ranked.size
+  while low < high {
+    invariant 0 <= low <= high <= ranked.size
+    invariant low == 0 or not is_better(offer, ranked[low - 1])
+    invariant high == ranked.size or is_better(offer, ranked[high])
+
+    middle = (low + high) / 2
+    if offer.beats(ranked[middle]) { high = middle } else { low = middle + 1 }
+  }
+
+  prove every at in 0..low { not is_better(offer, ranked[at]) } by {
+    is_an_order(offer, ranked[low - 1], ranked[at])
+  }
+
+  prove every at in low..ranked.size { not is_better(ranked[at], offer) } by {
+    is_an_order(ranked[at], ranked[low], offer)
+  }
+
+  ranked.insert(low, offer)
+}
+
+spec fn is_ranked(offers: [Offer]) -> Bool {
+  every later in 0..offers.size {
+    every earlier in 0..later { not is_better(offers[later], offers[earlier]) }
+  }
+}
+
+spec fn is_better(a: Offer, b: Offer) -> Bool {
+  opaque
+  first = a.in_clutch.lead_over(b.in_clutch)
+  second = a.each_egg.lead_over(b.each_egg)
+  first > 0
+    or (first == 0 and second > 0)
+    or (first == 0 and second == 0 and a.inbreeding.lead_over(b.inbreeding) < 0)
+}
+
 fn Offer.beats(self, other: Offer) -> Bool {
-  if not @in_clutch.equals(other.in_clutch) { return @in_clutch.exceeds(other.in_clutch) }
-  if not @each_egg.equals(other.each_egg) { return @each_egg.exceeds(other.each_egg) }
-  other.inbreeding.exceeds(@inbreeding)
+  claim result == is_better(self, other)
+
+  var order = @in_clutch.compare(other.in_clutch)
+  if order == 0 { order = @each_egg.compare(other.each_egg) }
+  if order == 0 { order = other.inbreeding.compare(@inbreeding) }
+  order > 0
+}
+
+proof fn is_an_order(a: Offer, b: Offer, c: Offer) {
+  claim not (is_better(b, c) and is_better(c, b))
+  claim not is_better(a, c) or is_better(a, b) or is_better(b, c)
+
+  odds.leads_add_up(a.in_clutch, b.in_clutch, c.in_clutch)
+  odds.leads_add_up(a.each_egg, b.each_egg, c.each_egg)
+  odds.leads_add_up(c.inbreeding, b.inbreeding, a.inbreeding)
 }
