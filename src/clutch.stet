@@ -52,7 +52,6 @@ pub fn Prospects.wanting(self, needed: Copies, parents: Odds) -> Prospects {
 
   var cases = List<Case>()
   for outcome, share in parents.shares {
-    invariant fit_in(cases, 4 * @cells.value())
     invariant all_shares(cases)
       == all_shares(@cases) * parents.shares[..outcome].sum(it => it.value())
     invariant able_shares(cases) == able_shares(@cases) * able_outcomes(parents, needed, outcome)
@@ -86,7 +85,6 @@ fn Prospects.add_cases(self, edit cases: List<Case>, quarters: Size, share: Nat)
     == able_shares(old cases) + if quarters > 0 { able_shares(@cases) * share.value() } else { 0 }
 
   for done, case in @cases {
-    invariant fit_in(cases, 4 * @cells.value())
     invariant all_shares(cases)
       == all_shares(old cases) + all_shares(@cases[..done]) * share.value()
     invariant able_shares(cases)
@@ -153,10 +151,7 @@ proof fn needs_the_genes(cases: [Case], cells: Int, eggs: Int) {
   require fit_in(cases, cells)
   claim lucky_shares(cases, cells, eggs) <= able_shares(cases) * power(cells, eggs)
 
-  if cases.last() is some(last) {
-    needs_the_genes(cases[..cases.size - 1], cells, eggs)
-    big.power_is_nonnegative(cells - last.hits.value(), eggs)
-  }
+  if cases.last() is some(last) { needs_the_genes(cases[..cases.size - 1], cells, eggs) }
 }
 
 pub proof fn another_egg_never_lowers_the_chance(prospects: Prospects, eggs: Size, more: Size) {
@@ -168,8 +163,6 @@ pub proof fn another_egg_never_lowers_the_chance(prospects: Prospects, eggs: Siz
   after = lucky_shares(prospects.cases, cells, more)
   whole = all_shares(prospects.cases) * power(cells, eggs)
   gains_luck(prospects.cases, cells, eggs)
-  prove whole >= 0
-  prove all_shares(prospects.cases) * power(cells, more) == cells * whole
   prove after * whole >= before * (cells * whole)
 }
 
@@ -177,10 +170,7 @@ proof fn gains_luck(cases: [Case], cells: Int, eggs: Int) {
   require fit_in(cases, cells) and eggs >= 0
   claim lucky_shares(cases, cells, eggs + 1) >= cells * lucky_shares(cases, cells, eggs)
 
-  if cases.last() is some(last) {
-    gains_luck(cases[..cases.size - 1], cells, eggs)
-    big.power_is_nonnegative(cells - last.hits.value(), eggs)
-  }
+  if cases.last() is some(last) { gains_luck(cases[..cases.size - 1], cells, eggs) }
 }
 
 proof fn power_follows_base(low: Int, high: Int, n: Int) {

@@ -42,10 +42,14 @@ pub fn survey(book: Notebook, animals: [Size], wanted: Combination, eggs: Size) 
 
   // One sire's pairs cost little more to work out than one of them does.
   for row in pairs.chunks_by(pair => pair.sire) {
+    invariant every offer in found.offers { may_pair(book, offer.pair) }
+
     traits = wanted.needs.map(
       (name, needed) => (needed, forecast.parents_outlooks(book, row, name, :separately))
     )
     for at, pair in row {
+      invariant every offer in found.offers { may_pair(book, offer.pair) }
+
       match judge(book, pair, traits.map(((needed, outlooks)) => (needed, outlooks[at]))) {
         :no_chance => {}
         :unhealthy => found.unhealthy += 1
@@ -132,7 +136,6 @@ pub fn best(offers: [Offer], limit: Size) -> List<Offer> {
   var ranked = List<Offer>()
   for done, offer in offers {
     invariant ranked.size == done and is_ranked(ranked)
-    invariant every other in ranked { offers.has(other) }
     invariant every other in offers[..done] { ranked.has(other) }
 
     add_in_order(edit ranked, offer)
@@ -151,7 +154,6 @@ fn add_in_order(edit ranked: List<Offer>, take offer: Offer) {
 
   var low = 0, high = ranked.size
   while low < high {
-    invariant 0 <= low <= high <= ranked.size
     invariant low == 0 or not is_better(offer, ranked[low - 1])
     invariant high == ranked.size or is_better(offer, ranked[high])
 
