@@ -66,6 +66,32 @@ ERR unhealthy: mango x pip could produce super snow (1/4)
 OK goodbye
 ```
 
+## A plan
+
+This goes on with the same notebook, to ask which pair is likeliest to give an albino in its next four eggs.
+
+```text
+OK Gecko Pairing Notebook; HELP lists the commands
+> BREEDER mango sol kiwi pip
+OK 4 breeders
+> PLAN albino IN 4
+  sol x kiwi: 15/16 in 4 eggs, 1/2 each, inbreeding 1/4
+  mango x kiwi: 175/256 in 4 eggs, 1/4 each, inbreeding 0, season 1 is open
+  sol x pip: 5/8 in 4 eggs, 1/3 each, inbreeding 1/4
+  left out as unhealthy: 1
+OK 3 pairs
+> MATES pip albino IN 50 PERCENT
+  sol x pip: 66% in 50 eggs, 33% each, inbreeding 25%
+  left out as unhealthy: 1
+OK 1 pair
+> QUIT
+OK goodbye
+```
+
+Each line gives the chance that at least one of those eggs has the morph, the chance that a single egg does, and the inbreeding coefficient. An egg counts if it has at least those copies, whatever else it has. Whatever the parents hide, they hide for every egg, so no number of eggs takes pip past her 2/3 chance of being a het.
+
+The best 20 pairs are printed, by highest first figure, then highest second, then lowest inbreeding, then name. Each is judged as its own TRIAL would be. A pair with no chance of the morph isn't mentioned. Of the rest, those that are unhealthy, or else too tangled in a wanted trait, are only counted. A plan saves nothing, and leaves your trial open.
+
 ## Commands
 
 Capitals and commas don't matter. A *morph* is `normal`, or traits in these forms: `albino`, `super snow` (two copies), `het albino` (one hidden copy), `2/3 het albino`, `50% super enigma`.
@@ -113,7 +139,7 @@ A presumption is *doubtful* when the animal's own children would be very unlikel
 
 No other child counts. The presumption is doubtful while the product is under 1/100, which takes 7 children at 1/2, or 17 at 3/4. It follows from the present records, so a correction or a proof can end it. What's proven, or only possible, is never doubtful.
 
-Labels then say `presumed het albino (doubtful)` or `presumed single-copy enigma (doubtful)`, SHOW says `(presumed, doubtful)`, and an allowed TRIAL adds a line such as `doubtful: mango's presumed het albino, which these odds still count`.
+Labels then say `presumed het albino (doubtful)` or `presumed single-copy enigma (doubtful)`, SHOW says `(presumed, doubtful)`, and an allowed TRIAL adds a line such as `doubtful: mango's presumed het albino, which these odds still count`. A plan has that line too, for the wanted traits of its printed pairs.
 
 It has limits. It counts only an animal's own children, and not its grandchildren or other relatives. And it changes no chance, odds, refusal or warning, so relatives' chances still rest on the presumption until you state your own figure, as in `MORPH mango 50% het albino`. You can state one only for an animal with no recorded parents, and a het that's the only likely source of a relative's gene stays presumed until you give another source a chance.
 
@@ -158,16 +184,28 @@ These are the rules in NOTES.md. The proofs take the store's word for what it sa
 
 **9. Doubt changes no chance, and lets no unhealthy pair through.**
 - Proved: What rule 3 says of the health check holds whatever is doubtful.
-- Checked by the compiler: Only the code that words labels and trials may ask what's doubtful.
+- Checked by the compiler: Only the code that words labels and trials may ask what's doubtful. A plan gets its doubts from the trial's.
 - Only tested: That the printed chances, odds, refusals and warnings are the same with a doubt as without.
 
-Reading commands, shared ancestry, and that a correction changes what it says it does are only tested.
+**10. A plan never offers a pair that TRIAL would refuse.**
+- Proved: Every pair that's given a line is a male and a female who pass TRIAL's own health check. So what rule 3 says of that check holds for them too.
+- Only tested: Printing the pair's names.
+
+**11. A plan's chances are exact, never fall with more eggs, and never pass the chance of having the genes.**
+- Proved: Given the odds of the parents' copies of each wanted trait, another egg never lowers the chance, and it never exceeds the chance that they have the genes for all of those traits.
+- Only tested: Those odds, that the figures are the exact chances, and printing them.
+
+**12. A plan never passes over a better pair.**
+- Proved: Of the pairs that weren't left out, as many are chosen as there's room for. They're in order of their three exact figures, and none of the rest is better than one of them.
+- Only tested: That every pair is looked at, that none is wrongly left out, and that a tie goes by name.
+
+Reading commands, the list of breeders, shared ancestry, and that a correction changes what it says it does are only tested.
 
 ## Tests
 
-- src/talk.tests plays random dialogues of several traits, marks, seasons, hatchlings and corrections against the real server, with power failures. It checks the printed labels, odds, refusals and warnings against src/model/, which tries every explanation of up to ten animals and shares no code with the server.
+- src/talk.tests plays random dialogues of several traits, marks, seasons, hatchlings, corrections and plans against the real server, with power failures. It checks the printed labels, odds, plans, refusals and warnings against src/model/, which tries every explanation of up to ten animals and shares no code with the server.
 - src/inference.tests compares one trait's chances and proofs with another slow model, for 3,000 small inbred families.
 - src/doubt.tests does the test-mating sum by hand, from the printed labels, for 200 families whose broods are too large for src/model/.
 - src/ancestry.tests compares shared ancestry with following every gene through small families.
-- No model can work out a tangled family, so src/health.tests and src/trial.tests compare its refusals, warnings and looks with those of a small one.
-- Three scripts run the built server. test/readme.py plays the dialogue above, test/shutdown.py stops it partway through a reply, and slow/full_notebook.py fills a notebook.
+- No model can work out a tangled family, so src/health.tests and src/trial.tests compare its refusals, warnings and looks with those of a small one. src/factors.tests checks that the other pairs in a plan never decide whether one is too tangled.
+- Three scripts run the built server. test/readme.py plays the dialogues above, test/shutdown.py stops it partway through a reply, and slow/full_notebook.py fills a notebook.

@@ -1,5 +1,5 @@
 #!/usr/bin/env python3
-"""Plays README.md's dialogue against the built server, and restarts it to see that it was saved."""
+"""Plays README.md's dialogues against the built server, and restarts it to see what was saved."""
 import os
 import pathlib
 import socket
@@ -22,7 +22,9 @@ def replies_to(requests):
 
 
 readme = (pathlib.Path(__file__).resolve().parent.parent / "README.md").read_text()
-dialogue = readme.split("```text\n")[1].split("```")[0].splitlines()
-replies = replies_to(line[2:] for line in dialogue if line.startswith("> "))
-assert replies == [line for line in dialogue if not line.startswith("> ")], "\n".join(replies)
+for block in readme.split("```text\n")[1:]:
+    dialogue = block.split("```")[0].splitlines()
+    replies = replies_to(line[2:] for line in dialogue if line.startswith("> "))
+    assert replies == [line for line in dialogue if not line.startswith("> ")], "\n".join(replies)
 assert "  pip, female: snow, 66% possible het albino" in replies_to(["SEASON 1", "QUIT"])
+assert "OK 4 breeders" in replies_to(["BREEDERS", "QUIT"])
