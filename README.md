@@ -208,4 +208,4 @@ Reading commands, the list of breeders, shared ancestry, and that a correction c
 - src/doubt.tests does the test-mating sum by hand, from the printed labels, for 200 families whose broods are too large for src/model/.
 - src/ancestry.tests compares shared ancestry with following every gene through small families.
 - No model can work out a tangled family, so src/health.tests and src/trial.tests compare its refusals, warnings and looks with those of a small one. src/factors.tests checks that the other pairs in a plan never decide whether one is too tangled.
-- Three scripts run the built server. test/readme.py plays the dialogues above, test/shutdown.py stops it partway through a reply, and slow/full_notebook.py fills a notebook.
+- Four scripts run the built server. test/readme.py plays the dialogues above, test/shutdown.py stops it partway through a reply, slow/full_notebook.py fills a notebook, and slow/plan_speed.py compares a large colony's plans with its 500 trials, for figures and for time.

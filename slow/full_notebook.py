@@ -3,38 +3,9 @@
 
 Run it in an empty folder, with the program's path in PROGRAM and a free port in PORT.
 """
-import contextlib
-import os
-import socket
-import subprocess
 from fractions import Fraction
 
-
-@contextlib.contextmanager
-def dialogue():
-    port = os.environ["PORT"]
-    server = subprocess.Popen([os.environ["PROGRAM"], "--port", port], stdout=subprocess.PIPE)
-    try:
-        assert server.stdout.readline().startswith(b"listening")
-        with socket.create_connection(("127.0.0.1", int(port)), timeout=120) as connection:
-            stream = connection.makefile("rw")
-            assert stream.readline().startswith("OK Gecko")
-            yield stream
-    finally:
-        server.kill()
-        server.wait()
-
-
-def ask(stream, request, expected="OK"):
-    """Returns a reply's indented lines, and checks how its last line begins."""
-    stream.write(request + "\n")
-    stream.flush()
-    lines = []
-    while (line := stream.readline()).startswith("  "):
-        lines.append(line.strip())
-    assert line.startswith(expected), (request, line)
-    return lines
-
+from keeper import ask, dialogue
 
 with dialogue() as stream:
     ask(stream, "ANIMAL pa male")
@@ -83,3 +54,16 @@ with dialogue() as stream:
     assert "chance of het albino: 1 (presumed, doubtful)" in ask(stream, "SHOW pa")
     assert ask(stream, "TRIAL pa ma")[-2].startswith("doubtful: pa's presumed het albino")
     assert sum("(doubtful)" in label for label in ask(stream, "ANIMALS")) == 1
+
+    # The most breeders, with the most pairs, the most wanted traits and the most eggs.
+    everything = " ".join(f"t{number}" for number in range(30))
+    for number in range(50):
+        ask(stream, f"SEX egg{number} male")
+        ask(stream, f"BREEDER egg{number} dam{number}")
+    ask(stream, "BREEDER pa", "ERR full")
+    ask(stream, f"MORPH pa het albino {everything}")
+    for number in range(50):
+        ask(stream, f"MORPH egg{number} {everything}")
+    plan = ask(stream, f"PLAN het albino {everything} IN 50", "OK 2,500 pairs")
+    assert sum(" in 50 eggs, " in line for line in plan) == 20
+    assert "season 2 is open" in ask(stream, "MATES pa albino IN 50", "OK 3 pairs")[0]
