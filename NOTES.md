@@ -42,6 +42,6 @@ None.
 - HATCH refuses a name that is a defined trait, or is normal, het, super, male, female or unsexed, before it looks at the season. ANIMAL takes those names, and a trait may be named like an animal.
 - The notebook holds 32 traits, 5,000 animals in 60 generations, 100 marks, 100 breeders and 1,000 seasons.
 - There is one keeper, on this machine, so there is one notebook and no sign-in.
-- A request has no time limit. In a notebook that's built to be hard, with 5,000 animals and 32 uncertain traits, a HATCH takes half a minute, and other writes can wait that long for a CONFIRM.
+- A request has no time limit. In a notebook that's built to be hard, with 5,000 animals and 32 uncertain traits, a HATCH takes half a minute, and other writes can wait that long for a CONFIRM. A plan for 500 pairs among 3,000 line-bred animals takes about seven seconds for each uncertain trait that's wanted, and holds up no other connection.
 - The server hangs up after 30 idle minutes, after a line of over 4,096 bytes, and if an unknown command comes before any real one.
 - A shutdown gives a request about three seconds. After that, a write that was saved gets just "OK that is saved", with no labels or warnings. One that the disk hasn't confirmed gets "ERR down", which says that it may have been saved.
