@@ -1,12 +1,12 @@
 # Notes
 
 ## Open questions
-None.
+- Should REOPEN take a pair that has turned out to be unhealthy, for the sake of eggs that are already laid? The ticket for REOPEN doesn't say, and rule 3 lets no season open for such a pair, so it's refused with `ERR unhealthy`, as CONFIRM is. A late hatchling can still be entered by ANIMAL with its SIRE and DAM. It then counts in every chance, but isn't listed in the season.
 
 ## Rules that must always hold
 1. The odds that I'm shown are exact fractions, and they add up to one.
 2. My gecko is called a proven carrier only when my records leave no alternative.
-3. No season opens for a pair that could produce a combination I've marked unhealthy.
+3. No season opens, or reopens, for a pair that could produce a combination I've marked unhealthy.
 4. Every chance follows from all my records, with each hatchling counted once.
 5. My notebook never holds a family that inheritance makes impossible, and never turns away a hatchling just for being a surprise.
 6. What the server has confirmed is never lost, and what it has refused changes nothing.
@@ -16,6 +16,8 @@ None.
 10. A plan never offers a pair that TRIAL would refuse.
 11. A plan's chances are exact, and follow from all my records. More eggs never lower one, and it never exceeds the chance that the pair has the genes to give that morph.
 12. A plan never passes over a better pair that it could have offered.
+13. Reopening a season never changes its pair or its hatchlings, or any label or chance.
+14. A pair never has two open seasons.
 
 ## Other rules
 - Each trait is a gene of its own. None is linked to another or to sex, and none masks another's look.
@@ -28,7 +30,7 @@ None.
 - When the records need something that nothing suggested, only the explanations with the fewest such surprises count toward a chance. All of them count against a proof.
 - A parent that isn't recorded is presumed not to have any trait, and to be unrelated to everyone. For siblings to share one, enter a stand-in.
 - A mark covers any animal with at least those copies, so `snow` covers super snow, and `het albino` covers albino.
-- An unhealthy pair is refused at TRIAL, and checked again at CONFIRM. A refusal names three combinations and counts the rest. Animals and hatchlings are recorded whatever their health.
+- An unhealthy pair is refused at TRIAL, and checked again at CONFIRM and REOPEN. A refusal names three combinations and counts the rest. Animals and hatchlings are recorded whatever their health.
 - A season that turns out unhealthy stays open. While it could produce a marked combination, every write, SEASON and SEASONS warn of it. The open seasons are worked out together, so many of them can be too tangled when each one's trial isn't. A warning or a refusal that rests on a tangled trait says "chance unknown".
 - A trait that would take over two million multiplications in one family is too tangled. A trial leaves it out, and says so beside each look, as in "1/2 snow, not counting albino". Refusals and warnings count a copy as possible from each parent that any record suggests could have it, and none from one that's presumed not to.
 - A trial lists the 100 likeliest looks, and gives the rest one line. It names the ancestors where the two lines meet, and not theirs in turn.
@@ -36,7 +38,8 @@ None.
 - A breeder is male or female, and stays listed through any other correction. The list changes no label, chance, trial or season. BREEDER refuses an unknown name first, then an unsexed animal, then a list that's too long, and a name that's given twice counts once.
 - A plan judges each pair as its own TRIAL would, whoever else is a breeder. If a wanted trait is too tangled for a pair, it still has no chance when too few of the two may have the gene, as in a refusal.
 - A plan's IN and PERCENT are read from the end of the line, so a trait may be called in or percent. MATES checks its animal before it looks up the morph's traits. A plan that's refused ends the connection's trial, like any ERR.
-- A pair has one open season at a time. An animal may be in several, and the keeper says which one an egg is from. A closed season takes no hatchlings.
+- An animal may be in several open seasons, and the keeper says which one an egg is from. A closed season takes no hatchlings until it's reopened.
+- REOPEN needs no trial and no room for another season, and leaves the connection's trial as it was. It refuses for the pair's other open season before it looks at their health. A season that's already open is left alone, even if it's unhealthy.
 - A hatchling whose parents are corrected leaves its season.
 - A name is 1 to 40 of a-z, 0-9, - and _, and is printed in lower case. A trait's begins with a letter, and a new one's can't be a word that morphs or labels use, such as het, male or doubtful. A trait that's already called doubtful still works.
 - HATCH refuses a name that is a defined trait, or is normal, het, super, male, female or unsexed, before it looks at the season. ANIMAL takes those names, and a trait may be named like an animal.
