@@ -107,6 +107,7 @@ Capitals and commas don't matter. A *morph* is `normal`, or traits in these form
 | `CONFIRM` | Opens a season for this connection's trial. |
 | `HATCH season name [male\|female] [morph]` | Records a hatchling. Its name can't be a trait, a sex, `normal`, `het` or `super`, so a forgotten name is caught. |
 | `SEASONS`, `SEASON season`, `CLOSE season` | Lists the seasons, prints one's labels, or ends one. |
+| `REOPEN season` | Undoes a `CLOSE`, so the season takes hatchlings again. Like `CONFIRM`, it refuses a pair that has another season open, or is now unhealthy. |
 | `BREEDER name...`, `RETIRE name...` | Lists males and females as breeders, or takes them off the list. `BREEDERS` prints their labels. |
 | `PLAN morph IN eggs [PERCENT]` | Finds the pairs of breeders that are likeliest to give a morph in 1 to 50 eggs. |
 | `MATES name morph IN eggs [PERCENT]` | Does the same for one animal, breeder or not, with each breeder of the other sex. |
@@ -157,7 +158,7 @@ These are the rules in NOTES.md. The proofs take the store's word for what it sa
 - Only tested: That no other proof is missed, the rest of a label's words, which labels go in a reply, and the lines of SHOW and HATCH that give a chance and its witness.
 
 **3. No season opens for an unhealthy pair.**
-- Proved: Whatever the write, a new season's own sire and dam have passed the health check, on the records that are saved with it. A season keeps its pair and never reopens.
+- Proved: Whatever the write, a new season's own sire and dam have passed the health check, on the records that are saved with it. A season keeps its pair.
 - Proved: A pair passes exactly when each mark needs more copies of some trait than they have any chance of giving, by the odds that were worked out for that pair, or for a tangled trait by which of the two may have the gene. Even if those were wrong, no season opens for a pair who could produce a marked combination from the genes that they plainly have. Those are the traits that each shows, and the recessive ones that its parent or child shows.
 - Only tested: The odds of a gene that's less plain than that, such as a seller's het, and who may have it. So are reading a mark's words, remembering which pair CONFIRM is for, refusing at TRIAL, and the warnings about open seasons.
 

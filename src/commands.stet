@@ -35,10 +35,17 @@ pub fn run(edit state: State, command: Command) -> (Event, Notebook) {
 fn apply(edit state: State, command: Command) -> Event {
   claim if succeeds { health.clears_new_seasons(old state, state) }
 
-  // No other command opens a season.
+  // No other command adds a season.
   claim if command is not :open_season(_, _) {
     every id: SeasonId {
       if (old state).seasons.row(id) is none { state.seasons.row(id) is none }
+    }
+  }
+
+  // A closed season stays closed until it's the one that REOPEN names.
+  claim every id: SeasonId {
+    if (old state).seasons.row(id)?.is_open == false and state.seasons.row(id)?.is_open == true {
+      command is :reopen_season(named) and named == id
     }
   }
 
@@ -59,6 +66,7 @@ fn apply(edit state: State, command: Command) -> Event {
 
       :season_recorded(id)
     }
+    :reopen_season(id) => reopen_season(edit state, id)
     :set_breeders(names, is_breeder) => set_breeders(edit state, names, is_breeder)
     :correct(name, correction) => correct(edit state, name, correction)
     :forget(mistake) => :forgotten(forget(edit state, mistake))
@@ -118,6 +126,29 @@ fn open_season(edit state: State, first: Name, second: Name) -> Event {
   book = Notebook.of(state)
   pair = book.find_pair(first, second)
   season = Season { sire: book.entries[pair.sire].name, dam: book.entries[pair.dam].name }
+  check_can_open(book, pair, season)
+  check_room(state.seasons.size(), max_seasons, "seasons")
+  state.last_season += 1
+  state.seasons.insert(state.last_season, season)
+  :season_recorded(state.last_season)
+}
+
+fn reopen_season(edit state: State, id: SeasonId) -> Event {
+  // The records may have changed since the season first opened, so the pair is checked again.
+  claim if succeeds { health.clears_new_seasons(old state, state) }
+
+  book = Notebook.of(state)
+  season = book.season(id)
+  if not season.is_open {
+    reopened = Season { ..season, is_open: true }
+    check_can_open(book, book.pair_of(season), reopened)
+    state.seasons.put(id, reopened)
+  }
+
+  :season_recorded(id)
+}
+
+fn check_can_open(book: Notebook, pair: Pair, season: Season) {
   for id, other in book.seasons {
     if other == season {
       fail Refusal(:exists, "season {id} is already open for {book.pair_name(pair)}")
@@ -125,10 +156,6 @@ fn open_season(edit state: State, first: Name, second: Name) -> Event {
   }
 
   health.check_pair(book, pair)
-  check_room(state.seasons.size(), max_seasons, "seasons")
-  state.last_season += 1
-  state.seasons.insert(state.last_season, season)
-  :season_recorded(state.last_season)
 }
 
 fn hatch(edit state: State, id: SeasonId, name: Name, sex: Sex, mentions: [Mention]) -> Event {

@@ -5,7 +5,7 @@ import ./notebook { Notebook, Pair }
 import ./odds { Fraction }
 import ./records { Combination, Name, Season, SeasonId }
 import ./reply { Refusal }
-import ./state { State }
+import ./state { State, is_opening }
 
 // Any further risks are only counted.
 const max_named_risks = 3
@@ -49,11 +49,11 @@ spec fn falls_short(book: Notebook, pair: Pair, name: Name, needed: Copies) -> B
     and every copies in needed..3 { not forecast.could_give(parents, copies) }
 }
 
-// Whether each season that a change adds is for a sire and a dam who are cleared, on the same
-// records that are saved with it.
+// Whether each season that a change adds or reopens is for a sire and a dam who are cleared, on the
+// same records that are saved with it.
 pub spec fn clears_new_seasons(before: State, after: State) -> Bool {
   every id: SeasonId {
-    if before.seasons.row(id) is none and after.seasons.row(id) is some(season) {
+    if after.seasons.row(id) is some(season) and is_opening(before.seasons.row(id), season) {
       is_cleared_season(before, season)
         and identical(after.traits, before.traits)
         and identical(after.animals, before.animals)

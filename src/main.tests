@@ -117,6 +117,81 @@ test "a plan leaves the connection's trial as it was, unless it's refused" {
   })
 }
 
+// Checks the reply to each line.
+fn expect_replies(connection: Str, dialogue: [(Str, Str)]) {
+  for (line, reply) in dialogue { expect send(connection, line) == reply }
+}
+
+fn send_all(connection: Str, lines: [Str]) {
+  for line in lines { expect not send(connection, line).starts_with("ERR") }
+}
+
+test "a season that was closed too soon is reopened, one at a time for its pair, and stays so" {
+  with_server(() => {
+    send_all("before", [
+      "TRAIT albino recessive",
+      "ANIMAL mango male het albino",
+      "ANIMAL kiwi female 50% het albino",
+      "ANIMAL fern female",
+      "TRIAL mango kiwi",
+      "CONFIRM",
+      "HATCH 1 pip",
+      "CLOSE 1",
+    ])
+    expect send("before", "HATCH 1 sol") == "ERR closed: season 1 is closed"
+    expect_replies("keeper", [
+      ("REOPEN 1", "OK season 1: mango x kiwi, open, 1 hatchling"),
+      ("LABEL kiwi", "  kiwi, female: normal, 42% possible het albino\nOK 1 label"),
+    ])
+    expect send("keeper", "HATCH 1 sol").ends_with(
+      "  kiwi's chance of het albino: was 3/7, now 9/25\nOK sol is hatchling 2 of season 1"
+    )
+
+    // It's now an open season like any other.
+    first = "season 1: mango x kiwi, open, 2 hatchlings"
+    first_is_open = "ERR exists: season 1 is already open for mango x kiwi"
+    expect send("keeper", "REOPEN 1") == "OK {first}"
+    send_all("keeper", ["TRIAL mango kiwi"])
+    expect send("keeper", "CONFIRM") == first_is_open
+    send_all("keeper", ["BREEDER mango kiwi"])
+    expect send("keeper", "PLAN albino IN 1")
+      == "  mango x kiwi: 9/100 in 1 egg, 9/100 each, inbreeding 0, season 1 is open\nOK 1 pair"
+
+    // The pair's other open season is in the way.
+    second = "season 2: mango x kiwi, closed, 0 hatchlings"
+    send_all("keeper", ["CLOSE 1", "TRIAL mango kiwi", "CONFIRM"])
+    expect_replies("keeper", [
+      ("REOPEN 1", "ERR exists: season 2 is already open for mango x kiwi"),
+      ("HATCH 1 dot", "ERR closed: season 1 is closed"),
+      ("CLOSE 2", "OK {second}"),
+      ("REOPEN 1", "OK {first}"),
+      ("REOPEN 2", first_is_open),
+    ])
+
+    // The trial outlasts a REOPEN, and a season with another mate is no obstacle.
+    third = "season 3: mango x fern, open, 0 hatchlings"
+    send_all("keeper", ["CLOSE 1", "TRIAL mango fern", "REOPEN 2"])
+    expect_replies("keeper", [
+      ("CONFIRM", "OK {third}"),
+      ("CLOSE 2", "OK {second}"),
+      ("REOPEN 1", "OK {first}"),
+    ])
+
+    power_loss()
+    start([])
+    expect_replies("after", [
+      ("SEASONS", "  {first}\n  {second}\n  {third}\nOK 3 seasons"),
+      ("REOPEN", "ERR usage: REOPEN season"),
+      ("REOPEN one", "ERR usage: a season is given by its number"),
+      ("REOPEN 1 2", "ERR usage: REOPEN season"),
+      ("REOPEN 9", "ERR missing: there is no season 9"),
+      ("FORGET SEASON 2", "OK season 2 is forgotten"),
+      ("REOPEN 2", "ERR missing: there is no season 2"),
+    ])
+    expect send("after", "HELP").contains("  REOPEN season\n")
+  })
+}
+
 test "the breeders survive a power failure" {
   with_server(() => {
     enter_pair()

@@ -27,6 +27,7 @@ pub type Command =
   | open_season(first: Name, second: Name)  // What CONFIRM stands for, after a trial.
   | hatch(id: SeasonId, name: Name, sex: Sex, mentions: List<Mention>)
   | close_season(id: SeasonId)
+  | reopen_season(id: SeasonId)
   | set_breeders(names: List<Name>, is_breeder: Bool)
   | correct(name: Name, correction: Correction)
   | forget(Mistake)
@@ -56,6 +57,7 @@ pub const usages: List<Text> = [
   "CONFIRM",
   "HATCH season name [male|female] [morph]",
   "CLOSE season",
+  "REOPEN season",
   "SEASON season",
   "SEASONS",
   "BREEDER name...",
@@ -100,6 +102,7 @@ pub fn parse(line: [u8]) -> Request {
       :command(:hatch(parse_season(id), parse_name(name), sex else :unsexed, mentions))
     }
     ["close", id] => :command(:close_season(parse_season(id)))
+    ["reopen", id] => :command(:reopen_season(parse_season(id)))
     ["season", id] => :query(:season(parse_season(id)))
     ["seasons"] => :query(:seasons)
     ["breeder", _, ..] => :command(:set_breeders(parse_names(words[1..]), true))

@@ -75,6 +75,57 @@ test "an unhealthy surprise is recorded with a warning, and the pair gets no sec
   expect confirm(edit state, "pa", "ma") == "ERR unhealthy: {objection} (1/4)"
 }
 
+test "a season can be reopened again and again, with no label or chance changed" {
+  var state = season_of("het albino", "50% het albino")
+  queries = ["ANIMALS", "SHOW ma", "TRIAL pa ma", "SEASON 1", "SEASONS"]
+  for count in 1..=3 {
+    expect send(edit state, "HATCH 1 egg{count}").ends_with("is hatchling {count} of season 1")
+    before = queries.map(line => send(edit state, line))
+    closed = send(edit state, "CLOSE 1")
+    expect send(edit state, "HATCH 1 late") == "ERR closed: season 1 is closed"
+    expect send(edit state, "REOPEN 1") == closed.replace("closed", "open")
+    expect queries.map(line => send(edit state, line)) == before
+  }
+}
+
+test "a season doesn't reopen while its pair is unhealthy, but their late egg can be entered" {
+  var state = season_of("het albino", "50% het albino")
+  _ = send(edit state, "CLOSE 1")
+  _ = send(edit state, "UNHEALTHY albino")
+  expect send(edit state, "REOPEN 1") == "ERR unhealthy: pa x ma could produce albino (1/8)"
+  expect send(edit state, "HATCH 1 pip") == "ERR closed: season 1 is closed"
+
+  _ = send(edit state, "ANIMAL pip unsexed SIRE pa DAM ma")
+  expect send(edit state, "REOPEN 1") == "ERR unhealthy: pa x ma could produce albino (3/28)"
+
+  _ = send(edit state, "MORPH ma normal")
+  expect send(edit state, "REOPEN 1") == "OK season 1: pa x ma, open, 0 hatchlings"
+}
+
+test "an unhealthy pair's open season is left open by REOPEN, and is named for their closed one" {
+  var state = season_of("snow", "snow")
+  _ = send(edit state, "CLOSE 1")
+  _ = confirm(edit state, "pa", "ma")
+  _ = send(edit state, "UNHEALTHY super snow")
+  expect send(edit state, "REOPEN 2") == """
+      warning: in season 2, pa x ma could produce super snow
+    OK season 2: pa x ma, open, 0 hatchlings
+    """
+  expect send(edit state, "REOPEN 1") == "ERR exists: season 2 is already open for pa x ma"
+}
+
+test "a season reopens in a notebook that has no room for another" {
+  var state = season_of("normal", "normal")
+  for id in 1..=1_000 {
+    state.seasons.put(id, Season { sire: "pa", dam: "ma", is_open: false })
+    state.last_season = id
+  }
+
+  expect confirm(edit state, "pa", "ma") == "ERR full: the notebook has room for 1000 seasons"
+  expect send(edit state, "REOPEN 7") == "OK season 7: pa x ma, open, 0 hatchlings"
+  expect state.last_season == 1_000
+}
+
 test "a hatchling whose name was forgotten is refused, and changes no chance" {
   var state = season_of("snow, het albino", "snow, 50% het albino")
   for (words, word) in [

@@ -26,17 +26,17 @@ pub State is saved_state.Stored {
     // Inheritance can explain every family that's saved.
     proved require after.is_possible()
 
-    only_closes = after.seasons.all_changes(before.seasons, (_, was, now) => match (was, now) {
-      (some(old_season), some(season)) => season == Season { ..old_season, is_open: false }
+    same_pairs = after.seasons.all_changes(before.seasons, (_, was, now) => match (was, now) {
+      (some(old_season), some(season)) => season == Season { ..old_season, is_open: season.is_open }
       else => true
     })
 
-    kept_only_closes = tx.keeps_rule("a season keeps its pair, and never reopens", only_closes)
-    proved require kept_only_closes
+    kept_same_pairs = tx.keeps_rule("a season keeps its pair", same_pairs)
+    proved require kept_same_pairs
 
-    // No season opens for a pair whose family's looks show that it's unhealthy.
+    // No season opens or reopens for a pair whose family's looks show that it's unhealthy.
     proved require every id: SeasonId {
-      if before.seasons.row(id) is none and after.seasons.row(id) is some(season) {
+      if after.seasons.row(id) is some(season) and is_opening(before.seasons.row(id), season) {
         not after.is_plainly_unhealthy(season.sire, season.dam)
       }
     }
@@ -44,6 +44,11 @@ pub State is saved_state.Stored {
 }
 
 pub const database = saved_state.Database<State>.new()
+
+// Whether a change adds this season, or reopens it.
+pub spec fn is_opening(was: Season?, season: Season) -> Bool {
+  was is none or (was?.is_open == false and season.is_open)
+}
 
 // ## What the records mean
 

@@ -13,10 +13,10 @@ fn is_allowed(id: SeasonId, season: Season) -> Bool {
   tx.broken_rule is none
 }
 
-test "a season keeps its pair, and never reopens" {
+test "a season keeps its pair, whether it closes or reopens" {
   id = each(1, 2)
-  expect is_allowed(id, Season { sire: "pa", dam: "ma", is_open: false })
-  expect not is_allowed(id, Season { sire: "bo", dam: "ma", is_open: each(true, false) })
-  expect not is_allowed(id, Season { sire: "pa", dam: "jo", is_open: false })
-  expect not is_allowed(2, Season { sire: "pa", dam: "ma" })
+  is_open = each(true, false)
+  expect is_allowed(id, Season { sire: "pa", dam: "ma", is_open })
+  expect not is_allowed(id, Season { sire: "bo", dam: "ma", is_open })
+  expect not is_allowed(id, Season { sire: "pa", dam: "jo", is_open })
 }
