@@ -204,7 +204,7 @@ Reading commands, the list of breeders, shared ancestry, and that a correction c
 
 ## Tests
 
-- src/talk.tests plays random dialogues of several traits, marks, seasons, hatchlings, corrections and plans against the real server, with power failures. It checks the printed labels, odds, plans, refusals and warnings against src/model/, which tries every explanation of up to ten animals and shares no code with the server.
+- src/talk.tests plays random dialogues of several traits, marks, seasons, reopenings, hatchlings, corrections and plans against the real server, with power failures. It checks the printed labels, odds, plans, refusals and warnings against src/model/, which tries every explanation of up to ten animals and shares no code with the server.
 - src/inference.tests compares one trait's chances and proofs with another slow model, for 3,000 small inbred families.
 - src/doubt.tests does the test-mating sum by hand, from the printed labels, for 200 families whose broods are too large for src/model/.
 - src/ancestry.tests compares shared ancestry with following every gene through small families.

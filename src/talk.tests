@@ -33,8 +33,13 @@ fn check_reply(edit model: Model, step: Step, reply: [Text]) {
   expect reply.size == expected.size
 }
 
-// Returns all that the server said.
-fn play(seed: u64, begins_with_test_mating: Bool = false, plans: Bool = false) -> List<Text> {
+// Returns all that the server said, with a line "REOPEN" before each answer to that command.
+fn play(
+  seed: u64,
+  begins_with_test_mating: Bool = false,
+  plans: Bool = false,
+  reopens: Bool = false,
+) -> List<Text> {
   var keeper = Keeper(seed), model = Model(), heard = List<Text>()
   scenarios.run(main.main, settings: ["--port", "8090"], () => {
     for turn in 0..80 {
@@ -42,10 +47,12 @@ fn play(seed: u64, begins_with_test_mating: Bool = false, plans: Bool = false) -
       var steps = if is_opening { keeper.test_mating() } else { keeper.next_steps(model.book) }
       if plans and is_opening { steps.append(keeper.doubted_plan()) }
       if plans { steps.append(keeper.planning_steps(model.book)) }
+      if reopens { steps.append(keeper.reopening_steps(model.book)) }
 
       for step in steps {
         reply = send(step.line())
         check_reply(edit model, step, reply)
+        if step is :reopen(_) { heard.push("REOPEN") }
         heard.append(reply)
         if keeper.one_in(50) {
           power_loss()
@@ -131,5 +138,24 @@ test "the dialogues with plans reach each kind of line" {
     "to have mates",
   ]
   all = heard.join("\n")
+  expect kinds.filter(words => not all.contains(words)) == []
+}
+
+test "a dialogue that reopens seasons agrees with the model" (seed: u64, plans: Bool) {
+  _ = play(seed, plans: plans, reopens: true)
+}
+
+test "the dialogues that reopen seasons reach each answer to REOPEN" {
+  var heard = List<Text>()
+  for seed in 0..8 { heard.append(play(u64(seed), reopens: true)) }
+
+  all = heard.join("\n")
+  kinds = [
+    "REOPEN\nOK season 2",
+    "REOPEN\nwarning",
+    "REOPEN\nERR exists",
+    "REOPEN\nERR missing",
+    "REOPEN\nERR unhealthy",
+  ]
   expect kinds.filter(words => not all.contains(words)) == []
 }

@@ -97,6 +97,7 @@ fn Model.carry_out(edit self, step: Step) -> List<Line> {
       season.is_open = false
       @save(@heading(@season(id)))
     }
+    :reopen(id) => @reopen(id)
     :forget_season(id) => {
       refuse_if(@book.season(id) is none, "missing")
       @book.seasons.retain(season => season.id != id)
@@ -262,6 +263,22 @@ fn Model.confirm(edit self) -> List<Line> {
   season = Season { id: @book.last_season, pair }
   @book.seasons.push(season)
   @save(@heading(season))
+}
+
+fn Model.reopen(edit self, id: Int) -> List<Line> {
+  Season { pair, is_open, .. } = @season(id)
+  for other in @book.seasons {
+    refuse_if(
+      other.id != id and other.is_open and other.pair == pair,
+      "exists: season {other.id} is already open for {pair.sire} x {pair.dam}",
+    )
+  }
+
+  if not is_open { @check_pair(pair) }
+
+  edit season = @book.season(id) else fail missing
+  season.is_open = true
+  @save(@heading(@season(id)))
 }
 
 fn Model.hatch(edit self, season: Season, name: Text, sex: Str, morph: Morph) -> List<Line> {

@@ -21,6 +21,7 @@ pub type Step =
   | confirm
   | hatch(id: Int, name: Text, sex: Text, morph: Morph)
   | close(id: Int)
+  | reopen(id: Int)
   | forget_season(id: Int)
   | season(id: Int)
   | seasons
@@ -54,6 +55,7 @@ pub fn Step.line(self) -> Text {
     :hatch(id, name, "unsexed", morph) => "HATCH {id} {name} {morph_words(morph)}"
     :hatch(id, name, sex, morph) => "HATCH {id} {name} {sex} {morph_words(morph)}"
     :close(id) => "CLOSE {id}"
+    :reopen(id) => "REOPEN {id}"
     :forget_season(id) => "FORGET SEASON {id}"
     :season(id) => "SEASON {id}"
     :seasons => "SEASONS"
@@ -167,6 +169,20 @@ pub fn Keeper.planning_steps(edit self, records: Book) -> List<Step> {
     4..=6 => [:plan(@goal())]
     7 => [:mates(name, @goal())]
     else => [@trial(records), :plan(@goal()), :confirm]
+  }
+}
+
+// She closes and reopens seasons, with a new one for the same pair or a new mark in between.
+pub fn Keeper.reopening_steps(edit self, records: Book) -> List<Step> {
+  id = @season(records)
+  pair = records.season(id)?.pair else return [:reopen(id)]
+  match @rng.below(9) {
+    0..=2 => [:reopen(id), :season(id)]
+    3 => [:close(id)]
+    4 => [:close(id), :trial(pair, false, false), :confirm, :reopen(id), :seasons]
+    5 => [:close(id), :mark(@mark()), :reopen(id), :seasons]
+    6 => [:close(id), @trial(records), :reopen(id), :confirm]
+    else => [:forget_mark(@pick(records.marks + [@mark()]))]
   }
 }
 
