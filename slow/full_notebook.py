@@ -40,6 +40,9 @@ with dialogue() as stream:
     reply = ask(stream, "MORPH pa albino " + " ".join(f"t{number}" for number in range(31)))
     assert sum(line.startswith("warning") for line in reply) == 1000
     ask(stream, "TRIAL pa ma", "ERR unhealthy")
+    ask(stream, "CLOSE 1000")
+    ask(stream, "REOPEN 1000", "ERR unhealthy")
+    assert len(ask(stream, "REOPEN 1", "OK season 1: pa x dam0, open, 5 hatchlings")) == 999
     labels = ask(stream, "ANIMALS", "OK 5,000 animals")
 
 with dialogue() as stream:
@@ -54,6 +57,11 @@ with dialogue() as stream:
     assert "chance of het albino: 1 (presumed, doubtful)" in ask(stream, "SHOW pa")
     assert ask(stream, "TRIAL pa ma")[-2].startswith("doubtful: pa's presumed het albino")
     assert sum("(doubtful)" in label for label in ask(stream, "ANIMALS")) == 1
+
+    # The last season's pair is healthy again.
+    labels = ask(stream, "ANIMALS")
+    ask(stream, "REOPEN 1000", "OK season 1000: pa x dam999, open, 3 hatchlings")
+    assert ask(stream, "ANIMALS") == labels
 
     # The most breeders, with the most pairs, the most wanted traits and the most eggs.
     everything = " ".join(f"t{number}" for number in range(30))

@@ -252,6 +252,50 @@ test "clients that act at once open one season, and each hatchling counts once" 
   })
 }
 
+// Seasons 1 and 2 are both closed.
+fn enter_closed_seasons() {
+  enter_pair()
+  for id in 1..=2 { send_all("keeper", ["TRIAL pa ma", "CONFIRM", "CLOSE {id}"]) }
+}
+
+test "clients that reopen and confirm at once give a pair one open season" {
+  with_server(() => {
+    enter_closed_seasons()
+    lines = ["REOPEN 1", "REOPEN 2", "CONFIRM"]
+    send_all("client-2", ["TRIAL pa ma"])
+    replies = simulate(only: [], () => tasks.map_index(3, i => send("client-{i}", lines[i])))
+
+    id = 1 + (replies.find_where(reply => reply.starts_with("OK")) else panic("one is accepted"))
+    expect replies.count(it => it == "ERR exists: season {id} is already open for pa x ma") == 2
+    expect send("keeper", "SEASONS").lines().filter(line => line.contains(", open"))
+      == ["  season {id}: pa x ma, open, 0 hatchlings"]
+  })
+}
+
+test "when a reopening races with a mark, it's either refused or warned about" {
+  with_server(() => {
+    enter_closed_seasons()
+    (reopened, marked) = simulate(
+      only: [],
+      () => tasks.all(() => send("keeper", "REOPEN 1"), () => send("helper", "UNHEALTHY albino")),
+    )
+    expect reopened.starts_with("ERR unhealthy") != marked.contains("warning: in season 1")
+  })
+}
+
+test "whatever fails, a confirmed reopening is kept, and it's safe to send it again" {
+  with_server(() => {
+    enter_closed_seasons()
+    reopened = "OK season 1: pa x ma, open, 0 hatchlings"
+    reply = simulate(() => send("keeper", "REOPEN 1"))
+
+    is_open = send("reader", "SEASON 1").ends_with(reopened)
+    if reply.starts_with("OK") { expect is_open }
+    if reply.contains("wasn't saved") { expect not is_open }
+    expect send("again", "REOPEN 1") == reopened
+  })
+}
+
 test "an animal that's refused after its row was written leaves no trace" {
   with_server(() => {
     enter_pair()
