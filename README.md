@@ -157,9 +157,9 @@ These are the rules in NOTES.md. The proofs take the store's word for what it sa
 - Proved: Where a label lists what an animal hides, it says "proven het albino" or "proven single-copy enigma" only if every way to explain the saved looks and parents gives that animal exactly one copy of that trait. No other phrase there begins with "proven". An animal that doesn't show a recessive trait, but has a parent or a child that does, is always labeled a proven het.
 - Only tested: That no other proof is missed, the rest of a label's words, which labels go in a reply, and the lines of SHOW and HATCH that give a chance and its witness.
 
-**3. No season opens for an unhealthy pair.**
-- Proved: Whatever the write, a new season's own sire and dam have passed the health check, on the records that are saved with it. A season keeps its pair.
-- Proved: A pair passes exactly when each mark needs more copies of some trait than they have any chance of giving, by the odds that were worked out for that pair, or for a tangled trait by which of the two may have the gene. Even if those were wrong, no season opens for a pair who could produce a marked combination from the genes that they plainly have. Those are the traits that each shows, and the recessive ones that its parent or child shows.
+**3. No season opens, or reopens, for an unhealthy pair.**
+- Proved: Whatever the write, a new or reopened season's own sire and dam have passed the health check, on the records that are saved with it. A season keeps its pair.
+- Proved: A pair passes exactly when each mark needs more copies of some trait than they have any chance of giving, by the odds that were worked out for that pair, or for a tangled trait by which of the two may have the gene. Even if those were wrong, no season opens or reopens for a pair who could produce a marked combination from the genes that they plainly have. Those are the traits that each shows, and the recessive ones that its parent or child shows.
 - Only tested: The odds of a gene that's less plain than that, such as a seller's het, and who may have it. So are reading a mark's words, remembering which pair CONFIRM is for, refusing at TRIAL, and the warnings about open seasons.
 
 **4. Every chance follows from all the records.**
@@ -199,6 +199,14 @@ These are the rules in NOTES.md. The proofs take the store's word for what it sa
 **12. A plan never passes over a better pair.**
 - Proved: Of the pairs that weren't left out, as many are chosen as there's room for. They're in order of their three exact figures, and none of the rest is better than one of them.
 - Only tested: That every pair is looked at, that none is wrongly left out, and that a tie goes by name.
+
+**13. Reopening a season changes no pair, hatchling, label or chance.**
+- Proved: An accepted REOPEN leaves its season open, and changes nothing else that's saved. No other command reopens a season. REOPEN's own checks refuse a season only if it's closed, and its pair has another open or fails the health check.
+- Only tested: That labels and chances don't depend on whether a season is open, and that the connection keeps its trial.
+
+**14. A pair never has two open seasons.**
+- Proved: If no sire and dam have two open seasons before a write, none do after it.
+- Only tested: That the refusal names the season that's open.
 
 Reading commands, the list of breeders, shared ancestry, and that a correction changes what it says it does are only tested.
 

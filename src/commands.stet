@@ -6,7 +6,10 @@ import ./notebook { Notebook, Pair }
 import ./protocol { Command, Correction, Mistake }
 import ./records { Animal, Name, Season, SeasonId, Sex, Trait }
 import ./reply { Refusal }
-import ./state { State, max_animals, max_breeders, max_seasons, max_traits, max_unhealthy }
+import ./state {
+  State, keeps_one_open_season_per_pair, opens_none_plainly_unhealthy, max_animals, max_breeders,
+  max_seasons, max_traits, max_unhealthy,
+}
 
 // What a command did, for the reply that's worded once it has been saved.
 pub type Event =
@@ -26,6 +29,14 @@ pub fn run(edit state: State, command: Command) -> (Event, Notebook) {
   // And inheritance stops no command that leaves it possible, however surprising.
   claim if apply returned _ and Notebook.of(state) returns _ and state.is_possible() { succeeds }
 
+  // REOPEN leaves its season open, and changes nothing else in that record or any other.
+  claim if succeeds and command is :reopen_season(id) {
+    (old state).seasons.row(id) is some(season)
+      and state.seasons.row(id) == Season { ..season, is_open: true }
+      and state.seasons.differs_only_at((old state).seasons, id)
+      and identical(state, State { ..old state, seasons: state.seasons })
+  }
+
   event = apply(edit state, command)
   book = Notebook.of(state)
   book.check_inheritance()
@@ -34,6 +45,8 @@ pub fn run(edit state: State, command: Command) -> (Event, Notebook) {
 
 fn apply(edit state: State, command: Command) -> Event {
   claim if succeeds { health.clears_new_seasons(old state, state) }
+  claim if succeeds { opens_none_plainly_unhealthy(old state, state) }
+  claim if succeeds { keeps_one_open_season_per_pair(old state, state) }
 
   // No other command adds a season.
   claim if command is not :open_season(_, _) {
@@ -115,6 +128,8 @@ fn mark_unhealthy(edit state: State, mentions: [Mention]) -> Event {
 fn open_season(edit state: State, first: Name, second: Name) -> Event {
   // The records may have changed since the trial, so the pair is checked again.
   claim if succeeds { health.clears_new_seasons(old state, state) }
+  claim if succeeds { opens_none_plainly_unhealthy(old state, state) }
+  claim if succeeds { keeps_one_open_season_per_pair(old state, state) }
 
   // The season that's saved is for these two.
   claim if succeeds {
@@ -136,6 +151,18 @@ fn open_season(edit state: State, first: Name, second: Name) -> Event {
 fn reopen_season(edit state: State, id: SeasonId) -> Event {
   // The records may have changed since the season first opened, so the pair is checked again.
   claim if succeeds { health.clears_new_seasons(old state, state) }
+  claim if succeeds { opens_none_plainly_unhealthy(old state, state) }
+  claim if succeeds { keeps_one_open_season_per_pair(old state, state) }
+
+  // Only a closed season is refused, and only for its pair's other open season or their health.
+  claim if Notebook.of(old state) returns book
+      and book.seasons.get(id) is some(season)
+      and book.pair_of(season) returns pair {
+    succeeds
+      == (season.is_open
+        or (health.is_cleared(book, pair)
+          and every _, other in book.seasons { other != Season { ..season, is_open: true } }))
+  }
 
   book = Notebook.of(state)
   season = book.season(id)
@@ -149,6 +176,9 @@ fn reopen_season(edit state: State, id: SeasonId) -> Event {
 }
 
 fn check_can_open(book: Notebook, pair: Pair, season: Season) {
+  claim succeeds
+    == (health.is_cleared(book, pair) and every _, other in book.seasons { other != season })
+
   for id, other in book.seasons {
     if other == season {
       fail Refusal(:exists, "season {id} is already open for {book.pair_name(pair)}")

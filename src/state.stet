@@ -34,12 +34,11 @@ pub State is saved_state.Stored {
     kept_same_pairs = tx.keeps_rule("a season keeps its pair", same_pairs)
     proved require kept_same_pairs
 
+    // A pair never has two open seasons.
+    proved require keeps_one_open_season_per_pair(before, after)
+
     // No season opens or reopens for a pair whose family's looks show that it's unhealthy.
-    proved require every id: SeasonId {
-      if after.seasons.row(id) is some(season) and is_opening(before.seasons.row(id), season) {
-        not after.is_plainly_unhealthy(season.sire, season.dam)
-      }
-    }
+    proved require opens_none_plainly_unhealthy(before, after)
   }
 }
 
@@ -48,6 +47,33 @@ pub const database = saved_state.Database<State>.new()
 // Whether a change adds this season, or reopens it.
 pub spec fn is_opening(was: Season?, season: Season) -> Bool {
   was is none or (was?.is_open == false and season.is_open)
+}
+
+pub spec fn opens_none_plainly_unhealthy(before: State, after: State) -> Bool {
+  every id: SeasonId {
+    if after.seasons.row(id) is some(season) and is_opening(before.seasons.row(id), season) {
+      not after.is_plainly_unhealthy(season.sire, season.dam)
+    }
+  }
+}
+
+pub spec fn keeps_one_open_season_per_pair(before: State, after: State) -> Bool {
+  if before.has_one_open_season_per_pair() { after.has_one_open_season_per_pair() }
+}
+
+spec fn State.has_one_open_season_per_pair(self) -> Bool {
+  every id: SeasonId {
+    every other_id: SeasonId {
+      if @seasons.row(id) is some(season) and @seasons.row(other_id) is some(other) {
+        if season.is_open
+            and other.is_open
+            and season.sire == other.sire
+            and season.dam == other.dam {
+          id == other_id
+        }
+      }
+    }
+  }
 }
 
 // ## What the records mean
