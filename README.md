@@ -148,10 +148,12 @@ It has limits. It counts only an animal's own children, and not its grandchildre
 
 These are the rules in NOTES.md. The proofs take the store's word for what it saves and reads, and most say nothing of a request that panics. src/mendel.stet and the end of src/state.stet define what it means for genes to explain the records.
 
+One gap runs through several rules: that a chance is the right figure is only tested, whether it's in a label, a trial or a plan. A *tangled* trait is one whose chances can't be worked out, because the family has too many loops.
+
 **1. Odds are exact, and add up to one.**
-- Proved: An egg's odds add up to one, for each trait and for its whole look, and reducing a fraction keeps its value. Each look of a trait has the odds of just the copies that give it.
+- Proved: An egg's odds add up to one, for each trait and for its whole look, and reducing a fraction keeps its value. The odds of showing a trait agree with the odds of having no, one or two copies of it.
 - Checked on every call: The greatest common divisor that reduces a fraction divides it exactly.
-- Only tested: Printing the odds, each beside its own look, and with any tangled trait that it doesn't count.
+- Only tested: That the likeliest looks come first, that each is printed beside its own odds, and that it names any tangled trait that it doesn't count.
 
 **2. "Proven" means that there's no alternative.**
 - Proved: Where a label lists what an animal hides, it says "proven het albino" or "proven single-copy enigma" only if every way to explain the saved looks and parents gives that animal exactly one copy of that trait. No other phrase there begins with "proven". An animal that doesn't show a recessive trait, but has a parent or a child that does, is always labeled a proven het.
@@ -159,21 +161,22 @@ These are the rules in NOTES.md. The proofs take the store's word for what it sa
 
 **3. No season opens, or reopens, for an unhealthy pair.**
 - Proved: Whatever the write, a new or reopened season's own sire and dam have passed the health check, on the records that are saved with it. A season keeps its pair.
-- Proved: A pair passes exactly when each mark needs more copies of some trait than they have any chance of giving, by the odds that were worked out for that pair, or for a tangled trait by which of the two may have the gene. Even if those were wrong, no season opens or reopens for a pair who could produce a marked combination from the genes that they plainly have. Those are the traits that each shows, and the recessive ones that its parent or child shows.
-- Only tested: The odds of a gene that's less plain than that, such as a seller's het, and who may have it. So are reading a mark's words, remembering which pair CONFIRM is for, refusing at TRIAL, and the warnings about open seasons.
+- Proved: No season opens or reopens for a pair who could produce a marked combination from the genes that they plainly have. Those are the traits that each shows, and the recessive ones that its parent or child shows.
+- Proved: A pair passes the check exactly when no marked combination can come from the genes that the server finds they may have.
+- Only tested: Finding the genes that aren't plain, such as a seller's het. So it isn't proved that a safe pair is allowed, and with a tangled trait one may be refused. Also only tested are reading a mark's words, remembering which pair CONFIRM is for, refusing at TRIAL, and the warnings about open seasons.
 
 **4. Every chance follows from all the records.**
 - Proved: The family that chances are worked out from has just the saved animals, with their saved parents. A hatchling is saved under a new name, as a child of its season's pair.
 - Checked on every call: Putting that family in order neither drops an animal nor repeats one.
-- Only tested: The chances themselves, and that clients who act at once don't count anything twice.
+- Only tested: That an animal is saved with the morph that you typed, that a seller's chance is counted, and that clients who act at once don't count anything twice.
 
 **5. No family is impossible, and no surprise is turned away.**
 - Proved: After any write, some genes explain every saved animal's look and parents, for every trait. The check of inheritance refuses a write only if none could. A hatchling isn't refused before that check if it has a new name that rule 7 allows, an open season, a valid morph with no stated chances, and a place in the notebook and the family tree.
 - Only tested: Reading a morph, and the family tree's own refusals: a missing parent, one of the wrong sex, an animal that's its own ancestor, and too many generations.
 
 **6. What's confirmed is kept, and what's refused changes nothing.**
-- Proved: A request makes at most one change, and a write is refused only if the store doesn't confirm it, and accepted only if it does.
-- Only tested: Wording and sending that answer, that confirmed writes survive crashes, disk faults and shutdowns, and that refused ones change nothing.
+- Proved: A request makes at most one change. A write is accepted exactly when the store confirms that it's saved.
+- Only tested: Wording and sending that answer, that confirmed writes survive crashes, disk faults and shutdowns, and that refused ones change nothing. The exception is an `ERR down` that says the write may have been saved.
 
 **7. A HATCH with a forgotten name records nothing.**
 - Proved: HATCH never saves a name that is a defined trait, or is normal, het, super, male, female or unsexed.
@@ -197,8 +200,8 @@ These are the rules in NOTES.md. The proofs take the store's word for what it sa
 - Only tested: Those odds, that the figures are the exact chances, and printing them.
 
 **12. A plan never passes over a better pair.**
-- Proved: Of the pairs that weren't left out, as many are chosen as there's room for. They're in order of their three exact figures, and none of the rest is better than one of them.
-- Only tested: That every pair is looked at, that none is wrongly left out, and that a tie goes by name.
+- Proved: Of the pairs that weren't left out, none is passed over for a worse one. The list is as long as there's room for, and is in order of its three figures, before any rounding.
+- Only tested: That every pair is looked at, that none is wrongly left out or listed twice, and that a tie goes by name.
 
 **13. Reopening a season changes no pair, hatchling, label or chance.**
 - Proved: An accepted REOPEN leaves its season open, and changes nothing else that's saved. No other command reopens a season. REOPEN's own checks refuse a season only if it's closed, and its pair has another open or fails the health check.
