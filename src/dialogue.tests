@@ -104,3 +104,30 @@ pub fn breeding_group() -> State {
     "BREEDER mango ghost kiwi fern dot",
   ])
 }
+
+// Generation 0 is bought in, and its sires are said to have `hets`. In each later one, dam j has a
+// son and a daughter by the next sire along. So m3-0 and f3-0 are f2-0's.
+pub fn line_bred(sires: Size, dams: Size, generations: Size, hets: Str) -> State {
+  var state = rack([])
+  for at in 0..sires {
+    expect send(edit state, "ANIMAL m0-{at} male {hets}").ends_with("recorded")
+  }
+
+  for at in 0..dams { _ = send(edit state, "ANIMAL f0-{at} female") }
+
+  for generation in 1..=generations {
+    for at in 0..dams {
+      sire: Name = "m{generation - 1}-{(at + generation) % sires}"
+      son = Animal { sex: :male, sire, dam: "f{generation - 1}-{at}", morph: Morph {} }
+      state.animals.insert("f{generation}-{at}", Animal { ..son, sex: :female })
+      state.animals.insert("m{generation}-{at}", son)
+    }
+  }
+
+  state
+}
+
+// A reply's indented lines.
+pub fn lines_of(reply: Str) -> List<Text> {
+  reply.lines().filter_map(line => line.strip_prefix("  ").map(it => "{it}"))
+}

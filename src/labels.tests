@@ -1,4 +1,4 @@
-import ./dialogue { rack, send }
+import ./dialogue { line_bred, lines_of, rack, send }
 
 test "what a seller says is never called proven" {
   (morph, label) = each(
@@ -58,4 +58,38 @@ test "a proven carrier's likely source isn't proven, since it could be the other
       ma, female: normal
     OK 3 labels
     """
+}
+
+// ## A colony that's only just simple enough to work out
+
+test "a line-bred colony's geckos have the same labels in a list as alone" {
+  set_time_limit(120s)
+  var state = line_bred(8, 8, 5, "het albino")
+  all = lines_of(send(edit state, "ANIMALS"))
+  expect all.has("f1-0, female: normal, 39% possible het albino")
+  expect all.has("m3-0, male: normal, 24% possible het albino")
+  expect all.has("f5-0, female: normal, 20% possible het albino")
+  expect all.size == 96 and not all.any(label => label.contains("chance unknown"))
+  for label in all {
+    expect lines_of(send(edit state, "LABEL {label.cut(',').0}")) == [label]
+  }
+
+  third = all.filter(label => label.contains("3-"))
+  names = third.map(label => label.cut(',').0).join(" ")
+  expect lines_of(send(edit state, "LABEL {names}")) == third
+  expect send(edit state, "BREEDER {names}") == "OK 16 breeders"
+  expect lines_of(send(edit state, "BREEDERS")) == third
+}
+
+test "a list keeps a doubt in a line-bred colony" {
+  var state = line_bred(8, 8, 5, "het albino")
+  _ = send(edit state, "ANIMAL lily female albino")
+  for at in 0..7 {
+    _ = send(edit state, "ANIMAL h{at} unsexed SIRE m0-0 DAM lily")
+  }
+
+  for request in ["LABEL m0-0", "ANIMALS"] {
+    expect lines_of(send(edit state, request))
+      .has("m0-0, male: normal, presumed het albino (doubtful)")
+  }
 }
