@@ -7,7 +7,10 @@ fn stated(numerator: Int, denominator: Int) -> Member {
 }
 
 fn chances(locus: Locus, group: List<Size>) -> List<Text> {
-  found = copies_odds(locus, [group])[0] else panic("too tangled")
+  exact_chances(copies_odds(locus, [group])[0] else panic("too tangled"))
+}
+
+fn exact_chances(found: Odds) -> List<Text> {
   List.filled_by(found.shares.size, at => found.chance(at).text())
 }
 
@@ -151,4 +154,22 @@ test "chances and proofs agree with trying every explanation" {
     pair = copies_odds(locus, [[sire, dam]])[0] else panic("too tangled")
     expect_odds_match(pair, likely, world => 3 * world.copies[sire] + world.copies[dam])
   }
+}
+
+test "an animal's odds never depend on which others are asked about, whatever the limit" {
+  var rng = random.new(1), known = 0, unknown = 0
+  mode = each(Mode.recessive, Mode.dominant)
+  for _ in 0..100 {
+    locus = random_family(edit rng, mode)
+    listed = List<List<Size>>.filled_by(2 + rng.below(12), _ => [rng.below(9)])
+    for limit in 0..150 {
+      for at, in_list in copies_odds(locus, listed, limit) {
+        alone = copies_odds(locus, [listed[at]], limit)[0]
+        expect in_list.map(it => exact_chances(it)) == alone.map(it => exact_chances(it))
+        if alone is none { unknown += 1 } else { known += 1 }
+      }
+    }
+  }
+
+  expect known > 1_000 and unknown > 1_000
 }
