@@ -211,13 +211,16 @@ One gap runs through several rules: that a chance is the right figure is only te
 - Proved: If no sire and dam have two open seasons before a write, none do after it.
 - Only tested: That the refusal names the season that's open.
 
+**15. A label never depends on who else is listed.**
+- Only tested: All of it.
+
 Reading commands, the list of breeders, shared ancestry, and that a correction changes what it says it does are only tested.
 
 ## Tests
 
 - src/talk.tests plays random dialogues of several traits, marks, seasons, reopenings, hatchlings, corrections and plans against the real server, with power failures. It checks the printed labels, odds, plans, refusals and warnings against src/model/, which tries every explanation of up to ten animals and shares no code with the server.
-- src/inference.tests compares one trait's chances and proofs with another slow model, for 3,000 small inbred families.
+- src/inference.tests compares one trait's chances and proofs with another slow model, for 3,000 small inbred families. It also checks that an animal's odds are the same in a list as alone, at every limit on a tangle.
 - src/doubt.tests does the test-mating sum by hand, from the printed labels, for 200 families whose broods are too large for src/model/.
 - src/ancestry.tests compares shared ancestry with following every gene through small families.
 - No model can work out a tangled family, so src/health.tests and src/trial.tests compare its refusals, warnings and looks with those of a small one. src/factors.tests checks that the other pairs in a plan never decide whether one is too tangled.
-- Four scripts run the built server. test/readme.py plays the dialogues above, test/shutdown.py stops it partway through a reply, slow/full_notebook.py fills a notebook, and slow/plan_speed.py compares a large colony's plans with its 500 trials, for figures and for time.
+- Five scripts run the built server. test/readme.py plays the dialogues above, test/colonies.py checks and times large colonies' replies, test/shutdown.py stops it partway through a reply, slow/full_notebook.py fills a notebook, and slow/plan_speed.py compares a large colony's plans with its 500 trials, for figures and for time.

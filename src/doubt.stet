@@ -78,15 +78,12 @@ fn suspect_broods(book: Notebook, trait_name: Name, animals: [Size]) -> Broods {
   broods
 }
 
-// A presumed het's children link it to its mates, so its own finding shows that their family can be
-// worked out. Asking about more of it costs a little more, which mustn't hide the doubt.
+// A presumed het's children link it to its mates, so they're no more tangled than it is.
 fn add_mates(book: Notebook, trait_name: Name, broods: Broods, edit known: Map<Size, Finding>) {
   mates = Set.of(broods.values().flat_map(it => it)).keys().filter(mate => not known.has(mate))
   if mates.is_empty() { return }
 
-  for index, finding in findings(book, trait_name, mates, cost_limit: Int.max_value()) {
-    known[mates[index]] = finding
-  }
+  for index, finding in findings(book, trait_name, mates) { known[mates[index]] = finding }
 }
 
 fn is_unlikely(book: Notebook, trait_name: Name, mates: [Size], is_het: fn(Size) -> Bool) -> Bool {

@@ -1,5 +1,5 @@
 import random { Rng }
-import ./dialogue { colony, confirm, rack, send }
+import ./dialogue { colony, confirm, line_bred, rack, send }
 import ./model/ratio { Ratio }
 import ./state { State }
 
@@ -144,18 +144,28 @@ test "doubt lifts no refusal and no warning" {
   expect confirm(edit state, "mango", "fern") == refusal
 }
 
-test "mates count even if asking about them would pass the limit on a tangle" {
+test "mates count in a family that's only just simple enough to work out" {
+  var state = line_bred(8, 8, 5, "het albino")
+  _ = send(edit state, "MORPH f0-0 het albino")
+  for number in 0..15 {
+    _ = send(edit state, "ANIMAL c{number} unsexed SIRE m0-1 DAM f0-0")
+  }
+
+  for name in ["m0-1", "f0-0"] {
+    expect label(edit state, name).ends_with("presumed het albino (doubtful)")
+  }
+}
+
+test "nobody is doubted in a family that's just too tangled" {
   var state = colony(13)
   for name in ["m0", "f0"] { _ = send(edit state, "MORPH {name} enigma, het albino") }
   for number in 0..16 {
     _ = send(edit state, "ANIMAL c{number} unsexed SIRE m0 DAM f0 enigma")
   }
 
-  // This family is just over the limit. His finding stands for one from a family just under it.
   book = Notebook.of(state)
   (sire, dam) = (book.find("m0"), book.find("f0"))
   expect findings(book, "albino", [dam]) == [:too_tangled]
-  expect doubtful(book, "albino", [sire], [:presumed_present]).has(sire)
   expect doubtful_among(book, "albino", [sire]).is_empty()
 }
 

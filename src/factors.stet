@@ -8,13 +8,11 @@ pub data Factor { variables: List<Size>, cells: List<Weight> }
 
 // Each question is a list of variables, and its answer has a cell for each setting of them, as a
 // Factor does. It's none if the factors linked to it would take over `max_cost` multiplications.
+// A question about one variable adds nothing to that cost, so it never spoils another's answer.
 pub fn marginals(factors: [Factor], questions: [List<Size>], max_cost: Int) -> List<List<Weight>?> {
-  // A question joins in as a table of ones. Its answer is then the product of everything else.
-  steps = elimination.plan(questions + factors.map(factor => factor.variables))
-  var tables = questions.map(question => List.filled(1 << question.size, Weight.of(1)))
-  for factor in factors { tables.push(factor.cells) }
-
-  is_asked = asked_steps(steps, questions.size)
+  Layout { steps, added, hosts, is_asked } = Layout.of(factors, questions)
+  var tables = factors.map(factor => factor.cells)
+  for question in added { tables.push(List.filled(1 << question.size, Weight.of(1))) }
 
   // For a step, `outside` is the product of all the tables in its tree that don't lead to it.
   var outside = Map<Size, List<Weight>>(), is_needed = List.filled(steps.size, false)
@@ -27,18 +25,22 @@ pub fn marginals(factors: [Factor], questions: [List<Size>], max_cost: Int) -> L
     for input in step.inputs { is_needed[input] = is_needed[at] }
   }
 
-  for at in tables.size..steps.size {
+  given = tables.size
+  for at in given..steps.size {
     tables.push(if is_needed[at] { gather(steps, at, tables) } else { [] })
   }
 
-  for at in reverse questions.size..steps.size {
+  for at in reverse given..steps.size {
     around = outside.swap_remove(at) else continue
     for index, table in take spread(steps, at, tables, around, is_asked) {
       if not table.is_empty() { outside[steps[at].inputs[index]] = table }
     }
   }
 
-  List.filled_by(questions.size, at => outside.swap_remove(at))
+  List.filled_by(questions.size, at => {
+    host = hosts[at]
+    some(answer(questions[at], steps[host].kept, tables[host], try outside.get(host)))
+  })
 }
 
 // The same, but a question is left unanswered just when it would be if it were the only one. An
@@ -51,11 +53,10 @@ pub fn separate_marginals(
   var answers = marginals(factors, questions, max_cost)
   if questions.size == 1 { return answers }
 
-  scopes = factors.map(factor => factor.variables)
   for at, question in questions {
     if answers[at] is none {
       answers[at] = marginals(factors, [question], max_cost)[0]
-    } else if not is_affordable(question, scopes, max_cost) {
+    } else if not is_affordable(factors, question, max_cost) {
       // The planner doesn't always find the best order, so other questions can even help it.
       answers[at] = none
     }
@@ -64,22 +65,58 @@ pub fn separate_marginals(
   answers
 }
 
-fn is_affordable(question: List<Size>, scopes: [List<Size>], max_cost: Int) -> Bool {
+fn is_affordable(factors: [Factor], question: List<Size>, max_cost: Int) -> Bool {
   if question.is_empty() { return true }
 
-  steps = elimination.plan([question] + scopes)
-  last = asked_steps(steps, 1).find_last_where(it => it) else panic("the question is a step")
-  is_affordable_end(steps[last], max_cost)
+  layout = Layout.of(factors, [question])
+  last = layout.is_asked.find_last_where(it => it) else panic("the question has a host")
+  is_affordable_end(layout.steps[last], max_cost)
 }
 
-// Which steps the questions lead to. They're the first steps themselves.
-fn asked_steps(steps: [Step], questions: Size) -> List<Bool> {
-  var is_asked = List<Bool>()
-  for at, step in steps {
-    is_asked.push(at < questions or step.inputs.any(input => is_asked[input]))
+// Each question is answered at a table that has its variables, which is its host. For one variable,
+// a factor will do. Any other question is added as a table of ones.
+type Layout {
+  steps: List<Step>,  // The first are the factors, and then the added questions.
+  added: List<List<Size>>,
+  hosts: List<Size>,
+  is_asked: List<Bool>,  // Which steps the hosts lead to.
+}
+
+fn Layout.of(factors: [Factor], questions: [List<Size>]) -> Layout {
+  var first_factor = Map<Size, Size>()
+  for at, factor in reverse factors {
+    for variable in factor.variables { first_factor[variable] = at }
   }
 
-  is_asked
+  var added = List<List<Size>>(), hosts = List<Size>()
+  for question in questions {
+    if question is [only] and first_factor.get(only) is some(at) {
+      hosts.push(at)
+    } else {
+      hosts.push(factors.size + added.size)
+      added.push(question)
+    }
+  }
+
+  steps = elimination.plan(factors.map(factor => factor.variables) + added)
+  var is_asked = List.filled(steps.size, false)
+  for host in hosts { is_asked[host] = true }
+  for at, step in steps {
+    if step.inputs.any(input => is_asked[input]) { is_asked[at] = true }
+  }
+
+  Layout { steps, added, hosts, is_asked }
+}
+
+// Multiplies a host's table by what's outside it, and sums out all but the question's variables.
+fn answer(question: [Size], variables: [Size], table: [Weight], around: [Weight]) -> List<Weight> {
+  bits = bits_of(question, variables)
+  var sums = List.filled(1 << question.size, Weight.of(0))
+  for cell, weight in table {
+    sums[select_bits(cell, bits)].add(weight.times(around[cell]))
+  }
+
+  sums
 }
 
 fn is_affordable_end(step: Step, max_cost: Int) -> Bool {
@@ -89,11 +126,11 @@ fn is_affordable_end(step: Step, max_cost: Int) -> Bool {
 // For each of a step's inputs, which bit of the step's cells each of its variables is.
 fn input_bits(steps: [Step], at: Size) -> List<List<Size>> {
   variables = steps[at].variables()
-  steps[at].inputs.map(
-    input => steps[input].kept.map(
-      variable => variables.find(variable) else panic("a step has all of its inputs' variables")
-    )
-  )
+  steps[at].inputs.map(input => bits_of(steps[input].kept, variables))
+}
+
+fn bits_of(wanted: [Size], variables: [Size]) -> List<Size> {
+  wanted.map(variable => variables.find(variable) else panic("the table has that variable"))
 }
 
 fn select_bits(cell: Int, bits: [Size]) -> Int {

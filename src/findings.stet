@@ -34,22 +34,18 @@ pub spec fn Finding.is_fair(self, saved: State, name: Name, trait_name: Name) ->
   }
 }
 
-pub fn findings(
-  book: Notebook,
-  trait_name: Name,
-  animals: [Size],
-  cost_limit: Int = inference.max_cost,
-) -> List<Finding> {
+// An animal's finding is the same whichever others are asked about.
+pub fn findings(book: Notebook, trait_name: Name, animals: [Size]) -> List<Finding> {
   claim result.size == animals.size
   claim every index, found in result {
     book.entries.get(animals[index]) is some(entry)
       and found.is_fair(book.saved, entry.name, trait_name)
   }
 
-  findings_at(book.locus(trait_name), animals, cost_limit)
+  findings_at(book.locus(trait_name), animals)
 }
 
-fn findings_at(locus: Locus, animals: [Size], cost_limit: Int) -> List<Finding> {
+fn findings_at(locus: Locus, animals: [Size]) -> List<Finding> {
   claim result.size == animals.size
 
   // Whatever the odds say, a proof means that the records leave no alternative.
@@ -70,7 +66,7 @@ fn findings_at(locus: Locus, animals: [Size], cost_limit: Int) -> List<Finding> 
 
   witnesses = locus.witnesses()
   groups = List<List<Size>>.filled_by(animals.size, index => [animals[index]])
-  all_odds = inference.copies_odds(locus, groups, cost_limit)
+  all_odds = inference.copies_odds(locus, groups)
   var all = List<Finding>()
   for index, at in animals {
     all.push(

@@ -7,9 +7,10 @@ import ./odds { Odds }
 import ./weight { Weight }
 
 // The most multiplications for one trait in one family, which is about a second's work.
-pub const max_cost = 2_000_000
+const max_cost = 2_000_000
 
-// Groups that are asked about together can be too tangled when each one alone isn't.
+// Pairs that are asked about together can be too tangled when each one alone isn't. Single animals
+// can't.
 pub type Asking = together | separately
 
 // Returns the odds of how many copies each group's members have. For one animal, the outcome is its
