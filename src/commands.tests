@@ -142,6 +142,56 @@ test "a correction can't contradict the other records, or remove what they need"
   }
 }
 
+fn albino_dams_hatchling() -> State {
+  var state = rack([
+    "ANIMAL mango male",
+    "ANIMAL rex male",
+    "ANIMAL ghost male albino",
+    "ANIMAL lily female albino",
+    "UNHEALTHY albino",
+  ])
+  _ = confirm(edit state, "mango", "lily")
+  expect send(edit state, "HATCH 1 pip female").ends_with("hatchling 1 of season 1")
+  state
+}
+
+test "correcting one parent keeps the other, and says when it ends a place in a season" {
+  var state = albino_dams_hatchling()
+  label = "  pip, female: normal, proven het albino\n"
+  expect send(edit state, "PARENTS pip SIRE mango") == "{label}OK pip is recorded"
+  expect send(edit state, "SEASON 1").ends_with("1 hatchling")
+
+  expect send(edit state, "PARENTS pip SIRE rex")
+    == "{label}  pip is no longer in season 1\nOK pip is recorded"
+  expect send(edit state, "SEASON 1").ends_with("0 hatchlings")
+  expect send(edit state, "SHOW pip").contains("  sire: rex\n  dam: lily\n")
+  expect send(edit state, "TRIAL ghost pip")
+    == "ERR unhealthy: ghost x pip could produce albino (1/2)"
+
+  expect send(edit state, "PARENTS pip UNKNOWN") == "  pip, female: normal\nOK pip is recorded"
+  _ = send(edit state, "PARENTS pip DAM lily")
+  expect send(edit state, "SHOW pip").starts_with("{label}  dam: lily\n  chance")
+}
+
+test "a correction of one parent is judged with the other in place" {
+  var state = rack([
+    "ANIMAL tom male snow",
+    "ANIMAL rex male",
+    "ANIMAL dot female",
+    "ANIMAL ivy female snow",
+    "ANIMAL kit unsexed SIRE tom DAM dot snow",
+  ])
+  expect send(edit state, "PARENTS kit SIRE rex")
+    == "ERR impossible: kit (snow) can't come from rex (not snow) and dot (not snow)"
+  expect send(edit state, "SHOW kit").contains("  sire: tom\n  dam: dot\n")
+
+  for parent in ["DAM ivy", "SIRE rex"] {
+    expect send(edit state, "PARENTS kit {parent}").ends_with("OK kit is recorded")
+  }
+
+  expect send(edit state, "SHOW kit").contains("  sire: rex\n  dam: ivy\n")
+}
+
 test "what nothing needs can be forgotten once, and a season's number isn't used again" {
   var state = proven_pair()
   _ = send(edit state, "UNHEALTHY super enigma")
