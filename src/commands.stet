@@ -62,6 +62,17 @@ fn apply(edit state: State, command: Command) -> Event {
     }
   }
 
+  // No command loses an animal's parent, or its place in a season, by the way.
+  claim if succeeds {
+    every name: Name {
+      if (old state).animals.row(name) is some(was) and state.animals.row(name) is some(now) {
+        has_parents_as_told(command, name, was, now)
+          and now.hatched_in
+            == if now.sire == was.sire and now.dam == was.dam { was.hatched_in } else { none }
+      }
+    }
+  }
+
   match command {
     :define_trait(name, mode) => define_trait(edit state, name, mode)
     :add_animal(name, sex, parents, mentions) => {
@@ -83,6 +94,16 @@ fn apply(edit state: State, command: Command) -> Event {
     :set_breeders(names, is_breeder) => set_breeders(edit state, names, is_breeder)
     :correct(name, correction) => correct(edit state, name, correction)
     :forget(mistake) => :forgotten(forget(edit state, mistake))
+  }
+}
+
+// Whether an animal has each parent that a command names for it, and otherwise the one that it had.
+spec fn has_parents_as_told(command: Command, name: Name, was: Animal, now: Animal) -> Bool {
+  match command {
+    :correct(named, :unknown_parents) if named == name => now.sire is none and now.dam is none
+    :correct(named, :parents(told)) if named == name =>
+      now.sire == (told.sire else was.sire) and now.dam == (told.dam else was.dam)
+    else => now.sire == was.sire and now.dam == was.dam
   }
 }
 
@@ -277,6 +298,7 @@ fn correct(edit state: State, name: Name, correction: Correction) -> Event {
       animal.sire = parents.sire
       animal.dam = parents.dam
     }
+    :unknown_parents => animal = Animal { ..animal, sire: none, dam: none, hatched_in: none }
   }
 
   check_stated_chances(name, animal)

@@ -32,7 +32,7 @@ pub type Command =
   | correct(name: Name, correction: Correction)
   | forget(Mistake)
 
-pub type Correction = sex(Sex) | morph(List<Mention>) | parents(Parents)
+pub type Correction = sex(Sex) | morph(List<Mention>) | parents(Parents) | unknown_parents
 
 pub type Mistake = animal(Name) | trait_name(Name) | unhealthy(List<Mention>) | season(SeasonId)
 
@@ -112,7 +112,7 @@ pub fn parse(line: [u8]) -> Request {
     ["mates", name, ..] => :query(:mates(parse_name(name), parse_goal("mates", words[2..])))
     ["sex", name, sex] => correct(name, :sex(parse_sex(sex)))
     ["morph", name, _, ..] => correct(name, :morph(description.parse(words[2..])))
-    ["parents", name, "unknown"] => correct(name, :parents(Parents {}))
+    ["parents", name, "unknown"] => correct(name, :unknown_parents)
     ["parents", name, _, ..] => {
       (parents, length) = parse_parents(words[2..])
       if 2 + length != words.size { fail misuse("parents") }

@@ -107,6 +107,7 @@ test "the random dialogues reach each kind of reply" {
     " more",
     ", closed, ",
     "season 1 is forgotten",
+    "is no longer in season",
     "ERR closed",
     "ERR impossible",
     "ERR needed",

@@ -59,8 +59,11 @@ fn Model.carry_out(edit self, step: Step) -> List<Line> {
     :set_sex(name, sex) => @correct(name, (edit gecko) => { gecko.sex = sex })
     :set_morph(name, morph) => @correct(name, (edit gecko) => { gecko.morph = morph })
     :set_parents(name, sire, dam) => @correct(name, (edit gecko) => {
-      if gecko.sire != sire or gecko.dam != dam { gecko.hatched_in = none }
-      (gecko.sire, gecko.dam) = (sire, dam)
+      had = gecko.parents()
+      if sire is none and dam is none { (gecko.sire, gecko.dam) = (none, none) }
+      if sire is not none { gecko.sire = sire }
+      if dam is not none { gecko.dam = dam }
+      if gecko.parents() != had { gecko.hatched_in = none }
     })
     :forget_animal(name) => {
       refuse_if(@book.geckos.swap_remove(name) is none, "missing")
@@ -160,9 +163,9 @@ fn Model.ending(self, summary: Str) -> List<Line> {
   exactly(warnings + ["OK {summary}"])
 }
 
-fn Model.save_animal(edit self, name: Str) -> List<Line> {
+fn Model.save_animal(edit self, name: Str, losses: [Text] = []) -> List<Line> {
   ending = @save("{name} is recorded")
-  exactly(@labels([name])) + ending
+  exactly(@labels([name]) + losses) + ending
 }
 
 fn Model.save_without(edit self, what: Str) -> List<Line> {
@@ -172,8 +175,17 @@ fn Model.save_without(edit self, what: Str) -> List<Line> {
 
 fn Model.correct(edit self, name: Str, change: fn(edit Gecko)) -> List<Line> {
   refuse_if(not @book.geckos.has(name), "missing")
+  before = copy @book
   change(edit @book.gecko(name))
-  @save_animal(name)
+
+  var losses = List<Text>()
+  for season in @book.seasons {
+    if before.hatchlings(season.id) != @book.hatchlings(season.id) {
+      losses.push("{name} is no longer in season {season.id}")
+    }
+  }
+
+  @save_animal(name, losses)
 }
 
 fn Model.labels(self, names: [Text]) -> List<Text> {
