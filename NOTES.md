@@ -19,6 +19,7 @@
 13. Reopening a season never changes its pair or its hatchlings, or any label or chance.
 14. A pair never has two open seasons.
 15. A gecko's label never depends on who else is listed.
+16. A correction never silently drops a parent or a place in a season.
 
 ## Other rules
 - Each trait is a gene of its own. None is linked to another or to sex, and none masks another's look.
@@ -41,11 +42,11 @@
 - A plan's IN and PERCENT are read from the end of the line, so a trait may be called in or percent. MATES checks its animal before it looks up the morph's traits. A plan that's refused ends the connection's trial, like any ERR.
 - An animal may be in several open seasons, and the keeper says which one an egg is from. A closed season takes no hatchlings until it's reopened.
 - REOPEN needs no trial and no room for another season, and leaves the connection's trial as it was. It refuses for the pair's other open season before it looks at their health. A season that's already open is left alone, even if it's unhealthy.
-- A hatchling whose parents are corrected leaves its season.
+- A hatchling that has left its season doesn't go back, even if its old parents are named again.
 - A name is 1 to 40 of a-z, 0-9, - and _, and is printed in lower case. A trait's begins with a letter, and a new one's can't be a word that morphs or labels use, such as het, male or doubtful. A trait that's already called doubtful still works.
 - HATCH refuses a name that is a defined trait, or is normal, het, super, male, female or unsexed, before it looks at the season. ANIMAL takes those names, and a trait may be named like an animal.
 - The notebook holds 32 traits, 5,000 animals in 60 generations, 100 marks, 100 breeders and 1,000 seasons.
 - There is one keeper, on this machine, so there is one notebook and no sign-in.
 - A request has no time limit. In a notebook that's built to be hard, with 5,000 animals and 32 uncertain traits, a HATCH takes half a minute, and other writes can wait that long for a CONFIRM. A plan for 500 pairs among 3,000 line-bred animals takes about seven seconds for each uncertain trait that's wanted, and holds up no other connection.
 - The server hangs up after 30 idle minutes, after a line of over 4,096 bytes, and if an unknown command comes before any real one.
-- A shutdown gives a request about three seconds. After that, a write that was saved gets just "OK that is saved", with no labels or warnings. One that the disk hasn't confirmed gets "ERR down", which says that it may have been saved.
+- A shutdown gives a request about three seconds. After that, a write that was saved gets "OK that is saved", with what a correction dropped but no labels or warnings. One that the disk hasn't confirmed gets "ERR down", which says that it may have been saved.

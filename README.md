@@ -111,7 +111,9 @@ Capitals and commas don't matter. A *morph* is `normal`, or traits in these form
 | `BREEDER name...`, `RETIRE name...` | Lists males and females as breeders, or takes them off the list. `BREEDERS` prints their labels. |
 | `PLAN morph IN eggs [PERCENT]` | Finds the pairs of breeders that are likeliest to give a morph in 1 to 50 eggs. |
 | `MATES name morph IN eggs [PERCENT]` | Does the same for one animal, breeder or not, with each breeder of the other sex. |
-| `SEX name sex`, `MORPH name morph`, `PARENTS name [SIRE name] [DAM name]`, `PARENTS name UNKNOWN` | Replaces that part of an animal's record. |
+| `SEX name sex`, `MORPH name morph` | Replaces that part of an animal's record. |
+| `PARENTS name [SIRE name] [DAM name]` | Corrects the parents that you name, and keeps any other. If one changes, a hatchling leaves its season, and the reply says `pip is no longer in season 1`. |
+| `PARENTS name UNKNOWN` | Removes both parents. To remove just one, send this and then name the other. |
 | `FORGET ANIMAL\|TRAIT\|UNHEALTHY\|SEASON ...` | Removes a record that no other mentions. |
 | `HELP`, `QUIT` | Lists the commands, or hangs up. |
 
@@ -214,7 +216,11 @@ One gap runs through several rules: that a chance is the right figure is only te
 **15. A label never depends on who else is listed.**
 - Only tested: All of it.
 
-Reading commands, the list of breeders, shared ancestry, and that a correction changes what it says it does are only tested.
+**16. A correction silently drops nothing.**
+- Proved: Whatever the write, an animal has each parent that PARENTS names for it, and otherwise keeps the one that it had, unless it's PARENTS UNKNOWN. A hatchling leaves its season exactly when a parent changes.
+- Only tested: The reply's line about the season.
+
+Reading commands, the list of breeders, shared ancestry, and that SEX and MORPH save what you typed are only tested.
 
 ## Tests
 

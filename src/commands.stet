@@ -15,6 +15,7 @@ import ./state {
 pub type Event =
   | trait_defined(name: Name)
   | animal_recorded(name: Name)
+  | corrected(name: Name, was: Animal, now: Animal)
   | marked_unhealthy(title: Text)
   | season_recorded(id: SeasonId)
   | hatched(id: SeasonId, name: Name, before: Notebook)
@@ -289,22 +290,23 @@ fn check_breeder(name: Name, animal: Animal) {
 }
 
 fn correct(edit state: State, name: Name, correction: Correction) -> Event {
-  var animal = state.animals.get(name) else fail notebook.no_animal(name)
+  was = state.animals.get(name) else fail notebook.no_animal(name)
+  var animal = copy was
   match correction {
     :sex(sex) => animal.sex = sex
     :morph(mentions) => animal.morph = description.to_morph(mentions, state.traits.all().to_map())
-    :parents(parents) => {
-      if (animal.sire, animal.dam) != (parents.sire, parents.dam) { animal.hatched_in = none }
-      animal.sire = parents.sire
-      animal.dam = parents.dam
+    :parents(named) => {
+      animal.sire = named.sire else was.sire
+      animal.dam = named.dam else was.dam
     }
-    :unknown_parents => animal = Animal { ..animal, sire: none, dam: none, hatched_in: none }
+    :unknown_parents => (animal.sire, animal.dam) = (none, none)
   }
 
+  if (animal.sire, animal.dam) != (was.sire, was.dam) { animal.hatched_in = none }
   check_stated_chances(name, animal)
   check_breeder(name, animal)
   state.animals.put(name, animal)
-  :animal_recorded(name)
+  :corrected(name, was, animal)
 }
 
 // Removes a record that nothing else depends on, and returns what to call it.

@@ -102,14 +102,15 @@ fn proven_pair() -> State {
 }
 
 test "a proof is withdrawn when the record behind it is corrected" {
-  (correction, chance, brood) = each(
+  (corrections, chance, brood) = each(
     ("MORPH pip normal", "33%", "1 hatchling"),
     ("FORGET ANIMAL pip", "50%", "0 hatchlings"),
-    ("PARENTS pip sire pa", "50%", "0 hatchlings"),
+    ("PARENTS pip unknown\nPARENTS pip sire pa", "50%", "0 hatchlings"),
     ("PARENTS pip unknown", "50%", "0 hatchlings"),
   )
   var state = proven_pair()
-  _ = send(edit state, correction)
+  for line in corrections.lines() { _ = send(edit state, line) }
+
   page = send(edit state, "SEASON 1")
   expect page.contains("ma, female: normal, {chance} possible het albino\n")
     and page.ends_with(brood)

@@ -69,9 +69,20 @@ fn describe(book: Notebook, event: Event) -> Reply {
     :hatched(id, name, before) => seasons.hatch_report(before, book, id, name)
     :breeders_set => Reply { summary: book.breeders().size.with_noun("breeder", "breeders") }
     :forgotten(what) => Reply { summary: "{what} is forgotten" }
-    :animal_recorded(name) => Reply {
+    :animal_recorded(name) | :corrected(name, _, _) => Reply {
       summary: "{name} is recorded",
-      lines: labels(book, [book.find(name)]),
+      lines: labels(book, [book.find(name)]) + losses(event),
     }
   }
+}
+
+// What a correction took from an animal without naming it.
+pub fn losses(event: Event) -> List<Text> {
+  :corrected(name, was, now) = event else return []
+  var lines = List<Text>()
+  if was.hatched_in is some(id) and now.hatched_in != id {
+    lines.push("{name} is no longer in season {id}")
+  }
+
+  lines
 }

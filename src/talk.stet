@@ -101,12 +101,13 @@ fn save(command: Command) -> Reply {
     fail Refusal(:down, "that may or may not have been saved; it's safe to send it again")
   }
 
-  // The change is on disk by now, so the reply is OK even if its details are cut short.
+  // The change is on disk by now, so the reply is OK even if its details are cut short. It still
+  // tells of any loss, which she couldn't ask about later.
   details = cores.compute(() => reports.announce(book, event)) catch _ {
     panic("an event only names records that were saved")
   }
 
-  details else Reply { summary: "that is saved" }
+  details else Reply { summary: "that is saved", lines: reports.losses(event) }
 }
 
 pub fn send_goodbye(socket: net.Conn, reason: listener.EndReason) {

@@ -39,7 +39,11 @@ def ask(stream, request, expected="OK"):
 
 def enter_tangled_family(stream):
     """Breeds each of 12 sires, who may carry any of 32 traits, with each of old's 12 daughters."""
-    ask(stream, "ANIMAL old male")
+    ask(stream, "ANIMAL pa male")
+    ask(stream, "ANIMAL ma female")
+    ask(stream, "TRIAL pa ma")
+    ask(stream, "CONFIRM")
+    ask(stream, "HATCH 1 old male")
     for number in range(12):
         ask(stream, f"ANIMAL m{number} male")
         ask(stream, f"ANIMAL f{number} female SIRE old")
@@ -71,7 +75,7 @@ with running_server() as server:
     # This puts old and his daughters in doubt too, so its label and warnings take about ten times
     # as long to work out as a shutdown waits.
     reply = reply_during_shutdown(server, keeper, "PARENTS old SIRE elder")
-    assert reply == "OK that is saved\n", reply
+    assert reply == "  old is no longer in season 1\nOK that is saved\n", reply
 
 with running_server() as server:
     keeper = connect()
