@@ -193,6 +193,22 @@ test "a correction of one parent is judged with the other in place" {
   expect send(edit state, "SHOW kit").contains("  sire: rex\n  dam: ivy\n")
 }
 
+test "a new morph names each trait that it drops" {
+  var state = rack(["ANIMAL mango male snow, het albino"])
+  albino = "  dropped: albino, which the new morph leaves out\n"
+  snow = "  dropped: snow, which the new morph leaves out\n"
+  for (morph, label, dropped) in [
+    ("snow, 50% het albino", "snow, 50% possible het albino", ""),
+    ("50% het albino", "normal, 50% possible het albino", "{snow}"),
+    ("super snow, albino", "albino super snow", ""),
+    ("snow, het albino", "snow, presumed het albino", ""),
+    ("normal", "normal", "{albino}{snow}"),
+  ] {
+    expect send(edit state, "MORPH mango {morph}")
+      == "  mango, male: {label}\n{dropped}OK mango is recorded"
+  }
+}
+
 test "what nothing needs can be forgotten once, and a season's number isn't used again" {
   var state = proven_pair()
   _ = send(edit state, "UNHEALTHY super enigma")
