@@ -108,6 +108,8 @@ test "the random dialogues reach each kind of reply" {
     ", closed, ",
     "season 1 is forgotten",
     "is no longer in season",
+    "dropped: albino",
+    "dropped: snow",
     "ERR closed",
     "ERR impossible",
     "ERR needed",

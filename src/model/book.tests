@@ -47,8 +47,7 @@ pub fn Book.breeders_of(self, sex: Str) -> List<Text> {
 pub fn Book.review(edit self) -> List<Text> {
   var reasons = List<Text>()
   for _, gecko in @geckos {
-    mentioned = gecko.morph.looks.keys() + gecko.morph.told.keys()
-    if not mentioned.all(gene => @traits.has(gene)) { reasons.push("missing") }
+    if not gecko.morph.genes().all(gene => @traits.has(gene)) { reasons.push("missing") }
     if not gecko.morph.told.is_empty() and not gecko.parents().is_empty() { reasons.push("usage") }
     reasons.append(@unfit_as_parents(gecko.sire, gecko.dam))
     if gecko.hatched_in is some(id) and @season(id) is none { reasons.push("missing") }

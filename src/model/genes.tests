@@ -30,6 +30,8 @@ pub data Morph { looks: Map<Gene, Text> = Map(), told: Map<Gene, Int> = Map() }
 
 pub fn Morph.look(self, gene: Gene) -> Text { @looks.get(gene) else "" }
 
+pub fn Morph.genes(self) -> List<Gene> { @looks.keys() + @told.keys() }
+
 pub data Gecko { sex: Text, sire: Text?, dam: Text?, morph: Morph, hatched_in: Int? = none }
 
 pub fn Gecko.parents(self) -> List<Text> { [@sire, @dam].filter_map(parent => parent) }
