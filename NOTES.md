@@ -19,7 +19,7 @@
 13. Reopening a season never changes its pair or its hatchlings, or any label or chance.
 14. A pair never has two open seasons.
 15. A gecko's label never depends on who else is listed.
-16. A correction never silently drops a parent or a place in a season.
+16. A correction never silently drops a parent, a trait or a place in a season.
 
 ## Other rules
 - Each trait is a gene of its own. None is linked to another or to sex, and none masks another's look.

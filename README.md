@@ -111,7 +111,8 @@ Capitals and commas don't matter. A *morph* is `normal`, or traits in these form
 | `BREEDER name...`, `RETIRE name...` | Lists males and females as breeders, or takes them off the list. `BREEDERS` prints their labels. |
 | `PLAN morph IN eggs [PERCENT]` | Finds the pairs of breeders that are likeliest to give a morph in 1 to 50 eggs. |
 | `MATES name morph IN eggs [PERCENT]` | Does the same for one animal, breeder or not, with each breeder of the other sex. |
-| `SEX name sex`, `MORPH name morph` | Replaces that part of an animal's record. |
+| `SEX name sex` | Corrects an animal's sex. |
+| `MORPH name morph` | Replaces the whole morph, so type all of it again. Each trait that you leave out gets a line such as `dropped: snow, which the new morph leaves out`. |
 | `PARENTS name [SIRE name] [DAM name]` | Corrects the parents that you name, and keeps any other. If one changes, a hatchling leaves its season, and the reply says `pip is no longer in season 1`. |
 | `PARENTS name UNKNOWN` | Removes both parents. To remove just one, send this and then name the other. |
 | `FORGET ANIMAL\|TRAIT\|UNHEALTHY\|SEASON ...` | Removes a record that no other mentions. |
@@ -144,7 +145,7 @@ No other child counts. The presumption is doubtful while the product is under 1/
 
 Labels then say `presumed het albino (doubtful)` or `presumed single-copy enigma (doubtful)`, SHOW says `(presumed, doubtful)`, and an allowed TRIAL adds a line such as `doubtful: mango's presumed het albino, which these odds still count`. A plan has that line too, for the wanted traits of its printed pairs.
 
-It has limits. It counts only an animal's own children, and not its grandchildren or other relatives. And it changes no chance, odds, refusal or warning, so relatives' chances still rest on the presumption until you state your own figure, as in `MORPH mango 50% het albino`. You can state one only for an animal with no recorded parents, and a het that's the only likely source of a relative's gene stays presumed until you give another source a chance.
+It has limits. It counts only an animal's own children, and not its grandchildren or other relatives. And it changes no chance, odds, refusal or warning, so relatives' chances still rest on the presumption until you state your own figure. Type the whole morph again, as in `MORPH mango snow, 50% het albino`, since MORPH drops whatever you leave out. You can state a figure only for an animal with no recorded parents, and a het that's the only likely source of a relative's gene stays presumed until you give another source a chance.
 
 ## What's proved, and what's only tested
 
@@ -218,7 +219,7 @@ One gap runs through several rules: that a chance is the right figure is only te
 
 **16. A correction silently drops nothing.**
 - Proved: Whatever the write, an animal has each parent that PARENTS names for it, and otherwise keeps the one that it had, unless it's PARENTS UNKNOWN. A hatchling leaves its season exactly when a parent changes.
-- Only tested: The reply's line about the season.
+- Only tested: The reply's lines about a season that's left and each trait that's dropped. If that reply is lost, or is an `ERR down` for a write that was saved, sending the correction again doesn't repeat them.
 
 Reading commands, the list of breeders, shared ancestry, and that SEX and MORPH save what you typed are only tested.
 

@@ -209,6 +209,19 @@ test "a new morph names each trait that it drops" {
   }
 }
 
+test "a trait that's both shown and stated is dropped once, between the label and any warning" {
+  var state = rack(["ANIMAL pa male snow, 1/3 super enigma, 0% het eclipse", "ANIMAL ma female"])
+  _ = confirm(edit state, "pa", "ma")
+  _ = send(edit state, "UNHEALTHY snow")
+  expect send(edit state, "MORPH pa snow") == """
+      pa, male: snow
+      dropped: eclipse, which the new morph leaves out
+      dropped: enigma, which the new morph leaves out
+      warning: in season 1, pa x ma could produce snow
+    OK pa is recorded
+    """
+}
+
 test "what nothing needs can be forgotten once, and a season's number isn't used again" {
   var state = proven_pair()
   _ = send(edit state, "UNHEALTHY super enigma")

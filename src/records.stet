@@ -28,6 +28,11 @@ pub fn Morph.mentions(self, trait_name: Name) -> Bool {
   @looks.has(trait_name) or @stated.has(trait_name)
 }
 
+// In order of their names.
+pub fn Morph.traits_left_out_of(self, other: Morph) -> List<Name> {
+  Set.of(@looks.keys() + @stated.keys()).keys().filter(name => not other.mentions(name)).sorted()
+}
+
 pub data Animal {
   sex: Sex,
   sire: Name?,

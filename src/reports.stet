@@ -79,7 +79,8 @@ fn describe(book: Notebook, event: Event) -> Reply {
 // What a correction took from an animal without naming it.
 pub fn losses(event: Event) -> List<Text> {
   :corrected(name, was, now) = event else return []
-  var lines = List<Text>()
+  dropped = was.morph.traits_left_out_of(now.morph)
+  var lines = dropped.map(trait_name => "dropped: {trait_name}, which the new morph leaves out")
   if was.hatched_in is some(id) and now.hatched_in != id {
     lines.push("{name} is no longer in season {id}")
   }

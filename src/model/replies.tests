@@ -186,7 +186,8 @@ fn Model.correct(edit self, name: Str, change: fn(edit Gecko)) -> List<Line> {
   }
 
   for gene in Gene.all.sorted_by(it => it.name) {
-    if before.gecko(name).morph.genes().has(gene) and not @book.gecko(name).morph.genes().has(gene) {
+    if before.gecko(name).morph.genes().has(gene)
+        and not @book.gecko(name).morph.genes().has(gene) {
       losses.push("dropped: {gene.name}, which the new morph leaves out")
     }
   }
