@@ -170,3 +170,37 @@ test "each open season's warning agrees with its trial, or admits that it doesn'
     }
   }
 }
+
+test "a gecko that's presumed clear gives no copy, though her mate's family is too tangled" {
+  var state = colony(13)
+  for animal in [
+    "rex male",
+    "ada female snow",
+    "bea female",
+    "tom male SIRE rex DAM ada",
+    "una female SIRE rex DAM bea",
+    "sol male SIRE tom DAM una albino",
+  ] {
+    expect send(edit state, "ANIMAL {animal}").ends_with("is recorded")
+  }
+
+  expect send(edit state, "SHOW m1").contains("chance of het albino: unknown")
+  expect send(edit state, "SHOW ada").contains("chance of het albino: 0 (presumed)")
+  _ = confirm(edit state, "m1", "ada")
+  expect send(edit state, "UNHEALTHY albino") == "OK albino is marked unhealthy"
+  for dam in ["ada", "bea"] {
+    expect send(edit state, "TRIAL m1 {dam}").ends_with("CONFIRM opens a season")
+  }
+
+  expect send(edit state, "CLOSE 1") == "OK season 1: m1 x ada, closed, 0 hatchlings"
+  expect send(edit state, "REOPEN 1") == "OK season 1: m1 x ada, open, 0 hatchlings"
+  for dam in ["una", "f1"] {
+    expect send(edit state, "TRIAL m1 {dam}")
+      == "ERR unhealthy: m1 x {dam} could produce albino (chance unknown)"
+  }
+
+  _ = send(edit state, "BREEDER m1 ada")
+  expect send(edit state, "PLAN snow IN 1")
+    == "  m1 x ada: 1/2 in 1 egg, 1/2 each, inbreeding 0, season 1 is open\nOK 1 pair"
+  expect send(edit state, "PLAN albino IN 1") == "OK 0 pairs"
+}
