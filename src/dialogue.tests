@@ -1,4 +1,5 @@
 // Helpers that carry out requests as talk.stet does, but with no network or disk.
+import random { Rng }
 import ./commands
 import ./notebook { Notebook }
 import ./protocol { Request }
@@ -125,6 +126,23 @@ pub fn line_bred(sires: Size, dams: Size, generations: Size, hets: Str) -> State
   }
 
   state
+}
+
+// Adds g0 to g9 in three generations, with the odd ones female. The youngest may be albinos that
+// nothing suggested, so their ancestors are suspected, and one that they share clears the others.
+pub fn add_surprising_family(edit state: State, edit rng: Rng) {
+  for at in 0..10 {
+    sex = if at % 2 == 0 { "male" } else { "female" }
+    elder = 4 * (at / 4 - 1)
+    var parents = ""
+    if at >= 4 and rng.below(8) > 0 { parents += " SIRE g{elder + 2 * rng.below(2)}" }
+    if at >= 4 and rng.below(8) > 0 { parents += " DAM g{elder + 2 * rng.below(2) + 1}" }
+
+    is_said_to_be_het = parents.is_empty() and rng.below(8) == 0
+    is_albino = at >= 8 and rng.below(4) > 0
+    morph = if is_albino { "albino" } else if is_said_to_be_het { "1/3 het albino" } else { "" }
+    expect send(edit state, "ANIMAL g{at} {sex}{parents} {morph}").ends_with("is recorded")
+  }
 }
 
 // A reply's indented lines.

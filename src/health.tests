@@ -1,4 +1,5 @@
-import ./dialogue { busy_rack, colony, confirm, rack, send, tangled_size }
+import random
+import ./dialogue { add_surprising_family, busy_rack, colony, confirm, rack, send, tangled_size }
 import ./state { State }
 
 // Returns the last line of the reply to a trial.
@@ -203,4 +204,35 @@ test "a gecko that's presumed clear gives no copy, though her mate's family is t
   expect send(edit state, "PLAN snow IN 1")
     == "  m1 x ada: 1/2 in 1 egg, 1/2 each, inbreeding 0, season 1 is open\nOK 1 pair"
   expect send(edit state, "PLAN albino IN 1") == "OK 0 pairs"
+}
+
+test "with a mate who may carry albino, any gecko is at risk just if SHOW doesn't presume it clear" {
+  set_time_limit(120s)
+  others = if each(true, false) { colony(13) } else { busy_rack(13) }
+  var rng = random.new(1), cleared = 0
+  for _ in 0..12 {
+    var state = copy others
+    add_surprising_family(edit state, edit rng)
+    for at in 0..10 {
+      name: Name = "g{at}"
+      mate: Name = if at % 2 == 0 { "f0" } else { "m0" }
+      is_clear = send(edit state, "SHOW {name}").contains("het albino: 0 (presumed)")
+      if is_clear { cleared += 1 }
+
+      var marked = copy state
+      expect confirm(edit marked, name, mate).starts_with("OK season")
+      _ = send(edit marked, "BREEDER {name} {mate}")
+      id = marked.last_season
+      expect send(edit marked, "UNHEALTHY albino").contains("in season {id},") != is_clear
+
+      _ = send(edit marked, "CLOSE {id}")
+      for request in ["TRIAL {name} {mate}", "REOPEN {id}", "PLAN enigma IN 1"] {
+        expect send(edit marked, request).contains("unhealthy") != is_clear
+      }
+
+      expect (send(edit marked, "PLAN albino IN 1") == "OK 0 pairs") == is_clear
+    }
+  }
+
+  expect 20 < cleared < 100
 }
