@@ -20,6 +20,7 @@
 14. A pair never has two open seasons.
 15. A gecko's label never depends on who else is listed.
 16. A correction never silently drops a parent, a trait or a place in a season.
+17. A gecko that SHOW presumes clear of a trait never counts as giving it.
 
 ## Other rules
 - Each trait is a gene of its own. None is linked to another or to sex, and none masks another's look.
@@ -34,7 +35,7 @@
 - A mark covers any animal with at least those copies, so `snow` covers super snow, and `het albino` covers albino.
 - An unhealthy pair is refused at TRIAL, and checked again at CONFIRM and REOPEN. A refusal names three combinations and counts the rest. Animals and hatchlings are recorded whatever their health.
 - A season that turns out unhealthy stays open. While it could produce a marked combination, every write, SEASON and SEASONS warn of it. The open seasons are worked out together, so many of them can be too tangled when each one's trial isn't. A warning or a refusal that rests on a tangled trait says "chance unknown".
-- A trait that would take over two million multiplications in one family is too tangled. Working out a pair together can take more than either one's label does, so a trial can be too tangled when their labels aren't. A trial leaves such a trait out, and says so beside each look, as in "1/2 snow, not counting albino". Refusals and warnings count a copy as possible from each parent that any record suggests could have it, and none from one that's presumed not to.
+- A trait that would take over two million multiplications in one family is too tangled. Working out a pair together can take more than either one's label does, so a trial can be too tangled when their labels aren't. A trial leaves such a trait out, and says so beside each look, as in "1/2 snow, not counting albino". Refusals and warnings then count a copy as possible from each parent whose own chance of the gene is above zero, or unknown.
 - A trial lists the 100 likeliest looks, and gives the rest one line. It names the ancestors where the two lines meet, and not theirs in turn.
 - A trial lasts until the connection's next TRIAL, CONFIRM or ERR. The pair may be named in either order, but has to be a male and a female.
 - A breeder is male or female, and stays listed through any other correction. The list changes no label, chance, trial or season. BREEDER refuses an unknown name first, then an unsexed animal, then a list that's too long, and a name that's given twice counts once.

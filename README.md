@@ -221,6 +221,9 @@ One gap runs through several rules: that a chance is the right figure is only te
 - Proved: Whatever the write, an animal has each parent that PARENTS names for it, and otherwise keeps the one that it had, unless it's PARENTS UNKNOWN. A hatchling leaves its season exactly when a parent changes.
 - Only tested: The reply's lines about a season that's left and each trait that's dropped. If that reply is lost, or is an `ERR down` for a write that was saved, sending the correction again doesn't repeat them.
 
+**17. A gecko that's presumed clear never counts as giving the trait.**
+- Only tested: That refusals, warnings and plans take the same geckos to be clear as SHOW does.
+
 Reading commands, the list of breeders, shared ancestry, and that SEX and MORPH save what you typed are only tested.
 
 ## Tests
@@ -229,5 +232,5 @@ Reading commands, the list of breeders, shared ancestry, and that SEX and MORPH 
 - src/inference.tests compares one trait's chances and proofs with another slow model, for 3,000 small inbred families. It also checks that an animal's odds are the same in a list as alone, at every limit on a tangle.
 - src/doubt.tests does the test-mating sum by hand, from the printed labels, for 200 families whose broods are too large for src/model/.
 - src/ancestry.tests compares shared ancestry with following every gene through small families.
-- No model can work out a tangled family, so src/health.tests and src/trial.tests compare its refusals, warnings and looks with those of a small one. src/factors.tests checks that the other pairs in a plan never decide whether one is too tangled.
+- No model can work out a tangled family, so src/health.tests and src/trial.tests compare its refusals, warnings and looks with those of a small one, and with what SHOW says of a mate. src/factors.tests checks that the other pairs in a plan never decide whether one is too tangled.
 - Five scripts run the built server. test/readme.py plays the dialogues above, test/colonies.py checks and times large colonies' replies, test/shutdown.py stops it partway through a reply, slow/full_notebook.py fills a notebook, and slow/plan_speed.py compares a large colony's plans with its 500 trials, for figures and for time.

@@ -6,9 +6,8 @@ import ./notebook { Notebook, Pair }
 import ./odds { Odds }
 import ./records { Name }
 
-// The odds for one trait. If it's too tangled to work out, an egg still gets at most one copy from
-// each parent that may have the gene.
-pub type Outlook = known(Odds) | tangled(most_copies: Copies)
+// The odds for one trait. If it's too tangled to work out, they rule nothing out.
+pub type Outlook = known(Odds) | tangled
 
 pub fn Outlook.odds(self) -> Odds? {
   if self is :known(found) { found } else { none }
@@ -18,7 +17,7 @@ pub fn Outlook.odds(self) -> Odds? {
 pub spec fn Outlook.allows(self, copies: Copies) -> Bool {
   match self {
     :known(egg) => copies < egg.shares.size and egg.shares[copies].value() > 0
-    :tangled(most_copies) => copies <= most_copies
+    :tangled => true
   }
 }
 
@@ -29,7 +28,7 @@ pub fn Outlook.rules_out(self, fewest: Copies) -> Bool {
 
   match self {
     :known(egg) => egg.chance_from(fewest).is_zero()
-    :tangled(most_copies) => most_copies < fewest
+    :tangled => false
   }
 }
 
@@ -103,17 +102,11 @@ pub fn parents_outlooks(
   claim result.size == pairs.size
 
   groups = List<List<Size>>.filled_by(pairs.size, at => [pairs[at].sire, pairs[at].dam])
-  locus = book.locus(trait_name)
-  found = inference.copies_odds(locus, groups, asking: asking)
-  may_carry = inference.possible_carriers(locus)
+  found = inference.copies_odds(book.locus(trait_name), groups, asking: asking)
   List.filled_by(pairs.size, at => match found[at] {
     some(known) => Outlook.known(known)
-    none => Outlook.tangled(gift(may_carry[pairs[at].sire]) + gift(may_carry[pairs[at].dam]))
+    none => Outlook.tangled
   })
-}
-
-fn gift(may_carry: Bool) -> Int {
-  if may_carry { 1 } else { 0 }
 }
 
 // One pair's, for claims. To a proof it's none unless the call returns, so none has to assume that.
@@ -136,7 +129,7 @@ pub fn pair_outlook(book: Notebook, pairs: [Pair], at: Size, trait_name: Name) -
 pub spec fn could_give(parents: Outlook, child: Int) -> Bool {
   match parents {
     :known(pair) => has_chance_of_giving(pair, child)
-    :tangled(most_copies) => child <= most_copies
+    :tangled => true
   }
 }
 

@@ -1,4 +1,5 @@
 // Whether a pairing could produce a combination that the keeper has marked unhealthy.
+import ./carriers { Carriers, most_copies }
 import ./forecast { Forecast }
 import ./mendel { Copies }
 import ./notebook { Notebook, Pair }
@@ -18,27 +19,30 @@ pub fn check_pair(book: Notebook, pair: Pair) {
     if book.saved.is_plainly_unhealthy(sire.name, dam.name) { fails }
   }
 
+  carriers = Carriers.of(book, [pair.sire, pair.dam], marked_traits(book))
   egg = marked_odds(book, pair)
-  titles = risks(book.unhealthy, egg)
+  titles = risks(marks_in_reach(book, carriers, pair), egg)
   if titles.is_empty() { return }
 
   fail Refusal(:unhealthy, objection(book, pair, egg, titles, with_chances: true))
 }
 
 // The same check, for a caller that has no use for the reason.
-pub fn is_healthy(book: Notebook, pair: Pair) -> Bool {
+pub fn is_healthy(book: Notebook, carriers: Carriers, pair: Pair) -> Bool {
   claim result == is_cleared(book, pair)
   claim if book.entries.get(pair.sire) is some(sire) and book.entries.get(pair.dam) is some(dam) {
     if book.saved.is_plainly_unhealthy(sire.name, dam.name) { not result }
   }
 
-  risks(book.unhealthy, marked_odds(book, pair)).is_empty()
+  risks(marks_in_reach(book, carriers, pair), marked_odds(book, pair)).is_empty()
 }
 
 // Whether each mark needs more copies of some trait than this pair has any chance of giving.
 pub spec fn is_cleared(book: Notebook, pair: Pair) -> Bool {
   every _, combination in book.unhealthy {
-    any name, needed in combination.needs { falls_short(book, pair, name, needed) }
+    any name, needed in combination.needs {
+      most_copies(book, pair, name) < needed or falls_short(book, pair, name, needed)
+    }
   }
 }
 
@@ -70,6 +74,13 @@ spec fn is_cleared_season(state: State, season: Season) -> Bool {
   }
 }
 
+// The marks that this pair may have the carriers for.
+fn marks_in_reach(book: Notebook, carriers: Carriers, pair: Pair) -> Map<Text, Combination> {
+  var marks = copy book.unhealthy
+  marks.retain((_, combination) => carriers.may_give(pair, combination))
+  marks
+}
+
 fn marked_odds(book: Notebook, pair: Pair) -> Forecast {
   claim every _, combination in book.unhealthy {
     every name, needed in combination.needs {
@@ -87,14 +98,16 @@ spec fn has_no_chance(egg: Forecast, name: Name, needed: Copies) -> Bool {
 // For each pair, why it would be refused, if it would. These come with many replies, so they leave
 // out the chances, which can be long.
 pub fn objections(book: Notebook, pairs: [Pair]) -> List<Text?> {
-  eggs = forecast.forecasts(book, pairs, marked_traits(book))
+  traits = marked_traits(book)
+  carriers = Carriers.of(book, pairs.flat_map(pair => [pair.sire, pair.dam]), traits)
+  eggs = forecast.forecasts(book, pairs, traits)
   List.filled_by(pairs.size, at => {
-    titles = risks(book.unhealthy, eggs[at])
+    titles = risks(marks_in_reach(book, carriers, pairs[at]), eggs[at])
     if titles.is_empty() { none } else { some(objection(book, pairs[at], eggs[at], titles)) }
   })
 }
 
-fn marked_traits(book: Notebook) -> List<Name> {
+pub fn marked_traits(book: Notebook) -> List<Name> {
   claim every _, combination in book.unhealthy {
     every name, _ in combination.needs { result.has(name) == book.traits.has(name) }
   }

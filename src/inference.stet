@@ -90,24 +90,64 @@ spec fn keeps_carriers(locus: Locus, settled: [Copies?]) -> Bool {
   }
 }
 
-// Which members may have the gene. The others have no chance of it, however tangled the family is.
-pub fn possible_carriers(locus: Locus) -> List<Bool> {
+// Whether a member has any chance of having the gene.
+//
+// The suggested ones could all have it at once, as one copy never stops an animal giving either
+// gene.
+pub type Standing =
+  | clear      // It lacks the gene, or is presumed to.
+  | suggested  // It has it, or could have inherited it with no surprise.
+  | suspected  // It has a chance, but only by way of a surprise.
+  | unknown    // It's a suspect, whose chance hasn't been worked out or is too tangled.
+
+// Each member's standing. Weighing the suspects is slow, so that's left out unless one of these
+// animals is among them.
+pub fn standings(locus: Locus, animals: [Size]) -> List<Standing> {
   claim result.size == locus.members.size
-  claim every at, may_carry in result {
-    if locus.plainly_carries(at) { may_carry }
+  claim every at in animals { (result.get(at) != :clear) == may_carry(locus, at) }
+  claim every at, standing in result {
+    if locus.plainly_carries(at) { standing is :suggested }
   }
 
-  settled_copies(locus).map(copies => copies != 0)
+  rough = rough_standings(locus)
+  if animals.any(at => rough[at] is :unknown) { with_suspects_weighed(locus, rough) } else { rough }
 }
 
-// Those of them that have a chance of it for sure, since they have it or could have inherited it
-// with no surprise. They could all have it at once, as one copy never stops an animal giving either
-// gene.
-pub fn suggested_carriers(locus: Locus) -> List<Bool> {
+// Whether a member isn't clear, once the suspects are weighed.
+pub spec fn may_carry(locus: Locus, at: Size) -> Bool {
+  if rough_standings(locus) returns rough {
+    rough.get(at) != :clear
+      and if rough.get(at) == :unknown {
+        if with_suspects_weighed(locus, rough) returns all { all.get(at) != :clear }
+      }
+  }
+}
+
+fn rough_standings(locus: Locus) -> List<Standing> {
+  claim result.size == locus.members.size
+  claim every at, standing in result {
+    if locus.plainly_carries(at) { standing is :suggested }
+  }
+
   settled = settled_copies(locus)
   has_gene = List.filled_by(settled.size, at => (settled[at] else locus.visible_copies(at)) > 0)
   is_heir = heirs(locus, has_gene)
-  List.filled_by(settled.size, at => is_heir[at] and settled[at] != 0)
+  List.filled_by(settled.size, at => {
+    if settled[at] == 0 { Standing.clear } else if is_heir[at] { :suggested } else { :unknown }
+  })
+}
+
+fn with_suspects_weighed(locus: Locus, rough: [Standing]) -> List<Standing> {
+  claim result.size == rough.size
+  claim every at, standing in rough { standing is :unknown or result[at] == standing }
+
+  groups =
+    List<List<Size>>.filled_by(rough.size, at => if rough[at] is :unknown { [at] } else { [] })
+  all_odds = copies_odds(locus, groups)
+  List.filled_by(rough.size, at => match (rough[at], all_odds[at]) {
+    (:unknown, some(own)) => if own.chance(0).is_one() { Standing.clear } else { :suspected }
+    else => rough[at]
+  })
 }
 
 // Each member's copies, or none if they're in doubt. Settling all that we can keeps the tables
@@ -170,9 +210,10 @@ fn Setting.copies(self, at: Size) -> Copies {
 
 fn Setting.outcome(self, group: [Size]) -> Int {
   match group {
+    [] => 0
     [only] => @copies(only)
     [first, second] => 3 * @copies(first) + @copies(second)
-    else => panic("a group is one animal or two")
+    else => panic("a group has at most two animals")
   }
 }
 

@@ -141,11 +141,12 @@ test "chances and proofs agree with trying every explanation" {
       expect (witness is not none) == (has_no_alternative and mode is not :blended)
     }
 
-    for at, may_carry in possible_carriers(locus) {
-      expect may_carry or likely.all(world => world.copies[at] == 0)
+    all = standings(locus, List.filled_by(9, at => Size(at)))
+    for at, standing in all {
+      expect (standing is :clear) == likely.all(world => world.copies[at] == 0)
     }
 
-    suggested = suggested_carriers(locus)
+    suggested = all.map(standing => standing is :suggested)
     expect likely.any(
       world => List.filled_by(9, at => at).all(at => not suggested[at] or world.copies[at] > 0)
     )

@@ -1,13 +1,13 @@
 // Finds the pairs that are likeliest to give a wanted morph.
 import ./ancestry { Kinships }
+import ./carriers { Carriers }
 import ./clutch { Prospects }
 import ./forecast { Outlook }
 import ./health
-import ./inference
 import ./mendel { Copies }
 import ./notebook { Notebook, Pair }
 import ./odds { Fraction }
-import ./records { Combination, Name }
+import ./records { Combination }
 
 pub data Offer { pair: Pair, in_clutch: Fraction, each_egg: Fraction, inbreeding: Fraction }
 
@@ -36,7 +36,9 @@ spec fn is_safe(book: Notebook, pair: Pair) -> Bool {
 pub fn survey(book: Notebook, animals: [Size], wanted: Combination, eggs: Size) -> Survey {
   claim every offer in result.offers { may_pair(book, offer.pair) }
 
-  (pairs, unhealthy) = screen(book, pairs_among(book, animals), wanted)
+  genes = Set.of(wanted.needs.keys() + health.marked_traits(book)).keys()
+  carriers = Carriers.of(book, animals, genes)
+  (pairs, unhealthy) = screen(book, carriers, pairs_among(book, animals), wanted)
   kinships = Kinships.of(book, animals)
   var found = Survey { unhealthy }
 
@@ -50,7 +52,12 @@ pub fn survey(book: Notebook, animals: [Size], wanted: Combination, eggs: Size) 
     for at, pair in row {
       invariant every offer in found.offers { may_pair(book, offer.pair) }
 
-      match judge(book, pair, traits.map(((needed, outlooks)) => (needed, outlooks[at]))) {
+      match judge(
+        book,
+        carriers,
+        pair,
+        traits.map(((needed, outlooks)) => (needed, outlooks[at])),
+      ) {
         :no_chance => {}
         :unhealthy => found.unhealthy += 1
         :tangled => found.tangled += 1
@@ -79,34 +86,27 @@ fn pairs_among(book: Notebook, animals: [Size]) -> List<Pair> {
 
 // Leaves out the pairs that need no odds to be left out, and counts the unhealthy ones. A trial
 // refuses those without working out the wanted traits, and a plan mustn't be slower.
-fn screen(book: Notebook, pairs: [Pair], wanted: Combination) -> (List<Pair>, Int) {
+fn screen(
+  book: Notebook,
+  carriers: Carriers,
+  pairs: [Pair],
+  wanted: Combination,
+) -> (List<Pair>, Int) {
   claim every pair in result.0 { pairs.has(pair) }
 
-  traits = book.traits.keys()
-  possible = Map.of(traits, name => (name, inference.possible_carriers(book.locus(name))))
-  suggested = Map.of(traits, name => (name, inference.suggested_carriers(book.locus(name))))
-
-  hopeful = pairs.filter(pair => has_carriers(pair, wanted, possible))
+  hopeful = pairs.filter(pair => carriers.may_give(pair, wanted))
   kept = hopeful.filter(pair => {
-    is_risky = book.unhealthy.any((_, mark) => has_carriers(pair, mark, suggested))
-    not (is_risky and has_carriers(pair, wanted, suggested))
+    is_risky = book.unhealthy.any((_, mark) => carriers.surely_may_give(pair, mark))
+    not (is_risky and carriers.surely_may_give(pair, wanted))
   })
 
   (kept, hopeful.size - kept.size)
 }
 
-// Whether the pair has a carrier for each copy that the combination needs.
-fn has_carriers(pair: Pair, combination: Combination, carriers: Map<Name, List<Bool>>) -> Bool {
-  combination.needs.all((name, needed) => {
-    carries = carriers.get(name) else panic("a combination has only defined traits")
-    [pair.sire, pair.dam].count(at => carries[at]) >= needed
-  })
-}
-
 type Verdict = no_chance | unhealthy | tangled | allowed(Prospects)
 
 // Each wanted trait comes with the copies that are needed, and the outlook for the pair's own.
-fn judge(book: Notebook, pair: Pair, wanted: [(Copies, Outlook)]) -> Verdict {
+fn judge(book: Notebook, carriers: Carriers, pair: Pair, wanted: [(Copies, Outlook)]) -> Verdict {
   claim if result is :allowed(_) { is_safe(book, pair) }
 
   var prospects = Prospects(), is_tangled = false
@@ -115,11 +115,11 @@ fn judge(book: Notebook, pair: Pair, wanted: [(Copies, Outlook)]) -> Verdict {
 
     match parents {
       :known(copies) => prospects = prospects.wanting(needed, copies)
-      :tangled(_) => is_tangled = true
+      :tangled => is_tangled = true
     }
   }
 
-  if not health.is_healthy(book, pair) { return :unhealthy }
+  if not health.is_healthy(book, carriers, pair) { return :unhealthy }
   if is_tangled { :tangled } else { :allowed(prospects) }
 }
 

@@ -28,7 +28,7 @@ fn look_lines(book: Notebook, egg: Forecast, notation: Notation) -> List<Text> {
         names.push(name)
         looks.push(forecast.look_odds(book.mode(name), copies))
       }
-      :tangled(_) => tangled.push(name)
+      :tangled => tangled.push(name)
     }
   }
 
