@@ -2,11 +2,13 @@
 """Checks the built server's answers for large line-bred colonies, and how long they take."""
 import pathlib
 import shutil
+import signal
 import sys
-import time
 
 sys.path.append(str(pathlib.Path(__file__).resolve().parent.parent / "slow"))
 from keeper import ask, dialogue
+
+ALL_HETS = "het albino het eclipse het blizzard"
 
 
 def breed_colony(stream, sires, dams, generations, hets):
@@ -30,10 +32,13 @@ def breed_colony(stream, sires, dams, generations, hets):
 
 
 def ask_promptly(stream, request, expected="OK"):
-    start = time.monotonic()
+    def give_up(*_):
+        raise AssertionError(f"{request} took over ten seconds")
+
+    signal.signal(signal.SIGALRM, give_up)
+    signal.alarm(10)
     lines = ask(stream, request, expected)
-    seconds = time.monotonic() - start
-    assert seconds < 10, f"{request} took {seconds:.0f} s"
+    signal.alarm(0)
     return lines
 
 
@@ -49,7 +54,26 @@ def lists_a_tangled_colony(stream):
     assert sum("chance unknown" in label for label in labels) == 1415
 
 
-for check in [lists_each_label, lists_a_tangled_colony]:
+def plans_with_a_mark(stream):
+    breed_colony(stream, 6, 50, 6, ALL_HETS)
+    males = [f"new{number}" for number in range(10)]
+    for name in males:
+        ask(stream, f"ANIMAL {name} male snow")
+    ask(stream, "BREEDER " + " ".join(males + [f"f6-{number}" for number in range(50)]))
+    figures = "15/16 in 4 eggs, 1/2 each, inbreeding 0"
+    unmarked = ask_promptly(stream, "PLAN snow IN 4", "OK 500 pairs")
+    assert unmarked[0] == f"new0 x f6-0: {figures}"
+
+    ask(stream, "UNHEALTHY albino eclipse blizzard")
+    assert ask_promptly(stream, "PLAN snow IN 4", "OK 500 pairs") == unmarked
+
+    ask(stream, f"MORPH new0 snow {ALL_HETS}")
+    offers = [f"{name} x f6-0: {figures}" for name in males[1:]]
+    mates = ask_promptly(stream, "MATES f6-0 snow IN 4", "OK 9 pairs")
+    assert mates == offers + ["left out as unhealthy: 1"]
+
+
+for check in [lists_each_label, lists_a_tangled_colony, plans_with_a_mark]:
     with dialogue() as stream:
         check(stream)
     shutil.rmtree("data")
