@@ -48,6 +48,8 @@
 - HATCH refuses a name that is a defined trait, or is normal, het, super, male, female or unsexed, before it looks at the season. ANIMAL takes those names, and a trait may be named like an animal.
 - The notebook holds 32 traits, 5,000 animals in 60 generations, 100 marks, 100 breeders and 1,000 seasons.
 - There is one keeper, on this machine, so there is one notebook and no sign-in.
-- A request has no time limit. In a notebook that's built to be hard, with 5,000 animals and 32 uncertain traits, a HATCH takes half a minute, and other writes can wait that long for a CONFIRM. A plan for 500 pairs among 3,000 line-bred animals takes about seven seconds for each uncertain trait that's wanted, and holds up no other connection.
+- A request has no time limit. In a notebook that's built to be hard, with 5,000 animals and 32 uncertain traits, a HATCH takes half a minute, and other writes can wait that long for a CONFIRM.
+- A plan holds up no other connection. One for 500 pairs among 3,000 line-bred animals takes three to seven seconds for each uncertain trait that's wanted. In a family that's nearly too tangled it can take about as long as its pairs' trials, which may be minutes.
+- Marks add next to nothing to a plan, or about the time of ANIMALS if a breeder is suspected of a marked gene because of a surprise. The exception is a pair whose health turns on a suspect that's too tangled, or on two suspects who share no suspected ancestor. Each such pair can take as long as its own trial, which came to half a minute for 500 of them among 700 animals.
 - The server hangs up after 30 idle minutes, after a line of over 4,096 bytes, and if an unknown command comes before any real one.
 - A shutdown gives a request about three seconds. After that, a write that was saved gets "OK that is saved", with what a correction dropped but no labels or warnings. One that the disk hasn't confirmed gets "ERR down", which says that it may have been saved.

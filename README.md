@@ -232,5 +232,5 @@ Reading commands, the list of breeders, shared ancestry, and that SEX and MORPH 
 - src/inference.tests compares one trait's chances and proofs with another slow model, for 3,000 small inbred families. It also checks that an animal's odds are the same in a list as alone, at every limit on a tangle.
 - src/doubt.tests does the test-mating sum by hand, from the printed labels, for 200 families whose broods are too large for src/model/.
 - src/ancestry.tests compares shared ancestry with following every gene through small families.
-- No model can work out a tangled family, so src/health.tests and src/trial.tests compare its refusals, warnings and looks with those of a small one, and with what SHOW says of a mate. src/factors.tests checks that the other pairs in a plan never decide whether one is too tangled.
-- Five scripts run the built server. test/readme.py plays the dialogues above, test/colonies.py checks and times large colonies' replies, test/shutdown.py stops it partway through a reply, slow/full_notebook.py fills a notebook, and slow/plan_speed.py compares a large colony's plans with its 500 trials, for figures and for time.
+- No model can work out a tangled family, so src/health.tests and src/trial.tests compare its refusals, warnings and looks with those of a small one, and with what SHOW says of a mate. src/factors.tests checks that the other pairs in a plan never decide whether one is too tangled, and src/plan.tests compares plans with trials for families of suspects.
+- Five scripts run the built server. test/readme.py plays the dialogues above, test/colonies.py checks and times large colonies' lists and marked plans, test/shutdown.py stops it partway through a reply, slow/full_notebook.py fills a notebook, and slow/plan_speed.py compares a large colony's plans with its 500 trials, for figures and for time.

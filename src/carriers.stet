@@ -1,5 +1,6 @@
 // Who may give a gene, going by each animal's own chance. That doesn't depend on its mate, so it's
 // known even when the pair's odds are too tangled.
+import ./ancestry
 import ./inference { Standing }
 import ./notebook { Notebook, Pair }
 import ./records { Combination, Name }
@@ -28,14 +29,28 @@ pub fn Carriers.may_give(self, pair: Pair, combination: Combination) -> Bool {
   combination.needs.all((name, needed) => @of_pair(pair, name).count(it => it != :clear) >= needed)
 }
 
-// Whether an egg has a chance of the combination, whatever the pair's odds come to.
-pub fn Carriers.surely_may_give(self, pair: Pair, combination: Combination) -> Bool {
-  combination.needs.all(
-    (name, needed) => @of_pair(pair, name).count(it => it == :suggested) >= needed
-  )
+// Whether an egg has a chance of the combination, without working out the pair's odds. If this is
+// false, it still may.
+pub fn Carriers.are_enough_for(self, book: Notebook, pair: Pair, combination: Combination) -> Bool {
+  has_chances = combination.needs.all((name, needed) => {
+    @of_pair(pair, name).count(it => it is :suggested | :suspected) >= needed
+  })
+
+  has_chances
+    and combination.needs.all((name, needed) => { needed < 2 or @can_both_carry(book, pair, name) })
+}
+
+// Of two that each have a chance. Two suspects may be rival explanations of one surprise, unless
+// they could have got the gene from the same ancestor.
+fn Carriers.can_both_carry(self, book: Notebook, pair: Pair, name: Name) -> Bool {
+  @of_pair(pair, name).has(:suggested)
+    or ancestry.shared_ancestors(book, pair).any(it => @standing(it.at, name) is :suspected)
 }
 
 fn Carriers.of_pair(self, pair: Pair, name: Name) -> [Standing; 2] {
-  all = @standings.get(name) else panic("that trait was asked about")
-  [all[pair.sire], all[pair.dam]]
+  [@standing(pair.sire, name), @standing(pair.dam, name)]
+}
+
+fn Carriers.standing(self, at: Size, name: Name) -> Standing {
+  (@standings.get(name) else panic("that trait was asked about"))[at]
 }

@@ -19,9 +19,8 @@ pub fn check_pair(book: Notebook, pair: Pair) {
     if book.saved.is_plainly_unhealthy(sire.name, dam.name) { fails }
   }
 
-  carriers = Carriers.of(book, [pair.sire, pair.dam], marked_traits(book))
-  egg = marked_odds(book, pair)
-  titles = risks(marks_in_reach(book, carriers, pair), egg)
+  carriers = Carriers.of(book, [pair.sire, pair.dam], marked_traits(book, book.unhealthy))
+  (egg, titles) = examine(book, carriers, pair)
   if titles.is_empty() { return }
 
   fail Refusal(:unhealthy, objection(book, pair, egg, titles, with_chances: true))
@@ -34,7 +33,16 @@ pub fn is_healthy(book: Notebook, carriers: Carriers, pair: Pair) -> Bool {
     if book.saved.is_plainly_unhealthy(sire.name, dam.name) { not result }
   }
 
-  risks(marks_in_reach(book, carriers, pair), marked_odds(book, pair)).is_empty()
+  examine(book, carriers, pair).1.is_empty()
+}
+
+// Returns an egg's odds, and the titles of its risks. Odds are slow to work out, so it has only
+// those that could decide a mark.
+fn examine(book: Notebook, carriers: Carriers, pair: Pair) -> (Forecast, List<Text>) {
+  marks = marks_in_reach(book, carriers, pair)
+  egg = marked_odds(book, marks, pair)
+  titles = risks(marks, egg)
+  (egg, titles)
 }
 
 // Whether each mark needs more copies of some trait than this pair has any chance of giving.
@@ -81,14 +89,14 @@ fn marks_in_reach(book: Notebook, carriers: Carriers, pair: Pair) -> Map<Text, C
   marks
 }
 
-fn marked_odds(book: Notebook, pair: Pair) -> Forecast {
-  claim every _, combination in book.unhealthy {
+fn marked_odds(book: Notebook, marks: Map<Text, Combination>, pair: Pair) -> Forecast {
+  claim every _, combination in marks {
     every name, needed in combination.needs {
       has_no_chance(result, name, needed) == falls_short(book, pair, name, needed)
     }
   }
 
-  forecast.forecasts(book, [pair], marked_traits(book))[0]
+  forecast.forecasts(book, [pair], marked_traits(book, marks))[0]
 }
 
 spec fn has_no_chance(egg: Forecast, name: Name, needed: Copies) -> Bool {
@@ -98,7 +106,7 @@ spec fn has_no_chance(egg: Forecast, name: Name, needed: Copies) -> Bool {
 // For each pair, why it would be refused, if it would. These come with many replies, so they leave
 // out the chances, which can be long.
 pub fn objections(book: Notebook, pairs: [Pair]) -> List<Text?> {
-  traits = marked_traits(book)
+  traits = marked_traits(book, book.unhealthy)
   carriers = Carriers.of(book, pairs.flat_map(pair => [pair.sire, pair.dam]), traits)
   eggs = forecast.forecasts(book, pairs, traits)
   List.filled_by(pairs.size, at => {
@@ -107,12 +115,12 @@ pub fn objections(book: Notebook, pairs: [Pair]) -> List<Text?> {
   })
 }
 
-pub fn marked_traits(book: Notebook) -> List<Name> {
-  claim every _, combination in book.unhealthy {
+pub fn marked_traits(book: Notebook, marks: Map<Text, Combination>) -> List<Name> {
+  claim every _, combination in marks {
     every name, _ in combination.needs { result.has(name) == book.traits.has(name) }
   }
 
-  book.traits.keys().filter(name => book.unhealthy.any((_, it) => it.needs.has(name)))
+  book.traits.keys().filter(name => marks.any((_, it) => it.needs.has(name)))
 }
 
 fn objection(

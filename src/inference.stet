@@ -92,8 +92,8 @@ spec fn keeps_carriers(locus: Locus, settled: [Copies?]) -> Bool {
 
 // Whether a member has any chance of having the gene.
 //
-// The suggested ones could all have it at once, as one copy never stops an animal giving either
-// gene.
+// One copy never stops an animal giving either gene. So whoever else has it, all their descendants
+// and all the suggested ones could have it too.
 pub type Standing =
   | clear      // It lacks the gene, or is presumed to.
   | suggested  // It has it, or could have inherited it with no surprise.

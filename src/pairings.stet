@@ -36,7 +36,7 @@ spec fn is_safe(book: Notebook, pair: Pair) -> Bool {
 pub fn survey(book: Notebook, animals: [Size], wanted: Combination, eggs: Size) -> Survey {
   claim every offer in result.offers { may_pair(book, offer.pair) }
 
-  genes = Set.of(wanted.needs.keys() + health.marked_traits(book)).keys()
+  genes = Set.of(wanted.needs.keys() + health.marked_traits(book, book.unhealthy)).keys()
   carriers = Carriers.of(book, animals, genes)
   (pairs, unhealthy) = screen(book, carriers, pairs_among(book, animals), wanted)
   kinships = Kinships.of(book, animals)
@@ -96,11 +96,14 @@ fn screen(
 
   hopeful = pairs.filter(pair => carriers.may_give(pair, wanted))
   kept = hopeful.filter(pair => {
-    is_risky = book.unhealthy.any((_, mark) => carriers.surely_may_give(pair, mark))
-    not (is_risky and carriers.surely_may_give(pair, wanted))
+    not (is_surely_unhealthy(book, carriers, pair) and carriers.are_enough_for(book, pair, wanted))
   })
 
   (kept, hopeful.size - kept.size)
+}
+
+fn is_surely_unhealthy(book: Notebook, carriers: Carriers, pair: Pair) -> Bool {
+  book.unhealthy.any((_, mark) => carriers.are_enough_for(book, pair, mark))
 }
 
 type Verdict = no_chance | unhealthy | tangled | allowed(Prospects)
@@ -119,7 +122,10 @@ fn judge(book: Notebook, carriers: Carriers, pair: Pair, wanted: [(Copies, Outlo
     }
   }
 
-  if not health.is_healthy(book, carriers, pair) { return :unhealthy }
+  if is_surely_unhealthy(book, carriers, pair) or not health.is_healthy(book, carriers, pair) {
+    return :unhealthy
+  }
+
   if is_tangled { :tangled } else { :allowed(prospects) }
 }
 

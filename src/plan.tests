@@ -1,4 +1,7 @@
-import ./dialogue { breeders, breeding_group, colony, confirm, rack, send, tangled_size }
+import random
+import ./dialogue {
+  add_surprising_family, breeders, breeding_group, colony, confirm, rack, send, tangled_size,
+}
 import ./state { State }
 
 test "a plan ranks the breeders' pairs by the chance of at least one such egg" {
@@ -280,4 +283,28 @@ test "many breeders don't tangle a pair whose own trial isn't tangled" {
   reply = send(edit state, "PLAN albino IN 4")
   expect reply.starts_with("  m0 x f0: 175/1024 in 4 eggs, 1/16 each, inbreeding 0\n")
   expect reply.ends_with("inbreeding 0\nOK 900 pairs")
+}
+
+test "among suspects, a plan offers and leaves out just the pairs that their trials would" {
+  var rng = random.new(1), refused = 0, offered = 0
+  (wanted, gift) = each(("het albino", "  albino: "), ("albino", " visual"))
+  mark = each("het albino", "albino")
+  for _ in 0..100 {
+    var state = rack([])
+    add_surprising_family(edit state, edit rng)
+    _ = send(edit state, "BREEDER g0 g1 g2 g3 g4 g5 g6 g7 g8 g9")
+    trials = [0, 2, 4, 6, 8].flat_map(sire => [1, 3, 5, 7, 9].map(dam => "TRIAL g{sire} g{dam}"))
+    hopeful = trials.filter(trial => send(edit state, trial).contains(gift))
+    expect send(edit state, "PLAN {wanted} IN 1").contains("OK {hopeful.size} pair")
+
+    _ = send(edit state, "UNHEALTHY {mark}")
+    unhealthy = hopeful.count(trial => send(edit state, trial).starts_with("ERR unhealthy"))
+    count = if unhealthy > 0 { "left out as unhealthy: {unhealthy}\n" } else { "" }
+    expect send(edit state, "PLAN {wanted} IN 1")
+      .contains("{count}OK {hopeful.size - unhealthy} pair")
+    refused += unhealthy
+    offered += hopeful.size - unhealthy
+  }
+
+  expect refused > 100 and (offered > 100) == (wanted != mark and mark == "albino")
 }
