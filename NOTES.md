@@ -1,7 +1,7 @@
 # Notes
 
 ## Open questions
-- Should REOPEN take a pair that has turned out to be unhealthy, for the sake of eggs that are already laid? The ticket for REOPEN doesn't say, and rule 3 lets no season open for such a pair, so it's refused with `ERR unhealthy`, as CONFIRM is. A late hatchling can still be entered by ANIMAL with its SIRE and DAM. It then counts in every chance, but isn't listed in the season.
+None.
 
 ## Rules that must always hold
 1. The odds that I'm shown are exact fractions, and they add up to one.
@@ -42,6 +42,7 @@
 - A plan judges each pair as its own TRIAL would, whoever else is a breeder. If a wanted trait is too tangled for a pair, it still has no chance when too few of the two may have the gene, as in a refusal.
 - A plan's IN and PERCENT are read from the end of the line, so a trait may be called in or percent. MATES checks its animal before it looks up the morph's traits. A plan that's refused ends the connection's trial, like any ERR.
 - An animal may be in several open seasons, and the keeper says which one an egg is from. A closed season takes no hatchlings until it's reopened.
+- REOPEN refuses a pair that has turned out unhealthy, even for eggs that are already laid.
 - REOPEN needs no trial and no room for another season, and leaves the connection's trial as it was. It refuses for the pair's other open season before it looks at their health. A season that's already open is left alone, even if it's unhealthy.
 - A hatchling that has left its season doesn't go back, even if its old parents are named again.
 - A name is 1 to 40 of a-z, 0-9, - and _, and is printed in lower case. A trait's begins with a letter, and a new one's can't be a word that morphs or labels use, such as het, male or doubtful. A trait that's already called doubtful still works.

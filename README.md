@@ -107,7 +107,7 @@ Capitals and commas don't matter. A *morph* is `normal`, or traits in these form
 | `CONFIRM` | Opens a season for this connection's trial. |
 | `HATCH season name [male\|female] [morph]` | Records a hatchling. Its name can't be a trait, a sex, `normal`, `het` or `super`, so a forgotten name is caught. |
 | `SEASONS`, `SEASON season`, `CLOSE season` | Lists the seasons, prints one's labels, or ends one. |
-| `REOPEN season` | Undoes a `CLOSE`, so the season takes hatchlings again. Like `CONFIRM`, it refuses a pair that has another season open, or is now unhealthy. |
+| `REOPEN season` | Undoes a `CLOSE`, so the season takes hatchlings again. Like `CONFIRM`, it refuses a pair that has another season open, or is now unhealthy. An unhealthy pair's late hatchling goes in by `ANIMAL`, with `SIRE` and `DAM`. It counts in every chance, but isn't listed in the season. |
 | `BREEDER name...`, `RETIRE name...` | Lists males and females as breeders, or takes them off the list. `BREEDERS` prints their labels. |
 | `PLAN morph IN eggs [PERCENT]` | Finds the pairs of breeders that are likeliest to give a morph in 1 to 50 eggs. |
 | `MATES name morph IN eggs [PERCENT]` | Does the same for one animal, breeder or not, with each breeder of the other sex. |
