@@ -222,7 +222,8 @@ One gap runs through several rules: that a chance is the right figure is only te
 - Only tested: The reply's lines about a season that's left and each trait that's dropped. If that reply is lost, or is an `ERR down` for a write that was saved, sending the correction again doesn't repeat them.
 
 **17. A gecko that's presumed clear never counts as giving the trait.**
-- Only tested: That refusals, warnings and plans take the same geckos to be clear as SHOW does.
+- Proved: The health check never refuses a pair for a mark that needs a copy from a gecko that it finds to be clear, whatever their odds come to.
+- Only tested: That those are the geckos that SHOW presumes clear, and that warnings and a plan's counts go by them too.
 
 Reading commands, the list of breeders, shared ancestry, and that SEX and MORPH save what you typed are only tested.
 

@@ -5,10 +5,16 @@ import ./inference { Standing }
 import ./notebook { Notebook, Pair }
 import ./records { Combination, Name }
 
-// How many of the pair aren't presumed clear of a trait. An egg gets no more copies than that.
-pub spec fn most_copies(book: Notebook, pair: Pair, name: Name) -> Int {
-  (if may_carry(book, pair.sire, name) { 1 } else { 0 })
-    + (if may_carry(book, pair.dam, name) { 1 } else { 0 })
+// Whether some trait needs more copies than the pair has members who aren't presumed clear of it.
+pub spec fn lacks_carriers(book: Notebook, pair: Pair, combination: Combination) -> Bool {
+  opaque
+  any name, needed in combination.needs {
+    gift(book, pair.sire, name) + gift(book, pair.dam, name) < needed
+  }
+}
+
+spec fn gift(book: Notebook, at: Size, name: Name) -> Int {
+  if may_carry(book, at, name) { 1 } else { 0 }
 }
 
 spec fn may_carry(book: Notebook, at: Size, name: Name) -> Bool {
@@ -17,16 +23,80 @@ spec fn may_carry(book: Notebook, at: Size, name: Name) -> Bool {
 
 pub type Carriers { standings: Map<Name, List<Standing>> }
 
+// Whether these were worked out for this animal of this notebook.
+pub spec fn Carriers.knows(self, book: Notebook, at: Size) -> Bool {
+  every name, all in @standings { is_right(all, book, at, name) }
+}
+
+spec fn is_right(standings: [Standing], book: Notebook, at: Size, name: Name) -> Bool {
+  opaque
+  (standings.get(at) != :clear) == may_carry(book, at, name)
+    and if book.entries.get(at) is some(entry) and book.saved.plainly_carries(entry.name, name) {
+      standings.get(at) != :clear
+    }
+}
+
 // Enough for any pair of these animals.
 pub fn Carriers.of(book: Notebook, animals: [Size], traits: [Name]) -> Carriers {
-  Carriers {
-    standings: Map.of(traits, name => (name, inference.standings(book.locus(name), animals))),
+  claim every at in animals { result.knows(book, at) }
+
+  var standings = Map<Name, List<Standing>>()
+  for name in traits { standings[name] = standings_of(book, animals, name) }
+
+  Carriers { standings }
+}
+
+fn standings_of(book: Notebook, animals: [Size], name: Name) -> List<Standing> {
+  claim every at in animals { is_right(result, book, at, name) }
+
+  inference.standings(book.locus(name), animals)
+}
+
+// The marks that this pair may have the carriers for.
+pub fn Carriers.marks_in_reach(self, book: Notebook, pair: Pair) -> Map<Text, Combination> {
+  proved require @knows(book, pair.sire) and @knows(book, pair.dam)
+  claim every title, mark in result { identical(book.unhealthy.get(title), some(mark)) }
+  claim every title, mark in book.unhealthy {
+    result.has(title) != lacks_carriers(book, pair, mark)
   }
+
+  claim if book.entries.get(pair.sire) is some(sire) and book.entries.get(pair.dam) is some(dam) {
+    every title, mark in book.unhealthy {
+      result.has(title) or not book.saved.could_plainly_give(sire.name, dam.name, mark)
+    }
+  }
+
+  var marks = Map<Text, Combination>()
+  for title, mark in book.unhealthy {
+    if @may_give(book, pair, mark) { marks[title] = mark }
+  }
+
+  marks
 }
 
 // Whether the pair may have a carrier for each copy that the combination needs.
-pub fn Carriers.may_give(self, pair: Pair, combination: Combination) -> Bool {
-  combination.needs.all((name, needed) => @of_pair(pair, name).count(it => it != :clear) >= needed)
+pub fn Carriers.may_give(self, book: Notebook, pair: Pair, combination: Combination) -> Bool {
+  proved require @knows(book, pair.sire) and @knows(book, pair.dam)
+  claim result != lacks_carriers(book, pair, combination)
+
+  // No slip in weighing the suspects could overlook a gene that they plainly have.
+  claim if book.entries.get(pair.sire) is some(sire) and book.entries.get(pair.dam) is some(dam) {
+    if book.saved.could_plainly_give(sire.name, dam.name, combination) { result }
+  }
+
+  for name, needed in combination.needs {
+    if @gift(book, pair.sire, name) + @gift(book, pair.dam, name) < needed { return false }
+  }
+
+  true
+}
+
+fn Carriers.gift(self, book: Notebook, at: Size, name: Name) -> Int {
+  proved require @knows(book, at)
+  claim result == gift(book, at, name)
+  claim if book.entries.get(at) is some(entry) { result >= book.saved.plain_gift(entry.name, name) }
+
+  if @standing(at, name) is :clear { 0 } else { 1 }
 }
 
 // Whether an egg has a chance of the combination, without working out the pair's odds. If this is

@@ -1,5 +1,5 @@
 // Whether a pairing could produce a combination that the keeper has marked unhealthy.
-import ./carriers { Carriers, most_copies }
+import ./carriers { Carriers, lacks_carriers }
 import ./forecast { Forecast }
 import ./mendel { Copies }
 import ./notebook { Notebook, Pair }
@@ -28,6 +28,7 @@ pub fn check_pair(book: Notebook, pair: Pair) {
 
 // The same check, for a caller that has no use for the reason.
 pub fn is_healthy(book: Notebook, carriers: Carriers, pair: Pair) -> Bool {
+  proved require carriers.knows(book, pair.sire) and carriers.knows(book, pair.dam)
   claim result == is_cleared(book, pair)
   claim if book.entries.get(pair.sire) is some(sire) and book.entries.get(pair.dam) is some(dam) {
     if book.saved.is_plainly_unhealthy(sire.name, dam.name) { not result }
@@ -39,7 +40,13 @@ pub fn is_healthy(book: Notebook, carriers: Carriers, pair: Pair) -> Bool {
 // Returns an egg's odds, and the titles of its risks. Odds are slow to work out, so it has only
 // those that could decide a mark.
 fn examine(book: Notebook, carriers: Carriers, pair: Pair) -> (Forecast, List<Text>) {
-  marks = marks_in_reach(book, carriers, pair)
+  proved require carriers.knows(book, pair.sire) and carriers.knows(book, pair.dam)
+  claim result.1.is_empty() == is_cleared(book, pair)
+  claim if book.entries.get(pair.sire) is some(sire) and book.entries.get(pair.dam) is some(dam) {
+    if book.saved.is_plainly_unhealthy(sire.name, dam.name) { not result.1.is_empty() }
+  }
+
+  marks = carriers.marks_in_reach(book, pair)
   egg = marked_odds(book, marks, pair)
   titles = risks(marks, egg)
   (egg, titles)
@@ -48,9 +55,8 @@ fn examine(book: Notebook, carriers: Carriers, pair: Pair) -> (Forecast, List<Te
 // Whether each mark needs more copies of some trait than this pair has any chance of giving.
 pub spec fn is_cleared(book: Notebook, pair: Pair) -> Bool {
   every _, combination in book.unhealthy {
-    any name, needed in combination.needs {
-      most_copies(book, pair, name) < needed or falls_short(book, pair, name, needed)
-    }
+    lacks_carriers(book, pair, combination)
+      or any name, needed in combination.needs { falls_short(book, pair, name, needed) }
   }
 }
 
@@ -82,13 +88,6 @@ spec fn is_cleared_season(state: State, season: Season) -> Bool {
   }
 }
 
-// The marks that this pair may have the carriers for.
-fn marks_in_reach(book: Notebook, carriers: Carriers, pair: Pair) -> Map<Text, Combination> {
-  var marks = copy book.unhealthy
-  marks.retain((_, combination) => carriers.may_give(pair, combination))
-  marks
-}
-
 fn marked_odds(book: Notebook, marks: Map<Text, Combination>, pair: Pair) -> Forecast {
   claim every _, combination in marks {
     every name, needed in combination.needs {
@@ -110,7 +109,7 @@ pub fn objections(book: Notebook, pairs: [Pair]) -> List<Text?> {
   carriers = Carriers.of(book, pairs.flat_map(pair => [pair.sire, pair.dam]), traits)
   eggs = forecast.forecasts(book, pairs, traits)
   List.filled_by(pairs.size, at => {
-    titles = risks(marks_in_reach(book, carriers, pairs[at]), eggs[at])
+    titles = risks(carriers.marks_in_reach(book, pairs[at]), eggs[at])
     if titles.is_empty() { none } else { some(objection(book, pairs[at], eggs[at], titles)) }
   })
 }

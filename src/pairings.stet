@@ -76,7 +76,9 @@ pub fn survey(book: Notebook, animals: [Size], wanted: Combination, eggs: Size) 
 
 // In order of the sire's name, and then the dam's.
 fn pairs_among(book: Notebook, animals: [Size]) -> List<Pair> {
-  claim every pair in result { is_male_and_female(book, pair) }
+  claim every pair in result {
+    is_male_and_female(book, pair) and animals.has(pair.sire) and animals.has(pair.dam)
+  }
 
   by_name = animals.sorted_by(at => book.entries[at].name[..])
   sires = by_name.filter(at => book.entries[at].animal.sex is :male)
@@ -92,9 +94,13 @@ fn screen(
   pairs: [Pair],
   wanted: Combination,
 ) -> (List<Pair>, Int) {
+  proved require every pair in pairs {
+    carriers.knows(book, pair.sire) and carriers.knows(book, pair.dam)
+  }
+
   claim every pair in result.0 { pairs.has(pair) }
 
-  hopeful = pairs.filter(pair => carriers.may_give(pair, wanted))
+  hopeful = pairs.filter(pair => carriers.may_give(book, pair, wanted))
   kept = hopeful.filter(pair => {
     not (is_surely_unhealthy(book, carriers, pair) and carriers.are_enough_for(book, pair, wanted))
   })
@@ -110,6 +116,7 @@ type Verdict = no_chance | unhealthy | tangled | allowed(Prospects)
 
 // Each wanted trait comes with the copies that are needed, and the outlook for the pair's own.
 fn judge(book: Notebook, carriers: Carriers, pair: Pair, wanted: [(Copies, Outlook)]) -> Verdict {
+  proved require carriers.knows(book, pair.sire) and carriers.knows(book, pair.dam)
   claim if result is :allowed(_) { is_safe(book, pair) }
 
   var prospects = Prospects(), is_tangled = false

@@ -146,9 +146,18 @@ pub spec fn State.is_plainly_het(self, name: Name, trait_name: Name) -> Bool {
 // plainly carries. No chance comes into this.
 pub spec fn State.is_plainly_unhealthy(self, sire: Name, dam: Name) -> Bool {
   any title: Text {
-    @unhealthy.row(title) is some(combination) and every trait_name, needed in combination.needs {
-      needed <= @plain_gift(sire, trait_name) + @plain_gift(dam, trait_name)
-    }
+    @unhealthy.row(title) is some(combination) and @could_plainly_give(sire, dam, combination)
+  }
+}
+
+pub spec fn State.could_plainly_give(
+  self,
+  sire: Name,
+  dam: Name,
+  combination: Combination,
+) -> Bool {
+  every trait_name, needed in combination.needs {
+    needed <= @plain_gift(sire, trait_name) + @plain_gift(dam, trait_name)
   }
 }
 
