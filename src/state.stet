@@ -150,13 +150,9 @@ pub spec fn State.is_plainly_unhealthy(self, sire: Name, dam: Name) -> Bool {
   }
 }
 
-pub spec fn State.could_plainly_give(
-  self,
-  sire: Name,
-  dam: Name,
-  combination: Combination,
-) -> Bool {
-  every trait_name, needed in combination.needs {
+pub spec fn State.could_plainly_give(self, sire: Name, dam: Name, mark: Combination) -> Bool {
+  opaque
+  every trait_name, needed in mark.needs {
     needed <= @plain_gift(sire, trait_name) + @plain_gift(dam, trait_name)
   }
 }
