@@ -60,6 +60,7 @@ pub fn Carriers.marks_in_reach(self, book: Notebook, pair: Pair) -> Map<Text, Co
     result.has(title) != lacks_carriers(book, pair, mark)
   }
 
+  // A mark that their looks put in reach is never left out.
   claim if book.entries.get(pair.sire) is some(sire) and book.entries.get(pair.dam) is some(dam) {
     every title, mark in book.unhealthy {
       result.has(title) or not book.saved.could_plainly_give(sire.name, dam.name, mark)
@@ -107,7 +108,7 @@ pub fn Carriers.are_enough_for(self, book: Notebook, pair: Pair, combination: Co
   })
 
   has_chances
-    and combination.needs.all((name, needed) => { needed < 2 or @can_both_carry(book, pair, name) })
+    and combination.needs.all((name, needed) => needed < 2 or @can_both_carry(book, pair, name))
 }
 
 // Of two that each have a chance. Two suspects may be rival explanations of one surprise, unless

@@ -15,7 +15,8 @@ pub type Asking = together | separately
 
 // Returns the odds of how many copies each group's members have. For one animal, the outcome is its
 // copies, and for two it's 3 times the first's plus the second's. Mates have to be asked about
-// together, since relatives and the parents of a brood don't carry a trait independently.
+// together, since relatives and the parents of a brood don't carry a trait independently. An empty
+// group has just one outcome, and costs nothing.
 //
 // The odds are none if the family is too tangled. The locus mustn't have an impossible member.
 pub fn copies_odds(
@@ -92,8 +93,8 @@ spec fn keeps_carriers(locus: Locus, settled: [Copies?]) -> Bool {
 
 // Whether a member has any chance of having the gene.
 //
-// One copy never stops an animal giving either gene. So whoever else has it, all their descendants
-// and all the suggested ones could have it too.
+// One copy never stops an animal giving either gene. So whichever members have it, their
+// descendants that aren't clear and all the suggested members could have it too.
 pub type Standing =
   | clear      // It lacks the gene, or is presumed to.
   | suggested  // It has it, or could have inherited it with no surprise.
