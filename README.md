@@ -147,91 +147,30 @@ Labels then say `presumed het albino (doubtful)` or `presumed single-copy enigma
 
 It has limits. It counts only an animal's own children, and not its grandchildren or other relatives. And it changes no chance, odds, refusal or warning, so relatives' chances still rest on the presumption until you state your own figure. Type the whole morph again, as in `MORPH mango snow, 50% het albino`, since MORPH drops whatever you leave out. You can state a figure only for an animal with no recorded parents, and a het that's the only likely source of a relative's gene stays presumed until you give another source a chance.
 
-## What's proved, and what's only tested
+## Limits and times
 
-These are the rules in NOTES.md. The proofs take the store's word for what it saves and reads, and most say nothing of a request that panics. src/mendel.stet and the end of src/state.stet define what it means for genes to explain the records.
+The notebook holds 32 traits, 5,000 animals in 60 generations, 100 marks, 100 breeders and 1,000 seasons. A name is 1 to 40 of a-z, 0-9, `-` and `_`. The server hangs up after a line of over 4,096 bytes, or after 30 idle minutes.
 
-One gap runs through several rules: that a chance is the right figure is only tested, whether it's in a label, a trial or a plan. A *tangled* trait is one whose chances can't be worked out, because the family has too many loops.
+A request has no time limit, and a large, closely related colony can make you wait:
 
-**1. Odds are exact, and add up to one.**
-- Proved: An egg's odds add up to one, for each trait and for its whole look, and reducing a fraction keeps its value. The odds of showing a trait agree with the odds of having no, one or two copies of it.
-- Checked on every call: The greatest common divisor that reduces a fraction divides it exactly.
-- Only tested: That the likeliest looks come first, that each is printed beside its own odds, and that it names any tangled trait that it doesn't count.
+- In a notebook that's built to be hard, with 5,000 animals and 32 uncertain traits, a HATCH takes half a minute, and other writes can wait that long for a CONFIRM.
+- A plan for 500 pairs among 3,000 line-bred animals takes three to seven seconds for each uncertain trait that you want. In a family that's nearly too tangled, it can take minutes. It holds up no other connection.
+- Marks usually add little to a plan. But if surprises leave it unclear which breeders carry a marked gene, each of their pairs can take as long as its own trial, which came to half a minute for 500 pairs among 700 animals.
 
-**2. "Proven" means that there's no alternative.**
-- Proved: Where a label lists what an animal hides, it says "proven het albino" or "proven single-copy enigma" only if every way to explain the saved looks and parents gives that animal exactly one copy of that trait. No other phrase there begins with "proven". An animal that doesn't show a recessive trait, but has a parent or a child that does, is always labeled a proven het.
-- Only tested: That no other proof is missed, the rest of a label's words, which labels go in a reply, and the lines of SHOW and HATCH that give a chance and its witness.
+## The proofs in detail
 
-**3. No season opens, or reopens, for an unhealthy pair.**
-- Proved: Whatever the write, a new or reopened season's own sire and dam have passed the health check, on the records that are saved with it. A season keeps its pair.
-- Proved: No season opens or reopens for a pair who could produce a marked combination from the genes that they plainly have. Those are the traits that each shows, and the recessive ones that its parent or child shows.
-- Proved: A pair passes the check exactly when no marked combination can come from the genes that the server finds they may have.
-- Only tested: Finding the genes that aren't plain, such as a seller's het. So it isn't proved that a safe pair is allowed, and with a tangled trait one may be refused. Also only tested are reading a mark's words, remembering which pair CONFIRM is for, refusing at TRIAL, and the warnings about open seasons.
+The proofs trust the library that saves the notebook, and most say nothing of a request that stops on an internal error. The genes that a gecko *plainly has* are those that it shows, and the recessive ones that its parent or child shows.
 
-**4. Every chance follows from all the records.**
-- Proved: The family that chances are worked out from has just the saved animals, with their saved parents. A hatchling is saved under a new name, as a child of its season's pair.
-- Checked on every call: Putting that family in order neither drops an animal nor repeats one.
-- Only tested: That an animal is saved with the morph that you typed, that a seller's chance is counted, and that clients who act at once don't count anything twice.
+| Subject | Proved | Only tested |
+|-|-|-|
+| Odds | An egg's odds add up to one, for each trait and for its whole look, and those of showing a trait agree with those of having its copies. Reducing a fraction keeps its value, since the division is checked on every call. | That a chance is the right figure, and how the odds are ordered and printed. |
+| Labels | A label says "proven" only if every explanation of the records gives that gecko exactly one copy. One that hides a recessive trait that its parent or child shows is always a proven het. | A label's other words, that it doesn't depend on who else is listed, and the chances in SHOW and HATCH. |
+| Health | A season opens or reopens, and a plan offers a pair, only after TRIAL's health check. A pair passes exactly when no mark can come from the genes that the server finds they may have, which include all that they plainly have. A gecko that it finds to be clear never counts as giving a copy. | Finding the genes that aren't plain, such as a seller's het, so it isn't proved that a safe pair is allowed. Also reading a mark, refusing at TRIAL, which pair CONFIRM is for, and warnings. |
+| Families | Chances are worked out from just the saved animals and parents, though putting those in order is checked on every call. The check of inheritance refuses a write exactly when no genes could explain the family, and nothing else asks how likely a hatchling was. | Reading and saving a morph, and refusing a missing parent, a wrong sex, an animal that's its own ancestor, or too many generations. |
+| Seasons | A season keeps its pair, and a pair never gets a second open one. Only REOPEN reopens a season, and it changes nothing else that's saved. A hatchling is saved as a child of its season's pair, under a new name that isn't a trait, a sex, `normal`, `het` or `super`. | That reopening changes no label or chance, and that those names catch every forgotten one. |
+| Corrections | An animal has each parent that PARENTS names, and otherwise keeps its own, except after PARENTS UNKNOWN. A hatchling leaves its season exactly when a parent changes. | SEX, MORPH, and the lines about what was dropped. |
+| Doubt | Comparing the product with 1/100 is exact, and what's proven or only possible is never doubtful. The compiler lets only the code that words replies ask about doubt. | Which presumptions and children count, where replies say so, and that no printed figure or refusal changes. |
+| Plans | Given the odds of the parents' genes, another egg never lowers a chance, and it never exceeds their chance of having the genes. Of the pairs that aren't left out, the best are listed, in order. | That every pair is looked at, that none is wrongly left out or listed twice, and that a tie goes by name. |
+| Saving | A request makes at most one change, and a write is accepted exactly when the library confirms that it's saved. | That it survives crashes, disk faults and shutdowns, that a refused one changes nothing, and that clients who act at once count nothing twice. |
 
-**5. No family is impossible, and no surprise is turned away.**
-- Proved: After any write, some genes explain every saved animal's look and parents, for every trait. The check of inheritance refuses a write only if none could. A hatchling isn't refused before that check if it has a new name that rule 7 allows, an open season, a valid morph with no stated chances, and a place in the notebook and the family tree.
-- Only tested: Reading a morph, and the family tree's own refusals: a missing parent, one of the wrong sex, an animal that's its own ancestor, and too many generations.
-
-**6. What's confirmed is kept, and what's refused changes nothing.**
-- Proved: A request makes at most one change. A write is accepted exactly when the store confirms that it's saved.
-- Only tested: Wording and sending that answer, that confirmed writes survive crashes, disk faults and shutdowns, and that refused ones change nothing. The exception is an `ERR down` that says the write may have been saved.
-
-**7. A HATCH with a forgotten name records nothing.**
-- Proved: HATCH never saves a name that is a defined trait, or is normal, het, super, male, female or unsexed.
-- Only tested: That a sex or a morph can't begin with any other name, and which word of the line is read as the name.
-
-**8. A presumption is doubtful exactly when its product is under 1/100.**
-- Proved: Comparing the product with 1/100 is exact, however many children there are. The sum never doubts what's proven or only possible.
-- Only tested: Which presumptions are put to the sum, which children count and by how much, and where the replies say so.
-
-**9. Doubt changes no chance, and lets no unhealthy pair through.**
-- Proved: What rule 3 says of the health check holds whatever is doubtful.
-- Checked by the compiler: Only the code that words labels and trials may ask what's doubtful. A plan gets its doubts from the trial's.
-- Only tested: That the printed chances, odds, refusals and warnings are the same with a doubt as without.
-
-**10. A plan never offers a pair that TRIAL would refuse.**
-- Proved: Every pair that's given a line is a male and a female who pass TRIAL's own health check. So what rule 3 says of that check holds for them too.
-- Only tested: Printing the pair's names.
-
-**11. A plan's chances are exact, never fall with more eggs, and never pass the chance of having the genes.**
-- Proved: Given the odds of the parents' copies of each wanted trait, another egg never lowers the chance, and it never exceeds the chance that they have the genes for all of those traits.
-- Only tested: Those odds, that the figures are the exact chances, and printing them.
-
-**12. A plan never passes over a better pair.**
-- Proved: Of the pairs that weren't left out, none is passed over for a worse one. The list is as long as there's room for, and is in order of its three figures, before any rounding.
-- Only tested: That every pair is looked at, that none is wrongly left out or listed twice, and that a tie goes by name.
-
-**13. Reopening a season changes no pair, hatchling, label or chance.**
-- Proved: An accepted REOPEN leaves its season open, and changes nothing else that's saved. No other command reopens a season. REOPEN's own checks refuse a season only if it's closed, and its pair has another open or fails the health check.
-- Only tested: That labels and chances don't depend on whether a season is open, and that the connection keeps its trial.
-
-**14. A pair never has two open seasons.**
-- Proved: If no sire and dam have two open seasons before a write, none do after it.
-- Only tested: That the refusal names the season that's open.
-
-**15. A label never depends on who else is listed.**
-- Only tested: All of it.
-
-**16. A correction silently drops nothing.**
-- Proved: Whatever the write, an animal has each parent that PARENTS names for it, and otherwise keeps the one that it had, unless it's PARENTS UNKNOWN. A hatchling leaves its season exactly when a parent changes.
-- Only tested: The reply's lines about a season that's left and each trait that's dropped. If that reply is lost, or is an `ERR down` for a write that was saved, sending the correction again doesn't repeat them.
-
-**17. A gecko that's presumed clear never counts as giving the trait.**
-- Proved: The health check never refuses a pair for a mark that needs a copy from a gecko that it finds to be clear, whatever their odds come to.
-- Only tested: That those are the geckos that SHOW presumes clear, and that warnings and a plan's counts go by them too.
-
-Reading commands, the list of breeders, shared ancestry, and that SEX and MORPH save what you typed are only tested.
-
-## Tests
-
-- src/talk.tests plays random dialogues of several traits, marks, seasons, reopenings, hatchlings, corrections and plans against the real server, with power failures. It checks the printed labels, odds, plans, refusals and warnings against src/model/, which tries every explanation of up to ten animals and shares no code with the server.
-- src/inference.tests compares one trait's chances and proofs with another slow model, for 3,000 small inbred families. It also checks that an animal's odds are the same in a list as alone, at every limit on a tangle.
-- src/doubt.tests does the test-mating sum by hand, from the printed labels, for 200 families whose broods are too large for src/model/.
-- src/ancestry.tests compares shared ancestry with following every gene through small families.
-- No model can work out a tangled family, so src/health.tests and src/trial.tests compare its refusals, warnings and looks with those of a small one, and with what SHOW says of a mate. src/factors.tests checks that the other pairs in a plan never decide whether one is too tangled, and src/plan.tests compares plans with trials for families of suspects.
-- Five scripts run the built server. test/readme.py plays the dialogues above, test/colonies.py checks and times large colonies' lists and marked plans, test/shutdown.py stops it partway through a reply, slow/full_notebook.py fills a notebook, and slow/plan_speed.py compares a large colony's plans with its 500 trials, for figures and for time.
+Reading commands, the list of breeders and shared ancestry are only tested too. `stet prove --thorough` checks the proofs, and `stet test --thorough --scripts` runs the tests, which play the dialogues on this page as well.
