@@ -1,15 +1,39 @@
 # Gecko Pairing Notebook
 
-A TCP dialogue that predicts a gecko pairing's colors, and revises which hidden traits the parents may carry as each egg hatches.
+This is a notebook for someone who breeds geckos. You enter your animals and their parents, and it tells you what a pairing's eggs could look like, with exact odds. As each egg hatches, it revises the chance that the parents carry traits that they don't show. It also finds the best pairs for a look that you want, and refuses pairings that you've said would be unhealthy.
+
+It's a small server that you talk to by typing. Build it and start it:
 
     stet build
     tmp/main --port 7000 --data data
 
-Then talk to it with `nc 127.0.0.1 7000`. It keeps one notebook, in the `--data` folder. There's no sign-in, so it listens only on this machine.
+Then connect from another terminal with `nc 127.0.0.1 7000`. It keeps one notebook, in the `--data` folder. There's no sign-in, so it listens only on this machine.
+
+## The words it uses
+
+- A *trait* is an inherited color or pattern. A gecko has no, one or two copies of its gene, and each parent can give an egg one.
+- A *dominant* trait shows with one copy or two, and a *recessive* one shows only with two. A *blended* one shows with one copy, and looks different with two.
+- A *visual* shows a trait. A *het*, or carrier, has one hidden copy of a recessive trait, and a *super* has two copies of a dominant or a blended one.
+- A *morph* is a gecko's traits, as in `snow, het albino`. With none, it's `normal`.
+- A *mark* is a morph that you've said is unhealthy.
+- A *season* is one pairing of a *sire* (the father) and a *dam* (the mother), with the hatchlings that come of it.
+- A *surprise* is something that no record suggested, such as an albino from two parents who were sold as normal. The notebook presumes that a gecko hides nothing until a record suggests it.
+- A family is *too tangled* when its members are related in so many ways that a trait's chances can't be worked out exactly. The notebook then says so, and doesn't guess.
+
+## What's proved, and what's only tested
+
+Stet, the language that this is written in, proves these for every possible notebook:
+
+- An egg's odds add up to one.
+- A label says "proven" only when your records leave no alternative.
+- No season opens, and no plan offers a pair, if the genes that the two show, or must carry because of a parent or a child, could produce a morph that you've marked.
+- The notebook never saves a family that inheritance makes impossible.
+
+**That each chance is the right figure is only tested,** mostly by comparing it with a slow model that tries every explanation of a small family. So is finding the less certain genes, such as a seller's het, for a refusal. Reading your commands, most of the wording, and keeping your records through a crash are only tested too. [The last section](#the-proofs-in-detail) says just where each proof stops.
 
 ## A season
 
-You type the lines marked `>`. A reply is some indented lines, and then one that begins with `OK`, or with `ERR` and a reason.
+This tries a pairing, opens a season for it, and records two hatchlings. You type the lines marked `>`. A reply is some indented lines, and then one that begins with `OK`, or with `ERR` and a reason.
 
 ```text
 OK Gecko Pairing Notebook; HELP lists the commands
@@ -88,18 +112,18 @@ OK 1 pair
 OK goodbye
 ```
 
-Each line gives the chance that at least one of those eggs has the morph, the chance that a single egg does, and the inbreeding coefficient. An egg counts if it has at least those copies, whatever else it has. Whatever the parents hide, they hide for every egg, so no number of eggs takes pip past her 2/3 chance of being a het.
+Each line gives the chance that at least one of those eggs has the morph, the chance that a single egg does, and the inbreeding coefficient, which is 0 for an unrelated pair and 1/4 for siblings. An egg counts if it has at least those copies, whatever else it has. Whatever the parents hide, they hide for every egg, so no number of eggs takes pip past her 2/3 chance of being a het.
 
 The best 20 pairs are printed, by highest first figure, then highest second, then lowest inbreeding, then name. Each is judged as its own TRIAL would be. A pair with no chance of the morph isn't mentioned. Of the rest, those that are unhealthy, or else too tangled in a wanted trait, are only counted. A plan saves nothing, and leaves your trial open.
 
 ## Commands
 
-Capitals and commas don't matter. A *morph* is `normal`, or traits in these forms: `albino`, `super snow` (two copies), `het albino` (one hidden copy), `2/3 het albino`, `50% super enigma`.
+Capitals and commas don't matter. A morph is `normal`, or traits in forms such as `albino`, `super snow` and `het albino`. A hidden copy may have a chance, as in `2/3 het albino` or `50% super enigma`. You can state one only for an animal with no recorded parents.
 
 | Command | What it does |
 |-|-|
 | `TRAIT name dominant\|recessive\|blended` | Defines a trait. `TRAITS` lists them. |
-| `UNHEALTHY morph` | Marks a combination. `UNHEALTHY` alone lists the marks. |
+| `UNHEALTHY morph` | Marks a morph as unhealthy. `UNHEALTHY` alone lists the marks. |
 | `ANIMAL name male\|female\|unsexed [SIRE name] [DAM name] [morph]` | Enters an animal. |
 | `ANIMALS`, `LABEL name...` | Prints labels. |
 | `SHOW name` | Gives an animal's parents, its exact chances and what proves them. |
@@ -118,6 +142,8 @@ Capitals and commas don't matter. A *morph* is `normal`, or traits in these form
 | `FORGET ANIMAL\|TRAIT\|UNHEALTHY\|SEASON ...` | Removes a record that no other mentions. |
 | `HELP`, `QUIT` | Lists the commands, or hangs up. |
 
+If you lose the reply to a correction, or get an `ERR down` that says it may have been saved, sending it again doesn't repeat the lines about what it dropped.
+
 ## What a label means
 
 | Words | Meaning |
@@ -127,13 +153,13 @@ Capitals and commas don't matter. A *morph* is `normal`, or traits in these form
 | presumed het albino (doubtful) | It's still presumed, but its own children tell against that. See below. |
 | 66% possible het albino | The chance from all the records, rounded down. |
 | nothing about albino | It's presumed not to carry it. No number of normal hatchlings can prove that. |
-| possible het albino (chance unknown) | The family has too many loops to work out exactly, and the server doesn't guess. |
+| possible het albino (chance unknown) | The family is too tangled. |
 
 A dominant trait can hide a second copy, so it has `possible super enigma`, `presumed super enigma` and `proven single-copy enigma`.
 
 ### Doubtful presumptions
 
-A presumption is *doubtful* when the animal's own children would be very unlikely if it were true. This is the usual test-mating sum. Start from 1, and go through its recorded children, from any season or none:
+A presumption, whether it comes from a seller or from relatives, is *doubtful* when the animal's own children would be very unlikely if it were true. This is the usual test-mating sum. Start from 1, and go through its recorded children, from any season or none:
 
 | The animal | The child's other parent | Multiply by |
 |-|-|-|
@@ -145,7 +171,7 @@ No other child counts. The presumption is doubtful while the product is under 1/
 
 Labels then say `presumed het albino (doubtful)` or `presumed single-copy enigma (doubtful)`, SHOW says `(presumed, doubtful)`, and an allowed TRIAL adds a line such as `doubtful: mango's presumed het albino, which these odds still count`. A plan has that line too, for the wanted traits of its printed pairs.
 
-It has limits. It counts only an animal's own children, and not its grandchildren or other relatives. And it changes no chance, odds, refusal or warning, so relatives' chances still rest on the presumption until you state your own figure. Type the whole morph again, as in `MORPH mango snow, 50% het albino`, since MORPH drops whatever you leave out. You can state a figure only for an animal with no recorded parents, and a het that's the only likely source of a relative's gene stays presumed until you give another source a chance.
+It has limits. It counts only an animal's own children, and not its grandchildren or other relatives. And it changes no chance, odds, refusal or warning, so relatives' chances still rest on the presumption until you state your own figure. Type the whole morph again, as in `MORPH mango snow, 50% het albino`, since MORPH drops whatever you leave out. A het that's the only likely source of a relative's gene stays presumed until you give another source a chance.
 
 ## Limits and times
 
