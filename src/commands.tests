@@ -301,3 +301,12 @@ test "whatever is typed gets an answer, and leaves a notebook that can be read" 
     expect not send(edit state, "ANIMALS").starts_with("ERR")
   }
 }
+
+test "a name has up to 40 letters, and is recorded in lower case" {
+  var state = rack([])
+  name = "a".repeat(40)
+  expect send(edit state, "ANIMAL {"A".repeat(40)} male normal snow")
+    == "  {name}, male: snow\nOK {name} is recorded"
+  expect send(edit state, "ANIMAL {name}a male normal snow")
+    == "ERR usage: a name is 1 to 40 of a-z, 0-9, - and _"
+}

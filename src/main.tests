@@ -42,6 +42,26 @@ test "a line that's too long is refused" {
   })
 }
 
+test "a line of the greatest length is answered" {
+  with_server(() => {
+    expect send("keeper", "TRAITS".pad_end(4_096)) == "OK 0 traits"
+  })
+}
+
+test "a command with the wrong words is told its forms, and even QUIT doesn't hang up then" {
+  with_server(() => {
+    expect_replies("keeper", [
+      ("TRAITS", "OK 0 traits"),
+      (
+        "FORGET",
+        "ERR usage: FORGET ANIMAL|TRAIT name, or FORGET UNHEALTHY morph, or FORGET SEASON season",
+      ),
+      ("QUIT now", "ERR usage: QUIT"),
+      ("TRAITS", "OK 0 traits"),
+    ])
+  })
+}
+
 test "a confirmed write survives a power failure, and one that couldn't be saved isn't seen" {
   with_server(() => {
     expect send("before", "TRAIT snow blended") == "OK snow is defined"

@@ -308,3 +308,82 @@ test "among suspects, a plan offers and leaves out just the pairs that their tri
 
   expect refused > 100 and (offered > 100) == (wanted != mark and mark == "albino")
 }
+
+test "MATES checks its number of eggs, then its animal, and then its traits" {
+  var state = rack(["ANIMAL pa male"])
+  for (words, refusal) in [
+    ("bo albino IN 0", "usage: a plan is for 1 to 50 eggs"),
+    ("bo tangerine IN 4", "missing: there is no animal called bo"),
+    ("pa tangerine IN 4", "missing: there is no trait called tangerine"),
+  ] {
+    expect send(edit state, "MATES {words}") == "ERR {refusal}"
+  }
+}
+
+test "a doubt is named whether or not the mate's family is too tangled" {
+  set_time_limit(120s)
+  var state = rack([])
+  for at in 1..=13 {
+    for animal in ["m{at} male", "f{at} female"] {
+      expect send(edit state, "ANIMAL {animal} 50% het albino").ends_with("is recorded")
+    }
+  }
+
+  for i in 1..=13 {
+    for j in 1..=13 {
+      expect send(edit state, "ANIMAL k{i}-{j} unsexed SIRE m{i} DAM f{j}").ends_with("is recorded")
+    }
+  }
+
+  for animal in ["mango male het albino", "lily female albino"] {
+    expect send(edit state, "ANIMAL {animal}").ends_with("is recorded")
+  }
+
+  add_seven(edit state, "mango", "lily", "normal")
+  expect send(edit state, "TRIAL mango f1") == """
+      1 normal, not counting albino
+      albino: left out, as the family is too tangled
+      doubtful: mango's presumed het albino, which these odds still count
+      no shared ancestors
+    OK trial of mango x f1; CONFIRM opens a season
+    """
+  expect send(edit state, "BREEDER mango f1 lily") == "OK 3 breeders"
+  expect send(edit state, "PLAN albino IN 2") == """
+      mango x lily: 3/4 in 2 eggs, 1/2 each, inbreeding 0
+      doubtful: mango's presumed het albino, which these odds still count
+      left out as too tangled: 1
+    OK 1 pair
+    """
+}
+
+test "suspects of two surprises can both have the gene, but rival suspects of one can't" {
+  var state = rack([
+    "ANIMAL rex male snow",
+    "ANIMAL ada female",
+    "ANIMAL tom male SIRE rex DAM ada",
+    "ANIMAL sol male SIRE tom albino",
+    "ANIMAL max male",
+    "ANIMAL bea female",
+    "ANIMAL una female SIRE max DAM bea",
+    "ANIMAL ivy female DAM una albino",
+    "BREEDER rex ada bea",
+  ])
+  expect send(edit state, "BREEDERS") == """
+      ada, female: normal, 50% possible het albino
+      bea, female: normal, 50% possible het albino
+      rex, male: snow, 50% possible het albino
+    OK 3 breeders
+    """
+  expect send(edit state, "PLAN albino IN 2")
+    == "  rex x bea: 7/64 in 2 eggs, 1/16 each, inbreeding 0\nOK 1 pair"
+
+  expect send(edit state, "UNHEALTHY albino") == "OK albino is marked unhealthy"
+  expect send(edit state, "TRIAL rex bea") == "ERR unhealthy: rex x bea could produce albino (1/16)"
+  expect send(edit state, "TRIAL rex ada").ends_with("CONFIRM opens a season")
+  expect send(edit state, "PLAN snow IN 1") == """
+      rex x ada: 1/2 in 1 egg, 1/2 each, inbreeding 0
+      left out as unhealthy: 1
+    OK 1 pair
+    """
+  expect send(edit state, "PLAN albino IN 2") == "  left out as unhealthy: 1\nOK 0 pairs"
+}

@@ -188,3 +188,22 @@ test "only HATCH refuses a name that's like a trait, and an animal that has one 
   expect send(edit state, "SEX blizzard male")
     == "  blizzard, male: normal\nOK blizzard is recorded"
 }
+
+test "a hatchling that gets its parents back counts in their chances, but not in their season" {
+  var state = rack(["ANIMAL mango male snow, het albino", "ANIMAL kiwi female 50% het albino"])
+  expect confirm(edit state, "mango", "kiwi").starts_with("OK season 1")
+  expect send(edit state, "HATCH 1 pip female snow").ends_with("hatchling 1 of season 1")
+  expect send(edit state, "PARENTS pip UNKNOWN")
+    == "  pip, female: snow\n  pip is no longer in season 1\nOK pip is recorded"
+  expect send(edit state, "LABEL kiwi")
+    == "  kiwi, female: normal, 50% possible het albino\nOK 1 label"
+
+  kiwi = "  kiwi, female: normal, 42% possible het albino\n"
+  expect send(edit state, "PARENTS pip DAM kiwi SIRE mango")
+    == "  pip, female: snow, 57% possible het albino\nOK pip is recorded"
+  expect send(edit state, "SEASON 1")
+    == "  mango, male: snow, presumed het albino\n{kiwi}"
+      + "OK season 1: mango x kiwi, open, 0 hatchlings"
+  expect send(edit state, "FORGET SEASON 1") == "OK season 1 is forgotten"
+  expect send(edit state, "LABEL kiwi") == "{kiwi}OK 1 label"
+}
