@@ -23,22 +23,24 @@ spec fn may_carry(book: Notebook, at: Size, name: Name) -> Bool {
 
 pub type Carriers { standings: Map<Name, List<Standing>> }
 
-// Whether these were worked out for this animal of this notebook.
-pub spec fn Carriers.knows(self, book: Notebook, at: Size) -> Bool {
+// Whether these were worked out for this pair of this notebook.
+pub spec fn Carriers.knows(self, book: Notebook, pair: Pair) -> Bool {
+  @knows_animal(book, pair.sire) and @knows_animal(book, pair.dam)
+}
+
+pub spec fn Carriers.knows_animal(self, book: Notebook, at: Size) -> Bool {
   every name, all in @standings { is_right(all, book, at, name) }
 }
 
 spec fn is_right(standings: [Standing], book: Notebook, at: Size, name: Name) -> Bool {
   opaque
   (standings.get(at) != :clear) == may_carry(book, at, name)
-    and if book.entries.get(at) is some(entry) and book.saved.plainly_carries(entry.name, name) {
-      standings.get(at) != :clear
-    }
+    and if book.plain_gift(at, name) > 0 { standings.get(at) != :clear }
 }
 
 // Enough for any pair of these animals.
 pub fn Carriers.of(book: Notebook, animals: [Size], traits: [Name]) -> Carriers {
-  claim every at in animals { result.knows(book, at) }
+  claim every at in animals { result.knows_animal(book, at) }
 
   var standings = Map<Name, List<Standing>>()
   for name in traits { standings[name] = standings_of(book, animals, name) }
@@ -52,38 +54,35 @@ fn standings_of(book: Notebook, animals: [Size], name: Name) -> List<Standing> {
   inference.standings(book.locus(name), animals)
 }
 
-// The marks that this pair may have the carriers for.
-pub fn Carriers.marks_in_reach(self, book: Notebook, pair: Pair) -> Map<Text, Combination> {
-  proved require @knows(book, pair.sire) and @knows(book, pair.dam)
+// The marks that this pair might have the carriers for.
+pub fn Carriers.marks_they_might_give(self, book: Notebook, pair: Pair) -> Map<Text, Combination> {
+  proved require @knows(book, pair)
   claim every title, mark in result { identical(book.unhealthy.get(title), some(mark)) }
   claim every title, mark in book.unhealthy {
     result.has(title) != lacks_carriers(book, pair, mark)
   }
 
-  // A mark that their looks put in reach is never left out.
-  claim if book.entries.get(pair.sire) is some(sire) and book.entries.get(pair.dam) is some(dam) {
-    every title, mark in book.unhealthy {
-      result.has(title) or not book.saved.could_plainly_give(sire.name, dam.name, mark)
-    }
+  // A mark that their looks show they could give is never left out.
+  claim every title, mark in book.unhealthy {
+    if book.could_plainly_give(pair, mark) { result.has(title) }
   }
 
   var marks = Map<Text, Combination>()
   for title, mark in book.unhealthy {
-    if @may_give(book, pair, mark) { marks[title] = mark }
+    if @might_give(book, pair, mark) { marks[title] = mark }
   }
 
   marks
 }
 
-// Whether the pair may have a carrier for each copy that the combination needs.
-pub fn Carriers.may_give(self, book: Notebook, pair: Pair, combination: Combination) -> Bool {
-  proved require @knows(book, pair.sire) and @knows(book, pair.dam)
+// Whether the pair might have a carrier for each copy that the combination needs. If this is false,
+// an egg has no chance of it. If it's true, only the pair's odds can tell.
+pub fn Carriers.might_give(self, book: Notebook, pair: Pair, combination: Combination) -> Bool {
+  proved require @knows(book, pair)
   claim result != lacks_carriers(book, pair, combination)
 
   // No slip in weighing the suspects could overlook a gene that they plainly have.
-  claim if book.entries.get(pair.sire) is some(sire) and book.entries.get(pair.dam) is some(dam) {
-    if book.saved.could_plainly_give(sire.name, dam.name, combination) { result }
-  }
+  claim if book.could_plainly_give(pair, combination) { result }
 
   for name, needed in combination.needs {
     if @gift(book, pair.sire, name) + @gift(book, pair.dam, name) < needed { return false }
@@ -93,16 +92,21 @@ pub fn Carriers.may_give(self, book: Notebook, pair: Pair, combination: Combinat
 }
 
 fn Carriers.gift(self, book: Notebook, at: Size, name: Name) -> Int {
-  proved require @knows(book, at)
+  proved require @knows_animal(book, at)
   claim result == gift(book, at, name)
-  claim if book.entries.get(at) is some(entry) { result >= book.saved.plain_gift(entry.name, name) }
+  claim result >= book.plain_gift(at, name)
 
   if @standing(at, name) is :clear { 0 } else { 1 }
 }
 
-// Whether an egg has a chance of the combination, without working out the pair's odds. If this is
-// false, it still may.
-pub fn Carriers.are_enough_for(self, book: Notebook, pair: Pair, combination: Combination) -> Bool {
+// If this is true, an egg has a chance of the combination. If it's false, only the pair's odds can
+// tell.
+pub fn Carriers.surely_can_give(
+  self,
+  book: Notebook,
+  pair: Pair,
+  combination: Combination,
+) -> Bool {
   has_chances = combination.needs.all((name, needed) => {
     @of_pair(pair, name).count(it => it is :suggested | :suspected) >= needed
   })

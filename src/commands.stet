@@ -200,10 +200,7 @@ fn reopen_season(edit state: State, id: SeasonId) -> Event {
 fn check_can_open(book: Notebook, pair: Pair, season: Season) {
   claim succeeds
     == (health.is_cleared(book, pair) and every _, other in book.seasons { other != season })
-  claim if book.entries.get(pair.sire)?.name == season.sire
-      and book.entries.get(pair.dam)?.name == season.dam {
-    if book.saved.is_plainly_unhealthy(season.sire, season.dam) { fails }
-  }
+  claim if book.is_plainly_unhealthy(pair) { fails }
 
   for id, other in book.seasons {
     if other == season {

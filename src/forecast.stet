@@ -112,14 +112,12 @@ pub fn parents_outlooks(
 // One pair's, for claims. To a proof it's none unless the call returns, so none has to assume that.
 pub fn pair_outlook(book: Notebook, pairs: [Pair], at: Size, trait_name: Name) -> Outlook? {
   // An egg always has a chance of getting the gene from each parent that plainly carries it.
-  claim if result is some(parents)
-      and book.entries.get(pairs[at].sire) is some(sire)
-      and book.entries.get(pairs[at].dam) is some(dam) {
+  claim if result is some(parents) {
     any copies: Copies {
       could_give(parents, copies)
         and copies
-          >= book.saved.plain_gift(sire.name, trait_name)
-            + book.saved.plain_gift(dam.name, trait_name)
+          >= book.plain_gift(pairs[at].sire, trait_name)
+            + book.plain_gift(pairs[at].dam, trait_name)
     }
   }
 

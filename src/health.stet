@@ -15,9 +15,7 @@ pub fn check_pair(book: Notebook, pair: Pair) {
   claim succeeds == is_cleared(book, pair)
 
   // No slip in working out the odds could clear a pair whose looks show that it's unhealthy.
-  claim if book.entries.get(pair.sire) is some(sire) and book.entries.get(pair.dam) is some(dam) {
-    if book.saved.is_plainly_unhealthy(sire.name, dam.name) { fails }
-  }
+  claim if book.is_plainly_unhealthy(pair) { fails }
 
   carriers = Carriers.of(book, [pair.sire, pair.dam], marked_traits(book, book.unhealthy))
   (egg, titles) = examine(book, carriers, pair)
@@ -28,11 +26,9 @@ pub fn check_pair(book: Notebook, pair: Pair) {
 
 // The same check, for a caller that has no use for the reason.
 pub fn is_healthy(book: Notebook, carriers: Carriers, pair: Pair) -> Bool {
-  proved require carriers.knows(book, pair.sire) and carriers.knows(book, pair.dam)
+  proved require carriers.knows(book, pair)
   claim result == is_cleared(book, pair)
-  claim if book.entries.get(pair.sire) is some(sire) and book.entries.get(pair.dam) is some(dam) {
-    if book.saved.is_plainly_unhealthy(sire.name, dam.name) { not result }
-  }
+  claim if book.is_plainly_unhealthy(pair) { not result }
 
   examine(book, carriers, pair).1.is_empty()
 }
@@ -40,13 +36,11 @@ pub fn is_healthy(book: Notebook, carriers: Carriers, pair: Pair) -> Bool {
 // Returns an egg's odds, and the titles of its risks. Odds are slow to work out, so it has only
 // those that could decide a mark.
 fn examine(book: Notebook, carriers: Carriers, pair: Pair) -> (Forecast, List<Text>) {
-  proved require carriers.knows(book, pair.sire) and carriers.knows(book, pair.dam)
+  proved require carriers.knows(book, pair)
   claim result.1.is_empty() == is_cleared(book, pair)
-  claim if book.entries.get(pair.sire) is some(sire) and book.entries.get(pair.dam) is some(dam) {
-    if book.saved.is_plainly_unhealthy(sire.name, dam.name) { not result.1.is_empty() }
-  }
+  claim if book.is_plainly_unhealthy(pair) { not result.1.is_empty() }
 
-  marks = carriers.marks_in_reach(book, pair)
+  marks = carriers.marks_they_might_give(book, pair)
   egg = marked_odds(book, marks, pair)
   titles = risks(marks, egg)
   (egg, titles)
@@ -82,9 +76,7 @@ pub spec fn clears_new_seasons(before: State, after: State) -> Bool {
 
 spec fn is_cleared_season(state: State, season: Season) -> Bool {
   Notebook.of(state) returns book and any pair: Pair {
-    book.entries.get(pair.sire)?.name == season.sire
-      and book.entries.get(pair.dam)?.name == season.dam
-      and is_cleared(book, pair)
+    book.names_of(pair) == (season.sire, season.dam) and is_cleared(book, pair)
   }
 }
 
@@ -109,7 +101,7 @@ pub fn objections(book: Notebook, pairs: [Pair]) -> List<Text?> {
   carriers = Carriers.of(book, pairs.flat_map(pair => [pair.sire, pair.dam]), traits)
   eggs = forecast.forecasts(book, pairs, traits)
   List.filled_by(pairs.size, at => {
-    titles = risks(carriers.marks_in_reach(book, pairs[at]), eggs[at])
+    titles = risks(carriers.marks_they_might_give(book, pairs[at]), eggs[at])
     if titles.is_empty() { none } else { some(objection(book, pairs[at], eggs[at], titles)) }
   })
 }

@@ -226,6 +226,24 @@ fn Notebook.impossible_animal(self, trait_name: Name) -> Size? {
   family.impossible_member()
 }
 
+// These three say what State's functions of the same names do, of animals that are given by their
+// positions.
+pub spec fn Notebook.plain_gift(self, at: Size, trait_name: Name) -> Int {
+  if @entries.get(at) is some(entry) { @saved.plain_gift(entry.name, trait_name) } else { 0 }
+}
+
+pub spec fn Notebook.could_plainly_give(self, pair: Pair, mark: Combination) -> Bool {
+  @names_of(pair) is some((sire, dam)) and @saved.could_plainly_give(sire, dam, mark)
+}
+
+pub spec fn Notebook.is_plainly_unhealthy(self, pair: Pair) -> Bool {
+  @names_of(pair) is some((sire, dam)) and @saved.is_plainly_unhealthy(sire, dam)
+}
+
+pub spec fn Notebook.names_of(self, pair: Pair) -> (Name, Name)? {
+  ((try @entries.get(pair.sire)).name, (try @entries.get(pair.dam)).name)
+}
+
 // Each entry's copies, as a Locus lists them.
 pub spec fn Notebook.in_order(self, genes: Genes) -> [Copies] {
   @entries.map(entry => copies_of(genes, entry.name))

@@ -26,10 +26,7 @@ spec fn is_male_and_female(book: Notebook, pair: Pair) -> Bool {
 }
 
 spec fn is_safe(book: Notebook, pair: Pair) -> Bool {
-  health.is_cleared(book, pair)
-    and if book.entries.get(pair.sire) is some(sire) and book.entries.get(pair.dam) is some(dam) {
-      not book.saved.is_plainly_unhealthy(sire.name, dam.name)
-    }
+  health.is_cleared(book, pair) and not book.is_plainly_unhealthy(pair)
 }
 
 // Looks at each of the males among these animals with each of the females.
@@ -94,29 +91,27 @@ fn screen(
   pairs: [Pair],
   wanted: Combination,
 ) -> (List<Pair>, Int) {
-  proved require every pair in pairs {
-    carriers.knows(book, pair.sire) and carriers.knows(book, pair.dam)
-  }
+  proved require every pair in pairs { carriers.knows(book, pair) }
 
   claim every pair in result.0 { pairs.has(pair) }
 
-  hopeful = pairs.filter(pair => carriers.may_give(book, pair, wanted))
+  hopeful = pairs.filter(pair => carriers.might_give(book, pair, wanted))
   kept = hopeful.filter(pair => {
-    not (is_surely_unhealthy(book, carriers, pair) and carriers.are_enough_for(book, pair, wanted))
+    not (is_surely_unhealthy(book, carriers, pair) and carriers.surely_can_give(book, pair, wanted))
   })
 
   (kept, hopeful.size - kept.size)
 }
 
 fn is_surely_unhealthy(book: Notebook, carriers: Carriers, pair: Pair) -> Bool {
-  book.unhealthy.any((_, mark) => carriers.are_enough_for(book, pair, mark))
+  book.unhealthy.any((_, mark) => carriers.surely_can_give(book, pair, mark))
 }
 
 type Verdict = no_chance | unhealthy | tangled | allowed(Prospects)
 
 // Each wanted trait comes with the copies that are needed, and the outlook for the pair's own.
 fn judge(book: Notebook, carriers: Carriers, pair: Pair, wanted: [(Copies, Outlook)]) -> Verdict {
-  proved require carriers.knows(book, pair.sire) and carriers.knows(book, pair.dam)
+  proved require carriers.knows(book, pair)
   claim if result is :allowed(_) { is_safe(book, pair) }
 
   var prospects = Prospects(), is_tangled = false
