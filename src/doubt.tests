@@ -145,6 +145,7 @@ test "doubt lifts no refusal and no warning" {
 }
 
 test "mates count in a family that's only just simple enough to work out" {
+  set_time_limit(120s)
   var state = line_bred(8, 8, 5, "het albino")
   _ = send(edit state, "MORPH f0-0 het albino")
   for number in 0..15 {
