@@ -6,34 +6,9 @@ import ./notebook { Notebook, Pair }
 import ./odds { Odds }
 import ./records { Name }
 
-// The odds for one trait. If it's too tangled to work out, they rule nothing out.
-pub type Outlook = known(Odds) | tangled
-
-pub fn Outlook.odds(self) -> Odds? {
-  if self is :known(found) { found } else { none }
-}
-
-// Whether an egg has any chance of this many copies, as far as is known.
-pub spec fn Outlook.allows(self, copies: Copies) -> Bool {
-  match self {
-    :known(egg) => copies < egg.shares.size and egg.shares[copies].value() > 0
-    :tangled => true
-  }
-}
-
-// Whether an egg has no chance of this many copies, or of more.
-pub fn Outlook.rules_out(self, fewest: Copies) -> Bool {
-  require self is not :known(found) or found.shares.size == 3
-  claim result == every copies in fewest..3 { not @allows(copies) }
-
-  match self {
-    :known(egg) => egg.chance_from(fewest).is_zero()
-    :tangled => false
-  }
-}
-
-// For each trait, the outlook for an egg's copies.
-pub type Forecast = Map<Name, Outlook>
+// The odds of an egg's copies, for each trait that was worked out. One that's missing, whether it's
+// too tangled or wasn't asked about, rules nothing out.
+pub type Forecast = Map<Name, Odds>
 
 pub fn forecasts(book: Notebook, pairs: [Pair], traits: [Name]) -> List<Forecast> {
   claim result.size == pairs.size
@@ -43,32 +18,32 @@ pub fn forecasts(book: Notebook, pairs: [Pair], traits: [Name]) -> List<Forecast
     every name: Name {
       is_forecast(
         egg.get(name),
-        if traits.has(name) { pair_outlook(book, pairs, at, name) } else { none },
+        if traits.has(name) { pair_odds(book, pairs, at, name) } else { none },
       )
     }
   }
 
-  var all = List.filled(pairs.size, Map<Name, Outlook>())
+  var all = List.filled(pairs.size, Map<Name, Odds>())
   for done, name in traits {
     invariant all.size == pairs.size
     invariant every at, egg in all {
       every other: Name {
         is_forecast(
           egg.get(other),
-          if traits[..done].has(other) { pair_outlook(book, pairs, at, other) } else { none },
+          if traits[..done].has(other) { pair_odds(book, pairs, at, other) } else { none },
         )
       }
     }
 
-    found = parents_outlooks(book, pairs, name)
-    prove every at in 0..pairs.size { pair_outlook(book, pairs, at, name) == found[at] }
+    found = parents_odds(book, pairs, name)
+    prove every at in 0..pairs.size { pair_odds(book, pairs, at, name) == found[at] }
     add_trait(edit all, name, found)
   }
 
   all
 }
 
-spec fn is_forecast(egg: Outlook?, parents: Outlook?) -> Bool {
+spec fn is_forecast(egg: Odds?, parents: Odds?) -> Bool {
   if parents is some(known) {
     egg is some(copies) and is_egg_of(copies, known)
   } else {
@@ -76,41 +51,38 @@ spec fn is_forecast(egg: Outlook?, parents: Outlook?) -> Bool {
   }
 }
 
-fn add_trait(edit eggs: List<Forecast>, name: Name, parents: [Outlook]) {
+fn add_trait(edit eggs: List<Forecast>, name: Name, parents: [Odds?]) {
   require eggs.size == parents.size
   claim eggs.size == parents.size
   claim every at, egg in eggs {
     every other: Name {
-      if other == name {
-        egg.get(other) is some(copies) and is_egg_of(copies, parents[at])
+      if other == name and parents[at] is some(known) {
+        egg.get(other) is some(copies) and is_egg_of(copies, known)
       } else {
         egg.get(other) == (old eggs)[at].get(other)
       }
     }
   }
 
-  for at, found in parents { eggs[at][name] = egg_outlook(found) }
+  for at, found in parents { eggs[at][name] = egg_odds(found else continue) }
 }
 
-// The outlook for each pair's copies. An outcome is 3 times the sire's plus the dam's.
-pub fn parents_outlooks(
+// The odds of each pair's copies, or none if they're too tangled. An outcome is 3 times the sire's
+// plus the dam's.
+pub fn parents_odds(
   book: Notebook,
   pairs: [Pair],
   trait_name: Name,
   asking: Asking = :together,
-) -> List<Outlook> {
+) -> List<Odds?> {
   claim result.size == pairs.size
 
   groups = List<List<Size>>.filled_by(pairs.size, at => [pairs[at].sire, pairs[at].dam])
-  found = inference.copies_odds(book.locus(trait_name), groups, asking: asking)
-  List.filled_by(pairs.size, at => match found[at] {
-    some(known) => Outlook.known(known)
-    none => Outlook.tangled
-  })
+  inference.copies_odds(book.locus(trait_name), groups, asking: asking)
 }
 
 // One pair's, for claims. To a proof it's none unless the call returns, so none has to assume that.
-pub fn pair_outlook(book: Notebook, pairs: [Pair], at: Size, trait_name: Name) -> Outlook? {
+pub fn pair_odds(book: Notebook, pairs: [Pair], at: Size, trait_name: Name) -> Odds? {
   // An egg always has a chance of getting the gene from each parent that plainly carries it.
   claim if result is some(parents) {
     any copies: Copies {
@@ -121,17 +93,10 @@ pub fn pair_outlook(book: Notebook, pairs: [Pair], at: Size, trait_name: Name) -
     }
   }
 
-  parents_outlooks(book, pairs, trait_name)[at]
+  parents_odds(book, pairs, trait_name)[at]
 }
 
-pub spec fn could_give(parents: Outlook, child: Int) -> Bool {
-  match parents {
-    :known(pair) => has_chance_of_giving(pair, child)
-    :tangled => true
-  }
-}
-
-spec fn has_chance_of_giving(parents: Odds, child: Int) -> Bool {
+pub spec fn could_give(parents: Odds, child: Int) -> Bool {
   any at in 0..9 {
     at < parents.shares.size
       and parents.shares[at].value() > 0
@@ -140,25 +105,16 @@ spec fn has_chance_of_giving(parents: Odds, child: Int) -> Bool {
 }
 
 // Whatever the parents have any chance of producing has a chance above zero, and nothing else does.
-spec fn is_egg_of(egg: Outlook, parents: Outlook) -> Bool {
-  (egg is not :known(found) or found.shares.size == 3)
-    and every child: Copies { egg.allows(child) == could_give(parents, child) }
+spec fn is_egg_of(egg: Odds, parents: Odds) -> Bool {
+  egg.shares.size == 3 and every child: Copies { egg.allows(child) == could_give(parents, child) }
 }
 
-pub fn egg_outlook(parents: Outlook) -> Outlook {
-  claim is_egg_of(result, parents)
-
-  if parents is :known(pair) { :known(egg_odds(pair)) } else { parents }
-}
-
-fn egg_odds(parents: Odds) -> Odds {
+pub fn egg_odds(parents: Odds) -> Odds {
   require parents.shares.size == 9
 
   // Every cell of every Punnett square is counted once.
-  claim result.shares.size == 3 and result.total.value() == 4 * parents.total.value()
-  claim every child: Copies {
-    (result.shares[child].value() > 0) == has_chance_of_giving(parents, child)
-  }
+  claim result.total.value() == 4 * parents.total.value()
+  claim is_egg_of(result, parents)
 
   Odds.in_proportion_to([egg_share(parents, 0), egg_share(parents, 1), egg_share(parents, 2)])
 }

@@ -57,7 +57,7 @@ pub spec fn is_cleared(book: Notebook, pair: Pair) -> Bool {
 spec fn falls_short(book: Notebook, pair: Pair, name: Name, needed: Copies) -> Bool {
   opaque
   book.traits.has(name)
-    and forecast.pair_outlook(book, [pair], 0, name) is some(parents)
+    and forecast.pair_odds(book, [pair], 0, name) is some(parents)
     and every copies in needed..3 { not forecast.could_give(parents, copies) }
 }
 
@@ -179,9 +179,7 @@ fn is_ruled_out(combination: Combination, egg: Forecast) -> Bool {
 // The chance of each part of a combination. It's none if one of its traits is too tangled.
 fn needed_chances(combination: Combination, egg: Forecast) -> List<Fraction>? {
   var chances = List<Fraction>()
-  for name, needed in combination.needs {
-    chances.push((try egg.get(name)?.odds()).chance_from(needed))
-  }
+  for name, needed in combination.needs { chances.push((try egg.get(name)).chance_from(needed)) }
 
   chances
 }

@@ -121,6 +121,17 @@ pub fn Odds.chance_from(self, first: Size) -> Fraction {
   Fraction(share, @total)
 }
 
+pub spec fn Odds.allows(self, outcome: Size) -> Bool {
+  outcome < @shares.size and @shares[outcome].value() > 0
+}
+
+// Whether there's no chance of this outcome, or of any later one.
+pub fn Odds.rules_out(self, first: Size) -> Bool {
+  claim result == every outcome in first..@shares.size { not @allows(outcome) }
+
+  @chance_from(first).is_zero()
+}
+
 test "a chance is printed in lowest terms, and never rounded to nothing or to certainty" {
   odds = Odds.in_proportion_to([0, 2, 1_998].map(share => Nat.from_u64(u64(share))))
   expect [0, 1, 2].map(at => odds.chance(at).text()) == ["0", "1/1000", "999/1000"]

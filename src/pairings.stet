@@ -2,11 +2,11 @@
 import ./ancestry { Kinships }
 import ./carriers { Carriers }
 import ./clutch { Prospects }
-import ./forecast { Outlook }
+import ./forecast
 import ./health
 import ./mendel { Copies }
 import ./notebook { Notebook, Pair }
-import ./odds { Fraction }
+import ./odds { Fraction, Odds }
 import ./records { Combination }
 
 pub data Offer { pair: Pair, in_clutch: Fraction, each_egg: Fraction, inbreeding: Fraction }
@@ -44,17 +44,12 @@ pub fn survey(book: Notebook, animals: [Size], wanted: Combination, eggs: Size) 
     invariant every offer in found.offers { may_pair(book, offer.pair) }
 
     traits = wanted.needs.map(
-      (name, needed) => (needed, forecast.parents_outlooks(book, row, name, :separately))
+      (name, needed) => (needed, forecast.parents_odds(book, row, name, :separately))
     )
     for at, pair in row {
       invariant every offer in found.offers { may_pair(book, offer.pair) }
 
-      match judge(
-        book,
-        carriers,
-        pair,
-        traits.map(((needed, outlooks)) => (needed, outlooks[at])),
-      ) {
+      match judge(book, carriers, pair, traits.map(((needed, all)) => (needed, all[at]))) {
         :no_chance => {}
         :unhealthy => found.unhealthy += 1
         :tangled => found.tangled += 1
@@ -109,18 +104,17 @@ fn is_surely_unhealthy(book: Notebook, carriers: Carriers, pair: Pair) -> Bool {
 
 type Verdict = no_chance | unhealthy | tangled | allowed(Prospects)
 
-// Each wanted trait comes with the copies that are needed, and the outlook for the pair's own.
-fn judge(book: Notebook, carriers: Carriers, pair: Pair, wanted: [(Copies, Outlook)]) -> Verdict {
+// Each wanted trait comes with the copies that are needed, and the odds of the pair's own.
+fn judge(book: Notebook, carriers: Carriers, pair: Pair, wanted: [(Copies, Odds?)]) -> Verdict {
   proved require carriers.knows(book, pair)
   claim if result is :allowed(_) { is_safe(book, pair) }
 
   var prospects = Prospects(), is_tangled = false
   for (needed, parents) in wanted {
-    if forecast.egg_outlook(parents).rules_out(needed) { return :no_chance }
-
     match parents {
-      :known(copies) => prospects = prospects.wanting(needed, copies)
-      :tangled => is_tangled = true
+      some(known) if forecast.egg_odds(known).rules_out(needed) => return :no_chance
+      some(known) => prospects = prospects.wanting(needed, known)
+      none => is_tangled = true
     }
   }
 

@@ -22,13 +22,13 @@ pub fn describe(book: Notebook, pair: Pair, notation: Notation) -> List<Text> {
 
 fn look_lines(book: Notebook, egg: Forecast, notation: Notation) -> List<Text> {
   var names = List<Name>(), looks = List<Odds>(), tangled = List<Name>()
-  for name, outlook in egg {
-    match outlook {
-      :known(copies) => {
+  for name, row in book.traits {
+    match egg.get(name) {
+      some(copies) => {
         names.push(name)
-        looks.push(forecast.look_odds(book.mode(name), copies))
+        looks.push(forecast.look_odds(row.mode, copies))
       }
-      :tangled => tangled.push(name)
+      none => tangled.push(name)
     }
   }
 
@@ -58,7 +58,7 @@ fn look_name(traits: [Name], outcomes: [Size]) -> Text {
 
 // It's none for a trait that the egg has no chance of getting.
 fn gene_line(name: Name, mode: Mode, egg: Forecast, notation: Notation) -> Text? {
-  found = egg.get(name)?.odds() else return "{name}: left out, as the family is too tangled"
+  found = egg.get(name) else return "{name}: left out, as the family is too tangled"
   if found.chance(0).is_one() { return none }
 
   possible = [2, 1, 0].filter(copies => not found.chance(copies).is_zero())
