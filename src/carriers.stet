@@ -54,25 +54,32 @@ fn standings_of(book: Notebook, animals: [Size], name: Name) -> List<Standing> {
   inference.standings(book.locus(name), animals)
 }
 
-// The marks that this pair might have the carriers for.
-pub fn Carriers.marks_they_might_give(self, book: Notebook, pair: Pair) -> Map<Text, Combination> {
-  proved require @knows(book, pair)
-  claim every title, mark in result { identical(book.unhealthy.get(title), some(mark)) }
-  claim every title, mark in book.unhealthy {
-    result.has(title) != lacks_carriers(book, pair, mark)
+// Those of these marks that any of the pairs might give.
+pub fn Carriers.marks_they_might_give(
+  self,
+  book: Notebook,
+  pairs: [Pair],
+  marks: Map<Text, Combination>,
+) -> Map<Text, Combination> {
+  proved require every pair in pairs { @knows(book, pair) }
+  claim every title, mark in result { identical(marks.get(title), some(mark)) }
+  claim every title, mark in marks {
+    result.has(title) == any pair in pairs { not lacks_carriers(book, pair, mark) }
   }
 
-  // A mark that their looks show they could give is never left out.
-  claim every title, mark in book.unhealthy {
-    if book.could_plainly_give(pair, mark) { result.has(title) }
+  // A mark that a pair's looks show they could give is never left out.
+  claim every title, mark in marks {
+    every pair in pairs {
+      if book.could_plainly_give(pair, mark) { result.has(title) }
+    }
   }
 
-  var marks = Map<Text, Combination>()
-  for title, mark in book.unhealthy {
-    if @might_give(book, pair, mark) { marks[title] = mark }
+  var kept = Map<Text, Combination>()
+  for title, mark in marks {
+    if pairs.any(pair => @might_give(book, pair, mark)) { kept[title] = mark }
   }
 
-  marks
+  kept
 }
 
 // Whether the pair might have a carrier for each copy that the combination needs. If this is false,

@@ -77,6 +77,8 @@ pub fn parents_odds(
 ) -> List<Odds?> {
   claim result.size == pairs.size
 
+  if pairs.is_empty() { return [] }
+
   groups = List<List<Size>>.filled_by(pairs.size, at => [pairs[at].sire, pairs[at].dam])
   inference.copies_odds(book.locus(trait_name), groups, asking: asking)
 }

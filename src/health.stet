@@ -1,4 +1,15 @@
 // Whether a pairing could produce a combination that the keeper has marked unhealthy.
+//
+// TRIAL, CONFIRM, REOPEN, plans and warnings all go by `judge`. A mark is a risk for a pair unless
+// one of two things rules it out:
+//
+// 1. Their carriers. An egg gets at most one copy from each parent, and none from one that's clear.
+//    That rests on each animal's own chance, so it holds even if the pair is too tangled.
+// 2. Their odds, which are slow to work out. They're only needed for the marks that are left.
+//
+// A trait whose odds weren't worked out rules nothing out. So skipping work, or giving up on a
+// tangle, can never clear a pair. The same goes for a plan's shortcut, `is_surely_unhealthy`, which
+// is only ever a reason to leave a pair out.
 import ./carriers { Carriers, lacks_carriers }
 import ./forecast { Forecast }
 import ./mendel { Copies }
@@ -11,53 +22,75 @@ import ./state { State, is_opening }
 // Any further risks are only counted.
 const max_named_risks = 3
 
-pub fn check_pair(book: Notebook, pair: Pair) {
-  claim succeeds == is_cleared(book, pair)
+// For each pair, why it would be refused, if it would. Their odds are worked out together, so many
+// pairs can be too tangled when none is alone.
+fn judge(book: Notebook, carriers: Carriers, pairs: [Pair], with_chances: Bool) -> List<Text?> {
+  proved require every pair in pairs { carriers.knows(book, pair) }
+  claim result.size == pairs.size
+  claim every at, found in result { (found is none) == is_cleared_among(book, pairs, at) }
 
   // No slip in working out the odds could clear a pair whose looks show that it's unhealthy.
-  claim if book.is_plainly_unhealthy(pair) { fails }
+  claim every at, found in result {
+    if book.is_plainly_unhealthy(pairs[at]) { found is not none }
+  }
 
-  carriers = Carriers.of(book, [pair.sire, pair.dam], marked_traits(book, book.unhealthy))
-  (egg, titles) = examine(book, carriers, pair)
-  if titles.is_empty() { return }
-
-  fail Refusal(:unhealthy, objection(book, pair, egg, titles, with_chances: true))
+  in_question = carriers.marks_they_might_give(book, pairs, book.unhealthy)
+  eggs = marked_odds(book, in_question, pairs)
+  List.filled_by(pairs.size, at => {
+    titles = risks(carriers.marks_they_might_give(book, [pairs[at]], in_question), eggs[at])
+    if titles.is_empty() { return none }
+    some(objection(book, pairs[at], eggs[at], titles, with_chances))
+  })
 }
 
-// The same check, for a caller that has no use for the reason.
+// For TRIAL, CONFIRM and REOPEN.
+pub fn check_pair(book: Notebook, pair: Pair) {
+  claim succeeds == is_cleared(book, pair)
+  claim if book.is_plainly_unhealthy(pair) { fails }
+
+  if judge(book, carriers_of(book, [pair]), [pair], with_chances: true)[0] is some(reason) {
+    fail Refusal(:unhealthy, reason)
+  }
+}
+
+// For the warnings about open seasons. These come with many replies, so they leave out the chances,
+// which can be long.
+pub fn objections(book: Notebook, pairs: [Pair]) -> List<Text?> {
+  judge(book, carriers_of(book, pairs), pairs, with_chances: false)
+}
+
+// For a plan, which finds the carriers once for all of its pairs, and judges each pair alone.
 pub fn is_healthy(book: Notebook, carriers: Carriers, pair: Pair) -> Bool {
   proved require carriers.knows(book, pair)
   claim result == is_cleared(book, pair)
   claim if book.is_plainly_unhealthy(pair) { not result }
 
-  examine(book, carriers, pair).1.is_empty()
+  judge(book, carriers, [pair], with_chances: false)[0] is none
 }
 
-// Returns an egg's odds, and the titles of its risks. Odds are slow to work out, so it has only
-// those that could decide a mark.
-fn examine(book: Notebook, carriers: Carriers, pair: Pair) -> (Forecast, List<Text>) {
-  proved require carriers.knows(book, pair)
-  claim result.1.is_empty() == is_cleared(book, pair)
-  claim if book.is_plainly_unhealthy(pair) { not result.1.is_empty() }
-
-  marks = carriers.marks_they_might_give(book, pair)
-  egg = marked_odds(book, marks, pair)
-  titles = risks(marks, egg)
-  (egg, titles)
+// Whether the carriers alone show that `judge` would refuse this pair, which saves a plan from
+// working out its odds. That the two agree is only tested.
+pub fn is_surely_unhealthy(book: Notebook, carriers: Carriers, pair: Pair) -> Bool {
+  book.unhealthy.any((_, mark) => carriers.surely_can_give(book, pair, mark))
 }
+
+// ## What it means to be cleared
 
 // Whether each mark needs more copies of some trait than this pair has any chance of giving.
-pub spec fn is_cleared(book: Notebook, pair: Pair) -> Bool {
+pub spec fn is_cleared(book: Notebook, pair: Pair) -> Bool { is_cleared_among(book, [pair], 0) }
+
+spec fn is_cleared_among(book: Notebook, pairs: [Pair], at: Size) -> Bool {
+  pair = pairs.get(at) else return false
   every _, combination in book.unhealthy {
     lacks_carriers(book, pair, combination)
-      or any name, needed in combination.needs { falls_short(book, pair, name, needed) }
+      or any name, needed in combination.needs { falls_short(book, pairs, at, name, needed) }
   }
 }
 
-spec fn falls_short(book: Notebook, pair: Pair, name: Name, needed: Copies) -> Bool {
+spec fn falls_short(book: Notebook, pairs: [Pair], at: Size, name: Name, needed: Copies) -> Bool {
   opaque
   book.traits.has(name)
-    and forecast.pair_odds(book, [pair], 0, name) is some(parents)
+    and forecast.pair_odds(book, pairs, at, name) is some(parents)
     and every copies in needed..3 { not forecast.could_give(parents, copies) }
 }
 
@@ -80,30 +113,30 @@ spec fn is_cleared_season(state: State, season: Season) -> Bool {
   }
 }
 
-fn marked_odds(book: Notebook, marks: Map<Text, Combination>, pair: Pair) -> Forecast {
-  claim every _, combination in marks {
-    every name, needed in combination.needs {
-      has_no_chance(result, name, needed) == falls_short(book, pair, name, needed)
+// ## The steps of `judge`
+
+fn carriers_of(book: Notebook, pairs: [Pair]) -> Carriers {
+  claim every pair in pairs { result.knows(book, pair) }
+
+  animals = pairs.flat_map(pair => [pair.sire, pair.dam])
+  Carriers.of(book, animals, marked_traits(book, book.unhealthy))
+}
+
+fn marked_odds(book: Notebook, marks: Map<Text, Combination>, pairs: [Pair]) -> List<Forecast> {
+  claim result.size == pairs.size
+  claim every at, egg in result {
+    every _, combination in marks {
+      every name, needed in combination.needs {
+        has_no_chance(egg, name, needed) == falls_short(book, pairs, at, name, needed)
+      }
     }
   }
 
-  forecast.forecasts(book, [pair], marked_traits(book, marks))[0]
+  forecast.forecasts(book, pairs, marked_traits(book, marks))
 }
 
 spec fn has_no_chance(egg: Forecast, name: Name, needed: Copies) -> Bool {
   egg.get(name) is some(found) and every copies in needed..3 { not found.allows(copies) }
-}
-
-// For each pair, why it would be refused, if it would. These come with many replies, so they leave
-// out the chances, which can be long.
-pub fn objections(book: Notebook, pairs: [Pair]) -> List<Text?> {
-  traits = marked_traits(book, book.unhealthy)
-  carriers = Carriers.of(book, pairs.flat_map(pair => [pair.sire, pair.dam]), traits)
-  eggs = forecast.forecasts(book, pairs, traits)
-  List.filled_by(pairs.size, at => {
-    titles = risks(carriers.marks_they_might_give(book, pairs[at]), eggs[at])
-    if titles.is_empty() { none } else { some(objection(book, pairs[at], eggs[at], titles)) }
-  })
 }
 
 pub fn marked_traits(book: Notebook, marks: Map<Text, Combination>) -> List<Name> {
@@ -112,23 +145,6 @@ pub fn marked_traits(book: Notebook, marks: Map<Text, Combination>) -> List<Name
   }
 
   book.traits.keys().filter(name => marks.any((_, it) => it.needs.has(name)))
-}
-
-fn objection(
-  book: Notebook,
-  pair: Pair,
-  egg: Forecast,
-  titles: [Text],
-  with_chances: Bool = false,
-) -> Text {
-  var parts = titles.first_items(max_named_risks).map(title => {
-    combination = book.unhealthy.get(title) else panic("a risk is a marked combination")
-    chances = needed_chances(combination, egg) else return "{title} (chance unknown)"
-    if with_chances { "{title} ({product(chances).text()})" } else { title }
-  })
-
-  if titles.size > parts.size { parts.push("{titles.size - parts.size} more") }
-  "{book.pair_name(pair)} could produce {parts.join(" or ")}"
 }
 
 // Whether an egg has any chance of these copies. A trait that's left out could have any.
@@ -174,6 +190,25 @@ fn is_ruled_out(combination: Combination, egg: Forecast) -> Bool {
   }
 
   false
+}
+
+// ## Wording a refusal
+
+fn objection(
+  book: Notebook,
+  pair: Pair,
+  egg: Forecast,
+  titles: [Text],
+  with_chances: Bool,
+) -> Text {
+  var parts = titles.first_items(max_named_risks).map(title => {
+    combination = book.unhealthy.get(title) else panic("a risk is a marked combination")
+    chances = needed_chances(combination, egg) else return "{title} (chance unknown)"
+    if with_chances { "{title} ({product(chances).text()})" } else { title }
+  })
+
+  if titles.size > parts.size { parts.push("{titles.size - parts.size} more") }
+  "{book.pair_name(pair)} could produce {parts.join(" or ")}"
 }
 
 // The chance of each part of a combination. It's none if one of its traits is too tangled.

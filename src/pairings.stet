@@ -35,29 +35,26 @@ pub fn survey(book: Notebook, animals: [Size], wanted: Combination, eggs: Size) 
 
   genes = Set.of(wanted.needs.keys() + health.marked_traits(book, book.unhealthy)).keys()
   carriers = Carriers.of(book, animals, genes)
-  (pairs, unhealthy) = screen(book, carriers, pairs_among(book, animals), wanted)
+  hopeful = pairs_among(book, animals).filter(pair => carriers.might_give(book, pair, wanted))
   kinships = Kinships.of(book, animals)
-  var found = Survey { unhealthy }
+  var found = Survey {}
 
   // One sire's pairs cost little more to work out than one of them does.
-  for row in pairs.chunks_by(pair => pair.sire) {
+  for row in hopeful.chunks_by(pair => pair.sire) {
     invariant every offer in found.offers { may_pair(book, offer.pair) }
 
-    traits = wanted.needs.map(
-      (name, needed) => (needed, forecast.parents_odds(book, row, name, :separately))
-    )
-    for at, pair in row {
+    for candidate in candidates(book, carriers, row, wanted) {
       invariant every offer in found.offers { may_pair(book, offer.pair) }
 
-      match judge(book, carriers, pair, traits.map(((needed, all)) => (needed, all[at]))) {
+      match candidate.verdict(book, carriers) {
         :no_chance => {}
         :unhealthy => found.unhealthy += 1
         :tangled => found.tangled += 1
         :allowed(prospects) => found.offers.push(Offer {
-          pair,
+          pair: candidate.pair,
           in_clutch: prospects.chance_in(eggs),
           each_egg: prospects.chance_in(1),
-          inbreeding: kinships.inbreeding(pair),
+          inbreeding: kinships.inbreeding(candidate.pair),
         })
       }
     }
@@ -78,39 +75,46 @@ fn pairs_among(book: Notebook, animals: [Size]) -> List<Pair> {
   sires.flat_map(sire => dams.map(dam => Pair { sire, dam }))
 }
 
-// Leaves out the pairs that need no odds to be left out, and counts the unhealthy ones. A trial
-// refuses those without working out the wanted traits, and a plan mustn't be slower.
-fn screen(
+// A pair that might give the wanted morph. Each wanted trait has the copies that are needed, and
+// the odds of the pair's own if they were worked out.
+type Candidate { pair: Pair, is_surely_unhealthy: Bool, traits: List<(Copies, Odds?)> }
+
+fn candidates(
   book: Notebook,
   carriers: Carriers,
   pairs: [Pair],
   wanted: Combination,
-) -> (List<Pair>, Int) {
-  proved require every pair in pairs { carriers.knows(book, pair) }
+) -> List<Candidate> {
+  claim every candidate in result { pairs.has(candidate.pair) }
 
-  claim every pair in result.0 { pairs.has(pair) }
+  // A trial refuses a pair without working out the wanted traits, and a plan mustn't be slower. An
+  // unhealthy pair's odds could only show that it has no chance, so they're skipped if it surely
+  // has.
+  unhealthy = pairs.filter(pair => health.is_surely_unhealthy(book, carriers, pair))
+  asked =
+    pairs.filter(pair => not (unhealthy.has(pair) and carriers.surely_can_give(book, pair, wanted)))
+  by_trait = wanted.needs.map(
+    (name, needed) => (needed, forecast.parents_odds(book, asked, name, :separately))
+  )
 
-  hopeful = pairs.filter(pair => carriers.might_give(book, pair, wanted))
-  kept = hopeful.filter(pair => {
-    not (is_surely_unhealthy(book, carriers, pair) and carriers.surely_can_give(book, pair, wanted))
+  pairs.map(pair => Candidate {
+    pair,
+    is_surely_unhealthy: unhealthy.has(pair),
+    traits: by_trait.map(
+      ((needed, all)) => (needed, if asked.find(pair) is some(at) { all[at] } else { none })
+    ),
   })
-
-  (kept, hopeful.size - kept.size)
 }
 
-fn is_surely_unhealthy(book: Notebook, carriers: Carriers, pair: Pair) -> Bool {
-  book.unhealthy.any((_, mark) => carriers.surely_can_give(book, pair, mark))
-}
-
+// A pair is left out for the first of these reasons that applies.
 type Verdict = no_chance | unhealthy | tangled | allowed(Prospects)
 
-// Each wanted trait comes with the copies that are needed, and the odds of the pair's own.
-fn judge(book: Notebook, carriers: Carriers, pair: Pair, wanted: [(Copies, Odds?)]) -> Verdict {
-  proved require carriers.knows(book, pair)
-  claim if result is :allowed(_) { is_safe(book, pair) }
+fn Candidate.verdict(self, book: Notebook, carriers: Carriers) -> Verdict {
+  proved require carriers.knows(book, @pair)
+  claim if result is :allowed(_) { is_safe(book, @pair) }
 
   var prospects = Prospects(), is_tangled = false
-  for (needed, parents) in wanted {
+  for (needed, parents) in @traits {
     match parents {
       some(known) if forecast.egg_odds(known).rules_out(needed) => return :no_chance
       some(known) => prospects = prospects.wanting(needed, known)
@@ -118,10 +122,7 @@ fn judge(book: Notebook, carriers: Carriers, pair: Pair, wanted: [(Copies, Odds?
     }
   }
 
-  if is_surely_unhealthy(book, carriers, pair) or not health.is_healthy(book, carriers, pair) {
-    return :unhealthy
-  }
-
+  if @is_surely_unhealthy or not health.is_healthy(book, carriers, @pair) { return :unhealthy }
   if is_tangled { :tangled } else { :allowed(prospects) }
 }
 
