@@ -1,7 +1,7 @@
 // The odds for one egg of a pairing.
 import big { Nat }
 import ./inference { Asking }
-import ./mendel { Copies, Look, Mode }
+import ./mendel { Copies }
 import ./notebook { Notebook, Pair }
 import ./odds { Odds }
 import ./records { Name }
@@ -138,92 +138,4 @@ spec fn egg_share_before(parents: Odds, child: Copies, end: Int) -> Int {
   at = end - 1
   egg_share_before(parents, child, at)
     + parents.shares[at].value() * mendel.quarters(at / 3, at % 3, child)
-}
-
-// Turns the odds of an egg's copies into those of each of `Look.all`.
-pub fn look_odds(mode: Mode, egg: Odds) -> Odds {
-  require egg.shares.size == 3
-  claim result.total.value() == egg.total.value()
-
-  // Each look has the shares of just the copies that give it.
-  claim result.shares.size == 3 and every at, share in result.shares {
-    share.value() == [0, 1, 2].sum(copies => if mendel.look_of(mode, copies) == Look.all[at] {
-      egg.shares[copies].value()
-    } else {
-      0
-    })
-  }
-
-  Odds.in_proportion_to([
-    look_share(mode, egg, :normal),
-    look_share(mode, egg, :visual),
-    look_share(mode, egg, :super),
-  ])
-}
-
-fn look_share(mode: Mode, egg: Odds, look: Look) -> Nat {
-  var share = Nat.zero()
-  for copies in 0..3 {
-    if mendel.look_of(mode, copies) == look { share = share.add(egg.shares[copies]) }
-  }
-
-  share
-}
-
-// One outcome of each of several independent Odds.
-pub data Joint { outcomes: List<Size>, share: Nat }
-
-pub type JointOdds {
-  pub readonly listed: List<Joint>,
-  pub readonly rest: Nat,  // The share of all that aren't listed.
-  pub readonly total: Nat,
-}
-  // They add up to one.
-  claim @total.value() > 0
-    and @listed.sum(joint => joint.share.value()) + @rest.value() == @total.value()
-
-// Lists at most `limit` combinations, likeliest first. Cutting the list after each trait loses none
-// of those, since whatever is cut would stay behind as many others however it went on.
-pub fn likeliest(traits: [Odds], limit: Size) -> JointOdds {
-  one = Nat.from_u64(1)
-  var all = JointOdds { listed: [Joint { outcomes: [], share: one }], rest: Nat.zero(), total: one }
-  for next in traits { all = all.combined_with(next).cut_to(limit) }
-
-  all
-}
-
-fn JointOdds.combined_with(self, next: Odds) -> JointOdds {
-  var listed = List<Joint>()
-  for at, joint in @listed {
-    invariant listed.sum(it => it.share.value())
-      == @listed[..at].sum(it => it.share.value()) * next.total.value()
-
-    listed.append(joint.split_by(next))
-  }
-
-  JointOdds { listed, rest: @rest.mul(next.total), total: @total.mul(next.total) }
-}
-
-fn Joint.split_by(self, next: Odds) -> List<Joint> {
-  claim result.sum(it => it.share.value()) == @share.value() * next.total.value()
-
-  var parts = List<Joint>()
-  for outcome, share in next.shares {
-    invariant parts.sum(it => it.share.value())
-      == @share.value() * next.shares[..outcome].sum(it => it.value())
-
-    if not share.is_zero() {
-      parts.push(Joint { outcomes: @outcomes + [outcome], share: @share.mul(share) })
-    }
-  }
-
-  parts
-}
-
-fn JointOdds.cut_to(self, limit: Size) -> JointOdds {
-  var listed = copy @listed, rest = @rest
-  listed.sort_with((a, b) => a.share.compare(b.share) > 0)
-  while listed.size > limit { rest = rest.add(listed.remove(listed.size - 1).share) }
-
-  JointOdds { listed, rest, total: @total }
 }

@@ -3,9 +3,10 @@ import ./ancestry
 import ./doubt { doubtful_among }
 import ./forecast { Forecast }
 import ./labels { join_looks, look_phrase, one_copy_form }
+import ./looks { LookOdds, likeliest }
 import ./mendel { Copies, Look, Mode }
 import ./notebook { Notebook, Pair }
-import ./odds { Fraction, Notation, Odds }
+import ./odds { Fraction, Notation }
 import ./records { Name }
 
 // Any further looks share one line.
@@ -21,23 +22,23 @@ pub fn describe(book: Notebook, pair: Pair, notation: Notation) -> List<Text> {
 }
 
 fn look_lines(book: Notebook, egg: Forecast, notation: Notation) -> List<Text> {
-  var names = List<Name>(), looks = List<Odds>(), tangled = List<Name>()
+  var names = List<Name>(), each_trait = List<LookOdds>(), tangled = List<Name>()
   for name, row in book.traits {
     match egg.get(name) {
       some(copies) => {
         names.push(name)
-        looks.push(forecast.look_odds(row.mode, copies))
+        each_trait.push(LookOdds.of(row.mode, copies))
       }
       none => tangled.push(name)
     }
   }
 
   caveat = if tangled.is_empty() { "" } else { ", not counting {tangled.join(" or ")}" }
-  all = forecast.likeliest(looks, max_listed_looks)
+  all = likeliest(each_trait, max_listed_looks)
 
   var lines = all.listed.map(joint => {
     chance = Fraction(joint.share, all.total)
-    "{chance.text_in(notation)} {look_name(names, joint.outcomes)}{caveat}"
+    "{chance.text_in(notation)} {look_name(names, joint.looks)}{caveat}"
   })
 
   if not all.rest.is_zero() {
@@ -47,11 +48,9 @@ fn look_lines(book: Notebook, egg: Forecast, notation: Notation) -> List<Text> {
   lines
 }
 
-fn look_name(traits: [Name], outcomes: [Size]) -> Text {
+fn look_name(traits: [Name], shown: [Look]) -> Text {
   var phrases = List<Text>()
-  for at, name in traits {
-    phrases.push(look_phrase(name, Look.all[outcomes[at]]) else continue)
-  }
+  for at, name in traits { phrases.push(look_phrase(name, shown[at]) else continue) }
 
   join_looks(phrases)
 }
