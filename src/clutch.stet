@@ -4,7 +4,7 @@
 // independent only once those genes are given, so each case of those is worked out by itself.
 import big { Nat, power }
 import ./mendel { Copies }
-import ./odds { Fraction, Odds }
+import ./odds { Fraction, PairOdds, PairOutcome }
 
 // Genes that the parents may have, with which `hits` cells of their Punnett square count.
 type Case { hits: Nat, share: Nat }
@@ -25,12 +25,12 @@ spec fn able_shares(cases: [Case]) -> Int {
   cases.sum(case => if case.hits.value() > 0 { case.share.value() } else { 0 })
 }
 
-// The same for one trait, from the first so many outcomes of the parents' copies.
-spec fn able_outcomes(parents: Odds, needed: Copies, end: Int) -> Int {
-  if not 0 < end <= parents.shares.size { return 0 }
-  at = end - 1
-  is_able = any copies in needed..3 { mendel.can_inherit(at / 3, at % 3, copies) }
-  able_outcomes(parents, needed, at) + if is_able { parents.shares[at].value() } else { 0 }
+// The same for one trait, from the outcomes of the parents' copies.
+spec fn able_outcomes(outcomes: [PairOutcome], needed: Copies) -> Int {
+  last = outcomes.last() else return 0
+  is_able = any copies in needed..3 { mendel.can_inherit(last.sire, last.dam, copies) }
+  able_outcomes(outcomes[..outcomes.size - 1], needed)
+    + if is_able { last.share.value() } else { 0 }
 }
 
 // With no trait wanted yet, every egg counts.
@@ -41,23 +41,21 @@ pub fn Prospects.new() -> Prospects {
   Prospects { cells: one, cases: [Case { hits: one, share: one }] }
 }
 
-// Wants at least this many copies of another trait too, given the odds of the parents' copies. An
-// outcome of those is 3 times the sire's plus the dam's.
-pub fn Prospects.wanting(self, needed: Copies, parents: Odds) -> Prospects {
-  require parents.shares.size == 9
-
+// Wants at least this many copies of another trait too, given the odds of the parents' copies.
+pub fn Prospects.wanting(self, needed: Copies, parents: PairOdds) -> Prospects {
   // The chance of having the genes for every trait is the product of each one's.
   claim all_shares(result.cases) == all_shares(@cases) * parents.total.value()
-  claim able_shares(result.cases) == able_shares(@cases) * able_outcomes(parents, needed, 9)
+  claim able_shares(result.cases) == able_shares(@cases) * able_outcomes(parents.outcomes, needed)
 
   var cases = List<Case>()
-  for outcome, share in parents.shares {
+  for done, outcome in parents.outcomes {
     invariant all_shares(cases)
-      == all_shares(@cases) * parents.shares[..outcome].sum(it => it.value())
-    invariant able_shares(cases) == able_shares(@cases) * able_outcomes(parents, needed, outcome)
+      == all_shares(@cases) * parents.outcomes[..done].sum(it => it.share.value())
+    invariant able_shares(cases)
+      == able_shares(@cases) * able_outcomes(parents.outcomes[..done], needed)
 
-    if share.is_zero() { continue }
-    @add_cases(edit cases, quarters_from(outcome / 3, outcome % 3, needed), share)
+    if outcome.share.is_zero() { continue }
+    @add_cases(edit cases, quarters_from(outcome.sire, outcome.dam, needed), outcome.share)
   }
 
   Prospects { cells: @cells.mul(Nat.from_u64(4)), cases }

@@ -1,9 +1,10 @@
 // The parents' odds, from a share for each of some pairs of copies.
-fn parents(cases: [(Copies, Copies, u64)]) -> Odds {
-  var shares = List.filled(9, Nat.zero())
-  for (sire, dam, share) in cases { shares[3 * sire + dam] = Nat.from_u64(share) }
-
-  Odds.in_proportion_to(shares)
+fn parents(cases: [(Copies, Copies, u64)]) -> PairOdds {
+  PairOdds.in_proportion_to(cases.map(((sire, dam, share)) => PairOutcome {
+    sire,
+    dam,
+    share: Nat.from_u64(share),
+  }))
 }
 
 test "no number of eggs makes up for a gene that a parent doesn't have" {
@@ -25,7 +26,8 @@ test "one egg has to have every wanted trait" {
 }
 
 test "32 uncertain traits don't multiply the cases" {
-  anything = Odds.in_proportion_to(List.filled(9, Nat.from_u64(1)))
+  copies: List<Copies> = [0, 1, 2]
+  anything = parents(copies.flat_map(sire => copies.map(dam => (sire, dam, u64(1)))))
   var prospects = Prospects(), each_egg = Fraction.one()
   for _ in 0..32 {
     prospects = prospects.wanting(1, anything)

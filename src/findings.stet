@@ -65,8 +65,7 @@ fn findings_at(locus: Locus, animals: [Size]) -> List<Finding> {
   }
 
   witnesses = locus.witnesses()
-  groups = List<List<Size>>.filled_by(animals.size, index => [animals[index]])
-  all_odds = inference.copies_odds(locus, groups)
+  all_odds = inference.copies_odds(locus, animals)
   var all = List<Finding>()
   for index, at in animals {
     all.push(

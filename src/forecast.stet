@@ -3,7 +3,7 @@ import big { Nat }
 import ./inference { Asking }
 import ./mendel { Copies }
 import ./notebook { Notebook, Pair }
-import ./odds { Odds }
+import ./odds { Odds, PairOdds, PairOutcome }
 import ./records { Name }
 
 // The odds of an egg's copies, for each trait that was worked out. One that's missing, whether it's
@@ -43,7 +43,7 @@ pub fn forecasts(book: Notebook, pairs: [Pair], traits: [Name]) -> List<Forecast
   all
 }
 
-spec fn is_forecast(egg: Odds?, parents: Odds?) -> Bool {
+spec fn is_forecast(egg: Odds?, parents: PairOdds?) -> Bool {
   if parents is some(known) {
     egg is some(copies) and is_egg_of(copies, known)
   } else {
@@ -51,7 +51,7 @@ spec fn is_forecast(egg: Odds?, parents: Odds?) -> Bool {
   }
 }
 
-fn add_trait(edit eggs: List<Forecast>, name: Name, parents: [Odds?]) {
+fn add_trait(edit eggs: List<Forecast>, name: Name, parents: [PairOdds?]) {
   require eggs.size == parents.size
   claim eggs.size == parents.size
   claim every at, egg in eggs {
@@ -67,24 +67,21 @@ fn add_trait(edit eggs: List<Forecast>, name: Name, parents: [Odds?]) {
   for at, found in parents { eggs[at][name] = egg_odds(found else continue) }
 }
 
-// The odds of each pair's copies, or none if they're too tangled. An outcome is 3 times the sire's
-// plus the dam's.
+// The odds of each pair's copies, or none if they're too tangled.
 pub fn parents_odds(
   book: Notebook,
   pairs: [Pair],
   trait_name: Name,
   asking: Asking = :together,
-) -> List<Odds?> {
+) -> List<PairOdds?> {
   claim result.size == pairs.size
 
   if pairs.is_empty() { return [] }
-
-  groups = List<List<Size>>.filled_by(pairs.size, at => [pairs[at].sire, pairs[at].dam])
-  inference.copies_odds(book.locus(trait_name), groups, asking: asking)
+  inference.mates_odds(book.locus(trait_name), pairs, asking)
 }
 
 // One pair's, for claims. To a proof it's none unless the call returns, so none has to assume that.
-pub fn pair_odds(book: Notebook, pairs: [Pair], at: Size, trait_name: Name) -> Odds? {
+pub fn pair_odds(book: Notebook, pairs: [Pair], at: Size, trait_name: Name) -> PairOdds? {
   // An egg always has a chance of getting the gene from each parent that plainly carries it.
   claim if result is some(parents) {
     any copies: Copies {
@@ -98,44 +95,50 @@ pub fn pair_odds(book: Notebook, pairs: [Pair], at: Size, trait_name: Name) -> O
   parents_odds(book, pairs, trait_name)[at]
 }
 
-pub spec fn could_give(parents: Odds, child: Int) -> Bool {
-  any at in 0..9 {
-    at < parents.shares.size
-      and parents.shares[at].value() > 0
-      and mendel.can_inherit(at / 3, at % 3, child)
+pub spec fn could_give(parents: PairOdds, child: Int) -> Bool {
+  any it in parents.outcomes {
+    it.share.value() > 0 and mendel.can_inherit(it.sire, it.dam, child)
   }
 }
 
 // Whatever the parents have any chance of producing has a chance above zero, and nothing else does.
-spec fn is_egg_of(egg: Odds, parents: Odds) -> Bool {
-  egg.shares.size == 3 and every child: Copies { egg.allows(child) == could_give(parents, child) }
+spec fn is_egg_of(egg: Odds, parents: PairOdds) -> Bool {
+  every child: Copies { egg.allows(child) == could_give(parents, child) }
 }
 
-pub fn egg_odds(parents: Odds) -> Odds {
-  require parents.shares.size == 9
+pub fn egg_odds(parents: PairOdds) -> Odds {
+  claim is_egg_of(result, parents)
 
   // Every cell of every Punnett square is counted once.
   claim result.total.value() == 4 * parents.total.value()
-  claim is_egg_of(result, parents)
 
+  proof squares_have_four_cells(parents.outcomes)
   Odds.in_proportion_to([egg_share(parents, 0), egg_share(parents, 1), egg_share(parents, 2)])
 }
 
-fn egg_share(parents: Odds, child: Copies) -> Nat {
-  claim result.value() == egg_share_before(parents, child, 9)
+fn egg_share(parents: PairOdds, child: Copies) -> Nat {
+  claim result.value() == cells_giving(parents.outcomes, child)
+  claim (result.value() > 0) == could_give(parents, child)
 
   var share = Nat.zero()
-  for at in 0..9 {
-    quarters = Nat.from_u64(u64(mendel.quarters(at / 3, at % 3, child)))
-    share = share.add(parents.shares[at].mul(quarters))
+  for outcome in parents.outcomes {
+    quarters = Nat.from_u64(u64(mendel.quarters(outcome.sire, outcome.dam, child)))
+    share = share.add(outcome.share.mul(quarters))
   }
 
   share
 }
 
-spec fn egg_share_before(parents: Odds, child: Copies, end: Int) -> Int {
-  if not 0 < end <= min(9, parents.shares.size) { return 0 }
-  at = end - 1
-  egg_share_before(parents, child, at)
-    + parents.shares[at].value() * mendel.quarters(at / 3, at % 3, child)
+// Each outcome's share, times the cells of its Punnett square that give the child these copies.
+spec fn cells_giving(outcomes: [PairOutcome], child: Copies) -> Int {
+  last = outcomes.last() else return 0
+  cells_giving(outcomes[..outcomes.size - 1], child)
+    + last.share.value() * mendel.quarters(last.sire, last.dam, child)
+}
+
+proof fn squares_have_four_cells(outcomes: [PairOutcome]) {
+  claim cells_giving(outcomes, 0) + cells_giving(outcomes, 1) + cells_giving(outcomes, 2)
+    == 4 * outcomes.sum(it => it.share.value())
+
+  if outcomes.size > 0 { squares_have_four_cells(outcomes[..outcomes.size - 1]) }
 }

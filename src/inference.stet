@@ -3,7 +3,8 @@ import big { Nat }
 import ./factors { Factor }
 import ./locus { Locus }
 import ./mendel { Copies }
-import ./odds { Odds }
+import ./notebook { Pair }
+import ./odds { Odds, PairOdds, PairOutcome }
 import ./weight { Weight }
 
 // The most multiplications for one trait in one family, which is about a second's work.
@@ -13,75 +14,78 @@ const max_cost = 2_000_000
 // can't.
 pub type Asking = together | separately
 
-// Returns the odds of how many copies each group's members have. For one animal, the outcome is its
-// copies, and for two it's 3 times the first's plus the second's. Mates have to be asked about
-// together, since relatives and the parents of a brood don't carry a trait independently. An empty
-// group has just one outcome, and costs nothing.
-//
-// The odds are none if the family is too tangled. The locus mustn't have an impossible member.
-pub fn copies_odds(
-  locus: Locus,
-  groups: [List<Size>],
-  cost_limit: Int = max_cost,
-  asking: Asking = :together,
-) -> List<Odds?> {
-  claim result.size == groups.size
-
-  // Whatever the weights come to, a mate that plainly has the gene gets no chance of lacking it.
-  claim every index, found in result {
-    if found is some(known) and groups[index] is [first, second] {
-      respects_carriers(known.shares, locus.plainly_carries(first), locus.plainly_carries(second))
-    }
-  }
+// Returns the odds of each animal's copies, or none if its family is too tangled. The locus mustn't
+// have an impossible member.
+pub fn copies_odds(locus: Locus, animals: [Size], cost_limit: Int = max_cost) -> List<Odds?> {
+  claim result.size == animals.size
 
   settled = settled_copies(locus)
-  questions = groups.map(group => group.filter(at => settled[at] is none))
-  var tables = List<Factor>()
-  if questions.any(question => not question.is_empty()) {
-    for at in 0..locus.members.size { tables.push(birth_factor(locus, settled, at) else continue) }
-  }
+  questions = animals.map(at => question_about(settled, [at]))
+  answers = factors.marginals(birth_factors(locus, settled, questions), questions, cost_limit)
+  List.filled_by(animals.size, index => {
+    var shares = [Nat.zero(), Nat.zero(), Nat.zero()]
+    for cell, share in weight.least_surprising(try answers[index]) {
+      setting = Setting { locus, settled, variables: questions[index], cell }
+      shares[setting.copies(animals[index])] = share
+    }
 
-  answers = match asking {
-    :together => factors.marginals(tables, questions, cost_limit)
-    :separately => factors.separate_marginals(tables, questions, cost_limit)
-  }
-
-  List.filled_by(groups.size, index => {
-    amounts = weight.least_surprising(try answers[index])
-    some(group_odds(locus, settled, groups[index], questions[index], amounts))
+    some(Odds.in_proportion_to(shares))
   })
 }
 
-// There's an amount for each setting of `variables`, which are the group's members in doubt.
-fn group_odds(
-  locus: Locus,
-  settled: [Copies?],
-  group: [Size],
-  variables: [Size],
-  amounts: [Nat],
-) -> Odds {
-  claim if group is [first, second] and keeps_carriers(locus, settled) {
-    respects_carriers(result.shares, locus.plainly_carries(first), locus.plainly_carries(second))
+// The same for each pair's copies.
+pub fn mates_odds(locus: Locus, pairs: [Pair], asking: Asking = :together) -> List<PairOdds?> {
+  claim result.size == pairs.size
+
+  // Whatever the weights come to, a mate that plainly has the gene gets no chance of lacking it.
+  claim every index, found in result {
+    if found is some(known) { respects_carriers(known, locus, pairs[index]) }
   }
 
-  var shares = List.filled(3.pow(group.size), Nat.zero())
-  for cell, amount in amounts {
-    invariant if group is [first, second] and keeps_carriers(locus, settled) {
-      respects_carriers(shares, locus.plainly_carries(first), locus.plainly_carries(second))
-    }
-
-    shares[Setting { locus, settled, variables, cell }.outcome(group)] = amount
+  settled = settled_copies(locus)
+  questions = pairs.map(pair => question_about(settled, [pair.sire, pair.dam]))
+  tables = birth_factors(locus, settled, questions)
+  answers = match asking {
+    :together => factors.marginals(tables, questions, max_cost)
+    :separately => factors.separate_marginals(tables, questions, max_cost)
   }
 
-  Odds.in_proportion_to(shares)
+  List.filled_by(pairs.size, index => {
+    shares = weight.least_surprising(try answers[index])
+    some(odds_of_pair(locus, settled, pairs[index], questions[index], shares))
+  })
 }
 
-// Whether a pair's shares give nothing to an outcome in which a carrier has no copies.
-spec fn respects_carriers(shares: [Nat], first_carries: Bool, second_carries: Bool) -> Bool {
-  shares.size == 9 and every outcome, share in shares {
-    if share.value() > 0 {
-      (outcome / 3 > 0 or not first_carries) and (outcome % 3 > 0 or not second_carries)
+// Only those that aren't settled have to be asked about.
+fn question_about(settled: [Copies?], animals: [Size]) -> List<Size> {
+  animals.filter(at => settled[at] is none)
+}
+
+// There's a share for each setting of the variables.
+fn odds_of_pair(
+  locus: Locus,
+  settled: [Copies?],
+  pair: Pair,
+  variables: [Size],
+  shares: [Nat],
+) -> PairOdds {
+  claim if keeps_carriers(locus, settled) { respects_carriers(result, locus, pair) }
+
+  PairOdds.in_proportion_to(List.filled_by(shares.size, cell => {
+    setting = Setting { locus, settled, variables, cell }
+    PairOutcome {
+      sire: setting.copies(pair.sire),
+      dam: setting.copies(pair.dam),
+      share: shares[cell],
     }
+  }))
+}
+
+// Whether a pair's odds have no outcome in which a carrier has no copies.
+spec fn respects_carriers(found: PairOdds, locus: Locus, pair: Pair) -> Bool {
+  every outcome in found.outcomes {
+    (outcome.sire > 0 or not locus.plainly_carries(pair.sire))
+      and (outcome.dam > 0 or not locus.plainly_carries(pair.dam))
   }
 }
 
@@ -142,13 +146,14 @@ fn with_suspects_weighed(locus: Locus, rough: [Standing]) -> List<Standing> {
   claim result.size == rough.size
   claim every at, standing in rough { standing is :unknown or result[at] == standing }
 
-  groups =
-    List<List<Size>>.filled_by(rough.size, at => if rough[at] is :unknown { [at] } else { [] })
-  all_odds = copies_odds(locus, groups)
-  List.filled_by(rough.size, at => match (rough[at], all_odds[at]) {
-    (:unknown, some(own)) => if own.chance(0).is_one() { Standing.clear } else { :suspected }
-    else => rough[at]
-  })
+  suspects = List.filled_by(rough.size, at => Size(at)).filter(at => rough[at] is :unknown)
+  var all = List.filled_by(rough.size, at => rough[at])
+  for index, found in copies_odds(locus, suspects) {
+    own = found else continue
+    all[suspects[index]] = if own.chance(0).is_one() { :clear } else { :suspected }
+  }
+
+  all
 }
 
 // Each member's copies, or none if they're in doubt. Settling all that we can keeps the tables
@@ -209,13 +214,14 @@ fn Setting.copies(self, at: Size) -> Copies {
   @locus.visible_copies(at) + ((@cell >> bit) & 1)
 }
 
-fn Setting.outcome(self, group: [Size]) -> Int {
-  match group {
-    [] => 0
-    [only] => @copies(only)
-    [first, second] => 3 * @copies(first) + @copies(second)
-    else => panic("a group has at most two animals")
-  }
+// There's nothing to weigh if every animal that's asked about is settled.
+fn birth_factors(locus: Locus, settled: [Copies?], questions: [List<Size>]) -> List<Factor> {
+  if questions.all(question => question.is_empty()) { return [] }
+
+  var tables = List<Factor>()
+  for at in 0..locus.members.size { tables.push(birth_factor(locus, settled, at) else continue) }
+
+  tables
 }
 
 // How likely a member's copies are, given its parents'. It's none if all of those are settled.

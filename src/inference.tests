@@ -6,8 +6,18 @@ fn stated(numerator: Int, denominator: Int) -> Member {
   Member { stated: Chance { numerator, denominator } }
 }
 
-fn chances(locus: Locus, group: List<Size>) -> List<Text> {
-  exact_chances(copies_odds(locus, [group])[0] else panic("too tangled"))
+fn chances(locus: Locus, at: Size) -> List<Text> {
+  exact_chances(copies_odds(locus, [at])[0] else panic("too tangled"))
+}
+
+// The share of all the outcomes in which the two have these copies.
+fn share_of(found: PairOdds, sire: Int, dam: Int) -> Nat {
+  var share = Nat.zero()
+  for it in found.outcomes {
+    if it.sire == sire and it.dam == dam { share = share.add(it.share) }
+  }
+
+  share
 }
 
 fn exact_chances(found: Odds) -> List<Text> {
@@ -20,12 +30,12 @@ test "a normal child of two carriers is a carrier two times in three" {
     members: [stated(1, 1), stated(1, 1), Member { sire: 0, dam: 1 }],
   }
 
-  expect chances(locus, [2]) == ["1/3", "2/3", "0"]
+  expect chances(locus, 2) == ["1/3", "2/3", "0"]
 }
 
 test "normal hatchlings from a visual mate halve the odds each time, but never clear a parent" {
   members = [stated(1, 2), Member { look: :visual }] + List.filled(100, Member { sire: 0, dam: 1 })
-  expect chances(Locus { mode: :recessive, members }, [0])[1] == "1/1267650600228229401496703205377"
+  expect chances(Locus { mode: :recessive, members }, 0)[1] == "1/1267650600228229401496703205377"
 }
 
 test "a surprise is traced to one grandparent or the other, and not to both" {
@@ -35,8 +45,12 @@ test "a surprise is traced to one grandparent or the other, and not to both" {
     Member { sire: 0, dam: 1 },
     Member { sire: 2, look: :visual },
   ]
-  expect chances(Locus { mode: :recessive, members }, [0, 1])
-    == ["0", "1/2", "0", "1/2", "0", "0", "0", "0", "0"]
+  found = mates_odds(Locus { mode: :recessive, members }, [Pair { sire: 0, dam: 1 }])[0]
+    else panic("too tangled")
+  by_sire = [0, 1, 2].map(
+    sire => [0, 1, 2].map(dam => odds.Fraction(share_of(found, sire, dam), found.total).text())
+  )
+  expect by_sire == [["0", "1/2", "0"], ["1/2", "0", "0"], ["0", "0", "0"]]
 }
 
 // ## A slow model, which tries every way to give the animals their genes
@@ -116,12 +130,11 @@ fn random_family(edit rng: random.Rng, mode: Mode) -> Locus {
   Locus { mode, members }
 }
 
-fn expect_odds_match(found: Odds, worlds: [World], outcome_of: fn(World) -> Int) {
-  total = Nat.from_u64(u64(worlds.sum(world => world.ways)))
-  for outcome, share in found.shares {
-    ways = worlds.sum(world => if outcome_of(world) == outcome { world.ways } else { 0 })
-    expect share.mul(total) == found.total.mul(Nat.from_u64(u64(ways)))
-  }
+// Checks that a share of a total is the chance of the worlds that count.
+fn expect_chance(share: Nat, total: Nat, worlds: [World], counts: fn(World) -> Bool) {
+  all_ways = worlds.sum(world => world.ways)
+  ways = worlds.sum(world => if counts(world) { world.ways } else { 0 })
+  expect share.mul(Nat.from_u64(u64(all_ways))) == total.mul(Nat.from_u64(u64(ways)))
 }
 
 test "chances and proofs agree with trying every explanation" {
@@ -134,14 +147,19 @@ test "chances and proofs agree with trying every explanation" {
     likely = worlds.filter(world => fewest == world.surprises)
     expect locus.impossible_member() is none
 
-    singles = copies_odds(locus, List<List<Size>>.filled_by(9, at => [at]))
+    everyone = List.filled_by(9, at => Size(at))
+    singles = copies_odds(locus, everyone)
     for at, witness in locus.witnesses() {
-      expect_odds_match(singles[at] else panic("too tangled"), likely, world => world.copies[at])
+      own = singles[at] else panic("too tangled")
+      for copies, share in own.shares {
+        expect_chance(share, own.total, likely, world => world.copies[at] == copies)
+      }
+
       has_no_alternative = worlds.all(world => world.copies[at] == 1)
       expect (witness is not none) == (has_no_alternative and mode is not :blended)
     }
 
-    all = standings(locus, List.filled_by(9, at => Size(at)))
+    all = standings(locus, everyone)
     for at, standing in all {
       expect (standing is :clear) == likely.all(world => world.copies[at] == 0)
     }
@@ -152,8 +170,14 @@ test "chances and proofs agree with trying every explanation" {
     )
 
     (sire, dam) = (2 * rng.below(5), 2 * rng.below(4) + 1)
-    pair = copies_odds(locus, [[sire, dam]])[0] else panic("too tangled")
-    expect_odds_match(pair, likely, world => 3 * world.copies[sire] + world.copies[dam])
+    pair = mates_odds(locus, [Pair { sire, dam }])[0] else panic("too tangled")
+    for his in 0..3 {
+      for hers in 0..3 {
+        expect_chance(share_of(pair, his, hers), pair.total, likely, world => {
+          world.copies[sire] == his and world.copies[dam] == hers
+        })
+      }
+    }
   }
 }
 
@@ -162,7 +186,7 @@ test "an animal's odds never depend on which others are asked about, whatever th
   mode = each(Mode.recessive, Mode.dominant)
   for _ in 0..100 {
     locus = random_family(edit rng, mode)
-    listed = List<List<Size>>.filled_by(2 + rng.below(12), _ => [rng.below(9)])
+    listed = List<Size>.filled_by(2 + rng.below(12), _ => rng.below(9))
     for limit in 0..150 {
       for at, in_list in copies_odds(locus, listed, limit) {
         alone = copies_odds(locus, [listed[at]], limit)[0]

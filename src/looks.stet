@@ -9,7 +9,6 @@ pub type LookOdds { shares: [Nat; 3], total: Nat }
   claim @total.value() > 0 and @shares.sum(share => share.value()) == @total.value()
 
 pub fn LookOdds.of(mode: Mode, egg: Odds) -> LookOdds {
-  require egg.shares.size == 3
   claim result.total.value() == egg.total.value()
 
   // Each look has the shares of just the copies that give it.

@@ -1,5 +1,6 @@
 // Exact chances.
 import big { Nat }
+import ./mendel { Copies }
 
 pub type Fraction { pub readonly numerator: Nat, pub readonly denominator: Nat }
   claim @denominator.value() > 0
@@ -89,51 +90,65 @@ pub fn Fraction.text_in(self, notation: Notation) -> Text {
   }
 }
 
-// The chances of some numbered outcomes, of which exactly one happens.
-pub type Odds { pub readonly shares: List<Nat>, pub readonly total: Nat }
+// The chances that one animal, or one egg, has no, one or two copies of a trait.
+pub type Odds { pub readonly shares: [Nat; 3], pub readonly total: Nat }
   // They add up to one.
   claim @total.value() > 0 and @shares.sum(share => share.value()) == @total.value()
 
-pub fn Odds.in_proportion_to(take shares: List<Nat>) -> Odds {
+pub fn Odds.in_proportion_to(take shares: [Nat; 3]) -> Odds {
   claim result.shares == old shares
 
-  var total = Nat.zero()
-  for share in shares { total = total.add(share) }
-
+  total = shares[0].add(shares[1]).add(shares[2])
   if total.is_zero() { panic("some outcome is possible") }
   Odds { shares, total }
 }
 
-pub fn Odds.chance(self, outcome: Size) -> Fraction {
-  claim result.numerator == @shares[outcome] and result.denominator == @total
+pub fn Odds.chance(self, copies: Copies) -> Fraction {
+  claim result.numerator == @shares[copies] and result.denominator == @total
 
-  Fraction(@shares[outcome], @total)
+  Fraction(@shares[copies], @total)
 }
 
-// The chance of this outcome or any later one.
-pub fn Odds.chance_from(self, first: Size) -> Fraction {
-  claim (result.numerator.value() == 0)
-    == every at in first..@shares.size { @shares[at].value() == 0 }
+// The chance of this many copies, or more.
+pub fn Odds.chance_from(self, fewest: Copies) -> Fraction {
+  claim (result.numerator.value() == 0) == every copies in fewest..3 { not @allows(copies) }
 
   var share = Nat.zero()
-  for at in first..@shares.size { share = share.add(@shares[at]) }
+  for copies in fewest..3 { share = share.add(@shares[copies]) }
 
   Fraction(share, @total)
 }
 
-pub spec fn Odds.allows(self, outcome: Size) -> Bool {
-  outcome < @shares.size and @shares[outcome].value() > 0
+pub spec fn Odds.allows(self, copies: Copies) -> Bool { @shares[copies].value() > 0 }
+
+// Whether there's no chance of this many copies, or of more.
+pub fn Odds.rules_out(self, fewest: Copies) -> Bool {
+  claim result == every copies in fewest..3 { not @allows(copies) }
+
+  @chance_from(fewest).is_zero()
 }
 
-// Whether there's no chance of this outcome, or of any later one.
-pub fn Odds.rules_out(self, first: Size) -> Bool {
-  claim result == every outcome in first..@shares.size { not @allows(outcome) }
+// The copies that a sire and a dam may have, and that case's share of the chances.
+pub data PairOutcome { sire: Copies, dam: Copies, share: Nat }
 
-  @chance_from(first).is_zero()
+// The chances of a pair's copies of a trait. These aren't just each one's Odds, since relatives and
+// the parents of a brood don't carry a trait independently.
+pub type PairOdds { pub readonly outcomes: List<PairOutcome>, pub readonly total: Nat }
+  // They add up to one.
+  claim @total.value() > 0 and @outcomes.sum(it => it.share.value()) == @total.value()
+
+pub fn PairOdds.in_proportion_to(take outcomes: List<PairOutcome>) -> PairOdds {
+  claim result.outcomes == old outcomes
+
+  var total = Nat.zero()
+  for outcome in outcomes { total = total.add(outcome.share) }
+
+  if total.is_zero() { panic("some outcome is possible") }
+  PairOdds { outcomes, total }
 }
 
 test "a chance is printed in lowest terms, and never rounded to nothing or to certainty" {
-  odds = Odds.in_proportion_to([0, 2, 1_998].map(share => Nat.from_u64(u64(share))))
+  odds = Odds.in_proportion_to([Nat.zero(), Nat.from_u64(2), Nat.from_u64(1_998)])
   expect [0, 1, 2].map(at => odds.chance(at).text()) == ["0", "1/1000", "999/1000"]
   expect [0, 1, 2].map(at => odds.chance(at).percent()) == ["0%", "under 1%", "99%"]
 }

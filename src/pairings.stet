@@ -6,7 +6,7 @@ import ./forecast
 import ./health
 import ./mendel { Copies }
 import ./notebook { Notebook, Pair }
-import ./odds { Fraction, Odds }
+import ./odds { Fraction, PairOdds }
 import ./records { Combination }
 
 pub data Offer { pair: Pair, in_clutch: Fraction, each_egg: Fraction, inbreeding: Fraction }
@@ -77,7 +77,7 @@ fn pairs_among(book: Notebook, animals: [Size]) -> List<Pair> {
 
 // A pair that might give the wanted morph. Each wanted trait has the copies that are needed, and
 // the odds of the pair's own if they were worked out.
-type Candidate { pair: Pair, is_surely_unhealthy: Bool, traits: List<(Copies, Odds?)> }
+type Candidate { pair: Pair, is_surely_unhealthy: Bool, traits: List<(Copies, PairOdds?)> }
 
 fn candidates(
   book: Notebook,
