@@ -54,32 +54,31 @@ fn standings_of(book: Notebook, animals: [Size], name: Name) -> List<Standing> {
   inference.standings(book.locus(name), animals)
 }
 
-// Those of these marks that any of the pairs might give.
+// The marks that any of these pairs might give.
 pub fn Carriers.marks_they_might_give(
   self,
   book: Notebook,
   pairs: [Pair],
-  marks: Map<Text, Combination>,
 ) -> Map<Text, Combination> {
   proved require every pair in pairs { @knows(book, pair) }
-  claim every title, mark in result { identical(marks.get(title), some(mark)) }
-  claim every title, mark in marks {
+  claim every title, mark in result { identical(book.unhealthy.get(title), some(mark)) }
+  claim every title, mark in book.unhealthy {
     result.has(title) == any pair in pairs { not lacks_carriers(book, pair, mark) }
   }
 
   // A mark that a pair's looks show they could give is never left out.
-  claim every title, mark in marks {
+  claim every title, mark in book.unhealthy {
     every pair in pairs {
       if book.could_plainly_give(pair, mark) { result.has(title) }
     }
   }
 
-  var kept = Map<Text, Combination>()
-  for title, mark in marks {
-    if pairs.any(pair => @might_give(book, pair, mark)) { kept[title] = mark }
+  var marks = Map<Text, Combination>()
+  for title, mark in book.unhealthy {
+    if pairs.any(pair => @might_give(book, pair, mark)) { marks[title] = mark }
   }
 
-  kept
+  marks
 }
 
 // Whether the pair might have a carrier for each copy that the combination needs. If this is false,

@@ -34,10 +34,9 @@ fn judge(book: Notebook, carriers: Carriers, pairs: [Pair], with_chances: Bool) 
     if book.is_plainly_unhealthy(pairs[at]) { found is not none }
   }
 
-  in_question = carriers.marks_they_might_give(book, pairs, book.unhealthy)
-  eggs = marked_odds(book, in_question, pairs)
+  eggs = marked_odds(book, carriers, pairs)
   List.filled_by(pairs.size, at => {
-    titles = risks(carriers.marks_they_might_give(book, [pairs[at]], in_question), eggs[at])
+    titles = risks_for(book, carriers, pairs, at, eggs[at])
     if titles.is_empty() { return none }
     some(objection(book, pairs[at], eggs[at], titles, with_chances))
   })
@@ -122,17 +121,40 @@ fn carriers_of(book: Notebook, pairs: [Pair]) -> Carriers {
   Carriers.of(book, animals, marked_traits(book, book.unhealthy))
 }
 
-fn marked_odds(book: Notebook, marks: Map<Text, Combination>, pairs: [Pair]) -> List<Forecast> {
+// An egg's odds for each pair, in just the traits of the marks that their carriers leave open.
+fn marked_odds(book: Notebook, carriers: Carriers, pairs: [Pair]) -> List<Forecast> {
+  proved require every pair in pairs { carriers.knows(book, pair) }
   claim result.size == pairs.size
-  claim every at, egg in result {
-    every _, combination in marks {
-      every name, needed in combination.needs {
-        has_no_chance(egg, name, needed) == falls_short(book, pairs, at, name, needed)
-      }
+  claim every at, egg in result { decides_marks(egg, book, pairs, at) }
+
+  forecast.forecasts(book, pairs, marked_traits(book, carriers.marks_they_might_give(book, pairs)))
+}
+
+// Whether an egg's odds rule out just what its parents' do, in each mark that's left open for them.
+spec fn decides_marks(egg: Forecast, book: Notebook, pairs: [Pair], at: Size) -> Bool {
+  pair = pairs.get(at) else return false
+  every _, combination in book.unhealthy {
+    lacks_carriers(book, pair, combination) or every name, needed in combination.needs {
+      has_no_chance(egg, name, needed) == falls_short(book, pairs, at, name, needed)
     }
   }
+}
 
-  forecast.forecasts(book, pairs, marked_traits(book, marks))
+// The titles of the marks that neither a pair's carriers nor its odds rule out.
+fn risks_for(
+  book: Notebook,
+  carriers: Carriers,
+  pairs: [Pair],
+  at: Size,
+  egg: Forecast,
+) -> List<Text> {
+  proved require at < pairs.size and carriers.knows(book, pairs[at])
+  claim if decides_marks(egg, book, pairs, at) {
+    result.is_empty() == is_cleared_among(book, pairs, at)
+      and if book.is_plainly_unhealthy(pairs[at]) { not result.is_empty() }
+  }
+
+  risks(carriers.marks_they_might_give(book, [pairs[at]]), egg)
 }
 
 spec fn has_no_chance(egg: Forecast, name: Name, needed: Copies) -> Bool {

@@ -35,7 +35,7 @@ pub fn survey(book: Notebook, animals: [Size], wanted: Combination, eggs: Size) 
 
   genes = Set.of(wanted.needs.keys() + health.marked_traits(book, book.unhealthy)).keys()
   carriers = Carriers.of(book, animals, genes)
-  hopeful = pairs_among(book, animals).filter(pair => carriers.might_give(book, pair, wanted))
+  hopeful = hopeful_pairs(book, carriers, animals, wanted)
   kinships = Kinships.of(book, animals)
   var found = Survey {}
 
@@ -63,6 +63,21 @@ pub fn survey(book: Notebook, animals: [Size], wanted: Combination, eggs: Size) 
   found
 }
 
+// The pairs that might give the wanted morph. It takes no odds to see that the rest have no chance.
+fn hopeful_pairs(
+  book: Notebook,
+  carriers: Carriers,
+  animals: [Size],
+  wanted: Combination,
+) -> List<Pair> {
+  proved require every at in animals { carriers.knows_animal(book, at) }
+  claim every pair in result {
+    is_male_and_female(book, pair) and carriers.knows(book, pair)
+  }
+
+  pairs_among(book, animals).filter(pair => carriers.might_give(book, pair, wanted))
+}
+
 // In order of the sire's name, and then the dam's.
 fn pairs_among(book: Notebook, animals: [Size]) -> List<Pair> {
   claim every pair in result {
@@ -85,7 +100,7 @@ fn candidates(
   pairs: [Pair],
   wanted: Combination,
 ) -> List<Candidate> {
-  claim every candidate in result { pairs.has(candidate.pair) }
+  claim result.size == pairs.size and every at, candidate in result { candidate.pair == pairs[at] }
 
   // A trial refuses a pair without working out the wanted traits, and a plan mustn't be slower. An
   // unhealthy pair's odds could only show that it has no chance, so they're skipped if it surely
