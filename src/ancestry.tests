@@ -1,6 +1,6 @@
 import big { Nat }
 import random
-import ./dialogue { send, state_after }
+import ./dialogue { enter, send, send_all, state_after }
 import ./state { State }
 
 fn ancestry_lines(edit state: State, pair: Str) -> List<Text> {
@@ -41,8 +41,10 @@ test "siblings follow Wright's recurrence exactly, up to the limit of sixty gene
   one = i128(1) << 124
   for generation in 2..=60 {
     parents = "sire m{generation - 1} dam f{generation - 1}"
-    _ = send(edit state, "ANIMAL m{generation} male {parents}")
-    _ = send(edit state, "ANIMAL f{generation} female {parents}")
+    send_all(edit state, [
+      "ANIMAL m{generation} male {parents}",
+      "ANIMAL f{generation} female {parents}",
+    ])
     next = (one + 2 * latest + before) / 4
     before = latest
     latest = next
@@ -102,7 +104,7 @@ test "shared ancestry agrees with following every gene" (seed: u64) {
   for at, [his, hers] in family {
     sex = if at % 2 == 0 { "male" } else { "female" }
     parents = "{his.map(it => "sire g{it}") else ""} {hers.map(it => "dam g{it}") else ""}"
-    expect send(edit state, "ANIMAL g{at} {sex} {parents}").ends_with("is recorded")
+    enter(edit state, "g{at} {sex} {parents}")
   }
 
   (sire, dam) = (2 * rng.below(4), 2 * rng.below(4) + 1)

@@ -1,4 +1,6 @@
-import ./dialogue { breeding_group, confirm, rack, send, state_after }
+import ./dialogue {
+  breeding_group, confirm, confirm_ok, enter, rack, send, send_all, send_ok, state_after,
+}
 
 test "traits are defined once, and listed by name" {
   var state = state_after(["TRAIT Snow Blended", "trait albino recessive"])
@@ -96,7 +98,7 @@ test "a chance is from 0 to 1" {
 
 fn proven_pair() -> State {
   var state = rack(["ANIMAL pa male albino", "ANIMAL ma female 50% het albino"])
-  _ = confirm(edit state, "pa", "ma")
+  confirm_ok(edit state, "pa", "ma")
   expect send(edit state, "HATCH 1 pip albino").contains("ma, female: normal, proven het albino")
   state
 }
@@ -109,7 +111,7 @@ test "a proof is withdrawn when the record behind it is corrected" {
     ("PARENTS pip unknown", "50%", "0 hatchlings"),
   )
   var state = proven_pair()
-  for line in corrections.lines() { _ = send(edit state, line) }
+  send_all(edit state, corrections.lines())
 
   page = send(edit state, "SEASON 1")
   expect page.contains("ma, female: normal, {chance} possible het albino\n")
@@ -119,7 +121,7 @@ test "a proof is withdrawn when the record behind it is corrected" {
 test "a correction can't contradict the other records, or remove what they need" {
   var state = proven_pair()
   expect send(edit state, "SEX pip male") == "  pip, male: albino\nOK pip is recorded"
-  _ = send(edit state, "UNHEALTHY super enigma")
+  send_ok(edit state, "UNHEALTHY super enigma")
   for (line, refusal) in [
     ("SEX pa female", "sex: pa has to be male to be a sire"),
     ("SEX bo female", "missing: there is no animal called bo"),
@@ -151,7 +153,7 @@ fn albino_dams_hatchling() -> State {
     "ANIMAL lily female albino",
     "UNHEALTHY albino",
   ])
-  _ = confirm(edit state, "mango", "lily")
+  confirm_ok(edit state, "mango", "lily")
   expect send(edit state, "HATCH 1 pip female").ends_with("hatchling 1 of season 1")
   state
 }
@@ -170,7 +172,7 @@ test "correcting one parent keeps the other, and says when it ends a place in a 
     == "ERR unhealthy: ghost x pip could produce albino (1/2)"
 
   expect send(edit state, "PARENTS pip UNKNOWN") == "  pip, female: normal\nOK pip is recorded"
-  _ = send(edit state, "PARENTS pip DAM lily")
+  send_ok(edit state, "PARENTS pip DAM lily")
   expect send(edit state, "SHOW pip").starts_with("{label}  dam: lily\n  chance")
 }
 
@@ -211,8 +213,8 @@ test "a new morph names each trait that it drops" {
 
 test "a trait that's both shown and stated is dropped once, between the label and any warning" {
   var state = rack(["ANIMAL pa male snow, 1/3 super enigma, 0% het eclipse", "ANIMAL ma female"])
-  _ = confirm(edit state, "pa", "ma")
-  _ = send(edit state, "UNHEALTHY snow")
+  confirm_ok(edit state, "pa", "ma")
+  send_ok(edit state, "UNHEALTHY snow")
   expect send(edit state, "MORPH pa snow") == """
       pa, male: snow
       dropped: eclipse, which the new morph leaves out
@@ -224,7 +226,7 @@ test "a trait that's both shown and stated is dropped once, between the label an
 
 test "what nothing needs can be forgotten once, and a season's number isn't used again" {
   var state = proven_pair()
-  _ = send(edit state, "UNHEALTHY super enigma")
+  send_ok(edit state, "UNHEALTHY super enigma")
   for record in ["ANIMAL pip", "SEASON 1", "UNHEALTHY super enigma", "TRAIT enigma"] {
     expect send(edit state, "FORGET {record}").ends_with("is forgotten")
     expect send(edit state, "FORGET {record}").starts_with("ERR missing")
@@ -239,8 +241,7 @@ test "breeders are added and retired, and one that's already as asked is no erro
   expect send(edit state, "RETIRE ghost ghost lily") == "OK 4 breeders"
   expect send(edit state, "TRIAL ghost fern").ends_with("CONFIRM opens a season")
 
-  _ = send(edit state, "FORGET ANIMAL dot")
-  _ = send(edit state, "ANIMAL dot female")
+  send_all(edit state, ["FORGET ANIMAL dot", "ANIMAL dot female"])
   expect send(edit state, "BREEDERS") == """
       fern, female: normal, presumed het albino
       kiwi, female: snow, 50% possible het albino
@@ -252,7 +253,7 @@ test "breeders are added and retired, and one that's already as asked is no erro
 
 test "one wrong name refuses a whole change to the breeders, and a breeder stays sexed" {
   var state = breeding_group()
-  _ = send(edit state, "ANIMAL egg unsexed")
+  enter(edit state, "egg unsexed")
   for (line, refusal) in [
     ("BREEDER lily egg", "sex: egg has to be male or female to be a breeder"),
     ("BREEDER egg lily nobody", "missing: there is no animal called nobody"),
@@ -265,7 +266,7 @@ test "one wrong name refuses a whole change to the breeders, and a breeder stays
   }
 
   for line in ["SEX dot male", "MORPH dot snow", "PARENTS dot sire mango", "RETIRE egg"] {
-    expect not send(edit state, line).starts_with("ERR")
+    send_ok(edit state, line)
     expect send(edit state, "BREEDERS").ends_with("OK 5 breeders")
   }
 }
@@ -273,7 +274,7 @@ test "one wrong name refuses a whole change to the breeders, and a breeder stays
 test "the notebook has room for 100 breeders" {
   var state = State {}
   names = List.filled_by(101, at => "g{at}")
-  for name in names { _ = send(edit state, "ANIMAL {name} female") }
+  for name in names { enter(edit state, "{name} female") }
 
   full = "ERR full: the notebook has room for 100 breeders"
   expect send(edit state, "BREEDER {names.join(" ")}") == full
@@ -298,7 +299,7 @@ test "whatever is typed gets an answer, and leaves a notebook that can be read" 
     line = "{verb} {picks.map(pick => words[Int(pick) % words.size]).join(" ")}"
     _ = send(edit state, "{line} {noise}")
     _ = send(edit state, line)
-    expect not send(edit state, "ANIMALS").starts_with("ERR")
+    send_ok(edit state, "ANIMALS")
   }
 }
 

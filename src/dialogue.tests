@@ -37,10 +37,36 @@ fn respond(edit state: State, request: Request) -> Reply {
   }
 }
 
+// ## Setting up, where a refusal would leave a test checking the wrong thing
+
+pub fn expect_ok(reply: Str) {
+  expect reply.lines().last() is some(last) and last.starts_with("OK ")
+}
+
+pub fn send_ok(edit state: State, line: Str) { expect_ok(send(edit state, line)) }
+
+pub fn send_all(edit state: State, lines: [Str]) {
+  for line in lines { send_ok(edit state, line) }
+}
+
+pub fn confirm_ok(edit state: State, first: Name, second: Name) {
+  expect_ok(confirm(edit state, first, second))
+}
+
+// The words are those that follow ANIMAL, as in "pa male albino".
+pub fn enter(edit state: State, words: Str) {
+  expect send(edit state, "ANIMAL {words}").ends_with("OK {words.cut(' ').0} is recorded")
+}
+
+pub fn enter_all(edit state: State, animals: [Str]) {
+  for words in animals { enter(edit state, words) }
+}
+
+// ## Notebooks to begin with
+
 pub fn state_after(lines: [Str]) -> State {
   var state = State {}
-  for line in lines { expect not send(edit state, line).starts_with("ERR") }
-
+  send_all(edit state, lines)
   state
 }
 
@@ -62,9 +88,10 @@ pub const tangled_size = 16
 pub fn breeders(size: Size) -> State {
   var state = rack([])
   for at in 0..size {
-    for animal in ["m{at} male", "f{at} female"] {
-      expect send(edit state, "ANIMAL {animal} enigma 50% het albino").ends_with("is recorded")
-    }
+    enter_all(edit state, [
+      "m{at} male enigma 50% het albino",
+      "f{at} female enigma 50% het albino",
+    ])
   }
 
   state
@@ -110,11 +137,8 @@ pub fn breeding_group() -> State {
 // son and a daughter by the next sire along. So m3-0 and f3-0 are f2-0's.
 pub fn line_bred(sires: Size, dams: Size, generations: Size, hets: Str) -> State {
   var state = rack([])
-  for at in 0..sires {
-    expect send(edit state, "ANIMAL m0-{at} male {hets}").ends_with("recorded")
-  }
-
-  for at in 0..dams { _ = send(edit state, "ANIMAL f0-{at} female") }
+  for at in 0..sires { enter(edit state, "m0-{at} male {hets}") }
+  for at in 0..dams { enter(edit state, "f0-{at} female") }
 
   for generation in 1..=generations {
     for at in 0..dams {
@@ -141,7 +165,7 @@ pub fn add_surprising_family(edit state: State, edit rng: Rng) {
     is_said_to_be_het = parents.is_empty() and rng.below(8) == 0
     is_albino = at >= 8 and rng.below(4) > 0
     morph = if is_albino { "albino" } else if is_said_to_be_het { "1/3 het albino" } else { "" }
-    expect send(edit state, "ANIMAL g{at} {sex}{parents} {morph}").ends_with("is recorded")
+    enter(edit state, "g{at} {sex}{parents} {morph}")
   }
 }
 

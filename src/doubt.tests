@@ -1,12 +1,12 @@
 import random { Rng }
-import ./dialogue { colony, confirm, line_bred, rack, send }
+import ./dialogue { colony, confirm, confirm_ok, enter, enter_all, line_bred, rack, send, send_ok }
 import ./model/ratio { Ratio }
 import ./state { State }
 
 // Season 1 of mango and lily, with this many hatchlings of one morph, called h1, h2, ...
 fn test_mating(sire: Str, dam: Str, count: Size, morph: Str = "normal") -> State {
   var state = rack(["ANIMAL mango male {sire}", "ANIMAL lily female {dam}"])
-  _ = confirm(edit state, "mango", "lily")
+  confirm_ok(edit state, "mango", "lily")
   for number in 1..=count {
     expect send(edit state, "HATCH 1 h{number} {morph}").ends_with("{number} of season 1")
   }
@@ -33,7 +33,7 @@ test "a seventh normal hatchling by an albino makes a seller's het doubtful" {
 
 test "a correction or a proof ends the doubt" {
   var state = test_mating("het albino", "albino", 7)
-  _ = send(edit state, "FORGET ANIMAL h7")
+  send_ok(edit state, "FORGET ANIMAL h7")
   expect label(edit state, "mango") == presumed
   expect send(edit state, "HATCH 1 h7").contains("{presumed} (doubtful)\n")
   expect send(edit state, "MORPH mango 50% het albino")
@@ -49,7 +49,7 @@ test "a correction or a proof ends the doubt" {
 test "two presumed hets make each other doubtful with 17 normal hatchlings" {
   var state = test_mating("het albino", "het albino", 16)
   expect not send(edit state, "ANIMALS").contains("doubtful")
-  _ = send(edit state, "HATCH 1 h17")
+  send_ok(edit state, "HATCH 1 h17")
   expect label(edit state, "mango") == "{presumed} (doubtful)"
   expect label(edit state, "lily") == "lily, female: normal, presumed het albino (doubtful)"
 }
@@ -64,36 +64,32 @@ test "only the children of a visual or a het count, from any season or none" {
   ])
   for (dam, count) in [("DAM lily", 6), ("DAM kiwi", 10), ("", 3), ("DAM ivy", 1)] {
     for _ in 0..count {
-      line = "ANIMAL c{state.animals.size()} unsexed SIRE mango {dam}"
-      expect send(edit state, line).ends_with("is recorded")
+      enter(edit state, "c{state.animals.size()} unsexed SIRE mango {dam}")
     }
   }
 
   expect label(edit state, "mango") == presumed
-  _ = send(edit state, "ANIMAL last unsexed SIRE mango DAM ivy")
+  enter(edit state, "last unsexed SIRE mango DAM ivy")
   expect label(edit state, "mango") == "{presumed} (doubtful)"
   expect label(edit state, "ivy") == "ivy, female: normal, proven het albino"
 }
 
 test "a het that's presumed from a relative is doubted too, however often it's asked about" {
   var state = test_mating("50% het albino", "albino", 7)
-  for words in ["ma female", "son male SIRE mango DAM ma", "sol male SIRE son albino"] {
-    expect send(edit state, "ANIMAL {words}").ends_with("is recorded")
-  }
-
+  enter_all(edit state, ["ma female", "son male SIRE mango DAM ma", "sol male SIRE son albino"])
   expect send(edit state, "LABEL mango mango")
     == "  {presumed} (doubtful)\n".repeat(2) + "OK 2 labels"
   expect send(edit state, "MORPH mango 10% het albino").contains("{presumed} (doubtful)\n")
-  _ = send(edit state, "MORPH ma 50% het albino")
+  send_ok(edit state, "MORPH ma 50% het albino")
   expect label(edit state, "mango") == "mango, male: normal, under 1% possible het albino"
 }
 
 test "a seventh enigma by a normal mate makes a single copy doubtful, until a normal proves it" {
   var state = test_mating("enigma", "normal", 6, "enigma")
   expect label(edit state, "mango") == "mango, male: enigma"
-  _ = send(edit state, "HATCH 1 h7 enigma")
+  send_ok(edit state, "HATCH 1 h7 enigma")
   expect label(edit state, "mango") == "mango, male: enigma, presumed single-copy enigma (doubtful)"
-  _ = send(edit state, "HATCH 1 h8")
+  send_ok(edit state, "HATCH 1 h8")
   expect label(edit state, "mango") == "mango, male: enigma, proven single-copy enigma"
 }
 
@@ -122,7 +118,7 @@ test "a trial's odds still count a doubtful presumption, and it says so" {
 
 test "a trial gives the sire's doubts first, and each parent's by trait" {
   var state = test_mating("het eclipse, enigma", "het eclipse, het albino", 17, "enigma")
-  _ = send(edit state, "MORPH mango albino, het eclipse, enigma")
+  send_ok(edit state, "MORPH mango albino, het eclipse, enigma")
   expect send(edit state, "TRIAL lily mango").ends_with("""
       doubtful: mango's presumed het eclipse, which these odds still count
       doubtful: mango's presumed single-copy enigma, which these odds still count
@@ -135,7 +131,7 @@ test "a trial gives the sire's doubts first, and each parent's by trait" {
 
 test "doubt lifts no refusal and no warning" {
   var state = test_mating("het albino", "albino", each(7, 30))
-  _ = send(edit state, "ANIMAL fern female het albino")
+  enter(edit state, "fern female het albino")
   expect send(edit state, "UNHEALTHY albino")
     .starts_with("  warning: in season 1, mango x lily could produce albino\n")
 
@@ -147,10 +143,8 @@ test "doubt lifts no refusal and no warning" {
 test "mates count in a family that's only just simple enough to work out" {
   set_time_limit(120s)
   var state = line_bred(8, 8, 5, "het albino")
-  _ = send(edit state, "MORPH f0-0 het albino")
-  for number in 0..15 {
-    _ = send(edit state, "ANIMAL c{number} unsexed SIRE m0-1 DAM f0-0")
-  }
+  send_ok(edit state, "MORPH f0-0 het albino")
+  for number in 0..15 { enter(edit state, "c{number} unsexed SIRE m0-1 DAM f0-0") }
 
   for name in ["m0-1", "f0-0"] {
     expect label(edit state, name).ends_with("presumed het albino (doubtful)")
@@ -159,10 +153,8 @@ test "mates count in a family that's only just simple enough to work out" {
 
 test "nobody is doubted in a family that's just too tangled" {
   var state = colony(13)
-  for name in ["m0", "f0"] { _ = send(edit state, "MORPH {name} enigma, het albino") }
-  for number in 0..16 {
-    _ = send(edit state, "ANIMAL c{number} unsexed SIRE m0 DAM f0 enigma")
-  }
+  for name in ["m0", "f0"] { send_ok(edit state, "MORPH {name} enigma, het albino") }
+  for number in 0..16 { enter(edit state, "c{number} unsexed SIRE m0 DAM f0 enigma") }
 
   book = Notebook.of(state)
   (sire, dam) = (book.find("m0"), book.find("f0"))
@@ -180,7 +172,7 @@ fn random_rack(edit rng: Rng) -> State {
     is_bred = animal[1] == '2' and rng.below(2) == 0
     origin = if is_bred { "SIRE m0 DAM f1" } else { morphs[rng.below(morphs.size)] }
     if send(edit state, "ANIMAL {animal} {origin}").starts_with("ERR impossible") {
-      _ = send(edit state, "ANIMAL {animal} {origin} albino")  // Both parents are albinos.
+      enter(edit state, "{animal} {origin} albino")  // Both parents are albinos.
     }
   }
 

@@ -1,5 +1,8 @@
 import random
-import ./dialogue { add_surprising_family, busy_rack, colony, confirm, rack, send, tangled_size }
+import ./dialogue {
+  add_surprising_family, busy_rack, colony, confirm, confirm_ok, enter, enter_all, rack, send,
+  send_all, send_ok, tangled_size,
+}
 import ./state { State }
 
 // Returns the last line of the reply to a trial.
@@ -49,7 +52,7 @@ test "a combination is marked once, however it's worded" {
 test "a refusal names three risks, and counts the others" {
   var state = rack(["ANIMAL pa male snow enigma", "ANIMAL ma female snow enigma"])
   for morph in ["snow", "enigma", "super snow", "super enigma"] {
-    _ = send(edit state, "UNHEALTHY {morph}")
+    send_ok(edit state, "UNHEALTHY {morph}")
   }
 
   expect send(edit state, "TRIAL pa ma")
@@ -59,23 +62,22 @@ test "a refusal names three risks, and counts the others" {
 test "a family that's too tangled still takes records, and is neither given a chance nor cleared" {
   var state = rack([])
   for at in 0..16 {
-    _ = send(edit state, "ANIMAL m{at} male 50% het albino")
-    _ = send(edit state, "ANIMAL f{at} female")
+    send_all(edit state, ["ANIMAL m{at} male 50% het albino", "ANIMAL f{at} female"])
   }
 
   for at in 0..256 {
-    _ = send(edit state, "ANIMAL h{at} unsexed sire m{at / 16} dam f{at % 16}")
+    enter(edit state, "h{at} unsexed sire m{at / 16} dam f{at % 16}")
   }
 
   // One record then puts all the dams in doubt too.
-  _ = send(edit state, "ANIMAL old male")
-  for at in 0..16 { _ = send(edit state, "PARENTS f{at} sire old") }
+  enter(edit state, "old male")
+  for at in 0..16 { send_ok(edit state, "PARENTS f{at} sire old") }
   expect send(edit state, "MORPH old het albino")
     == "  old, male: normal, possible het albino (chance unknown)\nOK old is recorded"
   expect send(edit state, "TRIAL m0 f0").contains("albino: left out, as the family is too tangled")
   expect send(edit state, "SHOW m0").contains("het albino: unknown (the family is too tangled)\n")
 
-  _ = confirm(edit state, "m1", "f1")
+  confirm_ok(edit state, "m1", "f1")
   warning = "warning: in season 1, m1 x f1 could produce albino (chance unknown)"
   expect send(edit state, "UNHEALTHY albino") == "  {warning}\nOK albino is marked unhealthy"
   expect send(edit state, "TRIAL m0 f0")
@@ -84,15 +86,14 @@ test "a family that's too tangled still takes records, and is neither given a ch
 
 test "a gecko from a tangled family can still be paired with one that lacks the gene" {
   var state = colony(tangled_size)
-  _ = send(edit state, "ANIMAL fresh female")
-  _ = send(edit state, "UNHEALTHY {each("albino", "super enigma")}")
+  send_all(edit state, ["ANIMAL fresh female", "UNHEALTHY {each("albino", "super enigma")}"])
   expect send(edit state, "TRIAL m0 fresh").ends_with("CONFIRM opens a season")
   expect confirm(edit state, "m0", "fresh") == "OK season 1: m0 x fresh, open, 0 hatchlings"
 }
 
 test "other open seasons don't bring a warning on a pair that lacks the gene" {
   var state = busy_rack(tangled_size)
-  _ = send(edit state, "ANIMAL fresh female")
+  enter(edit state, "fresh female")
   expect confirm(edit state, "m0", "fresh").starts_with("OK season 257")
   expect not send(edit state, "UNHEALTHY albino").contains("fresh")
 }
@@ -102,11 +103,11 @@ test "other open seasons don't bring a warning on a pair that lacks the gene" {
 fn verdicts(others: State, is_dam: Bool, morph: Str, mark: Str) -> [Bool; 3] {
   var state = copy others
   (sex, partner) = if is_dam { ("female", "m0") } else { ("male", "f0") }
-  expect send(edit state, "ANIMAL mate {sex} {morph}").ends_with("OK mate is recorded")
+  enter(edit state, "mate {sex} {morph}")
 
   var opened = copy state
   expect confirm(edit opened, partner, "mate").contains("OK season")
-  _ = send(edit state, "UNHEALTHY {mark}")
+  send_ok(edit state, "UNHEALTHY {mark}")
   [
     send(edit state, "TRIAL {partner} mate").starts_with("ERR unhealthy"),
     confirm(edit state, partner, "mate").starts_with("ERR unhealthy"),
@@ -127,15 +128,18 @@ test "how many others a gecko is paired with doesn't decide whether a mate is he
 
 // The two are the parents of a proven carrier, so one of them is presumed to carry albino.
 fn enter_suspects(edit state: State) {
-  for animal in ["pa male", "ma female", "son male sire pa dam ma", "pip male sire son albino"] {
-    expect send(edit state, "ANIMAL {animal}").ends_with("is recorded")
-  }
+  enter_all(edit state, [
+    "pa male",
+    "ma female",
+    "son male sire pa dam ma",
+    "pip male sire son albino",
+  ])
 }
 
 test "a warning says so when its risk couldn't be worked out" {
   var state = busy_rack(tangled_size)
   enter_suspects(edit state)
-  for dam in ["f0", "ma"] { _ = confirm(edit state, "pa", dam) }
+  for dam in ["f0", "ma"] { confirm_ok(edit state, "pa", dam) }
 
   expect send(edit state, "UNHEALTHY albino")
     .contains("pa x ma could produce albino (chance unknown)\n")
@@ -150,11 +154,16 @@ test "each open season's warning agrees with its trial, or admits that it doesn'
   }
 
   enter_suspects(edit state)
-  _ = send(edit state, "ANIMAL fresh female snow")
+  enter(edit state, "fresh female snow")
   sires: List<Name> = ["m0", "pa", "son", "pip"]
   dams: List<Name> = ["f0", "ma", "fresh"]
   for sire in sires {
-    for dam in dams { _ = confirm(edit state, sire, dam) }
+    for dam in dams {
+      // The busy rack has a season for m0 and f0 already.
+      if not state.seasons.all().to_map().any((_, it) => it.sire == sire and it.dam == dam) {
+        confirm_ok(edit state, sire, dam)
+      }
+    }
   }
 
   mark = each("het albino", "albino", "super enigma", "albino enigma", "het albino snow")
@@ -174,20 +183,17 @@ test "each open season's warning agrees with its trial, or admits that it doesn'
 
 test "a gecko that's presumed clear gives no copy, though her mate's family is too tangled" {
   var state = colony(13)
-  for animal in [
+  enter_all(edit state, [
     "rex male",
     "ada female snow",
     "bea female",
     "tom male SIRE rex DAM ada",
     "una female SIRE rex DAM bea",
     "sol male SIRE tom DAM una albino",
-  ] {
-    expect send(edit state, "ANIMAL {animal}").ends_with("is recorded")
-  }
-
+  ])
   expect send(edit state, "SHOW m1").contains("chance of het albino: unknown")
   expect send(edit state, "SHOW ada").contains("chance of het albino: 0 (presumed)")
-  _ = confirm(edit state, "m1", "ada")
+  confirm_ok(edit state, "m1", "ada")
   expect send(edit state, "UNHEALTHY albino") == "OK albino is marked unhealthy"
   for dam in ["ada", "bea"] {
     expect send(edit state, "TRIAL m1 {dam}").ends_with("CONFIRM opens a season")
@@ -200,7 +206,7 @@ test "a gecko that's presumed clear gives no copy, though her mate's family is t
       == "ERR unhealthy: m1 x {dam} could produce albino (chance unknown)"
   }
 
-  _ = send(edit state, "BREEDER m1 ada")
+  send_ok(edit state, "BREEDER m1 ada")
   expect send(edit state, "PLAN snow IN 1")
     == "  m1 x ada: 1/2 in 1 egg, 1/2 each, inbreeding 0, season 1 is open\nOK 1 pair"
   expect send(edit state, "PLAN albino IN 1") == "OK 0 pairs"
@@ -221,11 +227,11 @@ test "with a mate who may carry albino, any gecko is at risk just if SHOW doesn'
 
       var marked = copy state
       expect confirm(edit marked, name, mate).starts_with("OK season")
-      _ = send(edit marked, "BREEDER {name} {mate}")
+      send_ok(edit marked, "BREEDER {name} {mate}")
       id = marked.last_season
       expect send(edit marked, "UNHEALTHY albino").contains("in season {id},") != is_clear
 
-      _ = send(edit marked, "CLOSE {id}")
+      send_ok(edit marked, "CLOSE {id}")
       for request in ["TRIAL {name} {mate}", "REOPEN {id}", "PLAN enigma IN 1"] {
         expect send(edit marked, request).contains("unhealthy") != is_clear
       }

@@ -1,4 +1,4 @@
-import ./dialogue { line_bred, lines_of, rack, send }
+import ./dialogue { enter, line_bred, lines_of, rack, send }
 
 test "what a seller says is never called proven" {
   (morph, label) = each(
@@ -85,10 +85,8 @@ test "a line-bred colony's geckos have the same labels in a list as alone" {
 
 test "a list keeps a doubt in a line-bred colony" {
   var state = line_bred(8, 8, 5, "het albino")
-  _ = send(edit state, "ANIMAL lily female albino")
-  for at in 0..7 {
-    _ = send(edit state, "ANIMAL h{at} unsexed SIRE m0-0 DAM lily")
-  }
+  enter(edit state, "lily female albino")
+  for at in 0..7 { enter(edit state, "h{at} unsexed SIRE m0-0 DAM lily") }
 
   for request in ["LABEL m0-0", "ANIMALS"] {
     expect lines_of(send(edit state, request))

@@ -3,6 +3,7 @@ import tasks
 import server/scenarios {
   Reply, power_loss, send_sigterm, set_disk_fault, start, write_bytes, write_bytes_until,
 }
+import ./dialogue { expect_ok }
 
 with scenarios
 
@@ -17,6 +18,15 @@ fn after_greeting(reply: Reply) -> Text {
 // Sends a line on the named connection, which stays open. Returns the reply, without any greeting.
 fn send(connection: Str, line: Str) -> Text {
   after_greeting(write_bytes_until(connection, "{line}\n", 10s, it => after_greeting(it) != ""))
+}
+
+fn send_all(connection: Str, lines: [Str]) {
+  for line in lines { expect_ok(send(connection, line)) }
+}
+
+// Checks the reply to each line.
+fn expect_replies(connection: Str, dialogue: [(Str, Str)]) {
+  for (line, reply) in dialogue { expect send(connection, line) == reply }
 }
 
 test "the server greets, skips blank lines, and hangs up after QUIT" {
@@ -75,13 +85,11 @@ test "a confirmed write survives a power failure, and one that couldn't be saved
 }
 
 fn enter_pair() {
-  for line in [
+  send_all("keeper", [
     "TRAIT albino recessive",
     "ANIMAL pa male albino",
     "ANIMAL ma female 1/2 het albino",
-  ] {
-    expect not send("keeper", line).starts_with("ERR")
-  }
+  ])
 }
 
 const no_trial = "ERR missing: no trial is open; begin with TRIAL"
@@ -90,12 +98,12 @@ test "a trial is confirmed once, on its own connection, and not after a refusal"
   with_server(() => {
     enter_pair()
     for mistake in ["TRIAL pa mo", "TRAIL pa ma"] {
-      _ = send("keeper", "TRIAL pa ma")
-      _ = send("keeper", mistake)
+      send_all("keeper", ["TRIAL pa ma"])
+      expect send("keeper", mistake).starts_with("ERR")
       expect send("keeper", "CONFIRM") == no_trial
     }
 
-    _ = send("keeper", "TRIAL pa ma")
+    send_all("keeper", ["TRIAL pa ma"])
     expect send("keeper", "SEASONS") == "OK 0 seasons"
     expect send("helper", "CONFIRM") == no_trial
     expect send("keeper", "CONFIRM") == "OK season 1: pa x ma, open, 0 hatchlings"
@@ -105,7 +113,7 @@ test "a trial is confirmed once, on its own connection, and not after a refusal"
 
 test "a plan leaves the connection's trial as it was, unless it's refused" {
   with_server(() => {
-    for line in [
+    send_all("keeper", [
       "TRAIT albino recessive",
       "TRAIT snow blended",
       "UNHEALTHY super snow",
@@ -117,12 +125,10 @@ test "a plan leaves the connection's trial as it was, unless it's refused" {
       "TRIAL ghost kiwi",
       "PLAN albino IN 4",
       "MATES fern albino IN 4",
-    ] {
-      expect not send("keeper", line).starts_with("ERR")
-    }
+    ])
 
     expect send("keeper", "CONFIRM") == "OK season 1: ghost x kiwi, open, 0 hatchlings"
-    for name in ["pip", "sol"] { _ = send("keeper", "HATCH 1 {name}") }
+    send_all("keeper", ["HATCH 1 pip", "HATCH 1 sol"])
 
     ending = "season 1 is open\n  left out as unhealthy: 1\nOK 1 pair"
     expect send("keeper", "MATES kiwi albino IN 4")
@@ -131,19 +137,10 @@ test "a plan leaves the connection's trial as it was, unless it's refused" {
       == "  ghost x kiwi: 19% in 50 eggs, 10% each, inbreeding 0%, {ending}"
     expect send("keeper", "CONFIRM") == no_trial
 
-    _ = send("keeper", "TRIAL ghost fern")
-    _ = send("keeper", "PLAN tangerine IN 4")
+    send_all("keeper", ["TRIAL ghost fern"])
+    expect send("keeper", "PLAN tangerine IN 4").starts_with("ERR missing")
     expect send("keeper", "CONFIRM") == no_trial
   })
-}
-
-// Checks the reply to each line.
-fn expect_replies(connection: Str, dialogue: [(Str, Str)]) {
-  for (line, reply) in dialogue { expect send(connection, line) == reply }
-}
-
-fn send_all(connection: Str, lines: [Str]) {
-  for line in lines { expect not send(connection, line).starts_with("ERR") }
 }
 
 test "a season that was closed too soon is reopened, one at a time for its pair, and stays so" {
@@ -237,8 +234,8 @@ test "when listing a breeder races with unsexing it, one of the two is refused" 
 test "a combination that's marked after the trial stops its confirmation" {
   with_server(() => {
     enter_pair()
-    _ = send("keeper", "TRIAL pa ma")
-    _ = send("helper", "UNHEALTHY albino")
+    send_all("keeper", ["TRIAL pa ma"])
+    send_all("helper", ["UNHEALTHY albino"])
     expect send("keeper", "CONFIRM") == "ERR unhealthy: pa x ma could produce albino (1/4)"
     expect send("keeper", "SEASONS") == "OK 0 seasons"
   })
@@ -247,7 +244,7 @@ test "a combination that's marked after the trial stops its confirmation" {
 test "when a confirmation races with a mark, it's either refused or warned about" {
   with_server(() => {
     enter_pair()
-    _ = send("keeper", "TRIAL pa ma")
+    send_all("keeper", ["TRIAL pa ma"])
     (confirmed, marked) = simulate(
       only: [],
       () => tasks.all(() => send("keeper", "CONFIRM"), () => send("helper", "UNHEALTHY albino")),
@@ -319,7 +316,7 @@ test "whatever fails, a confirmed reopening is kept, and it's safe to send it ag
 test "an animal that's refused after its row was written leaves no trace" {
   with_server(() => {
     enter_pair()
-    _ = send("keeper", "TRAIT snow blended")
+    send_all("keeper", ["TRAIT snow blended"])
     expect send("keeper", "ANIMAL pip male sire pa dam ma albino snow")
       .starts_with("ERR impossible")
     expect send("keeper", "ANIMALS")
@@ -330,7 +327,7 @@ test "an animal that's refused after its row was written leaves no trace" {
 test "whatever fails, a confirmed hatchling is kept, and sending it again doesn't count it twice" {
   with_server(() => {
     enter_pair()
-    _ = send("keeper", "TRIAL pa ma\nCONFIRM")
+    send_all("keeper", ["TRIAL pa ma", "CONFIRM"])
     reply = simulate(() => send("keeper", "HATCH 1 pip"))
 
     retry = send("again", "HATCH 1 pip")
@@ -343,7 +340,7 @@ test "whatever fails, a confirmed hatchling is kept, and sending it again doesn'
 test "a hatchling that's sent again while it's still being saved counts once" {
   with_server(() => {
     enter_pair()
-    _ = send("keeper", "TRIAL pa ma\nCONFIRM")
+    send_all("keeper", ["TRIAL pa ma", "CONFIRM"])
     set_disk_fault(:slow(700ms))
     _ = write_bytes("keeper", "HATCH 1 pip\n", 10ms)
     scenarios.close("keeper")
@@ -359,7 +356,7 @@ test "a shutdown waits for a slow disk, and never denies a write that it gave up
     (10s, "ERR down: that may or may not have been saved; it's safe to send it again"),
   )
   with_server(() => {
-    _ = send("keeper", "TRAITS")
+    send_all("keeper", ["TRAITS"])
     set_disk_fault(:slow(delay))
     _ = write_bytes("keeper", "TRAIT snow blended\n", 100ms)
     send_sigterm()

@@ -1,6 +1,7 @@
 import random
 import ./dialogue {
-  add_surprising_family, breeders, breeding_group, colony, confirm, rack, send, tangled_size,
+  add_surprising_family, breeders, breeding_group, colony, confirm_ok, enter, enter_all, rack, send,
+  send_all, send_ok, tangled_size,
 }
 import ./state { State }
 
@@ -21,13 +22,13 @@ test "a plan ranks the breeders' pairs by the chance of at least one such egg" {
     OK 4 pairs
     """
 
-  _ = send(edit state, "RETIRE mango ghost kiwi fern dot")
+  send_ok(edit state, "RETIRE mango ghost kiwi fern dot")
   expect send(edit state, "PLAN albino IN 4") == "OK 0 pairs"
 }
 
 test "an unhealthy pair is left out, and counted only if it has a chance of the morph" {
   var state = breeding_group()
-  _ = send(edit state, "UNHEALTHY super snow")
+  send_ok(edit state, "UNHEALTHY super snow")
   expect send(edit state, "PLAN albino snow IN 2") == """
       mango x fern: 15/64 in 2 eggs, 1/8 each, inbreeding 0
       ghost x kiwi: 7/32 in 2 eggs, 1/8 each, inbreeding 0
@@ -40,14 +41,14 @@ test "an unhealthy pair is left out, and counted only if it has a chance of the 
 
 test "a plan counts a season's hatchlings, and mentions the season while it's open" {
   var state = breeding_group()
-  _ = confirm(edit state, "ghost", "kiwi")
-  for name in ["pip", "sol"] { _ = send(edit state, "HATCH 1 {name}") }
+  confirm_ok(edit state, "ghost", "kiwi")
+  send_all(edit state, ["HATCH 1 pip", "HATCH 1 sol"])
 
   line = "  ghost x kiwi: 3/16 in 4 eggs, 1/10 each, inbreeding 0"
   reply = send(edit state, "PLAN albino IN 4")
   expect reply.contains("{line}, season 1 is open\n") and reply.count("season") == 1
 
-  _ = send(edit state, "CLOSE 1")
+  send_ok(edit state, "CLOSE 1")
   expect send(edit state, "PLAN albino IN 4").contains("{line}\n")
 }
 
@@ -66,8 +67,7 @@ test "siblings hide a gene together, and a tie goes to the pair that's less inbr
     OK 2 pairs
     """
 
-  _ = send(edit state, "MORPH pa het albino")
-  _ = send(edit state, "MORPH zed 50% het albino")
+  send_all(edit state, ["MORPH pa het albino", "MORPH zed 50% het albino"])
   expect send(edit state, "PLAN albino IN 4") == """
       zed x bea: 175/1024 in 4 eggs, 1/16 each, inbreeding 0
       bo x bea: 175/1024 in 4 eggs, 1/16 each, inbreeding 1/4
@@ -109,15 +109,13 @@ test "pairs that round to the same percent are still ranked by their exact chanc
 test "only the best 20 pairs are printed, but all are counted" {
   var state = rack([])
   for at in reverse 1..=5 {
-    for line in ["ANIMAL m{at} male snow", "ANIMAL f{at} female", "BREEDER m{at} f{at}"] {
-      _ = send(edit state, line)
-    }
+    send_all(edit state, ["ANIMAL m{at} male snow", "ANIMAL f{at} female", "BREEDER m{at} f{at}"])
   }
 
   expect send(edit state, "PLAN snow IN 2")
     == "{with_each_dam([1, 2, 3, 4], "3/4 in 2 eggs, 1/2 each")}OK 25 pairs"
 
-  _ = send(edit state, "MORPH m5 super snow")
+  send_ok(edit state, "MORPH m5 super snow")
   expect send(edit state, "PLAN snow IN 2")
     == with_each_dam([5], "1 in 2 eggs, 1 each")
       + "{with_each_dam([1, 2, 3], "3/4 in 2 eggs, 1/2 each")}OK 25 pairs"
@@ -149,10 +147,10 @@ test "a badly worded plan is told what's wrong" {
 test "a wanted trait may be called in or percent" {
   name = each("in", "percent")
   var state = breeding_group()
-  _ = send(edit state, "TRAIT {name} blended")
+  send_ok(edit state, "TRAIT {name} blended")
   expect send(edit state, "PLAN {name} IN 4 PERCENT") == "OK 0 pairs"
 
-  _ = send(edit state, "MORPH dot {name}")
+  send_ok(edit state, "MORPH dot {name}")
   expect send(edit state, "PLAN {name} IN 1").starts_with("  ghost x dot: 1/2 in 1 egg,")
 }
 
@@ -172,7 +170,7 @@ test "MATES pairs one animal, breeder or not, with each breeder of the other sex
 
 test "MATES needs an animal that's recorded and sexed" {
   var state = breeding_group()
-  _ = send(edit state, "ANIMAL egg unsexed")
+  enter(edit state, "egg unsexed")
   for (words, refusal) in [
     ("nobody albino IN 4", "missing: there is no animal called nobody"),
     ("egg albino IN 4", "sex: egg has to be male or female to have mates"),
@@ -187,8 +185,7 @@ test "MATES needs an animal that's recorded and sexed" {
 // Seven children are enough to doubt a presumption that would have shown in half of them.
 fn add_seven(edit state: State, sire: Str, dam: Str, morph: Str) {
   for at in 0..7 {
-    expect send(edit state, "ANIMAL {sire}-{dam}-{at} unsexed sire {sire} dam {dam} {morph}")
-      .ends_with("is recorded")
+    enter(edit state, "{sire}-{dam}-{at} unsexed sire {sire} dam {dam} {morph}")
   }
 }
 
@@ -233,7 +230,7 @@ test "doubts come by animal and then trait, and only for the pairs that are prin
     """
 
   for at in 0..20 {
-    for line in ["ANIMAL f{at} female zebra", "BREEDER f{at}"] { _ = send(edit state, line) }
+    send_all(edit state, ["ANIMAL f{at} female zebra", "BREEDER f{at}"])
   }
 
   reply = send(edit state, "PLAN zebra IN 1")
@@ -243,20 +240,18 @@ test "doubts come by animal and then trait, and only for the pairs that are prin
 
 test "a pair is left out for no chance, then as unhealthy, and only then as too tangled" {
   var state = colony(tangled_size)
-  for line in [
+  send_all(edit state, [
     "ANIMAL fresh female",
     "ANIMAL lily female albino",
     "ANIMAL ghost male albino",
     "BREEDER m0 ghost f0 fresh lily",
-  ] {
-    expect not send(edit state, line).starts_with("ERR")
-  }
+  ])
 
   best = "  ghost x lily: 1 in 2 eggs, 1 each, inbreeding 0\n"
   expect send(edit state, "PLAN albino IN 2") == "{best}  left out as too tangled: 3\nOK 1 pair"
   expect send(edit state, "PLAN albino snow IN 2") == "OK 0 pairs"
 
-  _ = send(edit state, "UNHEALTHY super enigma")
+  send_ok(edit state, "UNHEALTHY super enigma")
   expect send(edit state, "PLAN albino IN 2")
     == "{best}  left out as unhealthy: 1\n  left out as too tangled: 2\nOK 1 pair"
 }
@@ -272,13 +267,13 @@ test "two suspects of whom only one can have the gene have no chance, so aren't 
   ])
   expect send(edit state, "PLAN albino IN 4") == "OK 0 pairs"
 
-  _ = send(edit state, "UNHEALTHY het albino")
+  send_ok(edit state, "UNHEALTHY het albino")
   expect send(edit state, "PLAN het albino IN 4") == "  left out as unhealthy: 1\nOK 0 pairs"
 }
 
 test "many breeders don't tangle a pair whose own trial isn't tangled" {
   var state = breeders(30)
-  for at in 0..30 { _ = send(edit state, "BREEDER m{at} f{at}") }
+  for at in 0..30 { send_ok(edit state, "BREEDER m{at} f{at}") }
 
   reply = send(edit state, "PLAN albino IN 4")
   expect reply.starts_with("  m0 x f0: 175/1024 in 4 eggs, 1/16 each, inbreeding 0\n")
@@ -292,12 +287,12 @@ test "among suspects, a plan offers and leaves out just the pairs that their tri
   for _ in 0..100 {
     var state = rack([])
     add_surprising_family(edit state, edit rng)
-    _ = send(edit state, "BREEDER g0 g1 g2 g3 g4 g5 g6 g7 g8 g9")
+    send_ok(edit state, "BREEDER g0 g1 g2 g3 g4 g5 g6 g7 g8 g9")
     trials = [0, 2, 4, 6, 8].flat_map(sire => [1, 3, 5, 7, 9].map(dam => "TRIAL g{sire} g{dam}"))
     hopeful = trials.filter(trial => send(edit state, trial).contains(gift))
     expect send(edit state, "PLAN {wanted} IN 1").contains("OK {hopeful.size} pair")
 
-    _ = send(edit state, "UNHEALTHY {mark}")
+    send_ok(edit state, "UNHEALTHY {mark}")
     unhealthy = hopeful.count(trial => send(edit state, trial).starts_with("ERR unhealthy"))
     count = if unhealthy > 0 { "left out as unhealthy: {unhealthy}\n" } else { "" }
     expect send(edit state, "PLAN {wanted} IN 1")
@@ -324,21 +319,14 @@ test "a doubt is named whether or not the mate's family is too tangled" {
   set_time_limit(120s)
   var state = rack([])
   for at in 1..=13 {
-    for animal in ["m{at} male", "f{at} female"] {
-      expect send(edit state, "ANIMAL {animal} 50% het albino").ends_with("is recorded")
-    }
+    enter_all(edit state, ["m{at} male 50% het albino", "f{at} female 50% het albino"])
   }
 
   for i in 1..=13 {
-    for j in 1..=13 {
-      expect send(edit state, "ANIMAL k{i}-{j} unsexed SIRE m{i} DAM f{j}").ends_with("is recorded")
-    }
+    for j in 1..=13 { enter(edit state, "k{i}-{j} unsexed SIRE m{i} DAM f{j}") }
   }
 
-  for animal in ["mango male het albino", "lily female albino"] {
-    expect send(edit state, "ANIMAL {animal}").ends_with("is recorded")
-  }
-
+  enter_all(edit state, ["mango male het albino", "lily female albino"])
   add_seven(edit state, "mango", "lily", "normal")
   expect send(edit state, "TRIAL mango f1") == """
       1 normal, not counting albino

@@ -1,4 +1,4 @@
-import ./dialogue { confirm, rack, send }
+import ./dialogue { confirm, confirm_ok, enter, rack, send, send_all, send_ok }
 import ./mendel { Mode }
 import ./state { State }
 
@@ -90,23 +90,22 @@ test "a season can be reopened again and again, with no label or chance changed"
 
 test "a season doesn't reopen while its pair is unhealthy, but their late egg can be entered" {
   var state = season_of("het albino", "50% het albino")
-  _ = send(edit state, "CLOSE 1")
-  _ = send(edit state, "UNHEALTHY albino")
+  send_all(edit state, ["CLOSE 1", "UNHEALTHY albino"])
   expect send(edit state, "REOPEN 1") == "ERR unhealthy: pa x ma could produce albino (1/8)"
   expect send(edit state, "HATCH 1 pip") == "ERR closed: season 1 is closed"
 
-  _ = send(edit state, "ANIMAL pip unsexed SIRE pa DAM ma")
+  enter(edit state, "pip unsexed SIRE pa DAM ma")
   expect send(edit state, "REOPEN 1") == "ERR unhealthy: pa x ma could produce albino (3/28)"
 
-  _ = send(edit state, "MORPH ma normal")
+  send_ok(edit state, "MORPH ma normal")
   expect send(edit state, "REOPEN 1") == "OK season 1: pa x ma, open, 0 hatchlings"
 }
 
 test "an unhealthy pair's open season is left open by REOPEN, and is named for their closed one" {
   var state = season_of("snow", "snow")
-  _ = send(edit state, "CLOSE 1")
-  _ = confirm(edit state, "pa", "ma")
-  _ = send(edit state, "UNHEALTHY super snow")
+  send_ok(edit state, "CLOSE 1")
+  confirm_ok(edit state, "pa", "ma")
+  send_ok(edit state, "UNHEALTHY super snow")
   expect send(edit state, "REOPEN 2") == """
       warning: in season 2, pa x ma could produce super snow
     OK season 2: pa x ma, open, 0 hatchlings
@@ -162,7 +161,7 @@ fn phrases(words: [Str]) -> List<Text> {
 
 test "no words that could follow a name record a hatchling without one" {
   var state = season_of("enigma snow", "enigma snow")
-  _ = send(edit state, "TRAIT late {each(Mode.all).name}")
+  send_ok(edit state, "TRAIT late {each(Mode.all).name}")
   words = "male female unsexed normal het super possible 50% 2/3 Albino, enigma snow late"
   var tried = 0
   for phrase in phrases(words.words().list()) {
@@ -183,7 +182,7 @@ test "only HATCH refuses a name that's like a trait, and an animal that has one 
   expect send(edit state, "ANIMAL snow male") == "  snow, male: normal\nOK snow is recorded"
   expect send(edit state, "HATCH 1 snow").starts_with("ERR usage: snow can't be a hatchling's name")
 
-  _ = send(edit state, "HATCH 1 blizzard")
+  send_ok(edit state, "HATCH 1 blizzard")
   expect send(edit state, "TRAIT blizzard recessive").starts_with("OK")
   expect send(edit state, "SEX blizzard male")
     == "  blizzard, male: normal\nOK blizzard is recorded"

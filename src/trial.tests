@@ -1,4 +1,4 @@
-import ./dialogue { breeders, colony, rack, send, state_after, tangled_size }
+import ./dialogue { breeders, colony, enter, rack, send, send_ok, state_after, tangled_size }
 
 test "a trial lists each look, likeliest first, and then the genes behind them" {
   var state = rack(["ANIMAL pa male snow het albino", "ANIMAL ma female snow 50% het albino"])
@@ -57,10 +57,8 @@ fn printed_looks(reply: Str) -> List<PrintedLook> {
 test "the printed looks add up to one, even when there are too many to list" {
   names = ["a", "b", "c", "d", "e", "f"][..each(0..7)]
   var state = state_after([])
-  for name in names { _ = send(edit state, "TRAIT {name} blended") }
-  for animal in ["pa male", "ma female"] {
-    _ = send(edit state, "ANIMAL {animal} {names.join(" ")}")
-  }
+  for name in names { send_ok(edit state, "TRAIT {name} blended") }
+  for animal in ["pa male", "ma female"] { enter(edit state, "{animal} {names.join(" ")}") }
 
   shares = printed_looks(send(edit state, "TRIAL pa ma")).map(look => look.share)
   expect shares.sum() == 4_096
@@ -92,8 +90,8 @@ test "each look that a tangled trial prints has the chance that it has with no t
   mate =
     each("normal", "albino", "1/2 het albino, snow", "enigma eclipse", "albino enigma super snow")
   var small = breeders(1), large = colony(tangled_size)
-  _ = send(edit small, "ANIMAL mate female {mate}")
-  _ = send(edit large, "ANIMAL mate female {mate}")
+  enter(edit small, "mate female {mate}")
+  enter(edit large, "mate female {mate}")
 
   truth = printed_looks(send(edit small, "TRIAL m0 mate"))
   printed = printed_looks(send(edit large, "TRIAL m0 mate"))
