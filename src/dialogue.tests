@@ -81,11 +81,15 @@ pub fn rack(lines: [Str]) -> State {
   state_after(traits[..] + lines)
 }
 
-// With this many sires and dams, a colony's albino and enigma are too tangled to work out.
+// The fewest sires and dams with which a colony's albino and enigma are too tangled to work out.
+// It's the cheapest tangle to set up, and the one that a change in cost would undo first.
+pub const barely_tangled_size = 13
+
+// With this many, they're far over the limit.
 pub const tangled_size = 16
 
 // Sires m0, m1, ... and dams f0, f1, ..., who all show enigma and may carry albino.
-pub fn breeders(size: Size) -> State {
+pub fn founders(size: Size) -> State {
   var state = rack([])
   for at in 0..size {
     enter_all(edit state, [
@@ -97,9 +101,9 @@ pub fn breeders(size: Size) -> State {
   state
 }
 
-// The breeders, with an enigma from each sire and each dam.
+// The founders, with an enigma from each sire and each dam.
 pub fn colony(size: Size) -> State {
-  var state = breeders(size)
+  var state = founders(size)
   morph = Morph { looks: Map.of_pairs([("enigma", :visual)]) }
   for at in 0..size * size {
     parents = ("m{at / size}", "f{at % size}")
@@ -109,9 +113,9 @@ pub fn colony(size: Size) -> State {
   state
 }
 
-// The breeders, with an open season for each sire and each dam, but no eggs yet.
+// The founders, with an open season for each sire and each dam, but no eggs yet.
 pub fn busy_rack(size: Size) -> State {
-  var state = breeders(size)
+  var state = founders(size)
   for at in 0..size * size {
     state.last_season += 1
     state.seasons.insert(state.last_season, Season { sire: "m{at / size}", dam: "f{at % size}" })

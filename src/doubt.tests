@@ -1,5 +1,8 @@
 import random { Rng }
-import ./dialogue { colony, confirm, confirm_ok, enter, enter_all, line_bred, rack, send, send_ok }
+import ./dialogue {
+  barely_tangled_size, colony, confirm, confirm_ok, enter, enter_all, line_bred, rack, send,
+  send_ok,
+}
 import ./model/ratio { Ratio }
 import ./state { State }
 
@@ -152,7 +155,7 @@ test "mates count in a family that's only just simple enough to work out" {
 }
 
 test "nobody is doubted in a family that's just too tangled" {
-  var state = colony(13)
+  var state = colony(barely_tangled_size)
   for name in ["m0", "f0"] { send_ok(edit state, "MORPH {name} enigma, het albino") }
   for number in 0..16 { enter(edit state, "c{number} unsexed SIRE m0 DAM f0 enigma") }
 

@@ -1,7 +1,7 @@
 import random
 import ./dialogue {
-  add_surprising_family, busy_rack, colony, confirm, confirm_ok, enter, enter_all, rack, send,
-  send_all, send_ok, tangled_size,
+  add_surprising_family, barely_tangled_size, busy_rack, colony, confirm, confirm_ok, enter,
+  enter_all, rack, send, send_all, send_ok, tangled_size,
 }
 import ./state { State }
 
@@ -61,17 +61,17 @@ test "a refusal names three risks, and counts the others" {
 
 test "a family that's too tangled still takes records, and is neither given a chance nor cleared" {
   var state = rack([])
-  for at in 0..16 {
+  for at in 0..tangled_size {
     send_all(edit state, ["ANIMAL m{at} male 50% het albino", "ANIMAL f{at} female"])
   }
 
-  for at in 0..256 {
-    enter(edit state, "h{at} unsexed sire m{at / 16} dam f{at % 16}")
+  for at in 0..tangled_size * tangled_size {
+    enter(edit state, "h{at} unsexed sire m{at / tangled_size} dam f{at % tangled_size}")
   }
 
   // One record then puts all the dams in doubt too.
   enter(edit state, "old male")
-  for at in 0..16 { send_ok(edit state, "PARENTS f{at} sire old") }
+  for at in 0..tangled_size { send_ok(edit state, "PARENTS f{at} sire old") }
   expect send(edit state, "MORPH old het albino")
     == "  old, male: normal, possible het albino (chance unknown)\nOK old is recorded"
   expect send(edit state, "TRIAL m0 f0").contains("albino: left out, as the family is too tangled")
@@ -182,7 +182,7 @@ test "each open season's warning agrees with its trial, or admits that it doesn'
 }
 
 test "a gecko that's presumed clear gives no copy, though her mate's family is too tangled" {
-  var state = colony(13)
+  var state = colony(barely_tangled_size)
   enter_all(edit state, [
     "rex male",
     "ada female snow",
@@ -214,7 +214,12 @@ test "a gecko that's presumed clear gives no copy, though her mate's family is t
 
 test "with a mate who may carry albino, any gecko is at risk just if SHOW doesn't presume it clear" {
   set_time_limit(120s)
-  others = if each(true, false) { colony(13) } else { busy_rack(13) }
+  others = if each(true, false) {
+    colony(barely_tangled_size)
+  } else {
+    busy_rack(barely_tangled_size)
+  }
+
   var rng = random.new(1), cleared = 0
   for _ in 0..12 {
     var state = copy others

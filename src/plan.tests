@@ -1,7 +1,7 @@
 import random
 import ./dialogue {
-  add_surprising_family, breeders, breeding_group, colony, confirm_ok, enter, enter_all, rack, send,
-  send_all, send_ok, tangled_size,
+  add_surprising_family, barely_tangled_size, breeding_group, colony, confirm_ok, enter, enter_all,
+  founders, rack, send, send_all, send_ok, tangled_size,
 }
 import ./state { State }
 
@@ -272,7 +272,7 @@ test "two suspects of whom only one can have the gene have no chance, so aren't 
 }
 
 test "many breeders don't tangle a pair whose own trial isn't tangled" {
-  var state = breeders(30)
+  var state = founders(30)
   for at in 0..30 { send_ok(edit state, "BREEDER m{at} f{at}") }
 
   reply = send(edit state, "PLAN albino IN 4")
@@ -318,12 +318,12 @@ test "MATES checks its number of eggs, then its animal, and then its traits" {
 test "a doubt is named whether or not the mate's family is too tangled" {
   set_time_limit(120s)
   var state = rack([])
-  for at in 1..=13 {
+  for at in 1..=barely_tangled_size {
     enter_all(edit state, ["m{at} male 50% het albino", "f{at} female 50% het albino"])
   }
 
-  for i in 1..=13 {
-    for j in 1..=13 { enter(edit state, "k{i}-{j} unsexed SIRE m{i} DAM f{j}") }
+  for i in 1..=barely_tangled_size {
+    for j in 1..=barely_tangled_size { enter(edit state, "k{i}-{j} unsexed SIRE m{i} DAM f{j}") }
   }
 
   enter_all(edit state, ["mango male het albino", "lily female albino"])

@@ -1,4 +1,6 @@
-import ./dialogue { breeders, colony, enter, rack, send, send_ok, state_after, tangled_size }
+import ./dialogue {
+  barely_tangled_size, colony, enter, founders, rack, send, send_ok, state_after, tangled_size,
+}
 
 test "a trial lists each look, likeliest first, and then the genes behind them" {
   var state = rack(["ANIMAL pa male snow het albino", "ANIMAL ma female snow 50% het albino"])
@@ -81,6 +83,13 @@ test "the looks of a tangled family's egg say which traits they leave out" {
   expect send(edit state, "TRIAL m0 f0").starts_with("  1 normal, not counting albino or enigma\n")
 }
 
+test "a barely tangled colony would be worked out if it were any smaller" {
+  set_time_limit(120s)
+  var smaller = colony(barely_tangled_size - 1), state = colony(barely_tangled_size)
+  expect not send(edit smaller, "LABEL m0").contains("chance unknown")
+  expect send(edit state, "LABEL m0").count("chance unknown") == 2
+}
+
 // A look's traits, without any that are named in the caveat.
 fn counted(look: Str, caveat: Str) -> List<Text> {
   look.words().filter(word => word != "normal" and not caveat.words().has(word)).map(it => "{it}")
@@ -89,7 +98,7 @@ fn counted(look: Str, caveat: Str) -> List<Text> {
 test "each look that a tangled trial prints has the chance that it has with no tangle" {
   mate =
     each("normal", "albino", "1/2 het albino, snow", "enigma eclipse", "albino enigma super snow")
-  var small = breeders(1), large = colony(tangled_size)
+  var small = founders(1), large = colony(tangled_size)
   enter(edit small, "mate female {mate}")
   enter(edit large, "mate female {mate}")
 
