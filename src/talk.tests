@@ -1,6 +1,7 @@
 // Plays random dialogues against the real main, and checks every reply against model/.
 import server/scenarios { close, power_loss, start, write_bytes }
 import ./main
+import ./model/book { Book }
 import ./model/replies { Model }
 import ./model/steps { Keeper, Step }
 
@@ -34,21 +35,12 @@ fn check_reply(edit model: Model, step: Step, reply: [Text]) {
 }
 
 // Returns all that the server said, with a line "REOPEN" before each answer to that command.
-fn play(
-  seed: u64,
-  begins_with_test_mating: Bool = false,
-  plans: Bool = false,
-  reopens: Bool = false,
-) -> List<Text> {
+// `next_turn` says what the keeper types, given the book as it stands and the turn's number.
+fn play(seed: u64, next_turn: fn(edit Keeper, Book, Int) -> List<Step>) -> List<Text> {
   var keeper = Keeper(seed), model = Model(), heard = List<Text>()
   scenarios.run(main.main, settings: ["--port", "8090"], () => {
     for turn in 0..80 {
-      is_opening = turn == 0 and begins_with_test_mating
-      var steps = if is_opening { keeper.test_mating() } else { keeper.next_steps(model.book) }
-      if plans and is_opening { steps.append(keeper.doubted_plan()) }
-      if plans { steps.append(keeper.planning_steps(model.book)) }
-      if reopens { steps.append(keeper.reopening_steps(model.book)) }
-
+      steps = next_turn(edit keeper, model.book, turn)
       for step in steps {
         reply = send(step.line())
         check_reply(edit model, step, reply)
@@ -67,11 +59,36 @@ fn play(
   heard
 }
 
-test "a whole dialogue agrees with the model, through power failures" (seed: u64) { _ = play(seed) }
+fn everyday(edit keeper: Keeper, book: Book, _turn: Int) -> List<Step> { keeper.next_steps(book) }
+
+fn test_mating_first(edit keeper: Keeper, book: Book, turn: Int) -> List<Step> {
+  if turn == 0 { keeper.test_mating() } else { keeper.next_steps(book) }
+}
+
+fn planning(edit keeper: Keeper, book: Book, _turn: Int) -> List<Step> {
+  keeper.next_steps(book) + keeper.planning_steps(book)
+}
+
+fn doubted_plan_first(edit keeper: Keeper, book: Book, turn: Int) -> List<Step> {
+  if turn > 0 { return planning(edit keeper, book, turn) }
+  keeper.test_mating() + keeper.doubted_plan() + keeper.planning_steps(book)
+}
+
+fn reopening(edit keeper: Keeper, book: Book, _turn: Int) -> List<Step> {
+  keeper.next_steps(book) + keeper.reopening_steps(book)
+}
+
+fn planning_and_reopening(edit keeper: Keeper, book: Book, turn: Int) -> List<Step> {
+  planning(edit keeper, book, turn) + keeper.reopening_steps(book)
+}
+
+test "a whole dialogue agrees with the model, through power failures" (seed: u64) {
+  _ = play(seed, everyday)
+}
 
 test "a dialogue that begins with a test mating agrees with the model too" {
   var heard = List<Text>()
-  for seed in 0..12 { heard.append(play(u64(seed), begins_with_test_mating: true)) }
+  for seed in 0..12 { heard.append(play(u64(seed), test_mating_first)) }
 
   for words in [
     "presumed het albino (doubtful)",
@@ -88,7 +105,7 @@ test "a dialogue that begins with a test mating agrees with the model too" {
 
 test "the random dialogues reach each kind of reply" {
   var heard = List<Text>()
-  for seed in 0..30 { heard.append(play(u64(seed))) }
+  for seed in 0..30 { heard.append(play(u64(seed), everyday)) }
 
   for words in [
     "proven het",
@@ -120,13 +137,15 @@ test "the random dialogues reach each kind of reply" {
 }
 
 test "a dialogue with breeders and plans agrees with the model" (seed: u64) {
-  _ = play(seed, plans: true)
+  _ = play(seed, planning)
 }
 
 test "the dialogues with plans reach each kind of line" {
   var heard = List<Text>()
   for seed in 0..8 {
-    heard.append(play(u64(seed), begins_with_test_mating: seed % 2 == 0, plans: true))
+    heard.append(
+      if seed % 2 == 0 { play(u64(seed), doubted_plan_first) } else { play(u64(seed), planning) }
+    )
   }
 
   kinds = [
@@ -145,12 +164,12 @@ test "the dialogues with plans reach each kind of line" {
 }
 
 test "a dialogue that reopens seasons agrees with the model" (seed: u64, plans: Bool) {
-  _ = play(seed, plans: plans, reopens: true)
+  _ = if plans { play(seed, planning_and_reopening) } else { play(seed, reopening) }
 }
 
 test "the dialogues that reopen seasons reach each answer to REOPEN" {
   var heard = List<Text>()
-  for seed in 0..8 { heard.append(play(u64(seed), reopens: true)) }
+  for seed in 0..8 { heard.append(play(u64(seed), reopening)) }
 
   all = heard.join("\n")
   kinds = [
