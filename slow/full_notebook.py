@@ -3,11 +3,14 @@
 
 Run it in an empty folder, with the program's path in PROGRAM and a free port in PORT.
 """
+import pathlib
+import sys
 from fractions import Fraction
 
+sys.path.append(str(pathlib.Path(__file__).resolve().parent.parent / "test"))
 from keeper import ask, dialogue
 
-with dialogue() as stream:
+with dialogue(timeout=120) as (_, stream):
     ask(stream, "ANIMAL pa male")
     for number in range(1000):
         ask(stream, f"ANIMAL dam{number} female")
@@ -45,7 +48,7 @@ with dialogue() as stream:
     assert len(ask(stream, "REOPEN 1", "OK season 1: pa x dam0, open, 5 hatchlings")) == 999
     labels = ask(stream, "ANIMALS", "OK 5,000 animals")
 
-with dialogue() as stream:
+with dialogue(timeout=120) as (_, stream):
     assert ask(stream, "ANIMALS") == labels
     ask(stream, "SEASONS", "OK 1,000 seasons")
 

@@ -3,11 +3,13 @@
 
 A plan has to agree with them, and take no longer. Run this as full_notebook.py is run.
 """
+import pathlib
 import random
 import sys
 import time
 from fractions import Fraction
 
+sys.path.append(str(pathlib.Path(__file__).resolve().parent.parent / "test"))
 from keeper import ask, dialogue
 
 sys.set_int_max_str_digits(0)
@@ -58,7 +60,7 @@ def one_egg_line(sire, dam, trial):
     return -Fraction(chance), Fraction(inbreeding), sire, dam, line
 
 
-with dialogue() as stream:
+with dialogue(timeout=120) as (_, stream):
     males, females = breed_colony(stream)
     ask(stream, "BREEDER " + " ".join(males + females), "OK 60 breeders")
     pairs = [(sire, dam) for sire in males for dam in females]

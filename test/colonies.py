@@ -1,11 +1,8 @@
 #!/usr/bin/env python3
 """Checks the built server's answers for large line-bred colonies, and how long they take."""
-import pathlib
 import shutil
 import signal
-import sys
 
-sys.path.append(str(pathlib.Path(__file__).resolve().parent.parent / "slow"))
 from keeper import ask, dialogue
 
 GENES = ["albino", "eclipse", "blizzard"]
@@ -119,6 +116,6 @@ for check in [
     lambda stream: plans_with_any_marks(stream, is_stated=True),
     lambda stream: plans_with_any_marks(stream, is_stated=False),
 ]:
-    with dialogue() as stream:
+    with dialogue() as (_, stream):
         check(stream)
     shutil.rmtree("data")

@@ -1,24 +1,18 @@
 #!/usr/bin/env python3
 """Plays README.md's dialogues against the built server, and restarts it to see what was saved."""
-import os
 import pathlib
-import socket
-import subprocess
+
+from keeper import connect, running_server, stop
 
 
 def replies_to(requests):
     """Starts the server, sends requests that end with QUIT, and stops it."""
-    port = os.environ["PORT"]
-    command = [os.environ["PROGRAM"], "--port", port, "--data", "data"]
-    server = subprocess.Popen(command, stdout=subprocess.PIPE)
-    try:
-        assert server.stdout.readline().startswith(b"listening")
-        with socket.create_connection(("127.0.0.1", int(port)), timeout=60) as connection:
-            connection.sendall("".join(f"{request}\n" for request in requests).encode())
-            return connection.makefile().read().splitlines()
-    finally:
-        server.terminate()
-        assert server.wait(30) == 0
+    with running_server("--data", "data") as server, connect() as stream:
+        stream.writelines(f"{request}\n" for request in requests)
+        stream.flush()
+        replies = stream.read().splitlines()
+        stop(server)
+        return replies
 
 
 readme = (pathlib.Path(__file__).resolve().parent.parent / "README.md").read_text()

@@ -3,38 +3,9 @@
 
 No scenario test can do this, since work takes no time there.
 """
-import contextlib
-import os
-import socket
-import subprocess
+from keeper import ask, dialogue, stop
 
-PORT = os.environ["PORT"]
 MAY_CARRY_ALL = " ".join(f"499999/999983 het t{trait}" for trait in range(32))
-
-
-@contextlib.contextmanager
-def running_server():
-    server = subprocess.Popen([os.environ["PROGRAM"], "--port", PORT], stdout=subprocess.PIPE)
-    try:
-        assert server.stdout.readline().startswith(b"listening")
-        yield server
-    finally:
-        server.kill()
-        server.wait()
-
-
-def connect():
-    stream = socket.create_connection(("127.0.0.1", int(PORT)), timeout=60).makefile("rw")
-    assert stream.readline().startswith("OK Gecko")
-    return stream
-
-
-def ask(stream, request, expected="OK"):
-    """Checks how a reply's last line begins."""
-    print(request, file=stream, flush=True)
-    while (line := stream.readline()).startswith("  "):
-        pass
-    assert line.startswith(expected), (request, line)
 
 
 def enter_tangled_family(stream):
@@ -61,25 +32,21 @@ def enter_tangled_family(stream):
 def reply_during_shutdown(server, stream, request):
     # The reply to TRAITS shows that the server has read the request behind it.
     ask(stream, f"TRAITS\n{request}")
-    server.terminate()
-    reply = stream.read()
-    assert server.wait(30) == 0
-    return reply
+    stop(server)
+    return stream.read()
 
 
-with running_server() as server:
-    keeper = connect()
-    enter_tangled_family(keeper)
-    ask(keeper, f"ANIMAL elder male {MAY_CARRY_ALL}")
+with dialogue() as (server, stream):
+    enter_tangled_family(stream)
+    ask(stream, f"ANIMAL elder male {MAY_CARRY_ALL}")
 
     # This puts old and his daughters in doubt too, so its label and warnings take about ten times
     # as long to work out as a shutdown waits.
-    reply = reply_during_shutdown(server, keeper, "PARENTS old SIRE elder")
+    reply = reply_during_shutdown(server, stream, "PARENTS old SIRE elder")
     assert reply == "  old is no longer in season 1\nOK that is saved\n", reply
 
-with running_server() as server:
-    keeper = connect()
-    ask(keeper, "FORGET ANIMAL elder", "ERR needed: the record of old mentions elder")
+with dialogue() as (server, stream):
+    ask(stream, "FORGET ANIMAL elder", "ERR needed: the record of old mentions elder")
 
-    reply = reply_during_shutdown(server, keeper, "SEASONS")
+    reply = reply_during_shutdown(server, stream, "SEASONS")
     assert reply == "ERR down: the server is stopping\n", reply
