@@ -45,9 +45,7 @@ pub fn run(edit state: State, command: Command) -> (Event, Notebook) {
 }
 
 fn apply(edit state: State, command: Command) -> Event {
-  claim if succeeds { health.clears_new_seasons(old state, state) }
-  claim if succeeds { opens_none_plainly_unhealthy(old state, state) }
-  claim if succeeds { keeps_one_open_season_per_pair(old state, state) }
+  claim if succeeds { opens_only_what_it_may(old state, state) }
 
   // No other command adds a season.
   claim if command is not :open_season(_, _) {
@@ -147,11 +145,16 @@ fn mark_unhealthy(edit state: State, mentions: [Mention]) -> Event {
   :marked_unhealthy(title)
 }
 
+// Whether each season that a change opens or reopens is for a healthy pair with no other open one.
+spec fn opens_only_what_it_may(before: State, after: State) -> Bool {
+  health.clears_new_seasons(before, after)
+    and opens_none_plainly_unhealthy(before, after)
+    and keeps_one_open_season_per_pair(before, after)
+}
+
 fn open_season(edit state: State, first: Name, second: Name) -> Event {
   // The records may have changed since the trial, so the pair is checked again.
-  claim if succeeds { health.clears_new_seasons(old state, state) }
-  claim if succeeds { opens_none_plainly_unhealthy(old state, state) }
-  claim if succeeds { keeps_one_open_season_per_pair(old state, state) }
+  claim if succeeds { opens_only_what_it_may(old state, state) }
 
   // The season that's saved is for these two.
   claim if succeeds {
@@ -162,9 +165,9 @@ fn open_season(edit state: State, first: Name, second: Name) -> Event {
 
   book = Notebook.of(state)
   pair = book.find_pair(first, second)
-  season = Season { sire: book.entries[pair.sire].name, dam: book.entries[pair.dam].name }
-  check_can_open(book, pair, season)
+  check_can_open(book, pair)
   check_room(state.seasons.size(), max_seasons, "seasons")
+  season = Season { sire: book.entries[pair.sire].name, dam: book.entries[pair.dam].name }
   state.last_season += 1
   state.seasons.insert(state.last_season, season)
   :season_recorded(state.last_season)
@@ -172,40 +175,35 @@ fn open_season(edit state: State, first: Name, second: Name) -> Event {
 
 fn reopen_season(edit state: State, id: SeasonId) -> Event {
   // The records may have changed since the season first opened, so the pair is checked again.
-  claim if succeeds { health.clears_new_seasons(old state, state) }
-  claim if succeeds { opens_none_plainly_unhealthy(old state, state) }
-  claim if succeeds { keeps_one_open_season_per_pair(old state, state) }
+  claim if succeeds { opens_only_what_it_may(old state, state) }
 
   // Only a closed season is refused, and only for its pair's other open season or their health.
   claim if Notebook.of(old state) returns book
       and book.seasons.get(id) is some(season)
       and book.pair_of(season) returns pair {
-    succeeds
-      == (season.is_open
-        or (health.is_cleared(book, pair)
-          and every _, other in book.seasons { other != Season { ..season, is_open: true } }))
+    succeeds == (season.is_open or may_open(book, pair))
   }
 
   book = Notebook.of(state)
   season = book.season(id)
   if not season.is_open {
-    reopened = Season { ..season, is_open: true }
-    check_can_open(book, book.pair_of(season), reopened)
-    state.seasons.put(id, reopened)
+    check_can_open(book, book.pair_of(season))
+    state.seasons.put(id, Season { ..season, is_open: true })
   }
 
   :season_recorded(id)
 }
 
-fn check_can_open(book: Notebook, pair: Pair, season: Season) {
-  claim succeeds
-    == (health.is_cleared(book, pair) and every _, other in book.seasons { other != season })
+spec fn may_open(book: Notebook, pair: Pair) -> Bool {
+  health.is_cleared(book, pair) and not book.has_open_season(pair)
+}
+
+fn check_can_open(book: Notebook, pair: Pair) {
+  claim succeeds == may_open(book, pair)
   claim if book.is_plainly_unhealthy(pair) { fails }
 
-  for id, other in book.seasons {
-    if other == season {
-      fail Refusal(:exists, "season {id} is already open for {book.pair_name(pair)}")
-    }
+  if book.open_season_of(pair) is some(id) {
+    fail Refusal(:exists, "season {id} is already open for {book.pair_name(pair)}")
   }
 
   health.check_pair(book, pair)

@@ -153,6 +153,27 @@ pub fn Notebook.pair_of(self, season: Season) -> Pair {
   Pair { sire: @find_with_sex(season.sire, :male), dam: @find_with_sex(season.dam, :female) }
 }
 
+// A pair has at most one.
+pub fn Notebook.open_season_of(self, pair: Pair) -> SeasonId? {
+  claim (result is not none) == @has_open_season(pair)
+
+  for id, season in @seasons {
+    if season.is_open
+        and season.sire == @entries[pair.sire].name
+        and season.dam == @entries[pair.dam].name {
+      return id
+    }
+  }
+
+  none
+}
+
+pub spec fn Notebook.has_open_season(self, pair: Pair) -> Bool {
+  any _, season in @seasons {
+    season.is_open and @names_of(pair) == (season.sire, season.dam)
+  }
+}
+
 // In order of their names.
 pub fn Notebook.hatchlings(self, id: SeasonId) -> List<Size> {
   brood = @positions.values().filter(at => @entries[at].animal.hatched_in == id)

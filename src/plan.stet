@@ -3,7 +3,7 @@ import ./description
 import ./notebook { Notebook }
 import ./pairings { Offer }
 import ./protocol { Goal }
-import ./records { Name, Season }
+import ./records { Name }
 import ./reply { Refusal, Reply }
 import ./trial
 
@@ -44,11 +44,7 @@ fn offer_line(book: Notebook, offer: Offer, goal: Goal) -> Text {
     "inbreeding {offer.inbreeding.text_in(goal.notation)}",
   ]
 
-  open = Season { sire: book.entries[offer.pair.sire].name, dam: book.entries[offer.pair.dam].name }
-  for id, season in book.seasons {
-    if season == open { parts.push("season {id} is open") }
-  }
-
+  if book.open_season_of(offer.pair) is some(id) { parts.push("season {id} is open") }
   "{book.pair_name(offer.pair)}: {parts.join(", ")}"
 }
 
