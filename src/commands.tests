@@ -1,6 +1,7 @@
 import ./dialogue {
   breeding_group, confirm, confirm_ok, enter, rack, send, send_all, send_ok, state_after,
 }
+import ./records { Trait }
 
 test "traits are defined once, and listed by name" {
   var state = state_after(["TRAIT Snow Blended", "trait albino recessive"])

@@ -133,6 +133,10 @@ pub fn no_room(limit: Int, things: Str) -> Refusal {
   Refusal(:full, "the notebook has room for {limit} {things}")
 }
 
+pub fn check_room(used: Int, limit: Int, things: Str) {
+  if used >= limit { fail no_room(limit, things) }
+}
+
 pub fn no_animal(name: Name) -> Refusal { Refusal(:missing, "there is no animal called {name}") }
 
 pub fn Notebook.find(self, name: Name) -> Size { @positions.get(name) else fail no_animal(name) }

@@ -1,5 +1,5 @@
 // Words the replies to queries and to saved commands.
-import ./commands { Event }
+import ./event { Event }
 import ./health
 import ./labels { explanations, labels }
 import ./notebook { Notebook }
