@@ -1,9 +1,9 @@
 // Who may give a gene, going by each animal's own chance. That doesn't depend on its mate, so it's
 // known even when the pair's odds are too tangled.
 import ./ancestry
-import ./inference { Standing }
 import ./notebook { Notebook, Pair }
 import ./records { Combination, Name }
+import ./standings { Standing }
 
 // Whether some trait needs more copies than the pair has members who aren't presumed clear of it.
 pub spec fn lacks_carriers(book: Notebook, pair: Pair, combination: Combination) -> Bool {
@@ -18,10 +18,10 @@ spec fn gift(book: Notebook, at: Size, name: Name) -> Int {
 }
 
 spec fn may_carry(book: Notebook, at: Size, name: Name) -> Bool {
-  if book.locus(name) returns locus { inference.may_carry(locus, at) }
+  if book.locus(name) returns locus { standings.may_carry(locus, at) }
 }
 
-pub type Carriers { standings: Map<Name, List<Standing>> }
+pub type Carriers { by_trait: Map<Name, List<Standing>> }
 
 // Whether these were worked out for this pair of this notebook.
 pub spec fn Carriers.knows(self, book: Notebook, pair: Pair) -> Bool {
@@ -29,29 +29,29 @@ pub spec fn Carriers.knows(self, book: Notebook, pair: Pair) -> Bool {
 }
 
 pub spec fn Carriers.knows_animal(self, book: Notebook, at: Size) -> Bool {
-  every name, all in @standings { is_right(all, book, at, name) }
+  every name, all in @by_trait { is_right(all, book, at, name) }
 }
 
-spec fn is_right(standings: [Standing], book: Notebook, at: Size, name: Name) -> Bool {
+spec fn is_right(all: [Standing], book: Notebook, at: Size, name: Name) -> Bool {
   opaque
-  (standings.get(at) != :clear) == may_carry(book, at, name)
-    and if book.plain_gift(at, name) > 0 { standings.get(at) != :clear }
+  (all.get(at) != :clear) == may_carry(book, at, name)
+    and if book.plain_gift(at, name) > 0 { all.get(at) != :clear }
 }
 
 // Enough for any pair of these animals.
 pub fn Carriers.of(book: Notebook, animals: [Size], traits: [Name]) -> Carriers {
   claim every at in animals { result.knows_animal(book, at) }
 
-  var standings = Map<Name, List<Standing>>()
-  for name in traits { standings[name] = standings_of(book, animals, name) }
+  var by_trait = Map<Name, List<Standing>>()
+  for name in traits { by_trait[name] = standings_of(book, animals, name) }
 
-  Carriers { standings }
+  Carriers { by_trait }
 }
 
 fn standings_of(book: Notebook, animals: [Size], name: Name) -> List<Standing> {
   claim every at in animals { is_right(result, book, at, name) }
 
-  inference.standings(book.locus(name), animals)
+  standings.standings(book.locus(name), animals)
 }
 
 // The marks that any of these pairs might give.
@@ -133,5 +133,5 @@ fn Carriers.of_pair(self, pair: Pair, name: Name) -> [Standing; 2] {
 }
 
 fn Carriers.standing(self, at: Size, name: Name) -> Standing {
-  (@standings.get(name) else panic("that trait was asked about"))[at]
+  (@by_trait.get(name) else panic("that trait was asked about"))[at]
 }

@@ -43,7 +43,7 @@ pub fn doubtful(book: Notebook, trait_name: Name, animals: [Size], found: [Findi
     if presumes_one_copy(mode, found[index]) { presumed.push(at) }
   }
 
-  var broods = suspect_broods(book, trait_name, presumed)
+  var broods = large_broods(book, trait_name, presumed)
   if mode is :recessive { add_mates(book, trait_name, broods, edit known) }
 
   broods.retain((_, mates) => is_unlikely(book, trait_name, mates, mate => {
@@ -55,14 +55,14 @@ pub fn doubtful(book: Notebook, trait_name: Name, animals: [Size], found: [Findi
 
 // The same, for a caller that has no other use for their findings.
 pub fn doubtful_among(book: Notebook, trait_name: Name, animals: [Size]) -> Set<Size> {
-  suspects = suspect_broods(book, trait_name, animals).keys()
-  if suspects.is_empty() { return Set() }
-  doubtful(book, trait_name, suspects, findings(book, trait_name, suspects))
+  parents = large_broods(book, trait_name, animals).keys()
+  if parents.is_empty() { return Set() }
+  doubtful(book, trait_name, parents, findings(book, trait_name, parents))
 }
 
 // Findings are slow to work out, so this leaves out each animal that has too few children to be
 // doubted, whichever of its mates are hets.
-fn suspect_broods(book: Notebook, trait_name: Name, animals: [Size]) -> Broods {
+fn large_broods(book: Notebook, trait_name: Name, animals: [Size]) -> Broods {
   claim every at, _ in result { animals.has(at) }
 
   var broods = Map.of(animals, at => (at, List<Size>()))

@@ -69,7 +69,7 @@ test "a family that's too tangled still takes records, and is neither given a ch
     enter(edit state, "h{at} unsexed sire m{at / tangled_size} dam f{at % tangled_size}")
   }
 
-  // One record then puts all the dams in doubt too.
+  // One record then unsettles all the dams too.
   enter(edit state, "old male")
   for at in 0..tangled_size { send_ok(edit state, "PARENTS f{at} sire old") }
   expect send(edit state, "MORPH old het albino")

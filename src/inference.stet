@@ -5,6 +5,7 @@ import ./locus { Locus }
 import ./mendel { Copies }
 import ./notebook { Pair }
 import ./odds { Odds, PairOdds, PairOutcome }
+import ./settling { keeps_carriers, settled_copies }
 import ./weight { Weight }
 
 // The most multiplications for one trait in one family, which is about a second's work.
@@ -89,128 +90,12 @@ spec fn respects_carriers(found: PairOdds, locus: Locus, pair: Pair) -> Bool {
   }
 }
 
-spec fn keeps_carriers(locus: Locus, settled: [Copies?]) -> Bool {
-  settled.size == locus.members.size and every at, copies in settled {
-    if locus.plainly_carries(at) { (copies else locus.visible_copies(at)) > 0 }
-  }
-}
-
-// Whether a member has any chance of having the gene.
-//
-// One copy never stops an animal giving either gene. So whichever members have it, their
-// descendants that aren't clear and all the suggested members could have it too.
-pub type Standing =
-  | clear      // It lacks the gene, or is presumed to.
-  | suggested  // It has it, or could have inherited it with no surprise.
-  | suspected  // It has a chance, but only by way of a surprise.
-  | unknown    // It's a suspect, whose chance hasn't been worked out or is too tangled.
-
-// Each member's standing. Weighing the suspects is slow, so that's left out unless one of these
-// animals is among them.
-pub fn standings(locus: Locus, animals: [Size]) -> List<Standing> {
-  claim result.size == locus.members.size
-  claim every at in animals { (result.get(at) != :clear) == may_carry(locus, at) }
-  claim every at, standing in result {
-    if locus.plainly_carries(at) { standing is :suggested }
-  }
-
-  rough = rough_standings(locus)
-  if animals.any(at => rough[at] is :unknown) { with_suspects_weighed(locus, rough) } else { rough }
-}
-
-// Whether a member isn't clear, once the suspects are weighed.
-pub spec fn may_carry(locus: Locus, at: Size) -> Bool {
-  if rough_standings(locus) returns rough {
-    rough.get(at) != :clear
-      and if rough.get(at) == :unknown {
-        if with_suspects_weighed(locus, rough) returns all { all.get(at) != :clear }
-      }
-  }
-}
-
-fn rough_standings(locus: Locus) -> List<Standing> {
-  claim result.size == locus.members.size
-  claim every at, standing in result {
-    if locus.plainly_carries(at) { standing is :suggested }
-  }
-
-  settled = settled_copies(locus)
-  has_gene = List.filled_by(settled.size, at => (settled[at] else locus.visible_copies(at)) > 0)
-  is_heir = heirs(locus, has_gene)
-  List.filled_by(settled.size, at => {
-    if settled[at] == 0 { Standing.clear } else if is_heir[at] { :suggested } else { :unknown }
-  })
-}
-
-fn with_suspects_weighed(locus: Locus, rough: [Standing]) -> List<Standing> {
-  claim result.size == rough.size
-  claim every at, standing in rough { standing is :unknown or result[at] == standing }
-
-  suspects = List.filled_by(rough.size, at => Size(at)).filter(at => rough[at] is :unknown)
-  var all = List.filled_by(rough.size, at => rough[at])
-  for index, found in copies_odds(locus, suspects) {
-    own = found else continue
-    all[suspects[index]] = if own.chance(0).is_one() { :clear } else { :suspected }
-  }
-
-  all
-}
-
-// Each member's copies, or none if they're in doubt. Settling all that we can keeps the tables
-// small.
-fn settled_copies(locus: Locus) -> List<Copies?> {
-  claim keeps_carriers(locus, result)
-
-  witnesses = locus.witnesses()
-  fewest = List.filled_by(witnesses.size, at => if witnesses[at] is none {
-    locus.visible_copies(at)
-  } else {
-    1
-  })
-
-  may_have = may_have_gene(locus, fewest.map(copies => copies > 0))
-  List.filled_by(witnesses.size, at => {
-    is_in_doubt = locus.can_hide_copy(at) and witnesses[at] is none and may_have[at]
-    if is_in_doubt { none } else { some(Copies(fewest[at])) }
-  })
-}
-
-// The members that may have the gene without a needless surprise. It can come down from an animal
-// that has it or was said to. If one has it from no such source, each of its ancestors is a
-// suspect.
-fn may_have_gene(locus: Locus, has_gene: [Bool]) -> List<Bool> {
-  may_have = heirs(locus, has_gene)
-  var is_suspect = List.filled(has_gene.size, false)
-  for at, member in reverse locus.members {
-    if is_suspect[at] or (has_gene[at] and not member.has_parent_in(may_have)) {
-      for parent in member.parents() { is_suspect[parent] = true }
-    }
-  }
-
-  mark_descendants(locus, edit is_suspect)
-  List.filled_by(has_gene.size, at => may_have[at] or is_suspect[at])
-}
-
-// The members that have the gene or were said to, and their descendants.
-fn heirs(locus: Locus, has_gene: [Bool]) -> List<Bool> {
-  var marks =
-    List.filled_by(has_gene.size, at => has_gene[at] or locus.members[at].stated.numerator > 0)
-  mark_descendants(locus, edit marks)
-  marks
-}
-
-fn mark_descendants(locus: Locus, edit marks: List<Bool>) {
-  for at, member in locus.members {
-    if member.has_parent_in(marks) { marks[at] = true }
-  }
-}
-
 // One cell of a table, whose variables each say whether an animal hides a copy.
 type Setting { locus: read Locus, settled: [Copies?], variables: [Size], cell: Int }
 
 fn Setting.copies(self, at: Size) -> Copies {
   if @settled[at] is some(copies) { return copies }
-  bit = @variables.find(at) else panic("an animal in doubt is a variable")
+  bit = @variables.find(at) else panic("an unsettled animal is a variable")
   @locus.visible_copies(at) + ((@cell >> bit) & 1)
 }
 

@@ -1,6 +1,7 @@
 import random
 import ./locus { Chance, Member }
 import ./mendel { Look, Mode }
+import ./standings { standings }
 
 fn stated(numerator: Int, denominator: Int) -> Member {
   Member { stated: Chance { numerator, denominator } }

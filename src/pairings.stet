@@ -12,7 +12,7 @@ import ./records { Combination }
 pub data Offer { pair: Pair, in_clutch: Fraction, each_egg: Fraction, inbreeding: Fraction }
 
 // A pair with no chance of the morph is neither offered nor counted.
-pub data Survey { offers: List<Offer> = [], unhealthy: Int = 0, tangled: Int = 0 }
+pub data Survey { offers: List<Offer> = [], unhealthy: Int = 0, too_tangled: Int = 0 }
 
 // Whether these are a male and a female who pass TRIAL's health check, and whose looks don't show
 // that they're unhealthy.
@@ -49,7 +49,7 @@ pub fn survey(book: Notebook, animals: [Size], wanted: Combination, eggs: Size) 
       match candidate.verdict(book, carriers) {
         :no_chance => {}
         :unhealthy => found.unhealthy += 1
-        :tangled => found.tangled += 1
+        :too_tangled => found.too_tangled += 1
         :allowed(prospects) => found.offers.push(Offer {
           pair: candidate.pair,
           in_clutch: prospects.chance_in(eggs),
@@ -122,23 +122,23 @@ fn candidates(
 }
 
 // A pair is left out for the first of these reasons that applies.
-type Verdict = no_chance | unhealthy | tangled | allowed(Prospects)
+type Verdict = no_chance | unhealthy | too_tangled | allowed(Prospects)
 
 fn Candidate.verdict(self, book: Notebook, carriers: Carriers) -> Verdict {
   proved require carriers.knows(book, @pair)
   claim if result is :allowed(_) { is_safe(book, @pair) }
 
-  var prospects = Prospects(), is_tangled = false
+  var prospects = Prospects(), is_too_tangled = false
   for (needed, parents) in @traits {
     match parents {
       some(known) if forecast.egg_odds(known).rules_out(needed) => return :no_chance
       some(known) => prospects = prospects.wanting(needed, known)
-      none => is_tangled = true
+      none => is_too_tangled = true
     }
   }
 
   if @is_surely_unhealthy or not health.is_healthy(book, carriers, @pair) { return :unhealthy }
-  if is_tangled { :tangled } else { :allowed(prospects) }
+  if is_too_tangled { :too_tangled } else { :allowed(prospects) }
 }
 
 // The best offers, best first. Those that tie stay in the order that they came in.

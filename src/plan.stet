@@ -19,7 +19,7 @@ pub fn among(book: Notebook, animals: [Size], goal: Goal) -> Reply {
   var lines = listed.map(offer => offer_line(book, offer, goal))
   lines.append(doubt_lines(book, listed, wanted.needs.keys()))
   if found.unhealthy > 0 { lines.push("left out as unhealthy: {found.unhealthy}") }
-  if found.tangled > 0 { lines.push("left out as too tangled: {found.tangled}") }
+  if found.too_tangled > 0 { lines.push("left out as too tangled: {found.too_tangled}") }
   Reply { summary: found.offers.size.with_noun("pair", "pairs"), lines }
 }
 

@@ -40,7 +40,7 @@ with dialogue() as (server, stream):
     enter_tangled_family(stream)
     ask(stream, f"ANIMAL elder male {MAY_CARRY_ALL}")
 
-    # This puts old and his daughters in doubt too, so its label and warnings take about ten times
+    # This unsettles old and his daughters too, so its label and warnings take about ten times
     # as long to work out as a shutdown waits.
     reply = reply_during_shutdown(server, stream, "PARENTS old SIRE elder")
     assert reply == "  old is no longer in season 1\nOK that is saved\n", reply
