@@ -4,6 +4,44 @@ import ./findings { Finding, findings }
 import ./mendel { Mode }
 import ./notebook { Notebook }
 import ./records { Name }
+import ./state { State }
+
+// A finding, once the animal's children have been counted. What's doubted is always a presumption
+// that it has exactly one copy.
+pub type Belief = stands(Finding) | doubtful
+
+// See `Finding.is_fair`.
+pub spec fn Belief.is_fair(self, saved: State, name: Name, trait_name: Name) -> Bool {
+  match self {
+    :stands(finding) => finding.is_fair(saved, name, trait_name)
+    :doubtful => not saved.is_plainly_het(name, trait_name)
+  }
+}
+
+pub fn beliefs(book: Notebook, trait_name: Name, animals: [Size]) -> List<Belief> {
+  claim result.size == animals.size
+  claim every index, belief in result {
+    book.entries.get(animals[index]) is some(entry)
+      and belief.is_fair(book.saved, entry.name, trait_name)
+  }
+
+  with_doubts(book, trait_name, animals, findings(book, trait_name, animals))
+}
+
+// Those of these animals that are doubted. It's quicker than asking for all of their beliefs.
+pub fn doubted_animals(book: Notebook, trait_name: Name, animals: [Size]) -> Set<Size> {
+  parents = large_broods(book, trait_name, animals).keys()
+  var doubted = Set<Size>()
+  if parents.is_empty() { return doubted }
+
+  for index, belief in beliefs(book, trait_name, parents) {
+    if belief is :doubtful { doubted.add(parents[index]) }
+  }
+
+  doubted
+}
+
+// ## The test-mating sum
 
 // Whether this is a presumed het, or a dominant trait's presumed single copy.
 table presumes_one_copy(mode: Mode, finding: Finding) -> Bool {
@@ -25,14 +63,20 @@ table child_factor(mode: Mode, mate_shows: Bool, mate_is_het: Bool) -> Quarters 
 // For each of some animals, the other parent of each of its children that has one.
 type Broods = Map<Size, List<Size>>
 
-// Returns those of these animals whose finding is a doubtful presumption.
-pub fn doubtful(book: Notebook, trait_name: Name, animals: [Size], found: [Finding]) -> Set<Size> {
+fn with_doubts(
+  book: Notebook,
+  trait_name: Name,
+  animals: [Size],
+  found: [Finding],
+) -> List<Belief> {
   require animals.size == found.size
+  claim result.size == found.size
 
-  // What's proven, or only possible, is never doubtful.
-  claim every at in result {
-    any index, finding in found {
-      animals[index] == at and finding is :presumed_present | :presumed_absent
+  // What's proven, or only possible, is never doubtful, and no other finding is changed.
+  claim every index, belief in result {
+    match belief {
+      :stands(finding) => identical(finding, found[index])
+      :doubtful => found[index] is :presumed_present | :presumed_absent
     }
   }
 
@@ -50,14 +94,10 @@ pub fn doubtful(book: Notebook, trait_name: Name, animals: [Size], found: [Findi
     known.get(mate) is some(:proven_single(_) | :presumed_present)
   }))
 
-  Set.of(broods.keys())
-}
-
-// The same, for a caller that has no other use for their findings.
-pub fn doubtful_among(book: Notebook, trait_name: Name, animals: [Size]) -> Set<Size> {
-  parents = large_broods(book, trait_name, animals).keys()
-  if parents.is_empty() { return Set() }
-  doubtful(book, trait_name, parents, findings(book, trait_name, parents))
+  List.filled_by(found.size, index => {
+    is_doubtful = presumes_one_copy(mode, found[index]) and broods.has(animals[index])
+    if is_doubtful { Belief.doubtful } else { :stands(found[index]) }
+  })
 }
 
 // Findings are slow to work out, so this leaves out each animal that has too few children to be

@@ -162,7 +162,7 @@ test "nobody is doubted in a family that's just too tangled" {
   book = Notebook.of(state)
   (sire, dam) = (book.find("m0"), book.find("f0"))
   expect findings(book, "albino", [dam]) == [:too_tangled]
-  expect doubtful_among(book, "albino", [sire]).is_empty()
+  expect doubted_animals(book, "albino", [sire]).is_empty()
 }
 
 // ## Families too large for src/model/, where the sum is done by hand from the printed labels

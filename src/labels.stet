@@ -1,5 +1,5 @@
 // Words what's known about an animal, so that it claims no more than the records support.
-import ./doubt { doubtful }
+import ./doubt { Belief, beliefs }
 import ./findings { Finding, findings }
 import ./mendel { Look, Mode }
 import ./notebook { Entry, Notebook }
@@ -74,26 +74,17 @@ fn hidden_phrases(book: Notebook, animals: [Size]) -> List<List<Text>> {
   }
 
   names = book.traits.keys()
-  by_trait = names.map(name => findings(book, name, animals))
-  doubted = List.filled_by(names.size, at => doubtful(book, names[at], animals, by_trait[at]))
+  by_trait = names.map(name => beliefs(book, name, animals))
   List.filled_by(animals.size, index => {
-    own = by_trait.map(found => found[index])
-    doubts = doubted.map(them => them.has(animals[index]))
-    phrases_of(book, book.entries[animals[index]].name, names, own, doubts)
+    phrases_of(book, book.entries[animals[index]].name, names, by_trait.map(all => all[index]))
   })
 }
 
-// Words one animal's findings, of which there's one for each trait, and says which are doubtful.
-fn phrases_of(
-  book: Notebook,
-  name: Name,
-  traits: [Name],
-  found: [Finding],
-  doubts: [Bool],
-) -> List<Text> {
-  require traits.size == found.size and traits.size == doubts.size
+// Words what's believed of one animal, for each trait.
+fn phrases_of(book: Notebook, name: Name, traits: [Name], own: [Belief]) -> List<Text> {
+  require traits.size == own.size
   proved require every trait_name, _ in book.traits { traits.has(trait_name) }
-  proved require every at, finding in found { finding.is_fair(book.saved, name, traits[at]) }
+  proved require every at, belief in own { belief.is_fair(book.saved, name, traits[at]) }
   claim are_fair(result, book.saved, name)
 
   var phrases = List<Text>()
@@ -103,9 +94,11 @@ fn phrases_of(
       if book.saved.is_plainly_het(name, done) { says_proven_het(phrases, done) }
     }
 
-    phrases.push(
-      finding_phrase(trait_name, book.mode(trait_name), found[at], doubts[at]) else continue
-    )
+    mode = book.mode(trait_name)
+    match own[at] {
+      :stands(finding) => phrases.push(finding_phrase(trait_name, mode, finding) else continue)
+      :doubtful => phrases.push("presumed {one_copy_form(trait_name, mode)} (doubtful)")
+    }
   }
 
   phrases
@@ -133,7 +126,7 @@ pub fn one_copy_form(trait_name: Str, mode: Mode) -> Text {
   if mode is :recessive { "het {trait_name}" } else { "single-copy {trait_name}" }
 }
 
-fn finding_phrase(trait_name: Name, mode: Mode, finding: Finding, is_doubtful: Bool) -> Text? {
+fn finding_phrase(trait_name: Name, mode: Mode, finding: Finding) -> Text? {
   // The word "proven" is kept for a proof.
   claim (result is some(phrase) and phrase.starts_with("proven")) == (finding is :proven_single(_))
   claim if finding is :proven_single(_) {
@@ -142,8 +135,6 @@ fn finding_phrase(trait_name: Name, mode: Mode, finding: Finding, is_doubtful: B
 
   form = hidden_form(trait_name, mode)
   match finding {
-    :presumed_absent | :presumed_present if is_doubtful =>
-      "presumed {one_copy_form(trait_name, mode)} (doubtful)"
     :in_plain_sight | :presumed_absent => none
     :proven_single(_) => "proven {one_copy_form(trait_name, mode)}"
     :possible(chance) => "{chance.percent()} possible {form}"
@@ -155,8 +146,11 @@ fn finding_phrase(trait_name: Name, mode: Mode, finding: Finding, is_doubtful: B
 // Returns a line for each trait that the animal could hide, with the exact chance and its grounds.
 pub fn explanations(book: Notebook, at: Size) -> List<Text> {
   book.traits.filter_map((name, row) => {
-    found = findings(book, name, [at])
-    chance = try exact_chance(book, at, name, found[0], doubtful(book, name, [at], found).has(at))
+    chance: Text = match beliefs(book, name, [at])[0] {
+      :stands(finding) => try exact_chance(book, at, name, finding)
+      :doubtful => "{one_copy_chance(row.mode)} (presumed, doubtful)"
+    }
+
     some("chance of {hidden_form(name, row.mode)}: {chance}")
   })
 }
@@ -181,28 +175,26 @@ pub fn revisions(before: Notebook, after: Notebook, animals: [Name]) -> List<Tex
   lines
 }
 
-fn exact_chance(
-  book: Notebook,
-  at: Size,
-  trait_name: Name,
-  finding: Finding,
-  is_doubtful: Bool = false,
-) -> Text? {
+// The chance of a hidden copy, for an animal that has exactly one.
+fn one_copy_chance(mode: Mode) -> Int {
+  if mode is :recessive { 1 } else { 0 }
+}
+
+fn exact_chance(book: Notebook, at: Size, trait_name: Name, finding: Finding) -> Text? {
   // A finding can't be shown for another animal or trait.
   proved require book.entries.get(at) is some(entry)
     and finding.is_fair(book.saved, entry.name, trait_name)
 
-  presumed = if is_doubtful { "presumed, doubtful" } else { "presumed" }
   match finding {
     :in_plain_sight => none
     :proven_single(witness) => {
-      chance = if book.mode(trait_name) is :recessive { 1 } else { 0 }
+      chance = one_copy_chance(book.mode(trait_name))
       relative = if witness < at { "parent" } else { "offspring" }
       "{chance} (proven by its {relative} {book.entries[witness].name})"
     }
-    :presumed_absent => "0 ({presumed})"
+    :presumed_absent => "0 (presumed)"
     :possible(chance) => chance.text()
-    :presumed_present => "1 ({presumed})"
+    :presumed_present => "1 (presumed)"
     :too_tangled => "unknown (the family is too tangled)"
   }
 }

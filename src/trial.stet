@@ -1,6 +1,6 @@
 // Words what a trial pairing would produce.
 import ./ancestry
-import ./doubt { doubtful_among }
+import ./doubt { doubted_animals }
 import ./forecast { Forecast }
 import ./labels { join_looks, look_phrase, one_copy_form }
 import ./looks { LookOdds, likeliest }
@@ -79,7 +79,7 @@ pub data Doubt { animal: Name, trait_name: Name }
 
 pub fn doubts(book: Notebook, pair: Pair, traits: [Name]) -> List<Doubt> {
   parents = [pair.sire, pair.dam]
-  doubted = Map.of(traits, name => (name, doubtful_among(book, name, parents)))
+  doubted = Map.of(traits, name => (name, doubted_animals(book, name, parents)))
   parents.flat_map(at => doubted.filter_map((trait_name, them) => {
     if them.has(at) { some(Doubt { animal: book.entries[at].name, trait_name }) } else { none }
   }))
