@@ -7,4 +7,4 @@ limits src/main.stet
   may edit $--data, data
 
   // Doubt is only for wording a reply, so the code for chances and refusals can't ask about it.
-  only src/labels, src/trial may use src/doubt.stet
+  only src/labels, src/plan, src/trial may use src/doubt.stet

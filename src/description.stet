@@ -1,4 +1,4 @@
-// Reads a morph as keepers write it, such as "super snow het albino 2/3 het eclipse".
+// Reads and writes morphs as keepers do, such as "super snow het albino 2/3 het eclipse".
 import ./locus { Chance }
 import ./mendel { Mode }
 import ./records { Combination, Morph, Name, Trait, parse_name }
@@ -128,4 +128,14 @@ pub fn to_combination(mentions: [Mention], traits: Map<Name, Trait>) -> (Text, C
   }
 
   (words.join(" "), combination)
+}
+
+// What keepers call an animal that hides a copy of this trait.
+pub fn hidden_form(trait_name: Str, mode: Mode) -> Text {
+  if mode is :recessive { "het {trait_name}" } else { "super {trait_name}" }
+}
+
+// And one that has exactly one copy.
+pub fn one_copy_form(trait_name: Str, mode: Mode) -> Text {
+  if mode is :recessive { "het {trait_name}" } else { "single-copy {trait_name}" }
 }

@@ -1,5 +1,6 @@
 // Says when an animal's own children have made a presumption about it doubtful, by the usual
 // test-mating sum. It only reads findings, and no chance depends on it.
+import ./description { one_copy_form }
 import ./findings { Finding, findings }
 import ./mendel { Mode }
 import ./notebook { Notebook }
@@ -28,8 +29,18 @@ pub fn beliefs(book: Notebook, trait_name: Name, animals: [Size]) -> List<Belief
   with_doubts(book, trait_name, animals, findings(book, trait_name, animals))
 }
 
+// A trial's or a plan's line for each doubt about these animals, by animal and then by trait.
+pub fn lines(book: Notebook, animals: [Size], traits: [Name]) -> List<Text> {
+  doubted = Map.of(traits, name => (name, doubted_animals(book, name, animals)))
+  animals.flat_map(at => doubted.filter_map((trait_name, them) => {
+    if not them.has(at) { return none }
+    form = one_copy_form(trait_name, book.mode(trait_name))
+    some("doubtful: {book.entries[at].name}'s presumed {form}, which these odds still count")
+  }))
+}
+
 // Those of these animals that are doubted. It's quicker than asking for all of their beliefs.
-pub fn doubted_animals(book: Notebook, trait_name: Name, animals: [Size]) -> Set<Size> {
+fn doubted_animals(book: Notebook, trait_name: Name, animals: [Size]) -> Set<Size> {
   parents = large_broods(book, trait_name, animals).keys()
   var doubted = Set<Size>()
   if parents.is_empty() { return doubted }

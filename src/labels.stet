@@ -1,4 +1,5 @@
 // Words what's known about an animal, so that it claims no more than the records support.
+import ./description { hidden_form, one_copy_form }
 import ./doubt { Belief, beliefs }
 import ./findings { Finding, findings }
 import ./mendel { Look, Mode }
@@ -114,16 +115,6 @@ pub fn look_phrase(trait_name: Str, look: Look) -> Text? {
 
 pub fn join_looks(phrases: [Text]) -> Text {
   if phrases.is_empty() { "normal" } else { phrases.join(" ") }
-}
-
-// What keepers call an animal that hides a copy of this trait.
-fn hidden_form(trait_name: Str, mode: Mode) -> Text {
-  if mode is :recessive { "het {trait_name}" } else { "super {trait_name}" }
-}
-
-// And one that has exactly one copy.
-pub fn one_copy_form(trait_name: Str, mode: Mode) -> Text {
-  if mode is :recessive { "het {trait_name}" } else { "single-copy {trait_name}" }
 }
 
 fn finding_phrase(trait_name: Name, mode: Mode, finding: Finding) -> Text? {

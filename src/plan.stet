@@ -1,11 +1,11 @@
 // Words the reply to a plan.
 import ./description
+import ./doubt
 import ./notebook { Notebook }
 import ./pairings { Offer }
 import ./protocol { Goal }
 import ./records { Name }
 import ./reply { Refusal, Reply }
-import ./trial
 
 // Any further pairs are only counted.
 const max_listed_pairs = 20
@@ -50,8 +50,6 @@ fn offer_line(book: Notebook, offer: Offer, goal: Goal) -> Text {
 
 // What these pairs' own trials would say of these traits, once each.
 fn doubt_lines(book: Notebook, offers: [Offer], traits: [Name]) -> List<Text> {
-  var doubts = offers.flat_map(offer => trial.doubts(book, offer.pair, traits))
-  doubts.sort_by(it => (it.animal[..], it.trait_name[..]))
-  doubts.dedup()
-  doubts.map(it => it.line(book))
+  mates = Set.of(offers.flat_map(offer => [offer.pair.sire, offer.pair.dam])).keys()
+  doubt.lines(book, mates.sorted_by(at => book.entries[at].name[..]), traits.sorted())
 }

@@ -1,8 +1,8 @@
 // Words what a trial pairing would produce.
 import ./ancestry
-import ./doubt { doubted_animals }
+import ./doubt
 import ./forecast { Forecast }
-import ./labels { join_looks, look_phrase, one_copy_form }
+import ./labels { join_looks, look_phrase }
 import ./looks { LookOdds, likeliest }
 import ./mendel { Copies, Look, Mode }
 import ./notebook { Notebook, Pair }
@@ -17,7 +17,7 @@ pub fn describe(book: Notebook, pair: Pair, notation: Notation) -> List<Text> {
   gene_lines = book.traits.filter_map((name, row) => gene_line(name, row.mode, egg, notation))
   look_lines(book, egg, notation)
     + gene_lines
-    + doubts(book, pair, book.traits.keys()).map(it => it.line(book))
+    + doubt.lines(book, [pair.sire, pair.dam], book.traits.keys())
     + kinship_lines(book, pair, notation)
 }
 
@@ -72,22 +72,6 @@ table copies_name(mode: Mode, copies: Copies) -> Str {
   :recessive | 2 => "visual"
   _          | 1 => "single-copy"
   _          | 2 => "super"
-}
-
-// A doubtful presumption about one of a pair.
-pub data Doubt { animal: Name, trait_name: Name }
-
-pub fn doubts(book: Notebook, pair: Pair, traits: [Name]) -> List<Doubt> {
-  parents = [pair.sire, pair.dam]
-  doubted = Map.of(traits, name => (name, doubted_animals(book, name, parents)))
-  parents.flat_map(at => doubted.filter_map((trait_name, them) => {
-    if them.has(at) { some(Doubt { animal: book.entries[at].name, trait_name }) } else { none }
-  }))
-}
-
-pub fn Doubt.line(self, book: Notebook) -> Text {
-  form = one_copy_form(@trait_name, book.mode(@trait_name))
-  "doubtful: {@animal}'s presumed {form}, which these odds still count"
 }
 
 fn kinship_lines(book: Notebook, pair: Pair, notation: Notation) -> List<Text> {
