@@ -44,8 +44,6 @@ pub fn survey(book: Notebook, animals: [Size], wanted: Combination, eggs: Size) 
     invariant every offer in found.offers { may_pair(book, offer.pair) }
 
     for candidate in candidates(book, carriers, row, wanted) {
-      invariant every offer in found.offers { may_pair(book, offer.pair) }
-
       match candidate.verdict(book, carriers) {
         :no_chance => {}
         :unhealthy => found.unhealthy += 1
