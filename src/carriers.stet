@@ -106,7 +106,8 @@ fn Carriers.gift(self, book: Notebook, at: Size, name: Name) -> Int {
 }
 
 // If this is true, an egg has a chance of the combination. If it's false, only the pair's odds can
-// tell.
+// tell. It's enough to go trait by trait, since they're inherited independently, and `Standing`
+// says why an animal that has a chance can have the gene along with any that's suggested.
 pub fn Carriers.surely_can_give(
   self,
   book: Notebook,

@@ -251,8 +251,7 @@ fn Notebook.impossible_animal(self, trait_name: Name) -> Size? {
   family.impossible_member()
 }
 
-// These three say what State's functions of the same names do, of animals that are given by their
-// positions.
+// The next three mean what State's functions of the same names do, but take animals by position.
 pub spec fn Notebook.plain_gift(self, at: Size, trait_name: Name) -> Int {
   if @entries.get(at) is some(entry) { @saved.plain_gift(entry.name, trait_name) } else { 0 }
 }
