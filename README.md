@@ -25,7 +25,7 @@ Then connect from another terminal with `nc 127.0.0.1 7000`. It keeps one notebo
 Stet, the language that this is written in, proves these for every possible notebook:
 
 - An egg's odds add up to one.
-- A label says "proven" only when your records leave no alternative.
+- A label calls a gecko a proven het only when your records leave no alternative.
 - No season opens, and no plan offers a pair, if the genes that the two show, or must carry because of a parent or a child, could produce a morph that you've marked.
 - The notebook never saves a family that inheritance makes impossible.
 
@@ -190,9 +190,9 @@ The proofs trust the library that saves the notebook, and most say nothing of a 
 | Subject | Proved | Only tested |
 |-|-|-|
 | Odds | An egg's odds add up to one, for each trait and for its whole look, and those of showing a trait agree with those of having its copies. Reducing a fraction keeps its value, since the division is checked on every call. | That a chance is the right figure, and how the odds are ordered and printed. |
-| Labels | A label says "proven" only if every explanation of the records gives that gecko exactly one copy. One that hides a recessive trait that its parent or child shows is always a proven het. | A label's other words, that it doesn't depend on who else is listed, and the chances in SHOW and HATCH. |
+| Labels | Where a label lists what a gecko hides, it says "proven" only if every explanation of the records gives it exactly one copy. One that hides a recessive trait that its parent or child shows is always a proven het. | That no other proof is missed, a label's other words, which labels go in a reply, that none depends on who else is listed, and the chances in SHOW and HATCH. |
 | Health | A season opens or reopens, and a plan offers a pair, only after TRIAL's health check. A pair passes exactly when no mark can come from the genes that the server finds they may have, which include all that they plainly have. A gecko that it finds to be clear never counts as giving a copy. | Finding the genes that aren't plain, such as a seller's het, so it isn't proved that a safe pair is allowed. Also reading a mark, refusing at TRIAL, which pair CONFIRM is for, and warnings. |
-| Families | Chances are worked out from just the saved animals and parents, though putting those in order is checked on every call. The check of inheritance refuses a write exactly when no genes could explain the family, and nothing else asks how likely a hatchling was. | Reading and saving a morph, and refusing a missing parent, a wrong sex, an animal that's its own ancestor, or too many generations. |
+| Families | Chances are worked out from just the saved animals and parents, though putting those in order is checked on every call. The check of inheritance refuses a write exactly when no genes could explain the family, and HATCH never refuses a hatchling for being unlikely. | Reading and saving a morph, and refusing a missing parent, a wrong sex, an animal that's its own ancestor, or too many generations. |
 | Seasons | A season keeps its pair, and a pair never gets a second open one. Only REOPEN reopens a season, and it changes nothing else that's saved. A hatchling is saved as a child of its season's pair, under a new name that isn't a trait, a sex, `normal`, `het` or `super`. | That reopening changes no label or chance, and that those names catch every forgotten one. |
 | Corrections | An animal has each parent that PARENTS names, and otherwise keeps its own, except after PARENTS UNKNOWN. A hatchling leaves its season exactly when a parent changes. | SEX, MORPH, and the lines about what was dropped. |
 | Doubt | Comparing the product with 1/100 is exact, and what's proven or only possible is never doubtful. The compiler lets only the code that words replies ask about doubt. | Which presumptions and children count, where replies say so, and that no printed figure or refusal changes. |
